@@ -1,0 +1,55 @@
+// Small plans with round numbers, for tests whose answers are worked out by hand.
+import time { YearMonth }
+import ./plan { Code, Duties, Duty, Plan, Train }
+import ./wear { Level, Limits, Usage, Wear }
+
+pub const limits = Limits {
+  a: Usage { km: 5000, days: 10 },
+  b: Usage { km: 20_000, days: 40 },
+  c: Usage { km: 60_000, days: 120 },
+}
+
+// The depot is at Hub. L and S come back to it, OUT and IN go to and from Bay, and FAR stays there.
+pub fn duties() -> Duties {
+  var all = Duties()
+  all["L"] = Duty { from: "Hub", to: "Hub", km: 2000 }
+  all["S"] = Duty { from: "Hub", to: "Hub", km: 500 }
+  all["OUT"] = Duty { from: "Hub", to: "Bay", km: 1000 }
+  all["IN"] = Duty { from: "Bay", to: "Hub", km: 1000 }
+  all["FAR"] = Duty { from: "Bay", to: "Bay", km: 1500 }
+  all
+}
+
+// A train at Hub that has run `km` since a major exam. `row` is its first days, as in "L - OUT IN",
+// where a dash is a spare day.
+pub fn train(name: Str, row: Str, km: Size = 0) -> Train {
+  var codes = List<Code?>()
+  for word in row.words() { codes.push(Code.of(word.utf8_lossy())) }
+
+  codes.grow_by(28 - codes.size, none)
+  run = Usage { km }
+  Train {
+    name,
+    start: "Hub",
+    wear: Wear { a: run, b: run, c: run },
+    codes,
+    bookings: List<Level?>.filled(28, none),
+  }
+}
+
+// February 2027 has 28 days, and begins on a Monday. The depot has one road.
+pub fn february(trains: List<Train>) -> Plan {
+  Plan {
+    month: YearMonth { year: 2027, month: 2 },
+    depot: "Hub",
+    roads: 1,
+    limits,
+    duties: duties(),
+    trains,
+  }
+}
+
+// A train's first days, written as `train` reads them.
+pub fn row_of(plan: Plan, index: Size, days: Size) -> Text {
+  plan.trains[index].codes[..days].map(code => "{code else "-"}").join(" ")
+}
