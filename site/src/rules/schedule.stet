@@ -1,0 +1,164 @@
+// Adds up one train's distance day by day, and puts each inspection on the last night at the depot
+// that's still in time.
+import ./plan { DutyKm }
+import ./wear { Crossing, Level, Limits, Usage, Wear, crossing, heavier, resets }
+
+// A day and the night before it, as the roster has them. `booked` is an inspection that was booked
+// by hand, which only takes place if the train is at the depot.
+pub data Leg { is_at_depot: Bool, booked: Level?, km: DutyKm }
+
+// A train's wear as a night begins, after that night's inspection, and after the next day's duty.
+pub type Day {
+  pub readonly arrival: Wear,
+  pub readonly inspection: Level?,
+  pub readonly morning: Wear,
+  pub readonly km: DutyKm,
+  pub readonly evening: Wear,
+}
+  claim every level: Level {
+    @morning.at(level) == if resets(@inspection, level) { Usage {} } else { @arrival.at(level) }
+  }
+  claim every level: Level {
+    @evening.at(level).km == @morning.at(level).km + @km
+      and @evening.at(level).days == @morning.at(level).days + 1
+  }
+
+fn Day.new(arrival: Wear, inspection: Level?, km: DutyKm) -> Day {
+  morning = arrival.after_night(inspection)
+  Day { arrival, inspection, morning, km, evening: morning.after_running(Usage { km, days: 1 }) }
+}
+
+// The heaviest level whose limit the train is past by the end of this day, and how it got there.
+pub fn Day.overrun(self, limits: Limits) -> (Level, Crossing)? {
+  // No day that ends past a limit goes unflagged, and no other day is flagged.
+  claim (result is none) == every level: Level { @evening.at(level).is_within(limits.at(level)) }
+  claim if result is some((level, :partway(after_km))) {
+    0 <= after_km < @km and @morning.at(level).km + after_km == limits.at(level).km
+  }
+
+  if crossing(@morning.c, @km, limits.c) is some(how) { return (:c, how) }
+  if crossing(@morning.b, @km, limits.b) is some(how) { return (:b, how) }
+  if crossing(@morning.a, @km, limits.a) is some(how) { return (:a, how) }
+  none
+}
+
+// The distance that the night's inspection throws away, by coming before its level's limit.
+pub fn Day.wasted_km(self, limits: Limits) -> Size {
+  level = @inspection else return 0
+  max(0, limits.at(level).km - @arrival.at(level).km)
+}
+
+// What the train has to run after this night, before it has another chance to be inspected.
+fn run_until_depot(legs: [Leg], night: Size) -> Usage {
+  require night < legs.size
+  claim result.km == legs[night].km + km_away(legs, night + 1)
+  claim result.days == 1 + days_away(legs, night + 1)
+
+  var run = Usage { km: legs[night].km, days: 1 }
+  for later in night + 1..legs.size {
+    invariant run.km + km_away(legs, later) == legs[night].km + km_away(legs, night + 1)
+    invariant run.days + days_away(legs, later) == 1 + days_away(legs, night + 1)
+
+    if legs[later].is_at_depot { break }
+    run = run.plus(Usage { km: legs[later].km, days: 1 })
+  }
+
+  run
+}
+
+pub fn schedule(start: Wear, legs: [Leg], limits: Limits) -> List<Day> {
+  claim result.size == legs.size
+
+  // The counters carry over from each day to the next, and each duty is added to them.
+  claim every n, day in result {
+    day.km == legs[n].km and day.arrival == if n == 0 { start } else { result[n - 1].evening }
+  }
+
+  // A train is only inspected at the depot, and there it gets all that was booked.
+  claim every n, day in result { legs[n].is_at_depot or day.inspection is none }
+  claim every n, day in result {
+    if legs[n].is_at_depot and legs[n].booked is some(level) { resets(day.inspection, level) }
+  }
+
+  // A train only passes a limit if nothing more could be done: it had that very inspection on its
+  // last night at the depot, or it hasn't been there yet.
+  claim every n, day in result {
+    if last_depot_night(legs, n) is some(night) {
+      every level: Level {
+        day.evening.at(level).is_within(limits.at(level)) or resets(result[night].inspection, level)
+      }
+    }
+  }
+
+  var days = List<Day>(), arrival = start
+  for night, leg in legs {
+    invariant days.size == night
+      and arrival == if night == 0 { start } else { days[night - 1].evening }
+    invariant every n, day in days {
+      if last_depot_night(legs, n) is some(left) {
+        every level: Level {
+          resets(days[left].inspection, level)
+            or gets_home(day.evening.at(level), legs, n + 1, limits.at(level))
+        }
+      }
+    }
+
+    inspection = if leg.is_at_depot {
+      heavier(leg.booked, arrival.needed_before(run_until_depot(legs, night), limits))
+    } else {
+      none
+    }
+
+    day = Day(arrival, inspection, leg.km)
+    prove if leg.is_at_depot {
+      every level: Level {
+        resets(inspection, level)
+          or gets_home(day.evening.at(level), legs, night + 1, limits.at(level))
+      }
+    }
+
+    prove if not leg.is_at_depot and last_depot_night(legs, night) is some(left) {
+      last_depot_night(legs, night - 1) == left and every level: Level {
+        resets(days[left].inspection, level)
+          or gets_home(day.evening.at(level), legs, night + 1, limits.at(level))
+      }
+    }
+
+    arrival = day.evening
+    days.push(day)
+  }
+
+  days
+}
+
+spec fn last_depot_night(legs: [Leg], day: Int) -> Int? {
+  require 0 <= day < legs.size
+  claim if result is some(night) { 0 <= night <= day }
+  decreases day
+
+  if legs[day].is_at_depot { return day }
+  if day == 0 { none } else { last_depot_night(legs, day - 1) }
+}
+
+// The distance and the days from this night until the train is at the depot, or the month ends.
+spec fn km_away(legs: [Leg], night: Int) -> Int {
+  require 0 <= night <= legs.size
+  claim result >= 0
+  decreases legs.size - night
+
+  if night == legs.size or legs[night].is_at_depot { return 0 }
+  legs[night].km + km_away(legs, night + 1)
+}
+
+spec fn days_away(legs: [Leg], night: Int) -> Int {
+  require 0 <= night <= legs.size
+  claim result >= 0
+  decreases legs.size - night
+
+  if night == legs.size or legs[night].is_at_depot { return 0 }
+  1 + days_away(legs, night + 1)
+}
+
+spec fn gets_home(used: Usage, legs: [Leg], night: Int, limit: Usage) -> Bool {
+  used.km + km_away(legs, night) <= limit.km and used.days + days_away(legs, night) <= limit.days
+}

@@ -1,0 +1,74 @@
+import ./fixtures { limits }
+
+fn home(km: DutyKm) -> Leg { Leg { is_at_depot: true, booked: none, km } }
+
+fn away(km: DutyKm) -> Leg { Leg { is_at_depot: false, booked: none, km } }
+
+fn since_major(km: Size) -> Wear { Wear { a: Usage { km }, b: Usage { km }, c: Usage { km } } }
+
+fn inspections(days: [Day]) -> Text {
+  days.map(day => "{day.inspection?.letter else "-"}").join("")
+}
+
+test "an inspection waits for the last night that's in time" {
+  days = schedule(since_major(1000), [home(2000), home(2000), home(1), home(4999), home(1)], limits)
+  expect inspections(days) == "--A-A"
+  expect days.map(day => day.wasted_km(limits)) == [0, 0, 0, 0, 0]
+}
+
+test "a train that's about to be away is inspected before it leaves" {
+  days = schedule(since_major(2000), [home(1000), away(1500), away(1000), home(500)], limits)
+  expect inspections(days) == "A---"
+  expect days[0].wasted_km(limits) == 3000
+  expect days.all(day => day.overrun(limits) is none)
+}
+
+test "a spare train falls due by days" {
+  expect inspections(schedule(Wear {}, List.filled(22, home(0)), limits))
+    == "----------A---------A-"
+}
+
+test "a trip that's too long is flagged on the duty that crosses the limit" {
+  days = schedule(since_major(100), [home(2000), away(2000), away(1500), away(10), home(1)], limits)
+  expect inspections(days) == "A---A"
+  expect days[1].overrun(limits) is none
+  expect days[2].overrun(limits) == (:a, :partway(1000))
+  expect days[3].overrun(limits) == (:a, :already_over)
+  expect days[4].wasted_km(limits) == 0
+}
+
+test "a booking takes place at the depot only, and gives way to a heavier need" {
+  start = Wear { b: Usage { km: 19_000 }, c: Usage { km: 19_000 } }
+  legs = [
+    Leg { ..home(500), booked: :a },
+    Leg { ..away(0), booked: :c },
+    Leg { ..home(600), booked: :a },
+  ]
+  expect inspections(schedule(start, legs, limits)) == "A-B"
+}
+
+// This walks back through the days, and shares none of the schedule's counters.
+fn run_since(level: Level, days: [Day], legs: [Leg], until: Size) -> Usage {
+  var run = Usage {}
+  for n in reverse 0..until {
+    run = Usage { km: run.km + legs[n].km, days: run.days + 1 }
+    if days[n].inspection is some(done) and Int(done) >= Int(level) { break }
+  }
+
+  run
+}
+
+test "no inspection could have waited for the train's next night at the depot" (legs: List<Leg>) {
+  days = schedule(Wear {}, legs, limits)
+  for night, day in days {
+    level = day.inspection else continue
+    if legs[night].booked == level { continue }
+    var run = run_since(level, days, legs, night)
+    for later in night..legs.size {
+      if later > night and legs[later].is_at_depot { break }
+      run = Usage { km: run.km + legs[later].km, days: run.days + 1 }
+    }
+
+    expect run.km > limits.at(level).km or run.days > limits.at(level).days
+  }
+}
