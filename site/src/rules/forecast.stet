@@ -1,0 +1,90 @@
+// What follows from a plan: each train's nights and inspections, and how full the depot is.
+import ./plan { Place, Plan, Train, duty_of, stands_at }
+import ./schedule { Day, Leg, schedule }
+import ./wear { Level, Limits }
+
+// One train's month. `nights` has one more item than `days`, for the night after the last.
+pub data Track { nights: List<Place>, days: List<Day> }
+
+// `load` has the number of trains that are inspected on each night.
+pub data Forecast { tracks: List<Track>, load: List<Int> }
+
+pub fn track(train: Train, plan: Plan) -> Track {
+  claim result.days.size == train.codes.size and result.nights.size == train.codes.size + 1
+  claim every n, day in result.days { day.km == (duty_of(train.codes[n], plan.duties)?.km else 0) }
+  claim every n, day in result.days {
+    day.arrival == if n == 0 { train.wear } else { result.days[n - 1].evening }
+  }
+
+  // No inspection is planned for a train that's somewhere else that night.
+  claim every n, day in result.days {
+    day.inspection is none or stands_at(train, plan.duties, n) == plan.depot
+  }
+
+  nights = train.nights(plan.duties)
+  legs = List.filled_by(train.codes.size, day => Leg {
+    is_at_depot: nights[day] == plan.depot,
+    booked: train.bookings[day],
+    km: duty_of(train.codes[day], plan.duties)?.km else 0,
+  })
+
+  Track { days: schedule(train.wear, legs, plan.limits), nights }
+}
+
+pub fn forecast(plan: Plan) -> Forecast {
+  tracks = plan.trains.map(train => track(train, plan))
+  load = List.filled_by(plan.days(), night => tracks.count(it => it.is_inspected(night)))
+  Forecast { tracks, load }
+}
+
+pub fn Track.is_inspected(self, night: Size) -> Bool { @days[night].inspection is not none }
+
+pub fn Track.km(self) -> Int { @days.sum(day => Int(day.km)) }
+
+pub fn Track.wasted_km(self, limits: Limits) -> Int { @days.sum(day => Int(day.wasted_km(limits))) }
+
+pub fn Forecast.km(self) -> Int { @tracks.sum(it => it.km()) }
+
+pub fn Forecast.wasted_km(self, limits: Limits) -> Int { @tracks.sum(it => it.wasted_km(limits)) }
+
+pub fn Forecast.inspections(self, level: Level) -> Int {
+  @tracks.sum(it => Int(it.days.count(day => day.inspection == level)))
+}
+
+pub type Cause = distance | days
+
+// The first day that a train couldn't finish without an inspection. It may lie beyond the month.
+pub data Due { day: Int, cause: Cause }
+
+// When a level falls due if the train gets no more inspections, given what it has run by the
+// morning of `day`. After the month, it's taken to keep up its daily average.
+pub fn Track.falls_due(self, level: Level, day: Size, limits: Limits) -> Due {
+  used = @days[day].morning.at(level)
+  limit = limits.at(level)
+  by_days = Due { day: day + max(0, limit.days - used.days), cause: :days }
+  by_distance = @day_that_passes(limit.km - used.km, day) else return by_days
+
+  // The days run out in the morning, so they come first on a day that passes both.
+  if by_distance < by_days.day { Due { day: by_distance, cause: :distance } } else { by_days }
+}
+
+// The day on which the train has run more than `km` since the morning of `from`.
+fn Track.day_that_passes(self, km: Int, from: Size) -> Int? {
+  var left = km
+  for day in from..@days.size {
+    left -= @days[day].km
+    if left < 0 { return day }
+  }
+
+  monthly_km = @km()
+  if monthly_km == 0 { none } else { @days.size + left * @days.size / monthly_km }
+}
+
+// The next inspection after the morning of `day` that includes this level, by its night.
+pub fn Track.next_inspection(self, level: Level, day: Size) -> Size? {
+  for night in day + 1..@days.size {
+    if @days[night].inspection is some(done) and done.includes(level) { return night }
+  }
+
+  none
+}

@@ -1,0 +1,35 @@
+import ./fixtures { february, limits, train }
+
+test "the depot's load, the distance and the waste are added up over the fleet" {
+  plan = february([train("T1", "L L L", km: 2500), train("T2", "S L S", km: 4200)])
+  result = forecast(plan)
+
+  // Each is inspected on night 1, with 4,500 and 4,700 km run, and then every ten days.
+  expect result.load[..3] == [0, 2, 0]
+  expect result.load[11] == 2 and result.load[21] == 2
+  expect result.km() == 9000
+  expect result.inspections(:a) == 6 and result.inspections(:b) == 0
+  expect result.wasted_km(limits) == (500 + 1000 + 5000) + (300 + 2500 + 5000)
+}
+
+test "a level falls due by distance or by days, whichever comes first" {
+  plan = february([train("T1", "L L L L", km: 1000), train("T2", "S S")])
+  tracks = forecast(plan).tracks
+  expect tracks[0].falls_due(:a, 0, limits) == Due { day: 2, cause: :distance }
+  expect tracks[0].falls_due(:a, 2, limits) == Due { day: 12, cause: :days }
+  expect tracks[1].falls_due(:c, 5, limits) == Due { day: 120, cause: :days }
+  expect tracks[0].next_inspection(:a, 0) == 2 and tracks[0].next_inspection(:a, 2) == 12
+  expect tracks[0].next_inspection(:b, 0) is none
+}
+
+test "beyond the month, a train is taken to keep up its average" {
+  plan = february([train("T1", "S ".repeat(28), km: 4000)])
+
+  // 500 km a day reach 20,000 at the end of day 31, so day 32 is the one that passes it.
+  expect forecast(plan).tracks[0].falls_due(:b, 0, limits) == Due { day: 32, cause: :distance }
+}
+
+test "a train that never runs falls due by days" {
+  idle = forecast(february([train("T1", "")])).tracks[0]
+  expect idle.falls_due(:b, 0, limits) == Due { day: 40, cause: :days }
+}

@@ -1,0 +1,38 @@
+import ./fixtures { february, train }
+import ./forecast { forecast }
+
+fn besides_cover(plan: Plan) -> List<Problem> {
+  problems(plan, forecast(plan)).filter(problem => problem is not :cover(_, _))
+}
+
+test "a duty that starts elsewhere and a code that no duty has are both flagged" {
+  plan = february([train("T1", "OUT L ZZ")])
+  expect besides_cover(plan) == [:train(0, 1, :misplaced), :train(0, 2, :unknown_code)]
+}
+
+test "an overrun is listed once, on the day that it begins" {
+  plan = february([train("T1", "OUT FAR FAR FAR FAR IN")])
+  expect besides_cover(plan) == [:train(0, 3, :overrun(:a, :partway(1000)))]
+}
+
+test "a train that begins the month away and past a limit is listed" {
+  plan = february([Train { ..train("T1", "IN", km: 5001), start: "Bay" }])
+  expect besides_cover(plan) == [:train(0, 0, :overrun(:a, :already_over))]
+}
+
+test "a booking for a night away from the depot is flagged" {
+  var plan = february([train("T1", "OUT IN")])
+  plan.trains[0].bookings[1] = :b
+  expect besides_cover(plan) == [:train(0, 1, :booked_away)]
+}
+
+test "a night is overfull only with more trains than roads" {
+  plan = february([train("T1", ""), train("T2", "")])
+  expect besides_cover(plan) == [:overfull(10), :overfull(20)]
+  expect besides_cover(Plan { ..plan, roads: 2 }).is_empty()
+}
+
+test "a day's gaps are the duties with no train, and those with several" {
+  plan = february([train("T1", "L"), train("T2", "L"), train("T3", "OUT")])
+  expect gaps(plan, 0) == Gaps { uncovered: ["S", "IN", "FAR"], doubled: ["L"] }
+}
