@@ -53,8 +53,12 @@ pub fn duty_of(code: Code?, duties: Duties) -> read Duty? { duties.get(try code)
 
 // How many trains are given this duty on this day. It should be exactly one.
 pub fn Plan.cover(self, code: Code, day: Size) -> Size {
-  @trains.count(train => train.codes[day] == code)
+  require day < @days()
+
+  @trains.count(train => train.runs(code, day))
 }
+
+pub fn Train.runs(self, code: Code, day: Size) -> Bool { day < @codes.size and @codes[day] == code }
 
 // Where a train stands on a night: at the end of the last duty that it ran.
 pub spec fn stands_at(train: Train, duties: Duties, night: Int) -> Place {
