@@ -7,7 +7,8 @@ import ./wear { Level, Limits }
 pub data Track { nights: List<Place>, days: List<Day> }
 
 // `load` has the number of trains that are inspected on each night.
-pub data Forecast { tracks: List<Track>, load: List<Int> }
+// The tracks are shared, since each swap that's tried out changes only two of them.
+pub data Forecast { tracks: List<Frozen<Track>>, load: List<Int> }
 
 pub fn track(train: Train, plan: Plan) -> Track {
   claim result.days.size == train.codes.size and result.nights.size == train.codes.size + 1
@@ -32,9 +33,25 @@ pub fn track(train: Train, plan: Plan) -> Track {
 }
 
 pub fn forecast(plan: Plan) -> Forecast {
-  tracks = plan.trains.map(train => track(train, plan))
+  tracks = plan.trains.map(train => Frozen.of(track(train, plan)))
   load = List.filled_by(plan.days(), night => tracks.count(it => it.is_inspected(night)))
   Forecast { tracks, load }
+}
+
+// The forecast for a plan that differs from this one's only in the trains at these places.
+pub fn Forecast.with_trains(self, changed: [Size], plan: Plan) -> Forecast {
+  var next = copy self
+  for index in changed {
+    fresh = track(plan.trains[index], plan)
+    for night in 0..next.load.size {
+      next.load[night] += Int(fresh.is_inspected(night))
+        - Int(next.tracks[index].is_inspected(night))
+    }
+
+    next.tracks[index] = Frozen.of(fresh)
+  }
+
+  next
 }
 
 pub fn Track.is_inspected(self, night: Size) -> Bool { @days[night].inspection is not none }

@@ -1,0 +1,112 @@
+import ./fixtures { february, row_of, train }
+import ./plan { Code, Train }
+import ./problems { problems }
+import ./remedies { Early }
+import ./swap { Swap }
+import ./wear { Limits, Usage, Wear }
+
+// The day limits are out of the way, so that only distance brings a train to the depot.
+fn by_distance(trains: List<Train>) -> Plan {
+  far = Usage { km: 90_000, days: 99 }
+  Plan { ..february(trains), limits: Limits { a: Usage { km: 5000, days: 99 }, b: far, c: far } }
+}
+
+fn advice_for(trouble: Trouble, plan: Plan) -> List<Suggestion> {
+  suggestions(trouble, plan, forecast(plan))
+}
+
+test "a swap and an early inspection are offered for an overfull night, with what each wastes" {
+  plan = by_distance([train("T1", "L L", km: 2500), train("T2", "S S", km: 4200)])
+  expect cost(plan, forecast(plan)) == Cost { overrun_days: 0, excess: 1, wasted_km: 500 + 300 }
+  offered = advice_for(:overfull(1), plan)
+  expect offered.map(it => it.remedy) == [
+    :swap(Swap { first: 0, second: 1, from: 1, until: 2 }),
+    :early(Early { train: 1, level: :a, night: 0, due: 1 }),
+  ]
+  expect offered.map(it => cost(it.plan, it.forecast).wasted_km) == [300, 500 + 800]
+}
+
+test "an overrun is mended by giving the long trip to a train with room for it" {
+  worn = Train { ..train("T1", "FAR IN", km: 4000), start: "Bay" }
+  plan = by_distance([worn, Train { ..train("T2", "IN S"), start: "Bay" }])
+  best = advice_for(:overrun(0, 0), plan)[0]
+  expect row_of(best.plan, 0, 2) == "IN S" and row_of(best.plan, 1, 2) == "FAR IN"
+}
+
+test "nothing is suggested when nothing helps" {
+  plan = by_distance([train("T1", "L", km: 4900), train("T2", "S", km: 4900)])
+  expect advice_for(:overfull(0), plan).is_empty()
+}
+
+test "a swap that would take a train away from its booking isn't suggested" {
+  var plan = by_distance([train("T1", "L L", km: 2500), train("T2", "S OUT IN", km: 3600)])
+  plan.trains[0].bookings[2] = :a
+  for it in advice_for(:overfull(1), plan) { expect it.forecast.tracks[0].nights[2] == "Hub" }
+}
+
+test "settling spreads an idle fleet's inspections over the nights" {
+  var settling = Settling(february([train("T1", ""), train("T2", ""), train("T3", "")]))
+  while settling.step() {}
+
+  expect settling.changes == 2
+  expect forecast(settling.plan).load.max() == 1
+}
+
+type Start { km: Int where 0 <= it <= 5000, days: Int where 0 <= it <= 10 }
+type FarKm = Int where 0 <= it <= 4000
+
+// Six trains work one rotation, each a day behind the last, so the roster is sound.
+fn rotating(starts: [Start; 6], far_km: FarKm) -> Plan {
+  cycle = ["L", "OUT", "FAR", "IN", "S", "-"]
+  var plan = february([])
+  plan.duties["FAR"].km = far_km
+  for index, start in starts {
+    run = Usage { km: start.km, days: start.days }
+    plan.trains.push(Train {
+      ..train("T{index}", List.filled_by(28, day => "{cycle[(day + index) % 6]}").join(" ")),
+      start: if index is 2 | 3 { "Bay" } else { "Hub" },
+      wear: Wear { a: run, b: Usage { ..run, km: run.km * 4 }, c: Usage { ..run, km: run.km * 9 } },
+    })
+  }
+
+  plan
+}
+
+// This follows the trains by itself, without the rules' own idea of cover or of whereabouts.
+fn expect_sound(plan: Plan) {
+  var places = plan.trains.map(it => it.start)
+  for day in 0..28 {
+    expect plan.trains.filter_map(it => it.codes[day]).sorted() == ["FAR", "IN", "L", "OUT", "S"]
+    for index, it in plan.trains {
+      duty = plan.duties[it.codes[day] else continue]
+      expect duty.from == places[index]
+      places[index] = duty.to
+    }
+  }
+}
+
+test "every suggestion keeps the roster sound, and shows its true forecast" (
+  starts: [Start; 6],
+  far_km: FarKm,
+  pick: u8,
+) {
+  set_time_limit(120s)
+  plan = rotating(starts, far_km)
+  before = forecast(plan)
+  all = troubles(plan, before)
+  if all.is_empty() { return }
+  trouble = all[Int(pick) % all.size]
+  for it in suggestions(trouble, plan, before) {
+    expect_sound(it.plan)
+    expect it.forecast == forecast(it.plan)
+    left = troubles(it.plan, it.forecast)
+    expect left.all(other => other is :overfull(_) or all.has(other))
+    match trouble {
+      :overrun(_, _) => expect not left.has(trouble)
+      :overfull(night) => {
+        expect it.forecast.load[night] < before.load[night]
+        expect cost(it.plan, it.forecast).excess <= cost(plan, before).excess
+      }
+    }
+  }
+}

@@ -1,0 +1,88 @@
+// The changes that might relieve a crowded night or a train that runs past a limit. This file only
+// proposes them, and advice.stet decides which are any good.
+import ./forecast { Forecast }
+import ./plan { Plan }
+import ./swap { Swap }
+import ./wear { Level, heavier }
+
+// How many days before the trouble a remedy may begin.
+const reach = 7
+
+// How many of two trains' later meetings are tried as the end of a swap.
+const endings = 3
+
+pub type Trouble = overfull(night: Size) | overrun(train: Size, day: Size)
+
+// Books the inspection that a train would have had on night `due` for the earlier `night`.
+pub data Early { train: Size, level: Level, night: Size, due: Size }
+
+pub type Remedy = swap(Swap) | early(Early)
+
+// A swap is only ever made through `Swap.applied_to`, so it keeps that function's promises.
+pub fn Remedy.applied_to(self, plan: Plan) -> Plan? {
+  match self {
+    :swap(swap) => swap.applied_to(plan)
+    :early(early) => early.applied_to(plan)
+  }
+}
+
+fn Early.applied_to(self, plan: Plan) -> Plan {
+  // Inspecting early changes nobody's duties.
+  claim result.trains.size == plan.trains.size
+  claim every index, train in plan.trains { result.trains[index].codes == train.codes }
+
+  var after = copy plan
+  after.trains[@train].bookings[@due] = none
+  after.trains[@train].bookings[@night] = heavier(@level, plan.trains[@train].bookings[@night])
+  after
+}
+
+// The trains whose months it changes.
+pub fn Remedy.trains(self) -> List<Size> {
+  match self {
+    :swap(swap) => [swap.first, swap.second]
+    :early(early) => [early.train]
+  }
+}
+
+pub fn remedies(trouble: Trouble, plan: Plan, forecast: Forecast) -> List<Remedy> {
+  match trouble {
+    :overrun(train, day) => swaps_around(train, day, forecast)
+    :overfull(night) => {
+      var found = List<Remedy>()
+      for train, track in forecast.tracks {
+        level = track.days[night].inspection else continue
+        found.append(swaps_around(train, night, forecast))
+        for earlier in max(0, night - reach)..night {
+          if track.nights[earlier] != plan.depot { continue }
+          found.push(:early(Early { train, level, night: earlier, due: night }))
+        }
+      }
+
+      found
+    }
+  }
+}
+
+// Swaps with every train that this one meets on `day`'s night, or in the week before.
+fn swaps_around(train: Size, day: Size, forecast: Forecast) -> List<Remedy> {
+  var found = List<Remedy>()
+  ours = forecast.tracks[train]
+  for other, theirs in forecast.tracks {
+    if other == train { continue }
+    var meetings = List<Size>()
+    for night in max(0, day - reach)..ours.days.size {
+      if ours.nights[night] == theirs.nights[night] { meetings.push(night) }
+    }
+
+    for at, from in meetings {
+      if from > day { break }
+      ends = meetings[at + 1..min(at + 1 + endings, meetings.size)] + [ours.days.size]
+      for until in ends {
+        found.push(:swap(Swap { first: train, second: other, from, until }))
+      }
+    }
+  }
+
+  found
+}
