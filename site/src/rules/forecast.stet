@@ -1,7 +1,7 @@
 // What follows from a plan: each train's nights and inspections, and how full the depot is.
 import ./plan { Place, Plan, Train, duty_of, stands_at }
 import ./schedule { Day, Leg, schedule }
-import ./wear { Level, Limits }
+import ./wear { Level, Limits, Usage }
 
 // One train's month. `nights` has one more item than `days`, for the night after the last.
 pub data Track { nights: List<Place>, days: List<Day> }
@@ -73,11 +73,19 @@ pub type Cause = distance | days
 // The first day that a train couldn't finish without an inspection. It may lie beyond the month.
 pub data Due { day: Int, cause: Cause }
 
-// When a level falls due if the train gets no more inspections, given what it has run by the
-// morning of `day`. After the month, it's taken to keep up its daily average.
+// When a level falls due if the train gets no more inspections after the morning of `day`.
 pub fn Track.falls_due(self, level: Level, day: Size, limits: Limits) -> Due {
-  used = @days[day].morning.at(level)
-  limit = limits.at(level)
+  @due_from(@days[day].morning.at(level), day, limits.at(level))
+}
+
+// When the level that's inspected on this night would have fallen due without it.
+pub fn Track.deadline(self, night: Size, limits: Limits) -> Due? {
+  level = try @days[night].inspection
+  @due_from(@days[night].arrival.at(level), night, limits.at(level))
+}
+
+// After the month, the train is taken to keep up its daily average.
+fn Track.due_from(self, used: Usage, day: Size, limit: Usage) -> Due {
   by_days = Due { day: day + max(0, limit.days - used.days), cause: :days }
   by_distance = @day_that_passes(limit.km - used.km, day) else return by_days
 

@@ -33,3 +33,9 @@ test "a train that never runs falls due by days" {
   idle = forecast(february([train("T1", "")])).tracks[0]
   expect idle.falls_due(:b, 0, limits) == Due { day: 40, cause: :days }
 }
+
+test "an inspection's deadline is the duty that would have crossed the limit" {
+  trip = forecast(february([train("T1", "OUT FAR FAR IN", km: 1500)])).tracks[0]
+  expect trip.deadline(0, limits) == Due { day: 2, cause: :distance }
+  expect trip.deadline(1, limits) is none
+}
