@@ -1,6 +1,5 @@
 import ./fixtures { february, row_of, train }
 import ./plan { Code, Train }
-import ./problems { problems }
 import ./remedies { Early }
 import ./swap { Swap }
 import ./wear { Limits, Usage, Wear }

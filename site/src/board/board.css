@@ -1,0 +1,56 @@
+.scroller { overflow-x: auto; scroll-padding-inline: 100px 20px }
+
+.board {
+  display: table;
+  width: 100%;
+  border-collapse: separate;
+  border-spacing: 0;
+  outline: none;
+  table-layout: fixed;
+  user-select: none;
+}
+
+.board :global(:where(th, td)) { padding: 0; border: 0; vertical-align: middle }
+.board :global(tr) { background: none }
+
+thead th { padding-block: 4px; color: var(--foreground); font-size: 12.5px; line-height: 1.2; text-align: center }
+thead small { display: block; color: var(--muted-foreground); font-size: 10px; font-weight: 400 }
+.weekend { border-radius: 6px 6px 0 0; background: var(--page) }
+
+.board :global(.name) {
+  position: sticky;
+  z-index: 5;
+  left: 0;
+  width: 84px;
+  padding-left: 12px;
+  overflow: hidden;
+  background: var(--panel);
+  color: var(--foreground);
+  font-size: 12.5px;
+  font-weight: 650;
+  line-height: 1.2;
+  text-align: left;
+  text-overflow: ellipsis;
+  white-space: nowrap;
+}
+
+.board :global(.name small) {
+  display: block;
+  overflow: hidden;
+  color: var(--muted-foreground);
+  font-size: 10px;
+  font-weight: 400;
+  text-overflow: ellipsis;
+}
+
+.eve { width: 10px }
+.day { position: relative; height: 38px; padding: 2px 1px; cursor: cell }
+
+.total {
+  width: 56px;
+  padding-right: 12px;
+  color: var(--muted-foreground);
+  font-size: 11px;
+  font-variant-numeric: tabular-nums;
+  text-align: right;
+}

@@ -1,0 +1,43 @@
+import test_tabs { css }
+import ../pages { cell, open_with, row }
+import ../rules/fixtures { february, train }
+
+with test_tabs
+
+test "the board shows each duty, the distance so far, and the month's total" {
+  tab = open_with(february([train("T1", "L OUT - IN S", km: 700), train("T2", "S")]))
+  expect row(tab, 0, 6) == "L OUT · IN S ·"
+  expect tab.texts(css("tbody .tile small"))[..5] == ["2.7k", "3.7k", "3.7k", "4.7k", "0.5k"]
+  expect tab.texts(css("tbody .total")) == ["4,500", "500"]
+  expect tab.count(css("thead th")) == 28 + 2
+  expect tab.name_of(cell(0, 2)) == "T1, Wed 3: spare at Bay."
+  expect tab.name_of(cell(0, 4))
+    == "T1, Fri 5: S, Hub to Hub, 500 km. Running check the night before."
+}
+
+test "an inspection is drawn on its night, and a corner marks the duty that would have crossed" {
+  tab = open_with(february([train("T1", "S OUT FAR IN", km: 2500)]))
+  expect tab.texts(css("#cell-0-1 .level-badge")) == ["A"]
+  expect tab.count(css("#cell-0-2 .due")) == 1
+  expect tab.count(css("#cell-0-1 .due, #cell-0-3 .due, #cell-0-2 .level-badge")) == 0
+  expect tab.attribute(css("#cell-0-2 .gauge"), "style")?.contains("50%") == true
+}
+
+test "a duty that would cross a limit is hatched from that point on" {
+  tab = open_with(february([train("T1", "OUT FAR FAR FAR IN")]))
+  expect tab.count(css(".tile.fault")) == 2
+  expect tab.attribute(css("#cell-0-3 .beyond"), "style")?.contains("66%") == true
+  expect tab.name_of(cell(0, 3)).ends_with("T1 would cross its A limit 1,000 km into FAR on Thu 4.")
+}
+
+test "the depot's bars count the inspections, and the cover row counts the gaps" {
+  tab = open_with(february([
+    train("T1", "L L", km: 2500),
+    train("T2", "S L", km: 4200),
+    train("T3", ""),
+  ]))
+  expect tab.texts(css(".bar")) == ["2", "1", "2", "1", "2"]
+  expect tab.count(css(".bar.over")) == 3
+  expect tab.name_of(css(".depot td:nth-child(4)")) == "Night before Tue 2: 2 inspections"
+  expect tab.texts(css(".mark"))[..3] == ["−3", "−4+1", "−5"]
+}

@@ -1,0 +1,18 @@
+// Helpers for the page tests.
+import json
+import test_tabs { BrowserTab, css, open_blank_tab }
+import ./rules/plan { Plan }
+
+pub fn open_with(plan: Plan) -> BrowserTab {
+  tab = open_blank_tab()
+  tab.visit("/")
+  tab.store(:local, "plan", json.encode(plan))
+  tab
+}
+
+pub fn cell(train: Int, day: Int) -> Text { css("#cell-{train}-{day}") }
+
+// The codes that a train's first days show, with a dot for a spare day.
+pub fn row(tab: BrowserTab, train: Int, days: Int) -> Text {
+  tab.texts(css(".board tbody tr:nth-child({train + 1}) .code"))[..days].join(" ")
+}

@@ -1,0 +1,53 @@
+// How the page puts dates, distances and problems into words.
+import locale
+import ./rules/plan { Plan }
+import ./rules/problems { Fault, Gaps }
+import ./rules/forecast { Track }
+import ./rules/wear { Crossing, Level }
+
+pub fn km(distance: Int) -> Text { "{distance.with_commas()} km" }
+
+// A day of the plan's month is written as "Tue 9", and any other as "Apr 14, 2027".
+pub fn day(plan: Plan, number: Int) -> Text {
+  date = plan.date(number)
+  if number >= plan.days() { return locale.date(date) }
+  "{locale.date(date, :short_weekday)} {date.day}"
+}
+
+pub fn month(plan: Plan) -> Text { locale.date(plan.date(0), :month_and_year) }
+
+// A sentence about the train at `index`, whose month is `track`.
+pub fn fault(what: Fault, index: Size, number: Size, plan: Plan, track: Track) -> Text {
+  name = plan.trains[index].name
+  code = plan.trains[index].codes[number]
+  date = day(plan, number)
+  stands = track.nights[number]
+  match what {
+    :overrun(level, how) => "{name} {overrun(level, how, code else "")} on {date}."
+    :misplaced => {
+      typed = code else panic("a spare train is never out of place")
+      "{name} stands at {stands} on {date}, but {typed} starts from {plan.duties[typed].from}."
+    }
+    :unknown_code => "{name} is given {code else ""} on {date}, but no duty has that code."
+    :booked_away => "{name} is booked in the night before {date}, but spends it at {stands}."
+  }
+}
+
+fn overrun(level: Level, how: Crossing, code: Str) -> Text {
+  match how {
+    :partway(after_km) => "would cross its {level.letter} limit {km(after_km)} into {code}"
+    :out_of_days => "would be past its {level.letter} limit in days"
+    :already_over => "would already be past its {level.letter} limit"
+  }
+}
+
+pub fn cover(gaps: Gaps, number: Size, plan: Plan) -> Text {
+  var parts = List<Text>()
+  if not gaps.uncovered.is_empty() { parts.push("no train runs {gaps.uncovered.join(", ")}") }
+  if not gaps.doubled.is_empty() {
+    parts.push("more than one train runs {gaps.doubled.join(", ")}")
+  }
+
+  if parts.is_empty() { parts.push("every duty is run once") }
+  "On {day(plan, number)}, {parts.join(", and ")}."
+}
