@@ -1,13 +1,34 @@
 // A month of duties for a high-speed fleet, with the inspections that follow from it.
+import widgets/shortcuts { Command }
+import widgets/toasts
 import widgets/tooltips
 import ./board/board { Board }
+import ./masthead { Masthead }
 import ./store
-import ./words
+
+type Shortcut = undo | redo
+
+const commands = [
+  Command { id: Shortcut.undo, label: "Undo", keys: "mod+z" },
+  Command { id: Shortcut.redo, label: "Redo", keys: "mod+shift+z" },
+]
 
 view Page() {
-  <main>
-    <h1>{words.month(store.plan)}</h1>
-    <section class="panel"><Board lens={:since(:a)}/></section>
+  var listener = shortcuts.Listener()
+
+  fn run(shortcut: Shortcut) {
+    match shortcut {
+      :undo => store.undo()
+      :redo => store.redo()
+    }
+  }
+
+  <div class="app" on.keydown={if @listener.press(event, commands) is some(id) { run(id) }}>
+    <Masthead/>
+    <main>
+      <section class="panel"><Board lens={:since(:a)}/></section>
+    </main>
+    <toasts.ToastList/>
     <tooltips.Tooltips/>
-  </main>
+  </div>
 }

@@ -16,3 +16,12 @@ pub fn cell(train: Int, day: Int) -> Text { css("#cell-{train}-{day}") }
 pub fn row(tab: BrowserTab, train: Int, days: Int) -> Text {
   tab.texts(css(".board tbody tr:nth-child({train + 1}) .code"))[..days].join(" ")
 }
+
+// Types at the board key by key, as a person would, with a space after each code.
+pub fn type_codes(tab: BrowserTab, codes: Str) {
+  for code in codes.split(' ') {
+    for letter in code.chars { tab.press("{letter}") }
+
+    tab.press("space")
+  }
+}

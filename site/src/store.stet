@@ -1,13 +1,42 @@
-// The plan, which is saved in the browser, and what follows from it.
+// The plan, which is saved in the browser, and what follows from it. Every change goes through
+// `replace_plan`, so that it can be undone.
 import locale
 import storage
 import time
+import extra/undo as undoing
 import ./rules/forecast as forecasting
+import ./rules/plan { Plan }
 import ./rules/sample { sample }
 
 var today = locale.local_date(Clock.now()) else time.date(Clock.now())
+var history = undoing.History<Plan>.new(max_steps: 200)
 
-live saved = storage.slot("plan", sample(@today.year_month()))
+// Undoing past another tab's change would erase it.
+live saved = storage.slot("plan", sample(@today.year_month()), on.outside_change: @history.clear())
 
 pub live plan = @saved.value
 pub live forecast = forecasting.forecast(@plan)
+pub live can_undo = @history.can_undo()
+pub live can_redo = @history.can_redo()
+
+pub fn replace_plan(next: Plan) {
+  if next == @plan { return }
+  @history.record(@plan)
+  @saved.set(next)
+}
+
+pub fn change(make_change: fn(edit Plan)) {
+  var next = copy @plan
+  make_change(edit next)
+  replace_plan(next)
+}
+
+pub fn undo() {
+  var earlier = copy @plan
+  if @history.undo(edit earlier) { @saved.set(earlier) }
+}
+
+pub fn redo() {
+  var later = copy @plan
+  if @history.redo(edit later) { @saved.set(later) }
+}

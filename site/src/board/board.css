@@ -54,3 +54,30 @@ thead small { display: block; color: var(--muted-foreground); font-size: 10px; f
   font-variant-numeric: tabular-nums;
   text-align: right;
 }
+
+.day[aria-selected="true"] { background: color-mix(in srgb, var(--primary) 55%, transparent) }
+
+.current::after {
+  content: "";
+  position: absolute;
+  inset: 0;
+  border: 2px solid var(--foreground);
+  border-radius: 6px;
+  pointer-events: none;
+}
+
+.board:not(:focus-within) .current::after { border-color: var(--muted-foreground) }
+
+.day input {
+  position: absolute;
+  z-index: 6;
+  inset: 0 -6px;
+  width: calc(100% + 12px);
+  height: 100%;
+  min-height: 0;
+  padding: 0;
+  background: var(--panel);
+  font-weight: 650;
+  text-align: center;
+  text-transform: uppercase;
+}

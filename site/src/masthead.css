@@ -1,0 +1,15 @@
+header {
+  display: flex;
+  flex-wrap: wrap;
+  align-items: center;
+  gap: 0 10px;
+  padding: 0 16px;
+  background: var(--bar);
+  color: var(--foreground);
+}
+
+hgroup { display: grid; gap: 0; margin-right: 24px; padding-block: 8px }
+h1 { margin: 0; font-size: 15px; line-height: 1.25 }
+hgroup p { margin: 0; color: #a9bdd4; font-size: 12px; line-height: 1.25 }
+
+.buttons { display: flex; align-items: center; gap: 2px; margin-left: auto }
