@@ -3,6 +3,7 @@ import widgets/shortcuts { Command }
 import widgets/toasts
 import widgets/tooltips
 import ./board/board { Board }
+import ./board/cursor
 import ./masthead { Masthead }
 import ./store
 
@@ -23,7 +24,11 @@ view Page() {
     }
   }
 
-  <div class="app" on.keydown={if @listener.press(event, commands) is some(id) { run(id) }}>
+  <div
+    class="app"
+    on.keydown={if @listener.press(event, commands) is some(id) { run(id) }}
+    on.paste={if not event.in_text_field { cursor.paste(event.text) }}
+  >
     <Masthead/>
     <main>
       <section class="panel"><Board lens={:since(:a)}/></section>

@@ -25,7 +25,8 @@ pub fn replace_plan(next: Plan) {
   @saved.set(next)
 }
 
-pub fn change(make_change: fn(edit Plan)) {
+// A change that fails leaves the plan as it was.
+pub fn change<E>(make_change: fn(edit Plan) fails E) fails E {
   var next = copy @plan
   make_change(edit next)
   replace_plan(next)

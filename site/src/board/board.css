@@ -81,3 +81,29 @@ thead small { display: block; color: var(--muted-foreground); font-size: 10px; f
   text-align: center;
   text-transform: uppercase;
 }
+
+/* A press on a tile counts as one on its cell. */
+.day > :global(:not(input, .handle)) { pointer-events: none }
+
+/* A finger scrolls the board, unless it starts on the current cell or on the handle. */
+.current { touch-action: none }
+
+.handle {
+  position: absolute;
+  z-index: 4;
+  right: -10px;
+  bottom: -10px;
+  width: 20px;
+  height: 20px;
+  cursor: crosshair;
+  touch-action: none;
+}
+
+.handle::after {
+  content: "";
+  position: absolute;
+  inset: 4px;
+  border: 2px solid var(--panel);
+  border-radius: 3px;
+  background: var(--foreground);
+}

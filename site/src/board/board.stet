@@ -2,8 +2,9 @@
 import locale
 import extra/data_table/cells { Cell }
 import ../rules/plan { Plan }
-import ../store
 import ./cursor
+import ./dragging
+import ./shown
 import ./duty_tile { DutyTile }
 import ./faces { Face, Lens, faces }
 import ./totals { CoverRow, DepotRow }
@@ -17,17 +18,23 @@ pub view Board(lens: Lens) {
       tabindex="0"
       aria-multiselectable="true"
       aria-activedescendant={cursor.cell.map(cursor.id_of)}
-      on.keydown={cursor.press(event)}
+      on.keydown={if dragging.is_active { dragging.press(event) } else { cursor.press(event) }}
       aria-label="Duties by train and day"
-      style.min-width="{150 + 34 * store.plan.days()}px"
+      style.min-width="{150 + 34 * shown.plan.days()}px"
     >
-      <thead><DayHeadings plan={store.plan}/></thead>
-      <tbody>
-        for index, _ in store.plan.trains key index { <TrainRow index={index} lens={lens}/> }
+      <thead><DayHeadings plan={shown.plan}/></thead>
+      <tbody
+        on.pointerdown={}
+        on.pointermove={dragging.move(event)}
+        on.pointerup={dragging.finish(event)}
+        on.pointercancel={dragging.cancel()}
+        on.dblclick={if cursor.entry is none { cursor.begin_entry() }}
+      >
+        for index, _ in shown.plan.trains key index { <TrainRow index={index} lens={lens}/> }
       </tbody>
       <tfoot>
-        <DepotRow plan={store.plan} load={store.forecast.load}/>
-        <CoverRow plan={store.plan}/>
+        <DepotRow plan={shown.plan} load={shown.forecast.load}/>
+        <CoverRow plan={shown.plan}/>
       </tfoot>
     </table>
   </div>
@@ -49,13 +56,13 @@ view DayHeadings(plan: Plan) {
 }
 
 view TrainRow(index: Size, lens: Lens) {
-  train = store.plan.trains.get(index) else return
-  track = store.forecast.tracks[index]
+  train = shown.plan.trains.get(index) else return
+  track = shown.forecast.tracks[index]
 
   <tr>
     <th scope="row" class="name">{train.name}<small>"from {train.start}"</small></th>
     <td class="eve" aria-hidden="true"></td>
-    for day, face in faces(index, store.plan, track, lens) key day {
+    for day, face in faces(index, shown.plan, track, lens) key day {
       <DayCell at={Cell { line: index, column: day }} face={face}/>
     }
     <td class="total">{track.km().with_commas()}</td>
@@ -63,7 +70,9 @@ view TrainRow(index: Size, lens: Lens) {
 }
 
 view DayCell(at: Cell, face: Face) {
-  live is_selected = cursor.block?.has(at) == true
+  live is_selected = (dragging.target else cursor.block)?.has(at) == true
+  live has_handle =
+    cursor.entry is none and cursor.block?.bottom == at.line and cursor.block?.right == at.column
 
   <td
     id={cursor.id_of(at)}
@@ -71,14 +80,12 @@ view DayCell(at: Cell, face: Face) {
     class.current={cursor.cell == at}
     aria-selected={@is_selected}
     aria-label={face.description}
-    on.pointerdown={
-      if cursor.entry?.cell == at { return }
-      cursor.leave_entry()
-      cursor.go_to(at, extend: event.shift)
-    }
-    on.dblclick={if cursor.entry is none { cursor.begin_entry() }}
+    on.pointerdown={dragging.begin_selecting(at, event)}
   >
     <DutyTile face={face}/>
+    if @has_handle {
+      <i class="handle" on.pointerdown={dragging.begin_repeating(event)}></i>
+    }
     if cursor.entry is some(entry) and entry.cell == at {
       <input
         aria-label="Duty code"

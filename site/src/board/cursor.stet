@@ -1,7 +1,8 @@
 // The board's selection, and the code that's being typed into it.
 import extra/data_table/cells { Block, Cell }
+import extra/data_table/clipboard_text
 import widgets/toasts
-import ../rules/pattern { read_code }
+import ../rules/pattern { DoesNotFit, NotACode, read_code }
 import ../rules/plan { Code, max_code_size }
 import ../store
 
@@ -36,6 +37,11 @@ pub fn go_to(target: Cell, extend: Bool = false) {
   @head = target
 }
 
+pub fn select(selected: Block) {
+  @anchor = Cell { line: selected.top, column: selected.left }
+  @head = Cell { line: selected.bottom, column: selected.right }
+}
+
 pub fn focus() { Window.focus("board") }
 
 fn step(move: cells.Move, extend: Bool = false) {
@@ -48,6 +54,35 @@ fn step(move: cells.Move, extend: Bool = false) {
 pub fn fill(code: Code?) {
   selected = copy (@block else return)
   store.change(plan => pattern.fill(edit plan, selected, code))
+}
+
+// Repeats the selection to the end of the month.
+pub fn repeat_to_end() {
+  source = copy (@block else return)
+  target = Block { ..source, right: store.plan.days() - 1 }
+  store.change(plan => pattern.repeat(edit plan, source, target))
+  select(target)
+}
+
+action copy_block() {
+  restart if running
+
+  text = clipboard_text.write(pattern.texts(store.plan, @block else return))
+  if not await Clipboard.write(text) {
+    toasts.show("This browser wouldn't copy that.", kind: :error)
+  }
+}
+
+pub fn paste(text: Str) {
+  selected = copy (@block else return)
+  if text.is_empty() { return }
+  store.change(plan => pattern.paste(edit plan, clipboard_text.read(text), selected)) catch e {
+    match e {
+      NotACode(refusal) => refuse(refusal.typed)
+      DoesNotFit(_) =>
+        toasts.show("That doesn't fit on the board from here, so nothing was pasted.", kind: :error)
+    }
+  }
 }
 
 // Starts typing with this text, or else with the code that the cell has.
@@ -97,7 +132,10 @@ fn press_on_board(key: KeyEvent) -> Bool {
     return true
   }
 
+  is_command = key.ctrl or key.meta
   match key.key {
+    "c" if is_command => copy_block()
+    "Enter" if is_command => repeat_to_end()
     "Enter" | "F2" => begin_entry()
     "Delete" | "Backspace" | "-" => clear_and_go_on(key.key == "-")
     " " => {}

@@ -72,3 +72,25 @@ test "a code that's being typed for a train that another tab removes goes nowher
   first.click(cell(0, 0))
   expect row(first, 0, 1) == "S"
 }
+
+test "the keyboard repeats a pattern to the end of the month" {
+  tab = open_with(february([train("T1", "L OUT IN")]))
+  tab.click(cell(0, 1))
+  tab.press("shift+right")
+  tab.press("ctrl+enter")
+  expect row(tab, 0, 28) == "L " + "OUT IN ".repeat(13) + "OUT"
+}
+
+test "a block is copied and pasted as a spreadsheet has it, whole or not at all" {
+  tab = open_with(february([train("T1", "L - S"), train("T2", "")]))
+  tab.click(cell(0, 0))
+  for key in ["shift+right", "shift+right", "ctrl+c"] { tab.press(key) }
+
+  expect tab.copied()?.trim() == "L\t\tS"
+  tab.paste(css("#board"), "out\tin\ns\t-\n")
+  expect row(tab, 0, 3) == "OUT IN S" and row(tab, 1, 3) == "S · ·"
+  tab.paste(css("#board"), "L\tno good")
+  tab.paste(css("#board"), "L\nL\nL")
+  expect tab.is_visible("That doesn't fit on the board from here, so nothing was pasted.")
+  expect row(tab, 0, 3) == "OUT IN S"
+}

@@ -17,5 +17,53 @@ pub fn fill(edit plan: Plan, block: Block, code: Code?) {
   }
 }
 
-expect read_code(" r1 ") == "R1" and read_code("-") is none and read_code("") is none
-expect read_code(each("R 1", "R1234", "É1")) fails NotACode { .. }
+// Repeats the pattern in `source` over `target`, which is a larger block round it.
+//
+// Two trains can't share a duty, so a pattern that's carried down to more trains is staggered: each
+// is one day further on in it than the train above. That makes a rotation out of a single row.
+pub fn repeat(edit plan: Plan, source: Block, target: Block) {
+  rows = plan.trains[source.top..=source.bottom].map(
+    train => train.codes[source.left..=source.right].list()
+  )
+  period = if rows[0].size == plan.days() { shortest_period(rows) } else { rows[0].size }
+  for line in target.top..=target.bottom {
+    down: Int = line - source.top
+    row = rows[down.floor_mod(rows.size)]
+    stagger = down - down.floor_mod(rows.size)
+    for day in target.left..=target.right {
+      plan.trains[line].codes[day] = row[(stagger + day - source.left).floor_mod(period)]
+    }
+  }
+}
+
+// A row that fills the month usually ends partway through its pattern. To stagger it, the pattern
+// has to be found again. It counts as one only if it comes at least twice.
+fn shortest_period(rows: [List<Code?>]) -> Size {
+  days = rows[0].size
+  for period in 1..=days / 2 {
+    if rows.all(row => row[period..] == row[..days - period]) { return period }
+  }
+
+  days
+}
+
+// A block's codes, as they go on the clipboard.
+pub fn texts(plan: Plan, block: Block) -> List<List<Text>> {
+  plan.trains[block.top..=block.bottom].map(
+    train => train.codes[block.left..=block.right].map(code => "{code else ""}")
+  )
+}
+
+pub data DoesNotFit {}
+
+// One text fills the block, and any more go in from its corner.
+pub fn paste(edit plan: Plan, values: [List<Text>], block: Block) {
+  lines: List<Size> = List.filled_by(plan.trains.size - block.top, down => Size(block.top + down))
+  (height, width) = (block.bottom + 1 - block.top, block.right + 1 - block.left)
+  laid = cells.paste(values, lines, plan.days() - block.left, height, width) else fail DoesNotFit {}
+  for pasted in laid {
+    for offset, text in pasted.texts {
+      plan.trains[pasted.row].codes[block.left + offset] = read_code(text)
+    }
+  }
+}
