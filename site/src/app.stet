@@ -2,6 +2,7 @@
 import widgets/shortcuts { Command }
 import widgets/toasts
 import widgets/tooltips
+import ./advice/panel { AdvicePanel }
 import ./board/board { Board }
 import ./board/cursor
 import ./masthead { Masthead }
@@ -32,6 +33,7 @@ view Page() {
     <Masthead/>
     <main>
       <section class="panel"><Board lens={:since(:a)}/></section>
+      <AdvicePanel/>
     </main>
     <toasts.ToastList/>
     <tooltips.Tooltips/>

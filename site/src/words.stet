@@ -1,8 +1,8 @@
 // How the page puts dates, distances and problems into words.
 import locale
 import ./rules/plan { Plan }
-import ./rules/problems { Fault, Gaps }
-import ./rules/forecast { Track }
+import ./rules/problems { Fault, Gaps, Problem }
+import ./rules/forecast { Forecast, Track }
 import ./rules/wear { Crossing, Level }
 
 pub fn km(distance: Int) -> Text { "{distance.with_commas()} km" }
@@ -50,4 +50,21 @@ pub fn cover(gaps: Gaps, number: Size, plan: Plan) -> Text {
 
   if parts.is_empty() { parts.push("every duty is run once") }
   "On {day(plan, number)}, {parts.join(", and ")}."
+}
+
+pub fn problem(what: Problem, plan: Plan, forecast: Forecast) -> Text {
+  match what {
+    :train(index, number, it) => fault(it, index, number, plan, forecast.tracks[index])
+    :cover(number, gaps) => cover(gaps, number, plan)
+    :overfull(night) => {
+      roads = plan.roads.with_noun("road", "roads")
+      "{forecast.load[night]} trains need the depot's {roads} the night before {day(plan, night)}."
+    }
+  }
+}
+
+// How a change alters the month's wasted distance.
+pub fn waste(extra_km: Int) -> Text {
+  if extra_km == 0 { return "Wastes no more this month" }
+  "Wastes {km(extra_km.abs())} {if extra_km > 0 { "more" } else { "less" }} this month"
 }

@@ -107,3 +107,14 @@ thead small { display: block; color: var(--muted-foreground); font-size: 10px; f
   border-radius: 3px;
   background: var(--foreground);
 }
+
+.changed { outline: 2px dashed var(--primary-text); outline-offset: -2px; border-radius: 6px }
+
+/* A line runs down the night that's being relieved. */
+.crowded::before {
+  content: "";
+  position: absolute;
+  z-index: 1;
+  inset: 0 auto 0 -1px;
+  border-left: 2px solid var(--trouble);
+}

@@ -2,6 +2,7 @@
 import locale
 import extra/data_table/cells { Cell }
 import ../rules/plan { Plan }
+import ../advice/advisor
 import ./cursor
 import ./dragging
 import ./shown
@@ -17,6 +18,7 @@ pub view Board(lens: Lens) {
       role="grid"
       tabindex="0"
       aria-multiselectable="true"
+      on.focus={advisor.end_preview()}
       aria-activedescendant={cursor.cell.map(cursor.id_of)}
       on.keydown={if dragging.is_active { dragging.press(event) } else { cursor.press(event) }}
       aria-label="Duties by train and day"
@@ -77,6 +79,8 @@ view DayCell(at: Cell, face: Face) {
   <td
     id={cursor.id_of(at)}
     class="day"
+    class.changed={shown.is_changed(at)}
+    class.crowded={advisor.trouble == :overfull(at.column)}
     class.current={cursor.cell == at}
     aria-selected={@is_selected}
     aria-label={face.description}

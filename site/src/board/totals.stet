@@ -1,6 +1,7 @@
 // The board's last two rows.
 import ../rules/plan { Plan }
 import ../rules/problems { Gaps, gaps }
+import ../advice/problem_list
 import ../words
 
 // Each bar stands between two days, as its night does.
@@ -13,10 +14,18 @@ pub view DepotRow(plan: Plan, load: [Int]) {
     for night, count in load key night {
       <td aria-label="Night before {words.day(plan, night)}: {count.with_noun("inspection", "inspections")}">
         <i class="capacity" style.bottom="{plan.roads * 100 / tallest}%"></i>
-        if count > 0 {
-          <span class="bar" class.over={count > plan.roads} style.height="{count * 100 / tallest}%">
+        if count > plan.roads {
+          <button
+            class="plain bar over"
+            style.height="{count * 100 / tallest}%"
+            tabindex="-1"
+            aria-label="Relieve the night before {words.day(plan, night)}"
+            on.click={problem_list.show(:overfull(night))}
+          >
             "{count}"
-          </span>
+          </button>
+        } else if count > 0 {
+          <span class="bar" style.height="{count * 100 / tallest}%">"{count}"</span>
         }
       </td>
     }

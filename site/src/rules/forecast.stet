@@ -1,7 +1,7 @@
 // What follows from a plan: each train's nights and inspections, and how full the depot is.
 import ./plan { Place, Plan, Train, duty_of, stands_at }
 import ./schedule { Day, Leg, schedule }
-import ./wear { Level, Limits, Usage }
+import ./wear { Level, Limits, Usage, resets }
 
 // One train's month. `nights` has one more item than `days`, for the night after the last.
 pub data Track { nights: List<Place>, days: List<Day> }
@@ -68,6 +68,8 @@ pub fn Forecast.inspections(self, level: Level) -> Int {
   @tracks.sum(it => Int(it.days.count(day => day.inspection == level)))
 }
 
+pub fn Forecast.overfull_nights(self, roads: Int) -> Int { @load.count(load => load > roads) }
+
 pub type Cause = distance | days
 
 // The first day that a train couldn't finish without an inspection. It may lie beyond the month.
@@ -108,8 +110,20 @@ fn Track.day_that_passes(self, km: Int, from: Size) -> Int? {
 // The next inspection after the morning of `day` that includes this level, by its night.
 pub fn Track.next_inspection(self, level: Level, day: Size) -> Size? {
   for night in day + 1..@days.size {
-    if @days[night].inspection is some(done) and done.includes(level) { return night }
+    if resets(@days[night].inspection, level) { return night }
   }
 
   none
+}
+
+// The night nearest to `night` on which this level is done here, but isn't in `other`.
+pub fn Track.nearest_new_inspection(self, level: Level, night: Size, other: Track) -> Size? {
+  var nights = List<Size>()
+  for n, day in @days {
+    if resets(day.inspection, level) and not resets(other.days[n].inspection, level) {
+      nights.push(n)
+    }
+  }
+
+  nights.min_by(n => (Int(n) - night).abs())
 }

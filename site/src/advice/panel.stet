@@ -1,0 +1,67 @@
+// The problems on one side, and what can be done about the chosen one on the other.
+import icons { Icon }
+import ../rules/problems { Problem }
+import ../store
+import ./advisor
+import ./problem_list { ProblemList }
+import ./suggestion_card { SuggestionCard }
+
+pub view AdvicePanel() {
+  <section class="panel advice" aria-label="Problems and suggestions" tabindex="-1">
+    if advisor.current is some(problem) {
+      <div>
+        <header><h2>{advisor.problems.size.with_noun("problem", "problems")}</h2></header>
+        <ProblemList/>
+      </div>
+      <div><Suggestions problem={problem}/></div>
+    } else {
+      <div class="all-clear">
+        <Icon name={icons.circle_check_big}/>
+        <h2>"No problems"</h2>
+        <p>
+          "Every duty is covered once, every train is within its limits, and the depot has room each night."
+        </p>
+      </div>
+    }
+  </section>
+}
+
+view Suggestions(problem: Problem) {
+  <header>
+    <h2>"Suggestions"</h2>
+    if advisor.has_troubles {
+      <button
+        class="small primary"
+        aria-busy={advisor.apply_all.running}
+        on.click={advisor.apply_all()}
+      >
+        <Icon name={icons.wand_sparkles}/>
+        "Apply the best for each"
+      </button>
+    }
+  </header>
+  if advisor.suggestions.is_empty() {
+    <p class="hint">{hint(problem)}</p>
+  } else {
+    <ul>
+      for rank, suggestion in advisor.suggestions key rank {
+        <SuggestionCard suggestion={suggestion}/>
+      }
+    </ul>
+  }
+}
+
+fn hint(problem: Problem) -> Text {
+  match problem {
+    :overfull(_) => "No single swap or early inspection in the week before relieves this night. Try mending other nights first, or give the depot another road under Limits."
+    :train(_, _, :overrun(_, _)) => "No single swap keeps this train within its limit. Give it a duty that brings it back to {store.plan.depot} sooner."
+    :train(_, 0, :misplaced) =>
+      "Give it a duty that starts where it stands, or change where it begins the month under Fleet."
+    :train(_, _, :misplaced) =>
+      "Give it a duty that starts where it stands, or change the duty before this one."
+    :train(_, _, :unknown_code) =>
+      "Correct the code, or add it under Duties. Until then the train counts as spare."
+    :train(_, _, :booked_away) => "A train can only be inspected at {store.plan.depot}. Cancel the booking, or bring the train back for that night."
+    :cover(_, _) => "Each duty needs exactly one train every day. Type a pattern for one train, select it, and drag its handle across the days and down the trains."
+  }
+}

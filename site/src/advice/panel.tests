@@ -1,0 +1,82 @@
+import test_tabs { BrowserTab, css, open_tab, wait }
+import ../pages { cell, open_with, row }
+import ../rules/fixtures { february, train }
+import ../rules/plan { Plan }
+import ../rules/wear { Limits, Usage }
+
+with test_tabs
+
+// Both trains fall due on the night before Tuesday, with 500 km and 300 km unused.
+fn crowded() -> Plan {
+  far = Usage { km: 90_000, days: 99 }
+  Plan {
+    ..february([train("T1", "L L", km: 2500), train("T2", "S S", km: 4200)]),
+    limits: Limits { a: Usage { km: 5000, days: 99 }, b: far, c: far },
+  }
+}
+
+test "an overfull night gets a swap and an early inspection, each with its waste" {
+  tab = open_with(crowded())
+  expect tab.texts(css(".problem"))[..2] == [
+    "2 trains need the depot's 1 road the night before Tue 2.",
+    "On Mon 1, no train runs OUT, IN, FAR.",
+  ]
+  expect tab.texts(css(".suggestion h3")) == ["Swap T1 and T2", "Inspect T2 1 night early"]
+  expect tab.texts(css(".suggestion p")) == [
+    "They meet at Hub, and trade duties on Tue 2. T1's A isn't needed that night.",
+    "T2's A moves to the night before Mon 1, with 800 km unused in place of 300 km.",
+  ]
+  expect tab.texts(css(".figures b"))
+    == ["Wastes 500 km less this month", "Wastes 500 km more this month"]
+  expect tab.texts(css(".figures small")) == ["Overfull nights: 1 → 0", "Overfull nights: 1 → 0"]
+}
+
+test "a preview changes the board but not the plan, and ends when the board is used" {
+  tab = open_with(crowded())
+  tab.click("Preview: Swap T1 and T2")
+  expect row(tab, 0, 2) == "L S" and tab.texts(css(".bar")) == ["1"]
+  expect tab.count(css(".changed")) == 2 and tab.is_disabled("Undo")
+  tab.click(cell(1, 5))
+  expect row(tab, 0, 2) == "L L" and tab.count(css(".changed")) == 0
+}
+
+test "a swap is applied as it was previewed, and Undo brings back the plan and not the preview" {
+  tab = open_with(crowded())
+  tab.click("Preview: Swap T1 and T2")
+  tab.click("Apply: Swap T1 and T2")
+  expect row(tab, 0, 2) == "L S" and row(tab, 1, 2) == "S L" and tab.count(css(".bar.over")) == 0
+  tab.click("Undo")
+  expect row(tab, 0, 2) == "L L" and tab.count(css(".bar.over")) == 1
+}
+
+test "an early inspection becomes a booking" {
+  tab = open_with(crowded())
+  tab.click("Apply: Inspect T2 1 night early")
+  expect tab.texts(css("#cell-1-0 .by-hand")) == ["A"] and tab.texts(css(".bar")) == ["1", "1"]
+}
+
+test "a red bar chooses its night, and a problem with no remedy gets a hint" {
+  tab = open_with(crowded())
+  tab.click("On Mon 1, no train runs OUT, IN, FAR.")
+  expect tab.has_text(css(".hint"), "Each duty needs exactly one train")
+  tab.click("Relieve the night before Tue 2")
+  expect tab.count(css(".suggestion")) == 2 and tab.count(css("#cell-0-1.current.crowded")) == 1
+}
+
+test "a double click applies only one suggestion" {
+  tab = open_tab("/")
+  tab.double_click(css(".suggestion:first-child .choices button:last-child"))
+  tab.click("Undo")
+  expect tab.is_disabled("Undo") and tab.is_visible("5 problems")
+}
+
+test "the example's problems are all mended in one step" {
+  tab = open_tab("/")
+  tab.click("Apply the best for each")
+  wait(1s)
+  expect tab.is_visible("No problems")
+    and tab.count(css(".bar.over, .tile.fault, .mark.short")) == 0
+  expect tab.is_visible("Made 4 changes. Wastes 790 km less this month.")
+  tab.click("Undo")
+  expect tab.is_visible("5 problems")
+}
