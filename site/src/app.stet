@@ -5,6 +5,7 @@ import widgets/tooltips
 import ./advice/panel { AdvicePanel }
 import ./board/board { Board }
 import ./board/cursor
+import ./detail/train_detail { TrainDetail }
 import ./masthead { Masthead }
 import ./store
 
@@ -34,6 +35,7 @@ view Page() {
     <main>
       <section class="panel"><Board lens={:since(:a)}/></section>
       <AdvicePanel/>
+      <TrainDetail/>
     </main>
     <toasts.ToastList/>
     <tooltips.Tooltips/>

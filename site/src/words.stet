@@ -1,8 +1,8 @@
 // How the page puts dates, distances and problems into words.
 import locale
-import ./rules/plan { Plan }
+import ./rules/plan { Duty, Plan, duty_of }
 import ./rules/problems { Fault, Gaps, Problem }
-import ./rules/forecast { Forecast, Track }
+import ./rules/forecast { Due, Forecast, Track }
 import ./rules/wear { Crossing, Level }
 
 pub fn km(distance: Int) -> Text { "{distance.with_commas()} km" }
@@ -67,4 +67,21 @@ pub fn problem(what: Problem, plan: Plan, forecast: Forecast) -> Text {
 pub fn waste(extra_km: Int) -> Text {
   if extra_km == 0 { return "Wastes no more this month" }
   "Wastes {km(extra_km.abs())} {if extra_km > 0 { "more" } else { "less" }} this month"
+}
+
+// What the train at `index` does on a day.
+pub fn work(index: Size, number: Size, plan: Plan, track: Track) -> Text {
+  code = plan.trains[index].codes[number]
+  match duty_of(code, plan.duties) {
+    some(it) => duty(code else "", it)
+    none => "{code else "spare"} at {track.nights[number]}"
+  }
+}
+
+pub fn duty(code: Str, it: Duty) -> Text { "{code}, {it.from} to {it.to}, {km(it.km)}" }
+
+// A distance that's reached after the month is only an estimate.
+pub fn due(when: Due, plan: Plan) -> Text {
+  is_estimate = when.cause is :distance and when.day >= plan.days()
+  "{if is_estimate { "about " } else { "" }}{day(plan, when.day)} by {when.cause.name}"
 }

@@ -87,14 +87,8 @@ fn overrun_from_percent(found: [Fault], km: Int) -> Int? {
 }
 
 fn describe(index: Size, day: Size, found: [Fault], plan: Plan, track: Track) -> Text {
-  train = plan.trains[index]
-  code = train.codes[day]
-  work = match duty_of(code, plan.duties) {
-    some(duty) => "{code else ""}, {duty.from} to {duty.to}, {words.km(duty.km)}"
-    none => "{code else "spare"} at {track.nights[day]}"
-  }
-
-  var text = "{train.name}, {words.day(plan, day)}: {work}."
+  work = words.work(index, day, plan, track)
+  var text = "{plan.trains[index].name}, {words.day(plan, day)}: {work}."
   if track.days[day].inspection is some(level) { text.add(" {level.title} the night before.") }
   for fault in found { text.add(" {words.fault(fault, index, day, plan, track)}") }
 
