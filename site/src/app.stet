@@ -7,6 +7,7 @@ import ./board/board { Board }
 import ./board/cursor
 import ./detail/train_detail { TrainDetail }
 import ./masthead { Masthead }
+import ./roster { Roster }
 import ./store
 
 type Shortcut = undo | redo
@@ -32,11 +33,7 @@ view Page() {
     on.paste={if not event.in_text_field { cursor.paste(event.text) }}
   >
     <Masthead/>
-    <main>
-      <section class="panel"><Board lens={:since(:a)}/></section>
-      <AdvicePanel/>
-      <TrainDetail/>
-    </main>
+    <main><Roster/></main>
     <toasts.ToastList/>
     <tooltips.Tooltips/>
   </div>

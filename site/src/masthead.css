@@ -12,4 +12,8 @@ hgroup { display: grid; gap: 0; margin-right: 24px; padding-block: 8px }
 h1 { margin: 0; font-size: 15px; line-height: 1.25 }
 hgroup p { margin: 0; color: #a9bdd4; font-size: 12px; line-height: 1.25 }
 
-.buttons { display: flex; align-items: center; gap: 2px; margin-left: auto }
+.buttons { display: flex; align-items: center; gap: 2px }
+
+dl { display: flex; gap: 22px; margin: 0 14px 0 auto }
+dt { color: #a9bdd4; font-size: 11px; font-weight: 400; line-height: 1.25 }
+dd { margin: 0; font-size: 14px; font-weight: 650; font-variant-numeric: tabular-nums; line-height: 1.25 }

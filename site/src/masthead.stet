@@ -1,5 +1,6 @@
 // The bar along the top of the page.
 import icons { Icon }
+import ./board/shown
 import ./store
 import ./words
 
@@ -11,6 +12,7 @@ pub view Masthead(children: view()) {
       <p>"{words.month(store.plan)} · {store.plan.depot} depot"</p>
     </hgroup>
     children()
+    <Totals/>
     <div class="buttons">
       <button
         class="ghost icon"
@@ -32,4 +34,15 @@ pub view Masthead(children: view()) {
       </button>
     </div>
   </header>
+}
+
+view Totals() {
+  <dl>
+    <div><dt>"Planned"</dt><dd>{words.km(shown.forecast.km())}</dd></div>
+    <div><dt>"Inspections"</dt><dd>"{shown.forecast.load.sum()}"</dd></div>
+    <div data-tip="The distance that each inspection leaves unused under its limit, added up">
+      <dt>"Wasted"</dt>
+      <dd>{words.km(shown.forecast.wasted_km(shown.plan.limits))}</dd>
+    </div>
+  </dl>
 }

@@ -28,7 +28,12 @@ test "an overfull night gets a swap and an early inspection, each with its waste
   ]
   expect tab.texts(css(".figures b"))
     == ["Wastes 500 km less this month", "Wastes 500 km more this month"]
-  expect tab.texts(css(".figures small")) == ["Overfull nights: 1 → 0", "Overfull nights: 1 → 0"]
+  expect tab.texts(css(".figures small")) == [
+    "Trains that night: 2 → 1",
+    "Overfull nights: 1 → 0",
+    "Trains that night: 2 → 1",
+    "Overfull nights: 1 → 0",
+  ]
 }
 
 test "a preview changes the board but not the plan, and ends when the board is used" {

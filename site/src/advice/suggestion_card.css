@@ -16,7 +16,7 @@
 h3 { margin: 0; font-size: 13px; line-height: 1.35 }
 p { margin: 0; color: var(--muted-foreground); font-size: 12px; line-height: 1.35 }
 
-.figures { display: grid; width: 118px; font-size: 12px; line-height: 1.3 }
+.figures { display: grid; width: 126px; font-size: 12px; line-height: 1.3 }
 .figures b { color: var(--good) }
 .figures .costs { color: var(--level-b) }
 .figures small { font-size: 11px }

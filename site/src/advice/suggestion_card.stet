@@ -25,6 +25,11 @@ pub view SuggestionCard(suggestion: Suggestion) {
     </div>
     <div class="figures">
       <b class.costs={extra_km > 0}>{words.waste(extra_km)}</b>
+      if advisor.trouble is some(:overfull(night)) {
+        <small>
+          "Trains that night: {store.forecast.load[night]} → {suggestion.forecast.load[night]}"
+        </small>
+      }
       <small>"Overfull nights: {nights_before} → {nights_after}"</small>
     </div>
     <div class="choices">
@@ -66,6 +71,10 @@ fn detail(suggestion: Suggestion, plan: Plan, before: Forecast) -> Text {
     sentences.push(
       "They meet at {before.tracks[swap.first].nights[swap.from]}, and trade duties {days}."
     )
+  }
+
+  if advisor.trouble is some(:overrun(train, day)) {
+    sentences.push("{plan.trains[train].name} is then within its limits on {words.day(plan, day)}.")
   }
 
   if advisor.trouble is some(:overfull(night)) {

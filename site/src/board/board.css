@@ -118,3 +118,5 @@ thead small { display: block; color: var(--muted-foreground); font-size: 10px; f
   inset: 0 auto 0 -1px;
   border-left: 2px solid var(--trouble);
 }
+
+.untouched .day { opacity: 0.4 }

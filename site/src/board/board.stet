@@ -61,7 +61,7 @@ view TrainRow(index: Size, lens: Lens) {
   train = shown.plan.trains.get(index) else return
   track = shown.forecast.tracks[index]
 
-  <tr>
+  <tr class.untouched={advisor.preview is some(tried) and not tried.remedy.trains().has(index)}>
     <th scope="row" class="name">{train.name}<small>"from {train.start}"</small></th>
     <td class="eve" aria-hidden="true"></td>
     for day, face in faces(index, shown.plan, track, lens) key day {

@@ -51,6 +51,11 @@ fn step(move: cells.Move, extend: Bool = false) {
   Window.scroll_into_view(id_of(target))
 }
 
+// This lets a pattern be entered by pressing one duty's button after another.
+pub fn step_past_single_cell() {
+  if @anchor == @head { step(:forward) }
+}
+
 pub fn fill(code: Code?) {
   selected = copy (@block else return)
   store.change(plan => pattern.fill(edit plan, selected, code))

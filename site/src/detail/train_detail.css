@@ -15,10 +15,10 @@ p { margin: 0; color: var(--muted-foreground); font-size: 12px; line-height: 1.3
   background: var(--page);
 }
 
-.night p { flex: 1 1 170px }
+.night p { flex: 1 1 150px }
 
-ul { display: grid; gap: 14px; margin: 6px 0 0; padding: 0; list-style: none }
-li { display: grid; grid-template-columns: auto minmax(0, 215px) minmax(70px, 1fr); align-items: center; gap: 8px; margin: 0 }
+ul { display: grid; gap: 8px; margin: 0; padding: 0; list-style: none }
+li { display: grid; grid-template-columns: auto minmax(0, 215px) minmax(70px, 1fr); align-items: center; gap: 8px; min-height: 49px; margin: 0 }
 
 .used { font-variant-numeric: tabular-nums }
 .used b { color: var(--foreground) }

@@ -81,19 +81,15 @@ view LevelRow(level: Level, day: Size, plan: Plan, track: Track) {
         </span>
       </p>
       <p class="falls-due">{due_text(level, day, plan, track)}</p>
+      if track.next_inspection(level, day) is some(night) {
+        <p class="planned">"Planned the night before {words.day(plan, night)}"</p>
+      }
     </div>
     <Sawtooth level={level} days={track.days} limit_km={limit.km} marked={day}/>
   </li>
 }
 
 fn due_text(level: Level, day: Size, plan: Plan, track: Track) -> Text {
-  is_overdue = not track.days[day].morning.at(level).is_within(plan.limits.at(level))
-  due = if is_overdue {
-    "Overdue"
-  } else {
-    "Due {words.due(track.falls_due(level, day, plan.limits), plan)}"
-  }
-
-  night = track.next_inspection(level, day) else return due
-  "{due}, done before {words.day(plan, night)}"
+  if not track.days[day].morning.at(level).is_within(plan.limits.at(level)) { return "Overdue" }
+  "Due {words.due(track.falls_due(level, day, plan.limits), plan)}"
 }

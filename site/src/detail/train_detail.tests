@@ -13,11 +13,9 @@ test "the selected day's counters, due dates and chart are those of its train" {
     "4,500 of 20,000 km, 2 of 40 days",
     "4,500 of 60,000 km, 2 of 120 days",
   ]
-  expect tab.texts(css(".falls-due")) == [
-    "Due Wed 3 by distance, done before Wed 3",
-    "Due Mar 13, 2027 by days",
-    "Due Jun 1, 2027 by days",
-  ]
+  expect tab.texts(css(".falls-due"))
+    == ["Due Wed 3 by distance", "Due Mar 13, 2027 by days", "Due Jun 1, 2027 by days"]
+  expect tab.texts(css(".planned")) == ["Planned the night before Wed 3"]
   line = tab.attribute(css("li[data-level=a] polyline"), "points") else ""
   expect line.starts_with("0,90 10,50 10,50 20,10 20,100 30,80 30,80 40,60 ")
   tab.press("right")

@@ -64,10 +64,6 @@ pub fn Forecast.km(self) -> Int { @tracks.sum(it => it.km()) }
 
 pub fn Forecast.wasted_km(self, limits: Limits) -> Int { @tracks.sum(it => it.wasted_km(limits)) }
 
-pub fn Forecast.inspections(self, level: Level) -> Int {
-  @tracks.sum(it => Int(it.days.count(day => day.inspection == level)))
-}
-
 pub fn Forecast.overfull_nights(self, roads: Int) -> Int { @load.count(load => load > roads) }
 
 pub type Cause = distance | days

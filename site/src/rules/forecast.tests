@@ -8,7 +8,8 @@ test "the depot's load, the distance and the waste are added up over the fleet" 
   expect result.load[..3] == [0, 2, 0]
   expect result.load[11] == 2 and result.load[21] == 2
   expect result.km() == 9000
-  expect result.inspections(:a) == 6 and result.inspections(:b) == 0
+  expect result.tracks.flat_map(it => it.days.filter_map(day => day.inspection))
+    == List.filled(6, Level.a)
   expect result.wasted_km(limits) == (500 + 1000 + 5000) + (300 + 2500 + 5000)
 }
 

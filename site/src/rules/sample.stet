@@ -14,7 +14,7 @@ pub fn sample(month: YearMonth) -> Plan {
     codes = List.filled_by(days_in(month), day => rotation[(index + day) % rotation.size])
     start: Place = if codes[0] is some(code) { duties[code].from } else { "Milan" }
     bookings = List<Level?>.filled(codes.size, none)
-    trains.push(Train { name: "HS {(index + 1).zero_pad(2)}", start, wear, codes, bookings })
+    trains.push(Train { name: "HS{(index + 1).zero_pad(2)}", start, wear, codes, bookings })
   }
 
   limits = Limits {
