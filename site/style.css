@@ -79,3 +79,13 @@ body { background: var(--page) }
   border-radius: 12px;
   background: var(--panel);
 }
+
+/* The screens other than the roster. */
+.screen { display: grid; grid-template-columns: minmax(0, 1fr); gap: 14px; max-width: 1120px; margin-inline: auto; padding: 20px }
+.screen > header { display: flex; flex-wrap: wrap; align-items: start; justify-content: space-between; gap: 10px 24px }
+.screen hgroup { flex: 1 1 20rem }
+.screen > header h2 { margin: 0; font-size: 19px }
+.screen > header p { margin: 2px 0 0; color: var(--muted-foreground) }
+
+.pair { display: grid; grid-template-columns: repeat(2, minmax(0, 1fr)); gap: 12px }
+.code-chip { padding: 4px 8px; border-radius: 5px; background: var(--tint); color: var(--ink) }

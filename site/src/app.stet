@@ -1,5 +1,6 @@
 // A month of duties for a high-speed fleet, with the inspections that follow from it.
 import widgets/shortcuts { Command }
+import widgets/tabs
 import widgets/toasts
 import widgets/tooltips
 import ./advice/panel { AdvicePanel }
@@ -8,6 +9,8 @@ import ./board/cursor
 import ./detail/train_detail { TrainDetail }
 import ./masthead { Masthead }
 import ./roster { Roster }
+import ./screens
+import ./setup/duties { Duties }
 import ./store
 
 type Shortcut = undo | redo
@@ -30,10 +33,17 @@ view Page() {
   <div
     class="app"
     on.keydown={if @listener.press(event, commands) is some(id) { run(id) }}
-    on.paste={if not event.in_text_field { cursor.paste(event.text) }}
+    on.paste={if screens.screen is :roster and not event.in_text_field { cursor.paste(event.text) }}
   >
     <Masthead/>
-    <main><Roster/></main>
+    <main>
+      <tabs.Panel id="screens">
+        match screens.screen {
+          :roster => <Roster/>
+          :duties => <Duties/>
+        }
+      </tabs.Panel>
+    </main>
     <toasts.ToastList/>
     <tooltips.Tooltips/>
   </div>

@@ -1,17 +1,31 @@
 // The bar along the top of the page.
 import icons { Icon }
+import widgets/tabs
+import ./advice/advisor
 import ./board/shown
+import ./screens { Screen }
 import ./store
 import ./words
 
-pub view Masthead(children: view()) {
+pub view Masthead() {
   <header class="dark">
     <img src="/icon.svg" alt="" width="34" height="34"/>
     <hgroup>
       <h1>"Train Mileage and Inspections"</h1>
       <p>"{words.month(store.plan)} · {store.plan.depot} depot"</p>
     </hgroup>
-    children()
+    <tabs.Tabs
+      id="screens"
+      aria-label="Screens"
+      items={Screen.all}
+      selected={screens.screen}
+      on.select={
+        advisor.end_preview()
+        screens.show(value)
+      }
+    >
+      view label(screen) { {screen.title} }
+    </tabs.Tabs>
     <Totals/>
     <div class="buttons">
       <button

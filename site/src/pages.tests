@@ -10,6 +10,13 @@ pub fn open_with(plan: Plan) -> BrowserTab {
   tab
 }
 
+// A table's rows, with a bar between the cells that have text.
+pub fn table_rows(tab: BrowserTab) -> List<Text> {
+  columns = tab.count(css("thead th"))
+  cells = tab.texts(css("tbody tr:not([aria-hidden]) > :is(td, th)"))
+  cells.chunks(columns).map(texts => texts.filter(text => not text.is_empty()).join(" | "))
+}
+
 pub fn cell(train: Int, day: Int) -> Text { css("#cell-{train}-{day}") }
 
 // The codes that a train's first days show, with a dot for a spare day.

@@ -1,0 +1,10 @@
+// Which of the page's screens is showing.
+
+pub table Screen | title: Str {
+  roster         | "Roster"
+  duties         | "Duties"
+}
+
+pub var screen = Screen.roster
+
+pub fn show(next: Screen) { @screen = next }
