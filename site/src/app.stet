@@ -11,6 +11,8 @@ import ./masthead { Masthead }
 import ./roster { Roster }
 import ./screens
 import ./setup/duties { Duties }
+import ./setup/fleet { Fleet }
+import ./setup/limits { LimitsScreen }
 import ./store
 
 type Shortcut = undo | redo
@@ -40,7 +42,9 @@ view Page() {
       <tabs.Panel id="screens">
         match screens.screen {
           :roster => <Roster/>
+          :fleet => <Fleet/>
           :duties => <Duties/>
+          :limits => <LimitsScreen/>
         }
       </tabs.Panel>
     </main>

@@ -2,7 +2,9 @@
 
 pub table Screen | title: Str {
   roster         | "Roster"
+  fleet          | "Fleet"
   duties         | "Duties"
+  limits         | "Limits"
 }
 
 pub var screen = Screen.roster

@@ -7,7 +7,7 @@ import ../board/faces { tint }
 import ../rules/plan { Code, Duty, DutyKm, max_code_size, max_duty_km }
 import ../rules/setup { read_place }
 import ../store
-import ./parts { FormDialog, PlaceField, RowButtons, explain }
+import ./parts { FormDialog, Mistake, PlaceField, RowButtons, explain }
 
 data DutyRow { code: Code, from: Text, to: Text, km: Int, days_covered: Int }
 DutyRow is fields.Fields
@@ -82,30 +82,28 @@ view DutyForm(form: Form, on.close) {
   var km: Int? = if form is :changing(_, duty) { some(Int(duty.km)) } else { none }
   var problem: Text? = none
 
-  // Returns what's wrong, if it can't be saved.
-  fn save() -> Text? {
-    valid_code = Code.of(@code.trim().upper_ascii())
-      else return "A code has 1 to {max_code_size} letters and digits."
-    start = read_place(@from, store.plan.places()) else return "Say where the duty starts."
-    end = read_place(@to, store.plan.places() + [start]) else return "Say where the duty ends."
+  fn save() {
+    new_code = Code.of(@code.trim().upper_ascii())
+      else fail Mistake { text: "A code has 1 to {max_code_size} letters and digits." }
+    start = read_place(@from, store.plan.places())
+      else fail Mistake { text: "Say where the duty starts." }
+    end = read_place(@to, store.plan.places() + [start])
+      else fail Mistake { text: "Say where the duty ends." }
     distance = DutyKm.of(@km else -1)
-      else return "The distance has to be from 0 to {max_duty_km.with_commas()} km."
+      else fail Mistake { text: "The distance has to be from 0 to {max_duty_km.with_commas()} km." }
     (old_code, duty) = (copy @was, Duty { from: start, to: end, km: distance })
-    store.change(plan => setup.put_duty(edit plan, old_code, valid_code, duty)) catch refusal {
-      return explain(refusal)
+    store.change(plan => setup.put_duty(edit plan, old_code, new_code, duty)) catch refusal {
+      fail Mistake { text: explain(refusal) }
     }
 
-    none
+    on.close()
   }
 
   <FormDialog
     title={if @was is some(name) { "Duty {name}" } else { "New duty" }}
     problem={@problem}
     on.close={on.close()}
-    on.save={
-      @problem = save()
-      if @problem is none { on.close() }
-    }
+    on.save={save() catch mistake { @problem = mistake.text }}
   >
     <div class="pair">
       <label>"Code" <input autocapitalize="characters" value={edit @code}/></label>

@@ -6,6 +6,9 @@ import widgets/dialog { AlertDialog }
 import ../rules/setup { Refusal }
 import ../store
 
+// What's wrong with a form, in words for the person who's filling it in.
+pub data Mistake { text: Text }
+
 // A stray click outside doesn't close it, since that would lose what has been typed.
 pub view FormDialog(title: Str, problem: Text?, children: view(), on.save, on.close) {
   <AlertDialog aria-label={title} role="dialog" on.close={on.close()}>

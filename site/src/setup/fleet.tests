@@ -1,0 +1,55 @@
+import test_tabs { BrowserTab, css }
+import ../pages { open_with, row, table_rows }
+import ../rules/fixtures { february, train }
+
+with test_tabs
+
+fn open_fleet() -> BrowserTab {
+  tab = open_with(february([train("T1", "S ".repeat(28), km: 4000), train("T2", "L")]))
+  tab.click("Fleet")
+  tab
+}
+
+test "the fleet shows when every level falls due, and why" {
+  // T1 runs 500 km a day: 1,000 km are left of A, 16,000 of B and 56,000 of C.
+  expect table_rows(open_fleet()) == [
+    "T1 | Hub | Wed 3 by distance | about Mar 5, 2027 by distance | about May 24, 2027 by distance | 14,000 | 0",
+    "T2 | Hub | Thu 11 by days | Mar 13, 2027 by days | Jun 1, 2027 by days | 2,000 | 8,000",
+  ]
+}
+
+test "a new train needs a name of its own, and readings that are nested" {
+  tab = open_fleet()
+  tab.click("Add a train")
+  tab.click("Save")
+  expect tab.is_visible("Give the train a name.")
+  tab.type("Name", "t1")
+  tab.click("Save")
+  expect tab.is_visible("Another train has that name.")
+  tab.type("Name", "T3")
+  tab.type("A days", "4")
+  tab.click("Save")
+  expect tab.is_visible("B includes A, so neither of its figures can be less than A's.")
+  tab.type("B days", "38")
+  tab.type("C days", "")
+  tab.click("Save")
+  expect tab.is_visible("For C's days, give a whole number from 0 to 99,999.")
+  tab.type("C days", "100")
+  tab.click("Save")
+  expect table_rows(tab)[2]
+    .starts_with("T3 | Hub | Sun 7 by days | Wed 3 by days | Sun 21 by days | 0")
+}
+
+test "a train that's changed keeps its duties, and one that's removed can be brought back" {
+  tab = open_fleet()
+  tab.click("Edit T2")
+  tab.type("Begins the month at", "Bay")
+  tab.type("Name", "T9")
+  tab.click("Save")
+  tab.click("Remove T1")
+  tab.click("Roster")
+  expect row(tab, 0, 2) == "L ·"
+  expect tab.is_visible("T9 stands at Bay on Mon 1, but L starts from Hub.")
+  tab.click("Undo")
+  expect tab.count(css(".board tbody tr")) == 2
+}

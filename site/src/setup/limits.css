@@ -1,0 +1,1 @@
+.limits { max-width: 600px }
