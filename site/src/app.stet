@@ -7,6 +7,7 @@ import ./advice/panel { AdvicePanel }
 import ./board/board { Board }
 import ./board/cursor
 import ./detail/train_detail { TrainDetail }
+import ./inspections { Inspections }
 import ./masthead { Masthead }
 import ./roster { Roster }
 import ./screens
@@ -42,6 +43,7 @@ view Page() {
       <tabs.Panel id="screens">
         match screens.screen {
           :roster => <Roster/>
+          :inspections => <Inspections/>
           :fleet => <Fleet/>
           :duties => <Duties/>
           :limits => <LimitsScreen/>

@@ -2,6 +2,7 @@
 
 pub table Screen | title: Str {
   roster         | "Roster"
+  inspections    | "Inspections"
   fleet          | "Fleet"
   duties         | "Duties"
   limits         | "Limits"

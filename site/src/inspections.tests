@@ -1,0 +1,34 @@
+import test_tabs { BrowserTab, css, role }
+import ./pages { open_with, table_rows }
+import ./rules/fixtures { february, train }
+
+with test_tabs
+
+fn open_inspections() -> BrowserTab {
+  var plan = february([train("T1", "L L L", km: 2500), train("T2", "S")])
+  plan.trains[1].bookings[9] = :b
+  tab = open_with(plan)
+  tab.click(role(:tab, "Inspections"))
+  tab
+}
+
+test "every inspection is listed by its night, with its waste and its deadline" {
+  tab = open_inspections()
+  expect table_rows(tab) == [
+    "Tue 2 | T1 | A Running check | 4,500 | 500 | Tue 2 by distance",
+    "Wed 10 | T2 | B Service exam, booked by hand | 500 | 19,500 | Mar 13, 2027 by days",
+    "Fri 12 | T1 | A Running check | 4,000 | 1,000 | Fri 12 by days",
+    "Sat 20 | T2 | A Running check | 0 | 5,000 | Sat 20 by days",
+    "Mon 22 | T1 | A Running check | 0 | 5,000 | Mon 22 by days",
+  ]
+  expect tab.texts(css(".sum")) == ["5 inspections, wasting 31,000 km"]
+}
+
+test "the list can be downloaded for a spreadsheet" {
+  tab = open_inspections()
+  tab.click("Download as CSV")
+  file = tab.downloads()[0]
+  lines = file.text().replace("\"", "").lines().map(line => "{line}")
+  expect file.name == "inspections-2027-02.csv" and lines.size == 6
+  expect lines[2] == "2027-02-10,T2,B,500,19500,Mar 13, 2027 by days"
+}
