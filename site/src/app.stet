@@ -1,4 +1,5 @@
 // A month of duties for a high-speed fleet, with the inspections that follow from it.
+import widgets/dialog
 import widgets/shortcuts { Command }
 import widgets/tabs
 import widgets/toasts
@@ -9,6 +10,7 @@ import ./board/cursor
 import ./detail/train_detail { TrainDetail }
 import ./inspections { Inspections }
 import ./masthead { Masthead }
+import ./plan_menu { PlanDialogs }
 import ./roster { Roster }
 import ./screens
 import ./setup/duties { Duties }
@@ -50,6 +52,8 @@ view Page() {
         }
       </tabs.Panel>
     </main>
+    <PlanDialogs/>
+    <dialog.ConfirmDialog/>
     <toasts.ToastList/>
     <tooltips.Tooltips/>
   </div>

@@ -3,6 +3,7 @@ import icons { Icon }
 import widgets/tabs
 import ./advice/advisor
 import ./board/shown
+import ./plan_menu { PlanMenu }
 import ./screens { Screen }
 import ./store
 import ./words
@@ -46,6 +47,7 @@ pub view Masthead() {
       >
         <Icon name={icons.redo_2}/>
       </button>
+      <PlanMenu/>
     </div>
   </header>
 }

@@ -9,12 +9,18 @@ import ./board/legend { Legend }
 import ./detail/train_detail { TrainDetail }
 import ./rules/plan { Code }
 import ./rules/wear { Level }
+import ./screens
 import ./store
 import ./words
 
 var lens = Lens.since(:a)
 
 pub view Roster() {
+  if store.plan.trains.is_empty() {
+    <FirstSteps/>
+    return
+  }
+
   <div class="roster">
     <section class="panel sheet" aria-label="Roster">
       <div class="tools">
@@ -27,6 +33,20 @@ pub view Roster() {
     <AdvicePanel/>
     <TrainDetail/>
   </div>
+}
+
+view FirstSteps() {
+  <section class="panel screen empty">
+    <Icon name={icons.train_front}/>
+    <h2>"There are no trains yet"</h2>
+    <p>
+      "Add the duties that have to be run each day, and the trains that will run them. The month's grid then appears here."
+    </p>
+    <div class="row">
+      <button on.click={screens.show(:duties)}>"Go to the duties"</button>
+      <button class="primary" on.click={screens.show(:fleet)}>"Go to the fleet"</button>
+    </div>
+  </section>
 }
 
 // The buttons give the focus back to the board, so that typing can go on.

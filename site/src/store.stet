@@ -8,7 +8,7 @@ import ./rules/forecast as forecasting
 import ./rules/plan { Plan }
 import ./rules/sample { sample }
 
-var today = locale.local_date(Clock.now()) else time.date(Clock.now())
+pub var today = locale.local_date(Clock.now()) else time.date(Clock.now())
 var history = undoing.History<Plan>.new(max_steps: 200)
 
 // Undoing past another tab's change would erase it.

@@ -6,6 +6,8 @@ import json { Json }
 import time { Date, YearMonth }
 import ./wear { Level, Limits, Wear }
 
+pub const first_year = 2000
+pub const last_year = 2999
 pub const max_code_size = 4
 pub const max_duty_km = 9999
 
@@ -35,7 +37,9 @@ pub data Plan {
   limits: Limits,
   duties: Duties,
   trains: List<Train>,
-} where 2000 <= month.year <= 2999 and trains.all(train => train.codes.size == days_in(month))
+}
+  where first_year <= month.year <= last_year
+    and trains.all(train => train.codes.size == days_in(month))
 
 pub Plan is Json
 

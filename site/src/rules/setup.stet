@@ -51,6 +51,11 @@ pub fn spare_train(name: Str, start: Place, wear: Wear, days: Size) -> Train {
   }
 }
 
+pub fn clear_roster(edit plan: Plan) {
+  days = plan.days()
+  plan.trains = plan.trains.map(train => spare_train(train.name, train.start, train.wear, days))
+}
+
 // Adds a train, or describes afresh the one that was called `was`, which keeps its duties.
 pub fn put_train(edit plan: Plan, was: Str?, name: Str, start: Place, wear: Wear) {
   is_taken = plan.trains.any(

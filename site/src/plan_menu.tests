@@ -1,0 +1,59 @@
+import test_tabs { BrowserTab, css, open_tab, wait }
+import ./pages { open_with, row }
+import ./rules/fixtures { february, train }
+
+with test_tabs
+
+fn choose(tab: BrowserTab, item: Str) {
+  tab.click("Plan")
+  tab.click(item)
+}
+
+test "carrying on asks first, and then keeps the counters and the pattern" {
+  tab = open_with(february([train("T1", "S ".repeat(28), km: 1000)]))
+  choose(tab, "Carry on into next month…")
+  tab.click("Cancel")
+  expect tab.is_visible("February 2027 · Hub depot")
+  choose(tab, "Carry on into next month…")
+  tab.click("Carry on")
+  expect tab.is_visible("March 2027 · Hub depot") and row(tab, 0, 31) == "S ".repeat(30) + "S"
+  expect tab.texts(css(".used"))[2] == "15,500 of 60,000 km, 29 of 120 days"
+}
+
+test "a plan that's saved to a file opens again, and any other file is refused" {
+  tab = open_with(february([train("T1", "L OUT IN")]))
+  choose(tab, "Save to a file")
+  saved = tab.downloads()[0]
+  choose(tab, "Clear the roster")
+  choose(tab, "Open a file…")
+  tab.add_file("bad.json", "application/json", saved.text().replace("2000", "-2000").bytes)
+  tab.drop_files(css(".drop-zone"), ["bad.json"])
+  wait(1s)
+  expect tab.is_visible("That isn't a plan that this page saved, so nothing was changed.")
+  expect row(tab, 0, 3) == "· · ·"
+  tab.add_file(saved.name, "application/json", saved.body)
+  tab.drop_files(css(".drop-zone"), [saved.name])
+  wait(1s)
+  expect row(tab, 0, 3) == "L OUT IN" and tab.count(css("dialog[open]")) == 0
+}
+
+test "a plan can be built from nothing, and the example brought back" {
+  tab = open_tab("/")
+  choose(tab, "Start an empty plan…")
+  tab.type("Month", "April")
+  tab.click("Save")
+  expect tab.is_visible("Say where the depot is.")
+  tab.type("Where the depot is", "Lille")
+  tab.click("Save")
+  expect tab.is_visible("April 2027 · Lille depot")
+    and tab.texts(css("header dd")) == ["0 km", "0", "0 km"]
+  tab.click("Go to the fleet")
+  tab.click("Add a train")
+  tab.type("Name", "TGV")
+  tab.click("Save")
+  tab.click("Roster")
+  expect tab.count(css(".day")) == 30 and tab.is_visible("No problems")
+  choose(tab, "Load the example…")
+  tab.click("Load it")
+  expect tab.is_visible("5 problems")
+}

@@ -1,0 +1,27 @@
+import time { YearMonth }
+import ./fixtures { february, row_of, train }
+import ./forecast { forecast }
+import ./problems { problems }
+import ./sample { sample }
+import ./wear { Usage }
+
+test "a train begins the next month where it ended, with its counters" {
+  march = next_month(february([train("T1", "L OUT", km: 700)])) else panic("March follows")
+  expect march.month == YearMonth { year: 2027, month: 3 } and march.trains[0].start == "Bay"
+  expect march.trains[0].wear.c == Usage { km: 3700, days: 28 }
+
+  // No row began at Bay, so it's left spare.
+  expect row_of(march, 0, 3) == "- - -"
+}
+
+test "a sound roster stays covered and in place for a year" {
+  var plan = sample(YearMonth { year: 2027, month: 1 })
+  for _ in 0..12 {
+    plan = next_month(plan) else panic("the year goes on")
+    for problem in problems(plan, forecast(plan)) {
+      expect problem is :overfull(_) | :train(_, _, :overrun(_, _))
+    }
+  }
+}
+
+expect next_month(sample(YearMonth { year: last_year, month: 12 })) is none
