@@ -8,6 +8,7 @@ import ./advice/panel { AdvicePanel }
 import ./board/board { Board }
 import ./board/cursor
 import ./detail/train_detail { TrainDetail }
+import ./help { Help }
 import ./inspections { Inspections }
 import ./masthead { Masthead }
 import ./plan_menu { PlanDialogs }
@@ -18,20 +19,24 @@ import ./setup/fleet { Fleet }
 import ./setup/limits { LimitsScreen }
 import ./store
 
-type Shortcut = undo | redo
+type Shortcut = undo | redo | help
 
 const commands = [
   Command { id: Shortcut.undo, label: "Undo", keys: "mod+z" },
   Command { id: Shortcut.redo, label: "Redo", keys: "mod+shift+z" },
+  Command { id: Shortcut.redo, label: "Redo", keys: "mod+y" },
+  Command { id: Shortcut.help, label: "How it works", keys: "?" },
 ]
 
 view Page() {
   var listener = shortcuts.Listener()
+  var shows_help = false
 
   fn run(shortcut: Shortcut) {
     match shortcut {
       :undo => store.undo()
       :redo => store.redo()
+      :help => @shows_help = true
     }
   }
 
@@ -40,7 +45,7 @@ view Page() {
     on.keydown={if @listener.press(event, commands) is some(id) { run(id) }}
     on.paste={if screens.screen is :roster and not event.in_text_field { cursor.paste(event.text) }}
   >
-    <Masthead/>
+    <Masthead on.help={@shows_help = true}/>
     <main>
       <tabs.Panel id="screens">
         match screens.screen {
@@ -52,6 +57,7 @@ view Page() {
         }
       </tabs.Panel>
     </main>
+    if @shows_help { <Help on.close={@shows_help = false}/> }
     <PlanDialogs/>
     <dialog.ConfirmDialog/>
     <toasts.ToastList/>

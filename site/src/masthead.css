@@ -17,3 +17,22 @@ hgroup p { margin: 0; color: #a9bdd4; font-size: 12px; line-height: 1.25 }
 dl { display: flex; gap: 22px; margin: 0 14px 0 auto }
 dt { color: #a9bdd4; font-size: 11px; font-weight: 400; line-height: 1.25 }
 dd { margin: 0; font-size: 14px; font-weight: 650; font-variant-numeric: tabular-nums; line-height: 1.25 }
+
+header :global([role="tablist"]) { align-self: stretch; margin: 0; border: 0; box-shadow: none }
+
+@media (max-width: 1180px) {
+  header :global([role="tablist"]) { order: 1; flex-basis: 100%; min-width: 0 }
+}
+
+@media (max-width: 760px) {
+  header { padding-inline: 10px }
+  hgroup { flex: 1 1 calc(100% - 50px); margin: 0 }
+  dl { gap: 12px; margin: 0 auto 0 0 }
+  dd { font-size: 12.5px }
+  .buttons { gap: 0 }
+}
+
+@media print {
+  header { background: none }
+  .buttons, header :global([role="tablist"]) { display: none }
+}

@@ -8,7 +8,7 @@ import ./screens { Screen }
 import ./store
 import ./words
 
-pub view Masthead() {
+pub view Masthead(on.help) {
   <header class="dark">
     <img src="/icon.svg" alt="" width="34" height="34"/>
     <hgroup>
@@ -29,24 +29,19 @@ pub view Masthead() {
     </tabs.Tabs>
     <Totals/>
     <div class="buttons">
-      <button
-        class="ghost icon"
-        aria-label="Undo"
-        data-tip="Undo"
+      <IconButton
+        label="Undo"
+        icon={icons.undo_2}
         disabled={not store.can_undo}
         on.click={store.undo()}
-      >
-        <Icon name={icons.undo_2}/>
-      </button>
-      <button
-        class="ghost icon"
-        aria-label="Redo"
-        data-tip="Redo"
+      />
+      <IconButton
+        label="Redo"
+        icon={icons.redo_2}
         disabled={not store.can_redo}
         on.click={store.redo()}
-      >
-        <Icon name={icons.redo_2}/>
-      </button>
+      />
+      <IconButton label="How it works" icon={icons.circle_question_mark} on.click={on.help()}/>
       <PlanMenu/>
     </div>
   </header>
@@ -61,4 +56,8 @@ view Totals() {
       <dd>{words.km(shown.forecast.wasted_km(shown.plan.limits))}</dd>
     </div>
   </dl>
+}
+
+view IconButton(label: Str, icon: icons.Drawing, ...button) {
+  <button class="ghost icon" aria-label={label} data-tip={label} ...><Icon name={icon}/></button>
 }
