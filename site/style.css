@@ -82,6 +82,7 @@ body { background: var(--page) }
 
 /* The screens other than the roster. */
 .screen { display: grid; grid-template-columns: minmax(0, 1fr); gap: 14px; max-width: 1120px; margin-inline: auto; padding: 20px }
+.screen table { --row-background: var(--panel); --background: var(--panel) }
 .screen > header { display: flex; flex-wrap: wrap; align-items: start; justify-content: space-between; gap: 10px 24px }
 .screen hgroup { flex: 1 1 20rem }
 .screen > header h2 { margin: 0; font-size: 19px }

@@ -78,10 +78,10 @@ pub view Inspections() {
   live columns = [
     data_table.column("date", "Night before"),
     data_table.column("train", "Train", filter: true),
-    data_table.column("level", "Level", filter: true),
+    data_table.column("level", "Level", filter: true, width: 260),
     data_table.column("run_km", "Run, km"),
     data_table.column("wasted_km", "Wasted, km"),
-    data_table.column("due_day", "Would fall due"),
+    data_table.column("due_day", "Would fall due", width: 250),
   ]
   live table = data_table.table(@rows, row => "{row.night} {row.train}", @columns, is_paged: false)
   live listed = @table.rows_at(@table.positions)

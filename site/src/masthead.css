@@ -26,9 +26,12 @@ header :global([role="tablist"]) { align-self: stretch; margin: 0; border: 0; bo
 
 @media (max-width: 760px) {
   header { padding-inline: 10px }
-  hgroup { flex: 1 1 calc(100% - 50px); margin: 0 }
-  dl { gap: 12px; margin: 0 auto 0 0 }
-  dd { font-size: 12.5px }
+  img { display: none }
+  hgroup { flex: 1 1 0; margin: 0 }
+  h1 { font-size: 13.5px }
+  dl { order: 1; flex-basis: 100%; justify-content: space-between; gap: 8px; margin: 0 }
+  dl > div { display: flex; flex-wrap: wrap; align-items: baseline; gap: 0 4px }
+  dd { font-size: 12px }
   .buttons { gap: 0 }
 }
 

@@ -80,8 +80,10 @@ pub fn work(index: Size, number: Size, plan: Plan, track: Track) -> Text {
 
 pub fn duty(code: Str, it: Duty) -> Text { "{code}, {it.from} to {it.to}, {km(it.km)}" }
 
+pub fn due(when: Due, plan: Plan) -> Text { "{due_date(when, plan)} by {when.cause.name}" }
+
 // A distance that's reached after the month is only an estimate.
-pub fn due(when: Due, plan: Plan) -> Text {
+pub fn due_date(when: Due, plan: Plan) -> Text {
   is_estimate = when.cause is :distance and when.day >= plan.days()
-  "{if is_estimate { "about " } else { "" }}{day(plan, when.day)} by {when.cause.name}"
+  if is_estimate { "about {day(plan, when.day)}" } else { day(plan, when.day) }
 }

@@ -7,7 +7,7 @@ import ./problem_list { ProblemList }
 import ./suggestion_card { SuggestionCard }
 
 pub view AdvicePanel() {
-  <section class="panel advice" aria-label="Problems and suggestions" tabindex="-1">
+  <section id="advice" class="panel advice" aria-label="Problems and suggestions" tabindex="-1">
     if advisor.current is some(problem) {
       <div>
         <header><h2>{advisor.problems.size.with_noun("problem", "problems")}</h2></header>

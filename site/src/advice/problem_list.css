@@ -4,6 +4,7 @@ li { margin: 0 }
 .problem {
   display: flex;
   align-items: start;
+  justify-content: start;
   gap: 8px;
   width: 100%;
   padding: 6px 8px;
@@ -12,6 +13,7 @@ li { margin: 0 }
   line-height: 1.35;
   text-align: left;
   white-space: normal;
+  text-wrap: pretty;
   outline-offset: -2px;
 }
 

@@ -55,7 +55,9 @@ thead small { display: block; color: var(--muted-foreground); font-size: 10px; f
   text-align: right;
 }
 
-.day[aria-selected="true"] { background: color-mix(in srgb, var(--primary) 55%, transparent) }
+.day[aria-selected="true"] { background: var(--primary-text) }
+.day[aria-selected="true"] > :global(.spare) { background: var(--panel) }
+.day.current { border-radius: 6px }
 
 .current::after {
   content: "";

@@ -11,7 +11,7 @@ import ./faces { Face, Lens, faces }
 import ./totals { CoverRow, DepotRow }
 
 pub view Board(lens: Lens) {
-  <div class="scroller">
+  <div id="days" class="scroller">
     <table
       id="board"
       class="board"
@@ -22,11 +22,11 @@ pub view Board(lens: Lens) {
       aria-activedescendant={cursor.cell.map(cursor.id_of)}
       on.keydown={if dragging.is_active { dragging.press(event) } else { cursor.press(event) }}
       aria-label="Duties by train and day"
-      style.min-width="{150 + 34 * shown.plan.days()}px"
+      style.min-width="{150 + cursor.least_day_width * shown.plan.days()}px"
     >
       <thead><DayHeadings plan={shown.plan}/></thead>
       <tbody
-        on.pointerdown={}
+        on.pointerdown={advisor.end_preview()}
         on.pointermove={dragging.move(event)}
         on.pointerup={dragging.finish(event)}
         on.pointercancel={dragging.cancel()}

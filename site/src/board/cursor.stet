@@ -8,6 +8,9 @@ import ../store
 
 const page_lines = 10
 
+// In pixels. The days are this wide whenever the board has to scroll.
+pub const least_day_width = 34
+
 pub data Entry { cell: Cell, text: Text }
 
 // The selection runs from `anchor`, where typing goes, to `head`, which Shift and a drag move.
@@ -41,6 +44,9 @@ pub fn select(selected: Block) {
   @anchor = Cell { line: selected.top, column: selected.left }
   @head = Cell { line: selected.bottom, column: selected.right }
 }
+
+// Scrolls the board sideways, and leaves the window where it is.
+pub fn scroll_to_day(day: Size) { Window.scroll("days", max(0, day - 3) * least_day_width, 0) }
 
 pub fn focus() { Window.focus("board") }
 

@@ -35,8 +35,10 @@ small {
   inset: 0;
   border-left: 1px solid var(--trouble);
   background: repeating-linear-gradient(135deg, var(--trouble) 0 1px, transparent 1px 4px);
-  opacity: 0.4;
+  opacity: 0.28;
 }
+
+.fault small { font-weight: 650; opacity: 1 }
 
 .due {
   position: absolute;

@@ -24,7 +24,7 @@ pub view Legend() {
         for level in Level.all { <span><LevelBadge level={level}/>{level.title}</span> }
         <span><i class="corner"></i>"Falls due"</span>
       </p>
-      <p class="wide-only">
+      <p>
         "Type codes, then drag"
         <i class="grip" role="img" aria-label="the handle"></i>
         "to repeat them"

@@ -20,7 +20,10 @@ pub view DepotRow(plan: Plan, load: [Int]) {
             style.height="{count * 100 / tallest}%"
             tabindex="-1"
             aria-label="Relieve the night before {words.day(plan, night)}"
-            on.click={problem_list.show(:overfull(night))}
+            on.click={
+              problem_list.show(:overfull(night))
+              Window.scroll_into_view("advice")
+            }
           >
             "{count}"
           </button>

@@ -66,6 +66,7 @@ pub fn put_train(edit plan: Plan, was: Str?, name: Str, start: Place, wear: Wear
     return plan.trains.push(spare_train(name, start, wear, plan.days()))
   }
 
-  index = plan.trains.find_where(train => train.name == was) else fail Refusal.gone
-  plan.trains[index] = Train { ..plan.trains[index], name, start, wear }
+  index = plan.trains.find_where(it => it.name == was) else fail Refusal.gone
+  edit train = plan.trains[index]
+  (train.name, train.start, train.wear) = (name, start, wear)
 }

@@ -34,9 +34,9 @@ pub view Fleet() {
   live columns = [
     data_table.column("name", "Train"),
     data_table.column("start", "Starts at"),
-    data_table.column("a", "A falls due"),
-    data_table.column("b", "B falls due"),
-    data_table.column("c", "C falls due"),
+    data_table.column("a", "A falls due", width: 170),
+    data_table.column("b", "B falls due", width: 170),
+    data_table.column("c", "C falls due", width: 170),
     data_table.column("km", "Planned, km"),
     data_table.column("wasted_km", "Wasted, km"),
     data_table.actions_column("Change", width: 96),
@@ -84,7 +84,10 @@ pub view Fleet() {
 }
 
 view FirstDue(level: Level, track: Track) {
-  "{words.due(track.falls_due(level, 0, store.plan.limits), store.plan)}"
+  due = track.falls_due(level, 0, store.plan.limits)
+
+  "{words.due_date(due, store.plan)} "
+  <small>"by {due.cause.name}"</small>
 }
 
 fn row_of(index: Size) -> TrainRow {

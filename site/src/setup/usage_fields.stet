@@ -47,7 +47,7 @@ pub view UsageFields(legend: Str, edit levels: List<Typed>) {
         <span><LevelBadge level={level}/>{level.title}</span>
         <div class="input">
           <input aria-label="{level.letter} km" inputmode="numeric" value={edit @levels[index].km}/>
-          "km"
+          <span>"km"</span>
         </div>
         <div class="input">
           <input
@@ -55,7 +55,7 @@ pub view UsageFields(legend: Str, edit levels: List<Typed>) {
             inputmode="numeric"
             value={edit @levels[index].days}
           />
-          "days"
+          <span>"days"</span>
         </div>
       </div>
     }
