@@ -5,3 +5,5 @@ main > :global([role="tabpanel"]) { margin: 0; padding: 0 }
 @media (max-width: 760px) {
   main { padding-inline: 8px }
 }
+
+.alert { margin-bottom: 12px }

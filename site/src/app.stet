@@ -47,6 +47,11 @@ view Page() {
   >
     <Masthead on.help={@shows_help = true}/>
     <main>
+      if store.is_unreadable {
+        <p class="alert warning" role="alert">
+          "The plan that this browser had saved can't be read, so this is the example."
+        </p>
+      }
       <tabs.Panel id="screens">
         match screens.screen {
           :roster => <Roster/>

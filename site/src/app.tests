@@ -1,6 +1,7 @@
+import json
 import test_tabs { css, open_tab, role }
-import ./pages { open_with }
-import ./rules/fixtures { february }
+import ./pages { cell, open_with, row, table_rows, type_codes }
+import ./rules/fixtures { february, train }
 
 with test_tabs
 
@@ -34,4 +35,33 @@ test "every screen draws for a plan with no trains" {
 test "the page survives random use" {
   set_time_limit(120s)
   open_tab("/").run_random_steps(80)
+}
+
+test "a saved plan that can't be read, or has absurd limits, gives way to the example and a notice" {
+  tab = open_tab("/")
+  tab.store(
+    :local,
+    "plan",
+    each("\{", json.encode(february([])).replace("120", "70000000000000000")),
+  )
+  tab.reload()
+  expect tab.is_visible(
+    "The plan that this browser had saved can't be read, so this is the example."
+  )
+  expect tab.is_visible("5 problems")
+}
+
+test "with the browser's storage full, the board still works and the planner is told" {
+  tab = open_with(february([train("T1", "")]))
+  tab.set_storage_full(true)
+  tab.click(cell(0, 1))
+  type_codes(tab, "l s")
+  expect row(tab, 0, 3) == "· L S"
+  expect tab.has_text(css("#notices"), "save")
+}
+
+test "a file whose trains share a name still lists their inspections" {
+  tab = open_with(february([train("T1", ""), train("T1", "")]))
+  tab.click(role(:tab, "Inspections"))
+  expect table_rows(tab).size == 4
 }

@@ -15,6 +15,7 @@ import ./words
 // `due_day` is the day on which the level would have fallen due, which `due` puts into words.
 data Visit {
   night: Size,
+  train_index: Size,
   date: Date,
   train: Text,
   level: Text,
@@ -36,6 +37,7 @@ fn visits(plan: Plan, forecast: Forecast) -> List<Visit> {
       due = track.deadline(night, plan.limits) else panic("every inspection has a deadline")
       found.push(Visit {
         night,
+        train_index: index,
         date: plan.date(night),
         train: plan.trains[index].name,
         level: level.letter,
@@ -83,7 +85,8 @@ pub view Inspections() {
     data_table.column("wasted_km", "Wasted, km"),
     data_table.column("due_day", "Would fall due", width: 250),
   ]
-  live table = data_table.table(@rows, row => "{row.night} {row.train}", @columns, is_paged: false)
+  live table =
+    data_table.table(@rows, row => "{row.night} {row.train_index}", @columns, is_paged: false)
   live listed = @table.rows_at(@table.positions)
 
   <section class="panel screen">

@@ -16,6 +16,7 @@ live saved = storage.slot("plan", sample(@today.year_month()), on.outside_change
 
 pub live plan = @saved.value
 pub live forecast = forecasting.forecast(@plan)
+pub live is_unreadable = @saved.is_unreadable
 pub live can_undo = @history.can_undo()
 pub live can_redo = @history.can_redo()
 

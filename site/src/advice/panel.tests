@@ -85,3 +85,13 @@ test "the example's problems are all mended in one step" {
   tab.click("Undo")
   expect tab.is_visible("5 problems")
 }
+
+test "a duty that would cross a limit is flagged, and a swap keeps the train within it" {
+  tab = open_tab("/")
+
+  // HS02 starts at 6,240 km, and N1 adds 1,360. That leaves 400 of its 8,000.
+  expect tab.texts(css(".problem"))[0] == "HS02 would cross its A limit 400 km into M1 on Tue 2."
+  tab.click("Apply: Swap HS02 and HS05")
+  expect row(tab, 1, 5) == "M2 R1 N1 M1 R1" and row(tab, 4, 5) == "N1 M1 R2 M2 R2"
+  expect tab.count(css(".tile.fault, .mark.short")) == 0
+}

@@ -109,3 +109,8 @@ test "every suggestion keeps the roster sound, and shows its true forecast" (
     }
   }
 }
+
+test "idle trains aren't tried against each other, since no swap would change anything" {
+  plan = february(List.filled_by(40, n => train("T{n}", "")))
+  expect remedies(:overfull(10), plan, forecast(plan)).all(remedy => remedy is :early(_))
+}

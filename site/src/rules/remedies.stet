@@ -47,12 +47,12 @@ pub fn Remedy.trains(self) -> List<Size> {
 
 pub fn remedies(trouble: Trouble, plan: Plan, forecast: Forecast) -> List<Remedy> {
   match trouble {
-    :overrun(train, day) => swaps_around(train, day, forecast)
+    :overrun(train, day) => swaps_around(train, day, plan, forecast)
     :overfull(night) => {
       var found = List<Remedy>()
       for train, track in forecast.tracks {
         level = track.days[night].inspection else continue
-        found.append(swaps_around(train, night, forecast))
+        found.append(swaps_around(train, night, plan, forecast))
         for earlier in max(0, night - reach)..night {
           if track.nights[earlier] != plan.depot { continue }
           found.push(:early(Early { train, level, night: earlier, due: night }))
@@ -65,7 +65,7 @@ pub fn remedies(trouble: Trouble, plan: Plan, forecast: Forecast) -> List<Remedy
 }
 
 // Swaps with every train that this one meets on `day`'s night, or in the week before.
-fn swaps_around(train: Size, day: Size, forecast: Forecast) -> List<Remedy> {
+fn swaps_around(train: Size, day: Size, plan: Plan, forecast: Forecast) -> List<Remedy> {
   var found = List<Remedy>()
   ours = forecast.tracks[train]
   for other, theirs in forecast.tracks {
@@ -77,6 +77,9 @@ fn swaps_around(train: Size, day: Size, forecast: Forecast) -> List<Remedy> {
 
     for at, from in meetings {
       if from > day { break }
+
+      // If both are spare that day, the same swap is found from the next night.
+      if plan.trains[train].codes[from] == plan.trains[other].codes[from] { continue }
       ends = meetings[at + 1..min(at + 1 + endings, meetings.size)] + [ours.days.size]
       for until in ends {
         found.push(:swap(Swap { first: train, second: other, from, until }))

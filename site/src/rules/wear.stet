@@ -34,9 +34,11 @@ pub fn Usage.plus(self, more: Usage) -> Usage {
 // A limit may be reached exactly. It's passed by distance or by days, whichever comes first.
 pub fn Usage.is_within(self, limit: Usage) -> Bool { @km <= limit.km and @days <= limit.days }
 
+pub const max_limit = Usage { km: 99_999_999, days: 99_999 }
+
 // What a train may run between two inspections of each level.
 pub data Limits { a: Usage, b: Usage, c: Usage }
-  where a.km >= 1 and a.days >= 1 and a.is_within(b) and b.is_within(c)
+  where a.km >= 1 and a.days >= 1 and a.is_within(b) and b.is_within(c) and c.is_within(max_limit)
 
 pub fn Limits.at(self, level: Level) -> Usage {
   match level {

@@ -1,10 +1,7 @@
 // A distance and a number of days for each level, as a train's readings and the limits both have.
 import ../level_badge { LevelBadge }
-import ../rules/wear { Level, Usage }
+import ../rules/wear { Level, Usage, max_limit }
 import ./parts { Mistake }
-
-const max_km = 99_999_999
-const max_days = 99_999
 
 // What's been typed for one level. A field that's blank or isn't a number is none.
 pub data Typed { km: Int?, days: Int? }
@@ -17,8 +14,8 @@ pub fn read_levels(levels: [Typed], least: Int) -> (Usage, Usage, Usage) {
   var usages = List<Usage>()
   for index, level in Level.all {
     usage = Usage {
-      km: number(levels[index].km, least, max_km, "{level.letter}'s distance"),
-      days: number(levels[index].days, least, max_days, "{level.letter}'s days"),
+      km: number(levels[index].km, least, max_limit.km, "{level.letter}'s distance"),
+      days: number(levels[index].days, least, max_limit.days, "{level.letter}'s days"),
     }
 
     if index > 0 and not usages[index - 1].is_within(usage) {
