@@ -34,7 +34,7 @@ fn visits(plan: Plan, forecast: Forecast) -> List<Visit> {
     for index, track in forecast.tracks {
       day = track.days[night]
       level = day.inspection else continue
-      due = track.deadline(night, plan.limits) else panic("every inspection has a deadline")
+      due = track.deadline(night, plan.limits)
       found.push(Visit {
         night,
         train_index: index,
@@ -43,12 +43,8 @@ fn visits(plan: Plan, forecast: Forecast) -> List<Visit> {
         level: level.letter,
         run_km: day.arrival.at(level).km,
         wasted_km: day.wasted_km(plan.limits),
-        due_day: due.day,
-        due: if day.arrival.at(level).is_within(plan.limits.at(level)) {
-          words.due(due, plan)
-        } else {
-          "Overdue"
-        },
+        due_day: due?.day else night,
+        due: due.map(it => words.due(it, plan)) else "Overdue",
         is_by_hand: plan.trains[index].bookings[night] == level,
       })
     }

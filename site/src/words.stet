@@ -29,7 +29,8 @@ pub fn fault(what: Fault, index: Size, number: Size, plan: Plan, track: Track) -
       "{name} stands at {stands} on {date}, but {typed} starts from {plan.duties[typed].from}."
     }
     :unknown_code => "{name} is given {code else ""} on {date}, but no duty has that code."
-    :booked_away => "{name} is booked in the night before {date}, but spends it at {stands}."
+    :booked_away =>
+      "{name} has an inspection booked the night before {date}, but spends it at {stands}."
   }
 }
 

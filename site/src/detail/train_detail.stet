@@ -61,7 +61,8 @@ fn book(at: Cell, level: Level?) {
 fn night_text(night: Size, plan: Plan, track: Track) -> Text {
   place = "The night before is spent at {track.nights[night]}"
   level = track.days[night].inspection else return "{place}."
-  "{place}, with its {level.letter} done {words.km(track.days[night].wasted_km(plan.limits))} short of the limit."
+  left: Int = plan.limits.at(level).km - track.days[night].arrival.at(level).km
+  "{place}, with its {level.letter} done {words.km(left.abs())} {if left < 0 { "past" } else { "short of" }} the limit."
 }
 
 view LevelRow(level: Level, day: Size, plan: Plan, track: Track) {

@@ -40,8 +40,20 @@ test "nothing can be booked away from the depot, but a stranded booking can be c
   var plan = february([train("T1", "OUT IN")])
   plan.trains[0].bookings[1] = :b
   tab = open_with(plan)
-  tab.click("T1 is booked in the night before Tue 2, but spends it at Bay.")
+  tab.click("T1 has an inspection booked the night before Tue 2, but spends it at Bay.")
   expect tab.is_disabled("Book A") and tab.count(css(".missed")) == 1
   tab.click("Book B")
   expect not tab.is_visible("Book B") and tab.count(css(".missed")) == 0
+}
+
+test "an inspection that comes too late says by how much, and has no deadline left to mark" {
+  tab = open_with(february([train("T1", "OUT FAR FAR FAR IN")]))
+  tab.click(cell(0, 4))
+  expect tab.texts(css(".falls-due"))[0] == "Overdue"
+    and tab.texts(css(".used .over")) == ["6,500 of 5,000 km"]
+  tab.press("right")
+  expect tab.is_visible(
+    "The night before is spent at Hub, with its A done 1,500 km past the limit."
+  )
+  expect tab.count(css("#cell-0-5 .due")) == 0
 }

@@ -76,10 +76,12 @@ pub fn Track.falls_due(self, level: Level, day: Size, limits: Limits) -> Due {
   @due_from(@days[day].morning.at(level), day, limits.at(level))
 }
 
-// When the level that's inspected on this night would have fallen due without it.
+// When the level that's inspected on this night would have fallen due without it. It's none if
+// there's no inspection, or if that's overdue already.
 pub fn Track.deadline(self, night: Size, limits: Limits) -> Due? {
   level = try @days[night].inspection
-  @due_from(@days[night].arrival.at(level), night, limits.at(level))
+  (used, limit) = (@days[night].arrival.at(level), limits.at(level))
+  if used.is_within(limit) { @due_from(used, night, limit) } else { none }
 }
 
 // After the month, the train is taken to keep up its daily average.
