@@ -17,6 +17,17 @@ pub fn track(train: Train, plan: Plan) -> Track {
     day.arrival == if n == 0 { train.wear } else { result.days[n - 1].evening }
   }
 
+  claim every night, place in result.nights { place == stands_at(train, plan.duties, night) }
+
+  // No train leaves the depot on a duty that crosses a limit, without having had that inspection.
+  claim every n, day in result.days {
+    if stands_at(train, plan.duties, n) == plan.depot {
+      every level: Level {
+        day.evening.at(level).is_within(plan.limits.at(level)) or resets(day.inspection, level)
+      }
+    }
+  }
+
   // No inspection is planned for a train that's somewhere else that night.
   claim every n, day in result.days {
     day.inspection is none or stands_at(train, plan.duties, n) == plan.depot

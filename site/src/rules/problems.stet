@@ -1,6 +1,6 @@
 // Everything in a plan that a planner has to put right.
 import ./forecast { Forecast, Track }
-import ./plan { Code, Plan, Train, can_start }
+import ./plan { Code, Plan, Train, can_start, duty_of }
 import ./wear { Crossing, Level }
 
 // What can be wrong with one train on one day.
@@ -35,6 +35,13 @@ pub fn gaps(plan: Plan, day: Size) -> Gaps {
 }
 
 pub fn faults(train: Train, track: Track, day: Size, plan: Plan) -> List<Fault> {
+  claim result.any(fault => fault is :overrun(_, _)) == any level: Level {
+    not track.days[day].evening.at(level).is_within(plan.limits.at(level))
+  }
+
+  claim result.has(:misplaced)
+    == (duty_of(train.codes[day], plan.duties) is some(duty) and duty.from != track.nights[day])
+
   var found = List<Fault>()
   code = train.codes[day]
   if track.days[day].overrun(plan.limits) is some((level, how)) { found.push(:overrun(level, how)) }

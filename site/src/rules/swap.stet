@@ -23,6 +23,20 @@ pub fn Swap.hand_over(self, train: Train, other: Train) -> Train {
 // Returns the plan with the swap made, or none if the trains don't meet at both its ends. It's also
 // refused if a duty that would change hands is out of place already, or has a second train.
 pub fn Swap.applied_to(self, plan: Plan) -> Plan? {
+  // It's refused for no other reason.
+  claim if @fits(plan)
+      and @joins_up(plan.trains[@first], plan.trains[@second], plan.duties)
+      and every day in @from..@until {
+        is_only_train(plan, @first, day) and is_only_train(plan, @second, day)
+      } {
+    result is not none
+  }
+
+  // The duties themselves and the size of the fleet stay as they are.
+  claim if result is some(after) {
+    after.duties == plan.duties and after.trains.size == plan.trains.size
+  }
+
   // Every duty keeps the cover that it had, and each that changes hands has exactly one train.
   claim if result is some(after) {
     every day in 0..plan.days() {

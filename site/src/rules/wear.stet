@@ -7,7 +7,11 @@ pub table Level | letter: Str | title: Str {
   c             | "C"         | "Major exam"
 }
 
-pub fn Level.includes(self, other: Level) -> Bool { Int(other) <= Int(self) }
+pub fn Level.includes(self, other: Level) -> Bool {
+  claim result == (self == other or self is :c or other is :a)
+
+  Int(other) <= Int(self)
+}
 
 // The one inspection that does the work of both.
 pub fn heavier(first: Level?, second: Level?) -> Level? {
