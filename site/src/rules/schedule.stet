@@ -56,6 +56,7 @@ fn run_until_depot(legs: [Leg], night: Size) -> Usage {
 
   var run = Usage { km: legs[night].km, days: 1 }
   for later in night + 1..legs.size {
+    // What's been added up and what's still to come make the whole trip.
     invariant run.km + km_away(legs, later) == legs[night].km + km_away(legs, night + 1)
     invariant run.days + days_away(legs, later) == 1 + days_away(legs, night + 1)
 
@@ -94,6 +95,8 @@ pub fn schedule(start: Wear, legs: [Leg], limits: Limits) -> List<Day> {
   for night, leg in legs {
     invariant days.size == night
       and arrival == if night == 0 { start } else { days[night - 1].evening }
+
+    // A level that wasn't done on the last depot night has enough left to get the train back.
     invariant every n, day in days {
       if last_depot_night(legs, n) is some(left) {
         every level: Level {
@@ -110,20 +113,6 @@ pub fn schedule(start: Wear, legs: [Leg], limits: Limits) -> List<Day> {
     }
 
     day = Day(arrival, inspection, leg.km)
-    prove if leg.is_at_depot {
-      every level: Level {
-        resets(inspection, level)
-          or gets_home(day.evening.at(level), legs, night + 1, limits.at(level))
-      }
-    }
-
-    prove if not leg.is_at_depot and last_depot_night(legs, night) is some(left) {
-      last_depot_night(legs, night - 1) == left and every level: Level {
-        resets(days[left].inspection, level)
-          or gets_home(day.evening.at(level), legs, night + 1, limits.at(level))
-      }
-    }
-
     arrival = day.evening
     days.push(day)
   }

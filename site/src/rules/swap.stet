@@ -157,11 +157,6 @@ proof fn follows_other(swap: Swap, train: Train, other: Train, changed: Train, d
     stands_at(changed, duties, night)
       == stands_at(if swap.from <= night < swap.until { other } else { train }, duties, night)
   }
-
-  prove every night in 0..train.codes.size {
-    stands_at(changed, duties, night)
-      == stands_at(if swap.from <= night < swap.until { other } else { train }, duties, night)
-  }
 }
 
 // On any one day, the two trains either keep their duties or trade them.
