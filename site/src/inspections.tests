@@ -32,3 +32,13 @@ test "the list can be downloaded for a spreadsheet" {
   expect file.name == "inspections-2027-02.csv" and lines.size == 6
   expect lines[2] == "2027-02-10,T2,B,500,19500,Mar 13, 2027 by days"
 }
+
+test "the total and the download follow the filter" {
+  tab = open_inspections()
+  tab.click("Filter by Train")
+  tab.click(role(:checkbox, "T2"))
+  tab.press("escape")
+  expect tab.texts(css(".sum")) == ["2 inspections, wasting 24,500 km"]
+  tab.click("Download as CSV")
+  expect tab.downloads()[0].text().lines().size == 3
+}

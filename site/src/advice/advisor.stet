@@ -56,7 +56,7 @@ pub action apply_all() {
   start = copy store.plan
   var settling = Settling(start)
   while settling.step() {
-    await sleep(0s)
+    _ = await Window.next_frame()
     if store.plan != start {
       return toasts.show("The plan changed meanwhile, so no suggestion was applied.")
     }

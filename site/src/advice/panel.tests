@@ -95,3 +95,12 @@ test "a duty that would cross a limit is flagged, and a swap keeps the train wit
   expect row(tab, 1, 5) == "M2 R1 N1 M1 R1" and row(tab, 4, 5) == "N1 M1 R2 M2 R2"
   expect tab.count(css(".tile.fault, .mark.short")) == 0
 }
+
+test "a change that's made while every suggestion is being applied isn't overwritten" {
+  tab = open_tab("/")
+  tab.click("Apply the best for each")
+  tab.click(css(".palette button", text: "Spare"))
+  wait(1s)
+  expect tab.is_visible("The plan changed meanwhile, so no suggestion was applied.")
+  expect row(tab, 0, 2) == "· N1" and row(tab, 1, 2) == "N1 M1"
+}

@@ -41,3 +41,10 @@ test "the depot's bars count the inspections, and the cover row counts the gaps"
   expect tab.name_of(css(".depot td:nth-child(4)")) == "Night before Tue 2: 2 inspections"
   expect tab.texts(css(".mark"))[..3] == ["−3", "−4+1", "−5"]
 }
+
+test "a day is tinted by where it ends, and its gauge goes by days when those are nearer" {
+  tab = open_with(february([train("T1", "OUT - IN")]))
+  expect [0, 1, 2].map(day => tab.attribute(css("#cell-0-{day} .tile"), "data-place") else "")
+    == ["1", "1", "0"]
+  expect tab.attribute(css("#cell-0-6 .gauge"), "style")?.contains("70%") == true
+}

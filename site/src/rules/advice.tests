@@ -114,3 +114,25 @@ test "idle trains aren't tried against each other, since no swap would change an
   plan = february(List.filled_by(40, n => train("T{n}", "")))
   expect remedies(:overfull(10), plan, forecast(plan)).all(remedy => remedy is :early(_))
 }
+
+test "a swap that helps is turned down once it would strand a booking" {
+  var plan =
+    by_distance([train("T1", "L L L", km: 500), train("T2", "OUT IN S - - OUT IN", km: 2800)])
+  remedy = Remedy.swap(Swap { first: 0, second: 1, from: 0, until: 28 })
+  expect try_out(remedy, :overfull(2), plan, forecast(plan)) is not none
+  plan.trains[0].bookings[6] = :a
+  expect try_out(remedy, :overfull(2), plan, forecast(plan)) is none
+}
+
+test "crowding may move to a later night, but not to an earlier one" {
+  expect relieves(1, [1, 2, 1], [1, 1, 2], 1)
+  expect not relieves(1, [1, 2, 1], [2, 1, 1], 1)
+}
+
+test "an inspection that was booked by hand is moved, and not done twice" {
+  var plan = by_distance([train("T1", "S"), train("T2", "S")])
+  for index in 0..2 { plan.trains[index].bookings[3] = :a }
+
+  best = advice_for(:overfull(3), plan)[0]
+  expect best.forecast.load[3] == 1 and best.forecast.load.sum() == 2
+}

@@ -40,3 +40,8 @@ test "an inspection's deadline is the duty that would have crossed the limit" {
   expect trip.deadline(0, limits) == Due { day: 2, cause: :distance }
   expect trip.deadline(1, limits) is none
 }
+
+test "on a day that passes both limits, the days come first" {
+  tied = forecast(february([train("T1", "S ".repeat(28))])).tracks[0]
+  expect tied.falls_due(:a, 0, limits) == Due { day: 10, cause: :days }
+}
