@@ -21,6 +21,9 @@ test "every screen fits a phone" {
     tab.click(role(:tab, screen.title))
     expect not tab.overflows_horizontally(css("html"))
   }
+
+  tab.click(role(:tab, "Fleet"))
+  expect not tab.bounding_box("Edit HS01").overlaps(tab.bounding_box("Remove HS01"))
 }
 
 test "every screen draws for a plan with no trains" {

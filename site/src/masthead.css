@@ -21,7 +21,7 @@ dd { margin: 0; font-size: 14px; font-weight: 650; font-variant-numeric: tabular
 header :global([role="tablist"]) { align-self: stretch; margin: 0; border: 0; box-shadow: none }
 
 @media (max-width: 1180px) {
-  header :global([role="tablist"]) { order: 1; flex-basis: 100%; min-width: 0 }
+  header :global([role="tablist"]) { order: 2; flex-basis: 100%; min-width: 0 }
 }
 
 @media (max-width: 760px) {

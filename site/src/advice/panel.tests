@@ -23,7 +23,8 @@ test "an overfull night gets a swap and an early inspection, each with its waste
   ]
   expect tab.texts(css(".suggestion h3")) == ["Swap T1 and T2", "Inspect T2 1 night early"]
   expect tab.texts(css(".suggestion p")) == [
-    "They meet at Hub, and trade duties on Tue 2. T1's A isn't needed that night.",
+    "They meet at Hub, and trade duties on Tue 2.",
+    "T1's A isn't needed that night.",
     "T2's A moves to the night before Mon 1, with 800 km unused in place of 300 km.",
   ]
   expect tab.texts(css(".figures b"))

@@ -40,5 +40,5 @@ pub fn show(problem: Problem) {
 
   at = Cell { line: line else return, column: problem.day() }
   cursor.go_to(at)
-  cursor.scroll_to_day(at.column)
+  cursor.scroll_to(at)
 }

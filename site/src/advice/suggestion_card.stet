@@ -21,7 +21,7 @@ pub view SuggestionCard(suggestion: Suggestion) {
     <Icon name={if remedy is :swap(_) { icons.arrow_up_down } else { icons.clock_arrow_up }}/>
     <div>
       <h3>{name}</h3>
-      <p>{detail(suggestion, store.plan, store.forecast)}</p>
+      for sentence in details(suggestion, store.plan, store.forecast) { <p>{sentence}</p> }
     </div>
     <div class="figures">
       <b class.costs={extra_km > 0}>{words.waste(extra_km)}</b>
@@ -63,7 +63,7 @@ fn title(remedy: Remedy, plan: Plan) -> Text {
   }
 }
 
-fn detail(suggestion: Suggestion, plan: Plan, before: Forecast) -> Text {
+fn details(suggestion: Suggestion, plan: Plan, before: Forecast) -> List<Text> {
   var sentences = List<Text>()
   if suggestion.remedy is :swap(swap) {
     (first, last) = (words.day(plan, swap.from), words.day(plan, swap.until - 1))
@@ -85,7 +85,7 @@ fn detail(suggestion: Suggestion, plan: Plan, before: Forecast) -> Text {
     }
   }
 
-  sentences.join(" ")
+  sentences
 }
 
 // Says where this train's inspection goes, if it leaves the overfull night.

@@ -1,4 +1,12 @@
-.scroller { overflow-x: auto; scroll-padding-inline: 100px 20px }
+.scroller { overflow: auto; scroll-padding: 44px 20px 84px 100px }
+
+/* A large fleet scrolls between the dates and the depot's row, which stay in view. */
+@media screen {
+  .scroller { max-height: max(500px, 100dvh - 170px) }
+  thead, tfoot { position: sticky; z-index: 7; background: var(--panel) }
+  thead { top: 0 }
+  tfoot { bottom: 0 }
+}
 
 .board {
   display: table;
@@ -43,6 +51,9 @@ thead small { display: block; color: var(--muted-foreground); font-size: 10px; f
   text-overflow: ellipsis;
 }
 
+/* This keeps the depot's row from covering the last train's handle. */
+tbody::after { content: ""; display: table-row; height: 10px }
+
 .eve { width: 10px }
 .day { position: relative; height: 38px; padding: 2px 1px; cursor: cell }
 
@@ -75,6 +86,7 @@ thead small { display: block; color: var(--muted-foreground); font-size: 10px; f
   z-index: 6;
   inset: 0 -6px;
   width: calc(100% + 12px);
+  max-width: none;
   height: 100%;
   min-height: 0;
   padding: 0;

@@ -8,8 +8,9 @@ import ../store
 
 const page_lines = 10
 
-// In pixels. The days are this wide whenever the board has to scroll.
+// These are in pixels. The days have their least width whenever the board scrolls sideways.
 pub const least_day_width = 34
+const line_height = 38
 
 pub data Entry { cell: Cell, text: Text }
 
@@ -45,8 +46,10 @@ pub fn select(selected: Block) {
   @head = Cell { line: selected.bottom, column: selected.right }
 }
 
-// Scrolls the board sideways, and leaves the window where it is.
-pub fn scroll_to_day(day: Size) { Window.scroll("days", max(0, day - 3) * least_day_width, 0) }
+// Scrolls within the board, and leaves the window where it is.
+pub fn scroll_to(at: Cell) {
+  Window.scroll("days", max(0, at.column - 3) * least_day_width, max(0, at.line - 3) * line_height)
+}
 
 pub fn focus() { Window.focus("board") }
 

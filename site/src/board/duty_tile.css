@@ -27,6 +27,10 @@ small {
 .spare { background: none; box-shadow: inset 0 0 0 1px var(--tint) }
 .fault { background: var(--trouble-wash); color: var(--trouble); box-shadow: inset 0 0 0 2px var(--trouble) }
 
+/* A train that's left idle past its days would otherwise fill its row with alarms. */
+.spare.fault { box-shadow: none }
+.spare .beyond { display: none }
+
 .gauge { position: absolute; bottom: 0; left: 0; height: 3px; background: currentColor; opacity: 0.45 }
 
 /* The part of a duty that lies past the limit. */

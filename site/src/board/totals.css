@@ -1,4 +1,4 @@
-.depot td { position: relative; height: 54px; border-top: 8px solid transparent }
+.depot td { position: relative; height: 48px; border-top: 2px solid transparent }
 
 .capacity { position: absolute; inset-inline: -10px 0; border-top: 1px solid var(--border) }
 

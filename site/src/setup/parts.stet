@@ -57,14 +57,16 @@ pub fn explain(refusal: Refusal) -> Text {
 
 // The second click of a double click would remove the row that has moved up, so it's ignored.
 pub view RowButtons(name: Str, on.edit, on.remove) {
-  <button class="ghost icon small" aria-label="Edit {name}" on.click={on.edit()}>
-    <Icon name={icons.pencil}/>
-  </button>
-  <button
-    class="ghost icon small"
-    aria-label="Remove {name}"
-    on.click={if event.click_count < 2 { on.remove() }}
-  >
-    <Icon name={icons.trash}/>
-  </button>
+  <div class="row-buttons">
+    <button class="ghost icon small" aria-label="Edit {name}" on.click={on.edit()}>
+      <Icon name={icons.pencil}/>
+    </button>
+    <button
+      class="ghost icon small"
+      aria-label="Remove {name}"
+      on.click={if event.click_count < 2 { on.remove() }}
+    >
+      <Icon name={icons.trash}/>
+    </button>
+  </div>
 }
