@@ -68,3 +68,16 @@ test "a file whose trains share a name still lists their inspections" {
   tab.click(role(:tab, "Inspections"))
   expect table_rows(tab).size == 4
 }
+
+test "a paste doesn't reach the board from behind a dialog, or from another screen" {
+  tab = open_with(february([train("T1", "S")]))
+  tab.click("How it works")
+  tab.paste(css("dialog h2"), "L")
+  tab.click("Close")
+  tab.click(role(:tab, "Fleet"))
+  tab.paste(role(:tab, "Fleet"), "L")
+  expect tab.is_disabled("Undo")
+  tab.click(role(:tab, "Roster"))
+  tab.paste(role(:tab, "Roster"), "L")
+  expect row(tab, 0, 1) == "L"
+}
