@@ -4,10 +4,7 @@ import widgets/shortcuts { Command }
 import widgets/tabs
 import widgets/toasts
 import widgets/tooltips
-import ./advice/panel { AdvicePanel }
-import ./board/board { Board }
 import ./board/cursor
-import ./detail/train_detail { TrainDetail }
 import ./help { Help }
 import ./inspections { Inspections }
 import ./masthead { Masthead }

@@ -1,5 +1,5 @@
 import test_tabs { css }
-import ./pages { cell, open_with, row }
+import ./pages { open_with, row }
 import ./rules/fixtures { february, train }
 
 with test_tabs

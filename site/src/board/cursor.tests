@@ -1,4 +1,4 @@
-import test_tabs { css, open_tab, role }
+import test_tabs { css, open_tab }
 import ../pages { cell, open_with, row, type_codes }
 import ../rules/fixtures { february, train }
 

@@ -1,6 +1,6 @@
 // Works out what each cell of the board shows, so that the views only have to draw it.
 import ../rules/forecast { Track }
-import ../rules/plan { Code, Place, Plan, duty_of }
+import ../rules/plan { Code, Place, Plan }
 import ../rules/problems { Fault, faults }
 import ../rules/wear { Level }
 import ../words

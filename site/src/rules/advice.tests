@@ -1,5 +1,5 @@
 import ./fixtures { february, row_of, train }
-import ./plan { Code, Train }
+import ./plan { Train }
 import ./remedies { Early }
 import ./swap { Swap }
 import ./wear { Limits, Usage, Wear }
