@@ -32,7 +32,7 @@ The rules are in site/src/rules, which has no vars or views. These are **proved*
 - **A swap keeps every duty's cover.** No duty gains or loses a train on any day, and each that changes hands has exactly one. So a roster that covered every duty once still does.
 - **A swap starts each train where it stands.** That holds for every duty that changes hands, and no duty on any other day is put out of place. A swap that meets those conditions, between trains that meet at both its ends, is never refused.
 
-These are **checked on every call**, and tested but not proved. A suggestion is dropped unless it eases its problem, puts no train past a limit on a new day, and takes none away from a booking. One for an overfull night also has to leave every earlier night, and the month in all, no more crowded.
+These are **checked on every call**, and tested but not proved. A suggestion is dropped unless it eases its problem, puts no train past a level's limit on a day when it was within it, and takes none away from a booking. One for an overfull night also has to leave every earlier night, and the month in all, no more crowded.
 
 These are **only tested**: looking up a code's duty and counting a duty's trains, which the claims take as their definitions; that an inspection isn't placed sooner than it has to be; the depot's load, the due dates and the wasted distance; finding and ranking the suggestions; gathering the flags into the list of problems; repeating patterns; carrying a month on; and all that the page draws and does, including that its buttons swap duties only by the proved function.
 

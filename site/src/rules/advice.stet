@@ -2,6 +2,7 @@
 import ./forecast { Forecast, Track, forecast }
 import ./plan { Plan }
 import ./remedies { Remedy, Trouble, remedies }
+import ./wear { Level }
 
 const swaps_suggested = 2
 
@@ -65,11 +66,14 @@ fn try_out(remedy: Remedy, trouble: Trouble, plan: Plan, outlook: Forecast) -> S
   if helps { Suggestion { remedy, plan: after, forecast: changed } } else { none }
 }
 
-// Whether a train is now past a limit on a day when it wasn't, or now misses a booking.
+// Whether a train is now past some level's limit on a day when it was within it, or now misses a
+// booking.
 fn does_harm(train: Size, before: Track, after: Track, plan: Plan) -> Bool {
   for n, day in after.days {
-    if day.overrun(plan.limits) is not none and before.days[n].overrun(plan.limits) is none {
-      return true
+    for level in Level.all {
+      if day.is_past(level, plan.limits) and not before.days[n].is_past(level, plan.limits) {
+        return true
+      }
     }
 
     is_booked = plan.trains[train].bookings[n] is not none

@@ -43,6 +43,21 @@ test "a swap that would take a train away from its booking isn't suggested" {
   for it in advice_for(:overfull(1), plan) { expect it.forecast.tracks[0].nights[2] == "Hub" }
 }
 
+test "a train that's past its A limit isn't sent past its B limit too, to spare another" {
+  overdue = Wear { a: Usage { km: 5001 }, b: Usage { km: 18_600 }, c: Usage { km: 18_600 } }
+  var plan = february([
+    Train { ..train("T1", "- IN"), start: "Bay", wear: overdue },
+    Train { ..train("T2", "FAR IN", km: 3000), start: "Bay" },
+  ])
+
+  // FAR would take T1 to 20,100 km of its B's 20,000.
+  expect advice_for(:overrun(1, 1), plan).is_empty()
+
+  // With 1,100 km less, it gets home at exactly 20,000.
+  plan.trains[0].wear.b.km = 17_500
+  expect row_of(advice_for(:overrun(1, 1), plan)[0].plan, 0, 2) == "FAR IN"
+}
+
 test "settling spreads an idle fleet's inspections over the nights" {
   var settling = Settling(february([train("T1", ""), train("T2", ""), train("T3", "")]))
   while settling.step() {}

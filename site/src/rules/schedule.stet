@@ -28,6 +28,11 @@ fn Day.new(arrival: Wear, inspection: Level?, km: DutyKm) -> Day {
   Day { arrival, inspection, morning, km, evening: morning.after_running(Usage { km, days: 1 }) }
 }
 
+// Whether the train ends this day past a level's limit, by distance or by days.
+pub fn Day.is_past(self, level: Level, limits: Limits) -> Bool {
+  not @evening.at(level).is_within(limits.at(level))
+}
+
 // The heaviest level whose limit the train is past by the end of this day, and how it got there.
 pub fn Day.overrun(self, limits: Limits) -> (Level, Crossing)? {
   // No day that ends past a limit goes unflagged, and no other day is flagged.
