@@ -30,6 +30,10 @@ fn Day.new(arrival: Wear, inspection: Level?, km: DutyKm) -> Day {
 
 // Whether the train ends this day past a level's limit, by distance or by days.
 pub fn Day.is_past(self, level: Level, limits: Limits) -> Bool {
+  claim result
+    == (@evening.at(level).km > limits.at(level).km
+      or @evening.at(level).days > limits.at(level).days)
+
   not @evening.at(level).is_within(limits.at(level))
 }
 
@@ -37,14 +41,32 @@ pub fn Day.is_past(self, level: Level, limits: Limits) -> Bool {
 pub fn Day.overrun(self, limits: Limits) -> (Level, Crossing)? {
   // No day that ends past a limit goes unflagged, and no other day is flagged.
   claim (result is none) == every level: Level { @evening.at(level).is_within(limits.at(level)) }
-  claim if result is some((level, :partway(after_km))) {
-    0 <= after_km < @km and @morning.at(level).km + after_km == limits.at(level).km
+
+  // The flag names a limit that's passed, and the inspection that it asks for would mend them all.
+  claim if result is some((named, _)) {
+    @is_past(named, limits)
+      and every level: Level { named.includes(level) or not @is_past(level, limits) }
+  }
+
+  claim if result is some((level, how)) {
+    is_crossed_so(how, @morning.at(level), @km, limits.at(level))
   }
 
   if crossing(@morning.c, @km, limits.c) is some(how) { return (:c, how) }
   if crossing(@morning.b, @km, limits.b) is some(how) { return (:b, how) }
   if crossing(@morning.a, @km, limits.a) is some(how) { return (:a, how) }
   none
+}
+
+// Whether a day that begins at `morning` and runs `km` passes the limit in just this way. No two
+// ways can both be true, so a duty that crosses partway through can be flagged as nothing else.
+spec fn is_crossed_so(how: Crossing, morning: Usage, km: Int, limit: Usage) -> Bool {
+  match how {
+    :partway(after_km) =>
+      morning.days < limit.days and 0 <= after_km < km and morning.km + after_km == limit.km
+    :out_of_days => morning.days == limit.days and morning.km <= limit.km
+    :already_over => morning.days > limit.days or morning.km > limit.km
+  }
 }
 
 // The distance that the night's inspection throws away, by coming before its level's limit.

@@ -72,3 +72,12 @@ test "no inspection could have waited for the train's next night at the depot" (
     expect run.km > limits.at(level).km or run.days > limits.at(level).days
   }
 }
+
+test "a day that passes several limits is flagged with the heaviest, and with how it's passed" {
+  near_b = Usage { km: 19_500 }
+  expect Day(Wear { a: Usage { km: 4900 }, b: near_b, c: near_b }, none, 1000).overrun(limits)
+    == (:b, :partway(500))
+  expect Day(Wear { c: Usage { km: 59_700 } }, none, 1000).overrun(limits) == (:c, :partway(300))
+  expect Day(Wear { c: Usage { days: 120 } }, :b, 0).overrun(limits) == (:c, :out_of_days)
+  expect Day(Wear { c: Usage { km: 60_001 } }, :b, 0).overrun(limits) == (:c, :already_over)
+}

@@ -89,6 +89,18 @@ pub fn Wear.after_night(self, inspection: Level?) -> Wear {
   }
 }
 
+// The claims lean on these helpers as the code does, so this says what they mean without them.
+pub proof fn levels_are_as_named(wear: Wear, limits: Limits) {
+  claim wear.at(:a) == wear.a and wear.at(:b) == wear.b and wear.at(:c) == wear.c
+  claim limits.at(:a) == limits.a and limits.at(:b) == limits.b and limits.at(:c) == limits.c
+  claim every level: Level {
+    not resets(none, level)
+      and resets(:a, level) == (level is :a)
+      and resets(:b, level) == (level is :a | :b)
+      and resets(:c, level)
+  }
+}
+
 // The lightest inspection that resets every level that `run` would take past its limit, or none if
 // the train can run it as it is.
 pub fn Wear.needed_before(self, run: Usage, limits: Limits) -> Level? {
@@ -113,6 +125,8 @@ pub type Crossing =
 // `morning` is what the train has run before the day's duty, which is `km` long.
 pub fn crossing(morning: Usage, km: Size, limit: Usage) -> Crossing? {
   claim (result is none) == (morning.km + km <= limit.km and morning.days < limit.days)
+  claim (result == :already_over) == (morning.km > limit.km or morning.days > limit.days)
+  claim (result == :out_of_days) == (morning.km <= limit.km and morning.days == limit.days)
   claim if result is some(:partway(after_km)) {
     0 <= after_km < km and morning.km + after_km == limit.km
   }
