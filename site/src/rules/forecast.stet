@@ -33,14 +33,37 @@ pub fn track(train: Train, plan: Plan) -> Track {
     day.inspection is none or stands_at(train, plan.duties, n) == plan.depot
   }
 
+  // A train that's back at the depot tomorrow is inspected tonight only if that was booked, or if
+  // tomorrow would take it past that very limit.
+  claim every n, day in result.days {
+    if day.inspection is some(level) and stands_at(train, plan.duties, n + 1) == plan.depot {
+      train.bookings[n] == level
+        or day.arrival.at(level).km + day.km > plan.limits.at(level).km
+        or day.arrival.at(level).days + 1 > plan.limits.at(level).days
+    }
+  }
+
+  // All that's claimed of a schedule holds of the train's own duties, nights and bookings.
+  claim result.days == schedule(train.wear, legs(train, result.nights, plan), plan.limits)
+
   nights = train.nights(plan.duties)
-  legs = List.filled_by(train.codes.size, day => Leg {
+  Track { days: schedule(train.wear, legs(train, nights, plan), plan.limits), nights }
+}
+
+fn legs(train: Train, nights: [Place], plan: Plan) -> List<Leg> {
+  require nights.size > train.codes.size
+  claim result.size == train.codes.size
+  claim every n, leg in result {
+    leg.is_at_depot == (nights[n] == plan.depot)
+      and leg.booked == train.bookings[n]
+      and leg.km == (duty_of(train.codes[n], plan.duties)?.km else 0)
+  }
+
+  List.filled_by(train.codes.size, day => Leg {
     is_at_depot: nights[day] == plan.depot,
     booked: train.bookings[day],
     km: duty_of(train.codes[day], plan.duties)?.km else 0,
   })
-
-  Track { days: schedule(train.wear, legs, plan.limits), nights }
 }
 
 pub fn forecast(plan: Plan) -> Forecast {

@@ -71,6 +71,13 @@ spec fn is_crossed_so(how: Crossing, morning: Usage, km: Int, limit: Usage) -> B
 
 // The distance that the night's inspection throws away, by coming before its level's limit.
 pub fn Day.wasted_km(self, limits: Limits) -> Size {
+  // What was run and what's wasted make up the inspected level's limit, unless that was passed.
+  claim match @inspection {
+    some(level) if @arrival.at(level).km <= limits.at(level).km =>
+      @arrival.at(level).km + result == limits.at(level).km
+    else => result == 0
+  }
+
   level = @inspection else return 0
   max(0, limits.at(level).km - @arrival.at(level).km)
 }
@@ -115,6 +122,15 @@ pub fn schedule(start: Wear, legs: [Leg], limits: Limits) -> List<Day> {
       every level: Level {
         day.evening.at(level).is_within(limits.at(level)) or resets(result[night].inspection, level)
       }
+    }
+  }
+
+  // No inspection comes sooner, or is heavier, than it has to be: it was booked, or its own level
+  // wouldn't have lasted until the train's next night at the depot.
+  claim every n, day in result {
+    if day.inspection is some(level) {
+      legs[n].booked == level
+        or not lasts_the_trip(day.arrival.at(level), legs, n, limits.at(level))
     }
   }
 
@@ -173,6 +189,14 @@ spec fn days_away(legs: [Leg], night: Int) -> Int {
 
   if night == legs.size or legs[night].is_at_depot { return 0 }
   1 + days_away(legs, night + 1)
+}
+
+// Whether a train that leaves after this night gets back within the limit.
+spec fn lasts_the_trip(used: Usage, legs: [Leg], night: Int, limit: Usage) -> Bool {
+  require 0 <= night < legs.size
+
+  used.km + legs[night].km + km_away(legs, night + 1) <= limit.km
+    and used.days + 1 + days_away(legs, night + 1) <= limit.days
 }
 
 spec fn gets_home(used: Usage, legs: [Leg], night: Int, limit: Usage) -> Bool {

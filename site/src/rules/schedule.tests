@@ -48,28 +48,46 @@ test "a booking takes place at the depot only, and gives way to a heavier need" 
 }
 
 // This walks back through the days, and shares none of the schedule's counters.
-fn run_since(level: Level, days: [Day], legs: [Leg], until: Size) -> Usage {
+fn run_since(level: Level, start: Wear, days: [Day], legs: [Leg], until: Size) -> Usage {
   var run = Usage {}
   for n in reverse 0..until {
     run = Usage { km: run.km + legs[n].km, days: run.days + 1 }
-    if days[n].inspection is some(done) and Int(done) >= Int(level) { break }
+    if days[n].inspection is some(done) and Int(done) >= Int(level) { return run }
   }
 
-  run
+  Usage { km: run.km + start.at(level).km, days: run.days + start.at(level).days }
 }
 
-test "no inspection could have waited for the train's next night at the depot" (legs: List<Leg>) {
-  days = schedule(Wear {}, legs, limits)
+// These are small enough for a few days' duties to bring any level due.
+type Margin { km: Int where 0 <= it <= 15_000, days: Int where 0 <= it <= 6 }
+
+// Three usages, each of which is no less than the one before.
+fn stacked(margins: [Margin; 3], least: Size) -> (Usage, Usage, Usage) {
+  [a, b, c] = margins.map(it => Usage { km: it.km, days: it.days }) else panic("there are three")
+  first = a.plus(Usage { km: least, days: least })
+  (first, first.plus(b), first.plus(b).plus(c))
+}
+
+test "no inspection could have waited for the train's next night at the depot" (
+  legs: List<Leg>,
+  worn: [Margin; 3],
+  allowed: [Margin; 3],
+) {
+  (run_a, run_b, run_c) = stacked(worn, 0)
+  (a, b, c) = stacked(allowed, 1)
+  start = each(Wear {}, Wear { a: run_a, b: run_b, c: run_c })
+  most = each(limits, Limits { a, b, c })
+  days = schedule(start, legs, most)
   for night, day in days {
     level = day.inspection else continue
     if legs[night].booked == level { continue }
-    var run = run_since(level, days, legs, night)
+    var run = run_since(level, start, days, legs, night)
     for later in night..legs.size {
       if later > night and legs[later].is_at_depot { break }
       run = Usage { km: run.km + legs[later].km, days: run.days + 1 }
     }
 
-    expect run.km > limits.at(level).km or run.days > limits.at(level).days
+    expect run.km > most.at(level).km or run.days > most.at(level).days
   }
 }
 
