@@ -53,11 +53,16 @@ pub fn Plan.date(self, day: Int) -> Date {
 }
 
 // A code that no duty has is kept and flagged, and meanwhile the train counts as spare.
-pub fn duty_of(code: Code?, duties: Duties) -> read Duty? { duties.get(try code) }
+pub fn duty_of(code: Code?, duties: Duties) -> read Duty? {
+  claim result == if code is some(typed) { duties.get(typed) } else { none }
+
+  duties.get(try code)
+}
 
 // How many trains are given this duty on this day. It should be exactly one.
 pub fn Plan.cover(self, code: Code, day: Size) -> Size {
   require day < @days()
+  claim result == @trains.count(train => train.codes.get(day) == some(some(code)))
 
   @trains.count(train => train.runs(code, day))
 }

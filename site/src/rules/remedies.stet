@@ -3,7 +3,7 @@
 import ./forecast { Forecast }
 import ./plan { Plan }
 import ./swap { Swap }
-import ./wear { Level, heavier }
+import ./wear { Level, heavier, resets }
 
 // How many days before the trouble a remedy may begin.
 const reach = 7
@@ -14,7 +14,7 @@ const endings = 3
 pub type Trouble = overfull(night: Size) | overrun(train: Size, day: Size)
 
 // Books the inspection that a train would have had on night `due` for the earlier `night`.
-pub data Early { train: Size, level: Level, night: Size, due: Size }
+pub data Early { train: Size, level: Level, night: Size, due: Size } where night < due
 
 pub type Remedy = swap(Swap) | early(Early)
 
@@ -27,14 +27,39 @@ pub fn Remedy.applied_to(self, plan: Plan) -> Plan? {
 }
 
 fn Early.applied_to(self, plan: Plan) -> Plan {
-  // Inspecting early changes nobody's duties.
-  claim result.trains.size == plan.trains.size
-  claim every index, train in plan.trains { result.trains[index].codes == train.codes }
+  claim @is_made(plan, result)
 
   var after = copy plan
   after.trains[@train].bookings[@due] = none
   after.trains[@train].bookings[@night] = heavier(@level, plan.trains[@train].bookings[@night])
   after
+}
+
+// Whether `after` is `plan` with one train's booking moved, and with nothing else changed. The new
+// booking does the work of this level, and of any that was booked for that night already.
+spec fn Early.is_made(self, plan: Plan, after: Plan) -> Bool {
+  @train < plan.trains.size
+    and @night < plan.days()
+    and @due < plan.days()
+    and identical(after, Plan { ..plan, trains: after.trains })
+    and after.trains.size == plan.trains.size
+    and every index, train in plan.trains {
+      changed = after.trains[index]
+      changed.name == train.name
+        and changed.start == train.start
+        and changed.wear == train.wear
+        and changed.codes == train.codes
+        and every night, booked in train.bookings {
+          if index == @train and night == @night {
+            every level: Level {
+              resets(changed.bookings[night], level)
+                == (@level.includes(level) or resets(booked, level))
+            }
+          } else {
+            changed.bookings[night] == if index == @train and night == @due { none } else { booked }
+          }
+        }
+    }
 }
 
 // The trains whose months it changes.

@@ -32,10 +32,8 @@ pub fn Swap.applied_to(self, plan: Plan) -> Plan? {
     result is not none
   }
 
-  // The duties themselves and the size of the fleet stay as they are.
-  claim if result is some(after) {
-    after.duties == plan.duties and after.trains.size == plan.trains.size
-  }
+  // The two trains' duties change hands on those days, and nothing else changes at all.
+  claim if result is some(after) { @is_made(plan, after) }
 
   // Every duty keeps the cover that it had, and each that changes hands has exactly one train.
   claim if result is some(after) {
@@ -96,6 +94,31 @@ pub fn Swap.applied_to(self, plan: Plan) -> Plan? {
   proof follows_other(self, first, second, after.trains[@first], plan.duties)
   proof follows_other(self, second, first, after.trains[@second], plan.duties)
   after
+}
+
+// Whether `after` is `plan` with this swap made, and with the same limits, duties, depot, readings
+// and bookings.
+pub spec fn Swap.is_made(self, plan: Plan, after: Plan) -> Bool {
+  @first < plan.trains.size
+    and @second < plan.trains.size
+    and @until <= plan.days()
+    and identical(after, Plan { ..plan, trains: after.trains })
+    and after.trains.size == plan.trains.size
+    and every index, train in plan.trains {
+      changed = after.trains[index]
+      giver = if index == @first { @second } else if index == @second { @first } else { index }
+      differs_only_in_codes(train, changed) and every day in 0..plan.days() {
+        changed.codes[day]
+          == plan.trains[if @from <= day < @until { giver } else { index }].codes[day]
+      }
+    }
+}
+
+spec fn differs_only_in_codes(train: Train, other: Train) -> Bool {
+  other.name == train.name
+    and other.start == train.start
+    and other.wear == train.wear
+    and other.bookings == train.bookings
 }
 
 fn Swap.fits(self, plan: Plan) -> Bool {
