@@ -53,7 +53,7 @@ view Totals() {
     <div><dt>"Inspections"</dt><dd>"{shown.forecast.load.sum()}"</dd></div>
     <div data-tip="The distance that each inspection leaves unused under its limit, added up">
       <dt>"Wasted"</dt>
-      <dd>{words.km(shown.forecast.wasted_km(shown.plan.limits))}</dd>
+      <dd>{words.km(shown.forecast.wasted_km())}</dd>
     </div>
   </dl>
 }

@@ -9,13 +9,13 @@ import ../words
 var chosen: Problem? = none
 var previewed: Remedy? = none
 
-pub live problems = finding.problems(store.plan, store.forecast)
+pub live problems = finding.problems(store.forecast)
 pub live current = @problems.first_where(problem => problem == @chosen) else @problems.first()
 pub live trouble = if @current is some(problem) { trouble_in(problem) } else { none }
 pub live has_troubles = @problems.any(problem => trouble_in(problem) is not none)
 
 pub live suggestions = match @trouble {
-  some(trouble) => advice.suggestions(trouble, store.plan, store.forecast)
+  some(trouble) => advice.suggestions(trouble, store.forecast)
   none => List<Suggestion>()
 }
 
@@ -47,7 +47,7 @@ task end_preview_at_change {
 // The suggestion is looked up again, since the plan may have changed after its button was drawn.
 pub fn apply(remedy: Remedy) {
   suggestion = copy (@suggestions.first_where(it => it.remedy == remedy) else return)
-  store.replace_plan(suggestion.plan)
+  store.replace_plan(suggestion.forecast.plan)
 }
 
 pub action apply_all() {
@@ -62,13 +62,13 @@ pub action apply_all() {
     }
   }
 
-  wasted_before = store.forecast.wasted_km(start.limits)
+  wasted_before = store.forecast.wasted_km()
   store.replace_plan(settling.plan)
   if settling.changes == 0 {
     return toasts.show("No swap or early inspection helps with these.")
   }
 
-  extra = store.forecast.wasted_km(start.limits) - wasted_before
+  extra = store.forecast.wasted_km() - wasted_before
   left = if @has_troubles { " Some problems are left." } else { "" }
   toasts.show(
     "Made {settling.changes.with_noun("change", "changes")}. {words.waste(extra)}.{left}",

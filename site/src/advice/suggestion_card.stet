@@ -11,10 +11,9 @@ import ./advisor
 pub view SuggestionCard(suggestion: Suggestion) {
   remedy = suggestion.remedy
   name = title(remedy, store.plan)
-  limits = store.plan.limits
-  extra_km = suggestion.forecast.wasted_km(limits) - store.forecast.wasted_km(limits)
-  nights_before = store.forecast.overfull_nights(store.plan.roads)
-  nights_after = suggestion.forecast.overfull_nights(store.plan.roads)
+  extra_km = suggestion.forecast.wasted_km() - store.forecast.wasted_km()
+  nights_before = store.forecast.overfull_nights()
+  nights_after = suggestion.forecast.overfull_nights()
   is_previewed = advisor.preview?.remedy == remedy
 
   <li class="suggestion" class.previewed={is_previewed}>

@@ -10,25 +10,26 @@ const swaps_suggested = 2
 // that the depot has no road for, over all its nights.
 pub data Cost { overrun_days: Int, excess: Int, wasted_km: Int }
 
-// `plan` and `forecast` are as they would be with the remedy.
-pub data Suggestion { remedy: Remedy, plan: Plan, forecast: Forecast }
+// `forecast` and its plan are as they would be with the remedy.
+pub data Suggestion { remedy: Remedy, forecast: Forecast }
 
-pub fn cost(plan: Plan, outlook: Forecast) -> Cost {
+pub fn cost(outlook: Forecast) -> Cost {
+  plan = outlook.plan
   Cost {
     overrun_days: outlook.tracks.sum(
       track => Int(track.days.count(day => day.overrun(plan.limits) is not none))
     ),
     excess: outlook.load.sum(load => max(0, load - plan.roads)),
-    wasted_km: outlook.wasted_km(plan.limits),
+    wasted_km: outlook.wasted_km(),
   }
 }
 
 // The best swaps, each with a different pair of trains, and the best early inspection, best first.
-pub fn suggestions(trouble: Trouble, plan: Plan, outlook: Forecast) -> List<Suggestion> {
+pub fn suggestions(trouble: Trouble, outlook: Forecast) -> List<Suggestion> {
   var rated = List<(Remedy, Cost)>()
-  for remedy in remedies(trouble, plan, outlook) {
-    tried = try_out(remedy, trouble, plan, outlook) else continue
-    rated.push((remedy, cost(tried.plan, tried.forecast)))
+  for remedy in remedies(trouble, outlook) {
+    tried = try_out(remedy, trouble, outlook) else continue
+    rated.push((remedy, cost(tried.forecast)))
   }
 
   rated.sort_by(((remedy, it)) => (it.overrun_days, it.excess, it.wasted_km, days_changed(remedy)))
@@ -37,7 +38,7 @@ pub fn suggestions(trouble: Trouble, plan: Plan, outlook: Forecast) -> List<Sugg
     if adds_a_choice(remedy, chosen) { chosen.push(remedy) }
   }
 
-  chosen.filter_map(remedy => try_out(remedy, trouble, plan, outlook))
+  chosen.filter_map(remedy => try_out(remedy, trouble, outlook))
 }
 
 fn days_changed(remedy: Remedy) -> Int {
@@ -51,11 +52,11 @@ fn adds_a_choice(remedy: Remedy, chosen: [Remedy]) -> Bool {
 }
 
 // Returns none unless the remedy eases the trouble, and does no harm.
-fn try_out(remedy: Remedy, trouble: Trouble, plan: Plan, outlook: Forecast) -> Suggestion? {
-  after = try remedy.applied_to(plan)
-  changed = outlook.with_trains(remedy.trains(), after)
+fn try_out(remedy: Remedy, trouble: Trouble, outlook: Forecast) -> Suggestion? {
+  plan = outlook.plan
+  changed = outlook.with_trains(remedy.trains(), try remedy.applied_to(plan))
   for train in remedy.trains() {
-    if does_harm(train, outlook.tracks[train], changed.tracks[train], after) { return none }
+    if does_harm(train, outlook.tracks[train], changed.tracks[train], changed.plan) { return none }
   }
 
   helps = match trouble {
@@ -63,7 +64,7 @@ fn try_out(remedy: Remedy, trouble: Trouble, plan: Plan, outlook: Forecast) -> S
     :overfull(night) => relieves(night, outlook.load, changed.load, plan.roads)
   }
 
-  if helps { Suggestion { remedy, plan: after, forecast: changed } } else { none }
+  if helps { Suggestion { remedy, forecast: changed } } else { none }
 }
 
 // Whether a train is now past some level's limit on a day when it was within it, or now misses a
@@ -97,7 +98,8 @@ fn relieves(night: Size, before: [Int], after: [Int], roads: Int) -> Bool {
 }
 
 // Everything that there may be advice for: the days past a limit, and then the overfull nights.
-pub fn troubles(plan: Plan, outlook: Forecast) -> List<Trouble> {
+pub fn troubles(outlook: Forecast) -> List<Trouble> {
+  plan = outlook.plan
   var found = List<Trouble>()
   for day in 0..plan.days() {
     for train, track in outlook.tracks {
@@ -124,9 +126,9 @@ pub fn Settling.new(plan: Plan) -> Settling { Settling { plan } }
 // Works on one trouble, so that the page can draw in between. Returns false when none is left.
 pub fn Settling.step(edit self) -> Bool {
   outlook = forecast(@plan)
-  trouble = troubles(@plan, outlook).first_where(it => not @hopeless.has(it)) else return false
-  if suggestions(trouble, @plan, outlook).first() is some(best) {
-    @plan = best.plan
+  trouble = troubles(outlook).first_where(it => not @hopeless.has(it)) else return false
+  if suggestions(trouble, outlook).first() is some(best) {
+    @plan = best.forecast.plan
     @changes += 1
   } else {
     @hopeless.push(trouble)

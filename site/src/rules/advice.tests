@@ -11,25 +11,25 @@ fn by_distance(trains: List<Train>) -> Plan {
 }
 
 fn advice_for(trouble: Trouble, plan: Plan) -> List<Suggestion> {
-  suggestions(trouble, plan, forecast(plan))
+  suggestions(trouble, forecast(plan))
 }
 
 test "a swap and an early inspection are offered for an overfull night, with what each wastes" {
   plan = by_distance([train("T1", "L L", km: 2500), train("T2", "S S", km: 4200)])
-  expect cost(plan, forecast(plan)) == Cost { overrun_days: 0, excess: 1, wasted_km: 500 + 300 }
+  expect cost(forecast(plan)) == Cost { overrun_days: 0, excess: 1, wasted_km: 500 + 300 }
   offered = advice_for(:overfull(1), plan)
   expect offered.map(it => it.remedy) == [
     :swap(Swap { first: 0, second: 1, from: 1, until: 2 }),
     :early(Early { train: 1, level: :a, night: 0, due: 1 }),
   ]
-  expect offered.map(it => cost(it.plan, it.forecast).wasted_km) == [300, 500 + 800]
+  expect offered.map(it => cost(it.forecast).wasted_km) == [300, 500 + 800]
 }
 
 test "an overrun is mended by giving the long trip to a train with room for it" {
   worn = Train { ..train("T1", "FAR IN", km: 4000), start: "Bay" }
   plan = by_distance([worn, Train { ..train("T2", "IN S"), start: "Bay" }])
   best = advice_for(:overrun(0, 0), plan)[0]
-  expect row_of(best.plan, 0, 2) == "IN S" and row_of(best.plan, 1, 2) == "FAR IN"
+  expect row_of(best.forecast.plan, 0, 2) == "IN S" and row_of(best.forecast.plan, 1, 2) == "FAR IN"
 }
 
 test "nothing is suggested when nothing helps" {
@@ -55,7 +55,7 @@ test "a train that's past its A limit isn't sent past its B limit too, to spare 
 
   // With 1,100 km less, it gets home at exactly 20,000.
   plan.trains[0].wear.b.km = 17_500
-  expect row_of(advice_for(:overrun(1, 1), plan)[0].plan, 0, 2) == "FAR IN"
+  expect row_of(advice_for(:overrun(1, 1), plan)[0].forecast.plan, 0, 2) == "FAR IN"
 }
 
 test "settling spreads an idle fleet's inspections over the nights" {
@@ -107,19 +107,19 @@ test "every suggestion keeps the roster sound, and shows its true forecast" (
   set_time_limit(120s)
   plan = rotating(starts, far_km)
   before = forecast(plan)
-  all = troubles(plan, before)
+  all = troubles(before)
   if all.is_empty() { return }
   trouble = all[Int(pick) % all.size]
-  for it in suggestions(trouble, plan, before) {
-    expect_sound(it.plan)
-    expect it.forecast == forecast(it.plan)
-    left = troubles(it.plan, it.forecast)
+  for it in suggestions(trouble, before) {
+    expect_sound(it.forecast.plan)
+    expect it.forecast == forecast(it.forecast.plan)
+    left = troubles(it.forecast)
     expect left.all(other => other is :overfull(_) or all.has(other))
     match trouble {
       :overrun(_, _) => expect not left.has(trouble)
       :overfull(night) => {
         expect it.forecast.load[night] < before.load[night]
-        expect cost(it.plan, it.forecast).excess <= cost(plan, before).excess
+        expect cost(it.forecast).excess <= cost(before).excess
       }
     }
   }
@@ -127,16 +127,16 @@ test "every suggestion keeps the roster sound, and shows its true forecast" (
 
 test "idle trains aren't tried against each other, since no swap would change anything" {
   plan = february(List.filled_by(40, n => train("T{n}", "")))
-  expect remedies(:overfull(10), plan, forecast(plan)).all(remedy => remedy is :early(_))
+  expect remedies(:overfull(10), forecast(plan)).all(remedy => remedy is :early(_))
 }
 
 test "a swap that helps is turned down once it would strand a booking" {
   var plan =
     by_distance([train("T1", "L L L", km: 500), train("T2", "OUT IN S - - OUT IN", km: 2800)])
   remedy = Remedy.swap(Swap { first: 0, second: 1, from: 0, until: 28 })
-  expect try_out(remedy, :overfull(2), plan, forecast(plan)) is not none
+  expect try_out(remedy, :overfull(2), forecast(plan)) is not none
   plan.trains[0].bookings[6] = :a
-  expect try_out(remedy, :overfull(2), plan, forecast(plan)) is none
+  expect try_out(remedy, :overfull(2), forecast(plan)) is none
 }
 
 test "crowding may move to a later night, but not to an earlier one" {

@@ -1,91 +1,124 @@
 // What follows from a plan: each train's nights and inspections, and how full the depot is.
-import ./plan { Place, Plan, Train, duty_of, stands_at }
+import ./plan { Duties, Place, Plan, Train, duty_of, stands_at }
 import ./schedule { Day, Leg, schedule }
 import ./wear { Level, Limits, Usage, resets }
 
 // One train's month. `nights` has one more item than `days`, for the night after the last.
 pub data Track { nights: List<Place>, days: List<Day> }
 
-// `load` has the number of trains that are inspected on each night.
-// The tracks are shared, since each swap that's tried out changes only two of them.
-pub data Forecast { tracks: List<Frozen<Track>>, load: List<Int> }
+// A forecast holds the plan that it's for, so the two can't be mismatched. `load` has the number of
+// trains that are inspected on each night. The tracks are shared, since each swap that's tried out
+// changes only two of them.
+pub type Forecast {
+  pub readonly plan: Plan,
+  pub readonly tracks: List<Frozen<Track>>,
+  pub readonly load: List<Int>,
+}
+  claim @tracks.size == @plan.trains.size and @load.size == @plan.days()
+  claim every it in @tracks {
+    it.days.size == @plan.days() and it.nights.size == @plan.days() + 1
+  }
+  claim every index, train in @plan.trains {
+    @tracks[index].value == track(train, @plan.duties, @plan.depot, @plan.limits)
+  }
+  claim every night, count in @load {
+    count == @tracks.count(it => night < it.days.size and it.days[night].inspection is not none)
+  }
 
-pub fn track(train: Train, plan: Plan) -> Track {
+pub fn track(train: Train, duties: Duties, depot: Place, limits: Limits) -> Track {
   claim result.days.size == train.codes.size and result.nights.size == train.codes.size + 1
-  claim every n, day in result.days { day.km == (duty_of(train.codes[n], plan.duties)?.km else 0) }
+  claim every n, day in result.days { day.km == (duty_of(train.codes[n], duties)?.km else 0) }
   claim every n, day in result.days {
     day.arrival == if n == 0 { train.wear } else { result.days[n - 1].evening }
   }
 
-  claim every night, place in result.nights { place == stands_at(train, plan.duties, night) }
+  claim every night, place in result.nights { place == stands_at(train, duties, night) }
 
   // No train leaves the depot on a duty that crosses a limit, without having had that inspection.
   claim every n, day in result.days {
-    if stands_at(train, plan.duties, n) == plan.depot {
+    if stands_at(train, duties, n) == depot {
       every level: Level {
-        day.evening.at(level).is_within(plan.limits.at(level)) or resets(day.inspection, level)
+        day.evening.at(level).is_within(limits.at(level)) or resets(day.inspection, level)
       }
     }
   }
 
   // No inspection is planned for a train that's somewhere else that night.
   claim every n, day in result.days {
-    day.inspection is none or stands_at(train, plan.duties, n) == plan.depot
+    day.inspection is none or stands_at(train, duties, n) == depot
   }
 
   // A train that's back at the depot tomorrow is inspected tonight only if that was booked, or if
   // tomorrow would take it past that very limit.
   claim every n, day in result.days {
-    if day.inspection is some(level) and stands_at(train, plan.duties, n + 1) == plan.depot {
+    if day.inspection is some(level) and stands_at(train, duties, n + 1) == depot {
       train.bookings[n] == level
-        or day.arrival.at(level).km + day.km > plan.limits.at(level).km
-        or day.arrival.at(level).days + 1 > plan.limits.at(level).days
+        or day.arrival.at(level).km + day.km > limits.at(level).km
+        or day.arrival.at(level).days + 1 > limits.at(level).days
     }
   }
 
   // All that's claimed of a schedule holds of the train's own duties, nights and bookings.
-  claim result.days == schedule(train.wear, legs(train, result.nights, plan), plan.limits)
+  claim result.days == schedule(train.wear, legs(train, result.nights, duties, depot), limits)
 
-  nights = train.nights(plan.duties)
-  Track { days: schedule(train.wear, legs(train, nights, plan), plan.limits), nights }
+  nights = train.nights(duties)
+  Track { days: schedule(train.wear, legs(train, nights, duties, depot), limits), nights }
 }
 
-fn legs(train: Train, nights: [Place], plan: Plan) -> List<Leg> {
+fn legs(train: Train, nights: [Place], duties: Duties, depot: Place) -> List<Leg> {
   require nights.size > train.codes.size
   claim result.size == train.codes.size
   claim every n, leg in result {
-    leg.is_at_depot == (nights[n] == plan.depot)
+    leg.is_at_depot == (nights[n] == depot)
       and leg.booked == train.bookings[n]
-      and leg.km == (duty_of(train.codes[n], plan.duties)?.km else 0)
+      and leg.km == (duty_of(train.codes[n], duties)?.km else 0)
   }
 
   List.filled_by(train.codes.size, day => Leg {
-    is_at_depot: nights[day] == plan.depot,
+    is_at_depot: nights[day] == depot,
     booked: train.bookings[day],
-    km: duty_of(train.codes[day], plan.duties)?.km else 0,
+    km: duty_of(train.codes[day], duties)?.km else 0,
   })
 }
 
-pub fn forecast(plan: Plan) -> Forecast {
-  tracks = plan.trains.map(train => Frozen.of(track(train, plan)))
+pub fn forecast(take plan: Plan) -> Forecast {
+  claim identical(result.plan, plan)
+
+  tracks = plan.trains.map(train => Frozen.of(track(train, plan.duties, plan.depot, plan.limits)))
   load = List.filled_by(plan.days(), night => tracks.count(it => it.is_inspected(night)))
-  Forecast { tracks, load }
+  Forecast { plan, tracks, load }
 }
 
 // The forecast for a plan that differs from this one's only in the trains at these places.
-pub fn Forecast.with_trains(self, changed: [Size], plan: Plan) -> Forecast {
-  var next = copy self
-  for index in changed {
-    fresh = track(plan.trains[index], plan)
-    for night in 0..next.load.size {
-      next.load[night] += Int(fresh.is_inspected(night))
-        - Int(next.tracks[index].is_inspected(night))
-    }
-
-    next.tracks[index] = Frozen.of(fresh)
+pub fn Forecast.with_trains(self, changed: [Size], take plan: Plan) -> Forecast {
+  proved require identical(plan, Plan { ..@plan, trains: plan.trains })
+  proved require plan.trains.size == @plan.trains.size
+  proved require every index, train in plan.trains {
+    changed.has(index) or train == @plan.trains[index]
   }
 
-  next
+  claim identical(result.plan, plan)
+
+  var tracks = copy @tracks, load = copy @load
+  for at, index in changed {
+    invariant every other, train in plan.trains {
+      tracks[other].value
+        == if changed[..at].has(other) {
+          track(train, plan.duties, plan.depot, plan.limits)
+        } else {
+          @tracks[other].value
+        }
+    }
+
+    fresh = track(plan.trains[index], plan.duties, plan.depot, plan.limits)
+    for night in 0..load.size {
+      load[night] += Int(fresh.is_inspected(night)) - Int(tracks[index].is_inspected(night))
+    }
+
+    tracks[index] = Frozen.of(fresh)
+  }
+
+  Forecast { plan, tracks, load }
 }
 
 pub fn Track.is_inspected(self, night: Size) -> Bool { @days[night].inspection is not none }
@@ -96,9 +129,9 @@ pub fn Track.wasted_km(self, limits: Limits) -> Int { @days.sum(day => Int(day.w
 
 pub fn Forecast.km(self) -> Int { @tracks.sum(it => it.km()) }
 
-pub fn Forecast.wasted_km(self, limits: Limits) -> Int { @tracks.sum(it => it.wasted_km(limits)) }
+pub fn Forecast.wasted_km(self) -> Int { @tracks.sum(it => it.wasted_km(@plan.limits)) }
 
-pub fn Forecast.overfull_nights(self, roads: Int) -> Int { @load.count(load => load > roads) }
+pub fn Forecast.overfull_nights(self) -> Int { @load.count(load => load > @plan.roads) }
 
 pub type Cause = distance | days
 

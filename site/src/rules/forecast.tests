@@ -10,7 +10,7 @@ test "the depot's load, the distance and the waste are added up over the fleet" 
   expect result.km() == 9000
   expect result.tracks.flat_map(it => it.days.filter_map(day => day.inspection))
     == List.filled(6, Level.a)
-  expect result.wasted_km(limits) == (500 + 1000 + 5000) + (300 + 2500 + 5000)
+  expect result.wasted_km() == (500 + 1000 + 5000) + (300 + 2500 + 5000)
 }
 
 test "a level falls due by distance or by days, whichever comes first" {

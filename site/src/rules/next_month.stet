@@ -17,7 +17,7 @@ pub fn next_month(plan: Plan) -> Plan? {
 }
 
 fn carried_over(train: Train, plan: Plan, days: Size) -> Train {
-  ended = track(train, plan)
+  ended = track(train, plan.duties, plan.depot, plan.limits)
   spare_train(train.name, ended.nights[plan.days()], ended.days[plan.days() - 1].evening, days)
 }
 

@@ -18,7 +18,7 @@ test "a sound roster stays covered and in place for a year" {
   var plan = sample(YearMonth { year: 2027, month: 1 })
   for _ in 0..12 {
     plan = next_month(plan) else panic("the year goes on")
-    for problem in problems(plan, forecast(plan)) {
+    for problem in problems(forecast(plan)) {
       expect problem is :overfull(_) | :train(_, _, :overrun(_, _))
     }
   }

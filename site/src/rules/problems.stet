@@ -55,7 +55,8 @@ pub fn faults(train: Train, track: Track, day: Size, plan: Plan) -> List<Fault> 
 }
 
 // The trains' faults come first, then the depot's nights and then the cover, each in order of date.
-pub fn problems(plan: Plan, forecast: Forecast) -> List<Problem> {
+pub fn problems(forecast: Forecast) -> List<Problem> {
+  plan = forecast.plan
   var found = List<Problem>()
   for day in 0..plan.days() {
     for index, train in plan.trains {

@@ -2,7 +2,7 @@ import ./fixtures { february, train }
 import ./forecast { forecast }
 
 fn besides_cover(plan: Plan) -> List<Problem> {
-  problems(plan, forecast(plan)).filter(problem => problem is not :cover(_, _))
+  problems(forecast(plan)).filter(problem => problem is not :cover(_, _))
 }
 
 test "a duty that starts elsewhere and a code that no duty has are both flagged" {

@@ -70,16 +70,16 @@ pub fn Remedy.trains(self) -> List<Size> {
   }
 }
 
-pub fn remedies(trouble: Trouble, plan: Plan, forecast: Forecast) -> List<Remedy> {
+pub fn remedies(trouble: Trouble, forecast: Forecast) -> List<Remedy> {
   match trouble {
-    :overrun(train, day) => swaps_around(train, day, plan, forecast)
+    :overrun(train, day) => swaps_around(train, day, forecast)
     :overfull(night) => {
       var found = List<Remedy>()
       for train, track in forecast.tracks {
         level = track.days[night].inspection else continue
-        found.append(swaps_around(train, night, plan, forecast))
+        found.append(swaps_around(train, night, forecast))
         for earlier in max(0, night - reach)..night {
-          if track.nights[earlier] != plan.depot { continue }
+          if track.nights[earlier] != forecast.plan.depot { continue }
           found.push(:early(Early { train, level, night: earlier, due: night }))
         }
       }
@@ -90,8 +90,9 @@ pub fn remedies(trouble: Trouble, plan: Plan, forecast: Forecast) -> List<Remedy
 }
 
 // Swaps with every train that this one meets on `day`'s night, or in the week before.
-fn swaps_around(train: Size, day: Size, plan: Plan, forecast: Forecast) -> List<Remedy> {
+fn swaps_around(train: Size, day: Size, forecast: Forecast) -> List<Remedy> {
   var found = List<Remedy>()
+  plan = forecast.plan
   ours = forecast.tracks[train]
   for other, theirs in forecast.tracks {
     if other == train { continue }
