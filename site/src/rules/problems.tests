@@ -1,5 +1,6 @@
 import ./fixtures { february, train }
 import ./forecast { forecast }
+import ./wear { Usage, Wear }
 
 fn besides_cover(plan: Plan) -> List<Problem> {
   problems(forecast(plan)).filter(problem => problem is not :cover(_, _))
@@ -13,6 +14,14 @@ test "a duty that starts elsewhere and a code that no duty has are both flagged"
 test "an overrun is listed once, on the day that it begins" {
   plan = february([train("T1", "OUT FAR FAR FAR FAR IN")])
   expect besides_cover(plan) == [:train(0, 3, :overrun(:a, :partway(1000)))]
+}
+
+test "a train that's past one limit is listed again when it crosses a heavier one" {
+  worn = Usage { km: 18_000 }
+  wear = Wear { a: Usage { km: 5001 }, b: worn, c: worn }
+  plan = february([Train { ..train("T1", "FAR FAR IN"), start: "Bay", wear }])
+  expect besides_cover(plan)
+    == [:train(0, 0, :overrun(:a, :already_over)), :train(0, 1, :overrun(:b, :partway(500)))]
 }
 
 test "a train that begins the month away and past a limit is listed" {
