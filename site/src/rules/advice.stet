@@ -1,8 +1,10 @@
 // Tries out each remedy for a trouble, and suggests the best of those that help.
 import ./forecast { Forecast, Track, forecast }
+import ./harm { is_harmless, keeps_setup, spares_train }
 import ./plan { Plan }
 import ./remedies { Remedy, Trouble, remedies }
-import ./wear { Level }
+import ./schedule { Day }
+import ./wear { Level, Limits }
 
 const swaps_suggested = 2
 
@@ -26,6 +28,8 @@ pub fn cost(outlook: Forecast) -> Cost {
 
 // The best swaps, each with a different pair of trains, and the best early inspection, best first.
 pub fn suggestions(trouble: Trouble, outlook: Forecast) -> List<Suggestion> {
+  claim every it in result { is_sound(it, trouble, outlook) }
+
   var rated = List<(Remedy, Cost)>()
   for remedy in remedies(trouble, outlook) {
     tried = try_out(remedy, trouble, outlook) else continue
@@ -41,6 +45,33 @@ pub fn suggestions(trouble: Trouble, outlook: Forecast) -> List<Suggestion> {
   chosen.filter_map(remedy => try_out(remedy, trouble, outlook))
 }
 
+// Whether a suggestion's plan is just what its remedy says, does no harm, and eases the trouble.
+spec fn is_sound(it: Suggestion, trouble: Trouble, before: Forecast) -> Bool {
+  it.remedy.is_made(before.plan, it.forecast.plan)
+    and is_harmless(before, it.forecast)
+    and eases(trouble, before, it.forecast)
+}
+
+spec fn eases(trouble: Trouble, before: Forecast, after: Forecast) -> Bool {
+  require keeps_setup(before.plan, after.plan)
+
+  plan = before.plan
+  match trouble {
+    :overrun(train, day) => train < plan.trains.size and day < plan.days() and every level: Level {
+      not after.tracks[train].days[day].is_past(level, plan.limits)
+    }
+    :overfull(night) => is_relieved(night, before.load, after.load, plan.roads)
+  }
+}
+
+// The night has fewer trains, and neither an earlier night nor the month in all is more overfull.
+spec fn is_relieved(night: Int, before: [Int], after: [Int], roads: Int) -> Bool {
+  0 <= night < min(before.size, after.size)
+    and after[night] < before[night]
+    and (every earlier in 0..night { after[earlier] <= roads or after[earlier] <= before[earlier] })
+    and after.sum(load => max(0, load - roads)) <= before.sum(load => max(0, load - roads))
+}
+
 fn days_changed(remedy: Remedy) -> Int {
   if remedy is :swap(swap) { swap.until - swap.from } else { 0 }
 }
@@ -53,10 +84,19 @@ fn adds_a_choice(remedy: Remedy, chosen: [Remedy]) -> Bool {
 
 // Returns none unless the remedy eases the trouble, and does no harm.
 fn try_out(remedy: Remedy, trouble: Trouble, outlook: Forecast) -> Suggestion? {
+  claim if result is some(it) { it.remedy == remedy and is_sound(it, trouble, outlook) }
+
   plan = outlook.plan
   changed = outlook.with_trains(remedy.trains(), try remedy.applied_to(plan))
-  for train in remedy.trains() {
-    if does_harm(train, outlook.tracks[train], changed.tracks[train], changed.plan) { return none }
+  if remedy.trains().any(train => does_harm(train, outlook, changed)) { return none }
+
+  // The other trains' months are just as they were.
+  prove every index in 0..plan.trains.size {
+    remedy.changes(index) or changed.tracks[index].value == outlook.tracks[index].value
+  }
+
+  prove every index in 0..plan.trains.size { spares_train(index, outlook, changed) } by {
+    cases remedy.changes(index)
   }
 
   helps = match trouble {
@@ -69,26 +109,38 @@ fn try_out(remedy: Remedy, trouble: Trouble, outlook: Forecast) -> Suggestion? {
 
 // Whether a train is now past some level's limit on a day when it was within it, or now misses a
 // booking.
-fn does_harm(train: Size, before: Track, after: Track, plan: Plan) -> Bool {
-  for n, day in after.days {
-    for level in Level.all {
-      if day.is_past(level, plan.limits) and not before.days[n].is_past(level, plan.limits) {
-        return true
-      }
-    }
+fn does_harm(train: Size, before: Forecast, after: Forecast) -> Bool {
+  proved require keeps_setup(before.plan, after.plan) and train < before.plan.trains.size
+  claim result == not spares_train(train, before, after)
 
-    is_booked = plan.trains[train].bookings[n] is not none
-    if is_booked and before.nights[n] == plan.depot and after.nights[n] != plan.depot {
-      return true
-    }
+  limits = before.plan.limits
+  for n, day in after.tracks[train].days {
+    was = before.tracks[train].days[n]
+    if passes_another_limit(was, day, limits) { return true }
+    if is_booked_away(train, n, after) and not is_booked_away(train, n, before) { return true }
   }
 
   false
 }
 
+fn passes_another_limit(was: Day, now: Day, limits: Limits) -> Bool {
+  claim result == any level: Level {
+    now.is_past(level, limits) and not was.is_past(level, limits)
+  }
+
+  Level.all.any(level => now.is_past(level, limits) and not was.is_past(level, limits))
+}
+
+fn is_booked_away(train: Size, night: Size, outlook: Forecast) -> Bool {
+  outlook.plan.trains[train].bookings[night] is not none
+    and outlook.tracks[train].nights[night] != outlook.plan.depot
+}
+
 // A moved inspection moves all that follow it, so a later night may fill up, as long as the month
 // is no worse in all. No earlier night may, so working through the nights in order comes to an end.
 fn relieves(night: Size, before: [Int], after: [Int], roads: Int) -> Bool {
+  claim result == is_relieved(night, before, after, roads)
+
   for earlier in 0..night {
     if after[earlier] > max(roads, before[earlier]) { return false }
   }

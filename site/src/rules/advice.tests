@@ -144,6 +144,16 @@ test "crowding may move to a later night, but not to an earlier one" {
   expect not relieves(1, [1, 2, 1], [2, 1, 1], 1)
 }
 
+test "an inspection isn't brought forward to a night away, or made lighter than it was booked" {
+  var plan = by_distance([train("T1", "OUT IN"), train("T2", "S")])
+  for index in 0..2 { plan.trains[index].bookings[2] = :b }
+
+  away = Remedy.early(Early { train: 0, level: :b, night: 1, due: 2 })
+  expect try_out(away, :overfull(2), forecast(plan)) is none
+  lighter = Remedy.early(Early { train: 0, level: :a, night: 0, due: 2 })
+  expect lighter.applied_to(plan)?.trains[0].bookings[..3] == [some(Level.b), none, none]
+}
+
 test "an inspection that was booked by hand is moved, and not done twice" {
   var plan = by_distance([train("T1", "S"), train("T2", "S")])
   for index in 0..2 { plan.trains[index].bookings[3] = :a }

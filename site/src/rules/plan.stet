@@ -79,6 +79,15 @@ pub spec fn stands_at(train: Train, duties: Duties, night: Int) -> Place {
   stands_at(train, duties, night - 1)
 }
 
+// Whether this day's duty, if there is one, starts where the train stands.
+pub spec fn starts_in_place(train: Train, day: Int, duties: Duties) -> Bool {
+  require 0 <= day < train.codes.size
+
+  code = train.codes[day] else return true
+  duty = duties.get(code) else return true
+  duty.from == stands_at(train, duties, day)
+}
+
 // Where the train spends each night, including the one that follows the month's last day.
 pub fn Train.nights(self, duties: Duties) -> List<Place> {
   claim result.size == @codes.size + 1

@@ -1,6 +1,7 @@
 // The changes that might relieve a crowded night or a train that runs past a limit. This file only
 // proposes them, and advice.stet decides which are any good.
 import ./forecast { Forecast }
+import ./harm { keeps_bookings, keeps_cover, keeps_places, keeps_setup }
 import ./plan { Plan }
 import ./swap { Swap }
 import ./wear { Level, heavier, resets }
@@ -20,6 +21,18 @@ pub type Remedy = swap(Swap) | early(Early)
 
 // A swap is only ever made through `Swap.applied_to`, so it keeps that function's promises.
 pub fn Remedy.applied_to(self, plan: Plan) -> Plan? {
+  claim if result is some(after) { @is_made(plan, after) }
+  claim if result is some(after) {
+    keeps_setup(plan, after)
+      and keeps_cover(plan, after)
+      and keeps_places(plan, after)
+      and keeps_bookings(plan, after)
+  }
+
+  claim if result is some(after) {
+    every index, train in after.trains { @changes(index) or train == plan.trains[index] }
+  }
+
   match self {
     :swap(swap) => swap.applied_to(plan)
     :early(early) => early.applied_to(plan)
@@ -30,13 +43,28 @@ fn Early.applied_to(self, plan: Plan) -> Plan {
   claim @is_made(plan, result)
 
   var after = copy plan
+  booked = plan.trains[@train].bookings
   after.trains[@train].bookings[@due] = none
-  after.trains[@train].bookings[@night] = heavier(@level, plan.trains[@train].bookings[@night])
+  after.trains[@train].bookings[@night] = heavier(heavier(@level, booked[@due]), booked[@night])
   after
 }
 
+pub spec fn Remedy.is_made(self, plan: Plan, after: Plan) -> Bool {
+  match self {
+    :swap(swap) => swap.is_made(plan, after)
+    :early(early) => early.is_made(plan, after)
+  }
+}
+
+pub spec fn Remedy.changes(self, train: Int) -> Bool {
+  match self {
+    :swap(swap) => train == swap.first or train == swap.second
+    :early(early) => train == early.train
+  }
+}
+
 // Whether `after` is `plan` with one train's booking moved, and with nothing else changed. The new
-// booking does the work of this level, and of any that was booked for that night already.
+// booking does the work of this level, and of any that was booked for either night.
 spec fn Early.is_made(self, plan: Plan, after: Plan) -> Bool {
   @train < plan.trains.size
     and @night < plan.days()
@@ -53,7 +81,9 @@ spec fn Early.is_made(self, plan: Plan, after: Plan) -> Bool {
           if index == @train and night == @night {
             every level: Level {
               resets(changed.bookings[night], level)
-                == (@level.includes(level) or resets(booked, level))
+                == (@level.includes(level)
+                  or resets(train.bookings[@due], level)
+                  or resets(booked, level))
             }
           } else {
             changed.bookings[night] == if index == @train and night == @due { none } else { booked }
@@ -64,6 +94,8 @@ spec fn Early.is_made(self, plan: Plan, after: Plan) -> Bool {
 
 // The trains whose months it changes.
 pub fn Remedy.trains(self) -> List<Size> {
+  claim every train: Size { result.has(train) == @changes(train) }
+
   match self {
     :swap(swap) => [swap.first, swap.second]
     :early(early) => [early.train]

@@ -1,5 +1,5 @@
 // Two trains that stand at the same place can trade their duties, until they meet again.
-import ./plan { Code, Duties, Plan, Train, can_start, stands_at }
+import ./plan { Code, Duties, Plan, Train, can_start, stands_at, starts_in_place }
 
 // The trains at `first` and `second` trade their duties for the days in `from..until`.
 pub data Swap { first: Size, second: Size, from: Size, until: Size }
@@ -149,14 +149,6 @@ fn Swap.joins_up(self, first: Train, second: Train, duties: Duties) -> Bool {
   }
 
   true
-}
-
-spec fn starts_in_place(train: Train, day: Int, duties: Duties) -> Bool {
-  require 0 <= day < train.codes.size
-
-  code = train.codes[day] else return true
-  duty = duties.get(code) else return true
-  duty.from == stands_at(train, duties, day)
 }
 
 spec fn meet_at_ends(swap: Swap, first: Train, second: Train, duties: Duties) -> Bool {

@@ -1,0 +1,79 @@
+// What following the page's advice must never do to a plan, be it one suggestion or many.
+import ./forecast { Forecast, Track }
+import ./plan { Code, Plan, Train, starts_in_place }
+import ./wear { Level, resets }
+
+pub spec fn is_harmless(before: Forecast, after: Forecast) -> Bool {
+  keeps_setup(before.plan, after.plan)
+    and keeps_cover(before.plan, after.plan)
+    and keeps_places(before.plan, after.plan)
+    and keeps_bookings(before.plan, after.plan)
+    and every index in 0..before.plan.trains.size { spares_train(index, before, after) }
+}
+
+// The month, the depot, the limits and the duties are the same, and so is each train's description.
+pub spec fn keeps_setup(before: Plan, after: Plan) -> Bool {
+  identical(after, Plan { ..before, trains: after.trains })
+    and after.trains.size == before.trains.size
+    and every index, train in before.trains {
+      changed = after.trains[index]
+      changed.name == train.name and changed.start == train.start and changed.wear == train.wear
+    }
+}
+
+// No duty gains or loses a train on any day.
+pub spec fn keeps_cover(before: Plan, after: Plan) -> Bool {
+  require keeps_setup(before, after)
+
+  every day in 0..before.days() {
+    every code: Code { after.cover(code, day) == before.cover(code, day) }
+  }
+}
+
+// A train can start each duty that it's newly given, and each that it could start before.
+pub spec fn keeps_places(before: Plan, after: Plan) -> Bool {
+  require keeps_setup(before, after)
+
+  every index, train in before.trains {
+    every day, code in train.codes {
+      if after.trains[index].codes[day] != code or starts_in_place(train, day, before.duties) {
+        starts_in_place(after.trains[index], day, before.duties)
+      }
+    }
+  }
+}
+
+// Whatever was booked by hand is still booked, for the same night or an earlier one.
+pub spec fn keeps_bookings(before: Plan, after: Plan) -> Bool {
+  require keeps_setup(before, after)
+
+  every index, train in before.trains {
+    every night, booked in train.bookings {
+      if booked is some(level) { is_booked_by(night, level, after.trains[index]) }
+    }
+  }
+}
+
+pub spec fn is_booked_by(night: Int, level: Level, train: Train) -> Bool {
+  any earlier, booked in train.bookings { earlier <= night and resets(booked, level) }
+}
+
+// The train isn't past any level's limit on a day when it was within it, and it isn't away from the
+// depot for a booking unless it was already.
+pub spec fn spares_train(index: Int, before: Forecast, after: Forecast) -> Bool {
+  require keeps_setup(before.plan, after.plan) and 0 <= index < before.plan.trains.size
+
+  limits = before.plan.limits
+  every day in 0..before.plan.days() {
+    (was, now) = (before.tracks[index].days[day], after.tracks[index].days[day])
+    (not misses_booking(index, day, after) or misses_booking(index, day, before))
+      and every level: Level { not now.is_past(level, limits) or was.is_past(level, limits) }
+  }
+}
+
+spec fn misses_booking(index: Int, night: Int, forecast: Forecast) -> Bool {
+  require 0 <= index < forecast.plan.trains.size and 0 <= night < forecast.plan.days()
+
+  forecast.plan.trains[index].bookings[night] is not none
+    and forecast.tracks[index].nights[night] != forecast.plan.depot
+}
