@@ -4,7 +4,8 @@ import locale
 import storage
 import time
 import extra/undo as undoing
-import ./rules/forecast as forecasting
+import ./rules/forecast as forecasting { Forecast }
+import ./rules/harm { is_harmless }
 import ./rules/plan { Plan }
 import ./rules/sample { sample }
 
@@ -24,6 +25,17 @@ pub fn replace_plan(next: Plan) {
   if next == @plan { return }
   @history.record(@plan)
   @saved.set(next)
+}
+
+// The only way in which advice is saved. Returns false, and saves nothing, if the plan isn't the
+// one that the advice was worked out for.
+pub fn take_advice(before: Forecast, after: Forecast) -> Bool {
+  proved require is_harmless(before, after)
+  claim before replace_plan(next) { identical(next, after.plan) }
+
+  if before.plan != @plan { return false }
+  replace_plan(after.plan)
+  true
 }
 
 // A change that fails leaves the plan as it was.

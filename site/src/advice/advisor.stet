@@ -44,31 +44,34 @@ task end_preview_at_change {
   end_preview()
 }
 
-// The suggestion is looked up again, since the plan may have changed after its button was drawn.
+// The suggestion is tried out again, since the plan may have changed after its button was drawn.
 pub fn apply(remedy: Remedy) {
-  suggestion = copy (@suggestions.first_where(it => it.remedy == remedy) else return)
-  store.replace_plan(suggestion.forecast.plan)
+  claim never uses store.replace_plan except [store.take_advice]
+  claim before store.take_advice(start, end) { remedy.is_made(start.plan, end.plan) }
+
+  if not @suggestions.any(it => it.remedy == remedy) { return }
+  start = copy store.forecast
+  tried = advice.try_out(remedy, @trouble else return, start) else return
+  _ = store.take_advice(start, tried.forecast)
 }
 
 pub action apply_all() {
   skip if running
 
-  start = copy store.plan
-  var settling = Settling(start)
-  while settling.step() {
-    _ = await Window.next_frame()
-    if store.plan != start {
-      return toasts.show("The plan changed meanwhile, so no suggestion was applied.")
-    }
+  claim never uses store.replace_plan except [store.take_advice]
+
+  var settling = Settling(store.forecast)
+  while store.plan == settling.start.plan and settling.step() { _ = await Window.next_frame() }
+
+  if not store.take_advice(settling.start, settling.outlook) {
+    return toasts.show("The plan changed meanwhile, so no suggestion was applied.")
   }
 
-  wasted_before = store.forecast.wasted_km()
-  store.replace_plan(settling.plan)
   if settling.changes == 0 {
     return toasts.show("No swap or early inspection helps with these.")
   }
 
-  extra = store.forecast.wasted_km() - wasted_before
+  extra = settling.outlook.wasted_km() - settling.start.wasted_km()
   left = if @has_troubles { " Some problems are left." } else { "" }
   toasts.show(
     "Made {settling.changes.with_noun("change", "changes")}. {words.waste(extra)}.{left}",

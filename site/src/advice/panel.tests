@@ -1,7 +1,7 @@
 import test_tabs { css, open_tab, wait }
 import ../pages { cell, open_with, row }
 import ../rules/fixtures { february, train }
-import ../rules/plan { Plan }
+import ../rules/plan { Plan, Train }
 import ../rules/wear { Limits, Usage }
 
 with test_tabs
@@ -104,4 +104,21 @@ test "a change that's made while every suggestion is being applied isn't overwri
   wait(1s)
   expect tab.is_visible("The plan changed meanwhile, so no suggestion was applied.")
   expect row(tab, 0, 2) == "· N1" and row(tab, 1, 2) == "N1 M1"
+}
+
+test "nor is a change that another tab makes meanwhile" {
+  (tab, other) = (open_tab("/"), open_tab("/"))
+  tab.click("Apply the best for each")
+  other.click(css(".palette button", text: "Spare"))
+  wait(1s)
+  expect tab.is_visible("The plan changed meanwhile, so no suggestion was applied.")
+  for it in [tab, other] { expect row(it, 0, 2) == "· N1" and row(it, 1, 2) == "N1 M1" }
+}
+
+test "when nothing helps, applying the best for each says so and leaves the plan alone" {
+  tab = open_with(february([Train { ..train("T1", "IN", km: 4900), start: "Bay" }]))
+  tab.click("Apply the best for each")
+  wait(1s)
+  expect tab.is_visible("No swap or early inspection helps with these.")
+  expect tab.is_disabled("Undo") and row(tab, 0, 2) == "IN ·"
 }

@@ -1,7 +1,6 @@
 // Tries out each remedy for a trouble, and suggests the best of those that help.
-import ./forecast { Forecast, Track, forecast }
-import ./harm { is_harmless, keeps_setup, spares_train }
-import ./plan { Plan }
+import ./forecast { Forecast }
+import ./harm { harmless_in_turn, is_harmless, keeps_setup, spares_day, spares_train }
 import ./remedies { Remedy, Trouble, remedies }
 import ./schedule { Day }
 import ./wear { Level, Limits }
@@ -46,7 +45,7 @@ pub fn suggestions(trouble: Trouble, outlook: Forecast) -> List<Suggestion> {
 }
 
 // Whether a suggestion's plan is just what its remedy says, does no harm, and eases the trouble.
-spec fn is_sound(it: Suggestion, trouble: Trouble, before: Forecast) -> Bool {
+pub spec fn is_sound(it: Suggestion, trouble: Trouble, before: Forecast) -> Bool {
   it.remedy.is_made(before.plan, it.forecast.plan)
     and is_harmless(before, it.forecast)
     and eases(trouble, before, it.forecast)
@@ -83,7 +82,7 @@ fn adds_a_choice(remedy: Remedy, chosen: [Remedy]) -> Bool {
 }
 
 // Returns none unless the remedy eases the trouble, and does no harm.
-fn try_out(remedy: Remedy, trouble: Trouble, outlook: Forecast) -> Suggestion? {
+pub fn try_out(remedy: Remedy, trouble: Trouble, outlook: Forecast) -> Suggestion? {
   claim if result is some(it) { it.remedy == remedy and is_sound(it, trouble, outlook) }
 
   plan = outlook.plan
@@ -115,6 +114,8 @@ fn does_harm(train: Size, before: Forecast, after: Forecast) -> Bool {
 
   limits = before.plan.limits
   for n, day in after.tracks[train].days {
+    invariant every done in 0..n { spares_day(train, done, before, after) }
+
     was = before.tracks[train].days[n]
     if passes_another_limit(was, day, limits) { return true }
     if is_booked_away(train, n, after) and not is_booked_away(train, n, before) { return true }
@@ -168,19 +169,29 @@ pub fn troubles(outlook: Forecast) -> List<Trouble> {
 
 // Takes the best suggestion for each trouble in turn, and passes over those that have none.
 pub type Settling {
-  pub readonly plan: Plan,
+  pub readonly start: Forecast,
+  pub readonly outlook: Forecast,
   pub readonly changes: Int = 0,
   hopeless: List<Trouble> = [],
 }
+  // However many suggestions are taken, together they do no harm.
+  claim is_harmless(@start, @outlook)
+  claim @changes >= 0 and if @changes == 0 { @outlook == @start }
 
-pub fn Settling.new(plan: Plan) -> Settling { Settling { plan } }
+pub fn Settling.new(start: Forecast) -> Settling {
+  claim identical(result.start, start) and result.changes == 0
+
+  Settling { start, outlook: start }
+}
 
 // Works on one trouble, so that the page can draw in between. Returns false when none is left.
 pub fn Settling.step(edit self) -> Bool {
-  outlook = forecast(@plan)
-  trouble = troubles(outlook).first_where(it => not @hopeless.has(it)) else return false
-  if suggestions(trouble, outlook).first() is some(best) {
-    @plan = best.forecast.plan
+  claim identical(@start, old @start)
+
+  trouble = troubles(@outlook).first_where(it => not @hopeless.has(it)) else return false
+  if suggestions(trouble, @outlook).first() is some(best) {
+    proof harmless_in_turn(@start, @outlook, best.forecast)
+    @outlook = best.forecast
     @changes += 1
   } else {
     @hopeless.push(trouble)

@@ -1,5 +1,6 @@
 import ./fixtures { february, row_of, train }
-import ./plan { Train }
+import ./forecast { forecast }
+import ./plan { Plan, Train }
 import ./remedies { Early }
 import ./swap { Swap }
 import ./wear { Limits, Usage, Wear }
@@ -59,11 +60,11 @@ test "a train that's past its A limit isn't sent past its B limit too, to spare 
 }
 
 test "settling spreads an idle fleet's inspections over the nights" {
-  var settling = Settling(february([train("T1", ""), train("T2", ""), train("T3", "")]))
+  var settling = Settling(forecast(february([train("T1", ""), train("T2", ""), train("T3", "")])))
   while settling.step() {}
 
   expect settling.changes == 2
-  expect forecast(settling.plan).load.max() == 1
+  expect settling.outlook.load.max() == 1
 }
 
 type Start { km: Int where 0 <= it <= 5000, days: Int where 0 <= it <= 10 }

@@ -13,7 +13,8 @@ pub spec fn is_harmless(before: Forecast, after: Forecast) -> Bool {
 
 // The month, the depot, the limits and the duties are the same, and so is each train's description.
 pub spec fn keeps_setup(before: Plan, after: Plan) -> Bool {
-  identical(after, Plan { ..before, trains: after.trains })
+  after.month == before.month
+    and identical(after, Plan { ..before, trains: after.trains })
     and after.trains.size == before.trains.size
     and every index, train in before.trains {
       changed = after.trains[index]
@@ -58,17 +59,22 @@ pub spec fn is_booked_by(night: Int, level: Level, train: Train) -> Bool {
   any earlier, booked in train.bookings { earlier <= night and resets(booked, level) }
 }
 
-// The train isn't past any level's limit on a day when it was within it, and it isn't away from the
-// depot for a booking unless it was already.
 pub spec fn spares_train(index: Int, before: Forecast, after: Forecast) -> Bool {
   require keeps_setup(before.plan, after.plan) and 0 <= index < before.plan.trains.size
 
+  every day in 0..before.plan.days() { spares_day(index, day, before, after) }
+}
+
+// The train isn't past any level's limit that it was within, and it isn't away from the depot for a
+// booking unless it was already.
+pub spec fn spares_day(index: Int, day: Int, before: Forecast, after: Forecast) -> Bool {
+  require keeps_setup(before.plan, after.plan)
+  require 0 <= index < before.plan.trains.size and 0 <= day < before.plan.days()
+
   limits = before.plan.limits
-  every day in 0..before.plan.days() {
-    (was, now) = (before.tracks[index].days[day], after.tracks[index].days[day])
-    (not misses_booking(index, day, after) or misses_booking(index, day, before))
-      and every level: Level { not now.is_past(level, limits) or was.is_past(level, limits) }
-  }
+  (was, now) = (before.tracks[index].days[day], after.tracks[index].days[day])
+  (not misses_booking(index, day, after) or misses_booking(index, day, before))
+    and every level: Level { not now.is_past(level, limits) or was.is_past(level, limits) }
 }
 
 spec fn misses_booking(index: Int, night: Int, forecast: Forecast) -> Bool {
@@ -76,4 +82,9 @@ spec fn misses_booking(index: Int, night: Int, forecast: Forecast) -> Bool {
 
   forecast.plan.trains[index].bookings[night] is not none
     and forecast.tracks[index].nights[night] != forecast.plan.depot
+}
+
+pub proof fn harmless_in_turn(first: Forecast, second: Forecast, third: Forecast) {
+  require is_harmless(first, second) and is_harmless(second, third)
+  claim is_harmless(first, third)
 }

@@ -9,8 +9,8 @@ test "in a month of any length, the example has troubles that the suggestions cl
   expect found.size == 5 and problems(before).size == 5
   expect found.all(trouble => suggestions(trouble, before).any(it => it.remedy is :swap(_)))
 
-  var settling = Settling(plan)
+  var settling = Settling(before)
   while settling.step() {}
 
-  expect problems(forecast(settling.plan)).is_empty()
+  expect problems(forecast(settling.outlook.plan)).is_empty()
 }
