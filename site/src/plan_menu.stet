@@ -9,7 +9,7 @@ import widgets/dialog
 import widgets/menus { Menu, MenuItem }
 import widgets/toasts
 import ./rules/next_month { next_month }
-import ./rules/plan { Duties, Plan, first_year, last_year }
+import ./rules/plan { Duties, Plan, first_year, last_year, max_wear }
 import ./rules/sample { sample }
 import ./rules/setup { clear_roster, read_place }
 import ./setup/parts { FormDialog, Mistake }
@@ -54,9 +54,8 @@ action carry_on() {
     return
   }
 
-  store.replace_plan(
-    next_month(store.plan) else return toasts.show("A plan can't go past {last_year}.")
-  )
+  too_far = "A plan can't go past {last_year}, or a train past {words.km(max_wear.km)} or {max_wear.days.with_commas()} days since its C."
+  store.replace_plan(next_month(store.forecast) else return toasts.show(too_far))
 }
 
 action load_example() {

@@ -21,6 +21,9 @@ pub type Forecast {
   claim every index, train in @plan.trains {
     @tracks[index].value == track(train, @plan.duties, @plan.depot, @plan.limits)
   }
+  claim every index, train in @plan.trains {
+    every night, place in @tracks[index].nights { place == stands_at(train, @plan.duties, night) }
+  }
   claim every night, count in @load {
     count == @tracks.count(it => night < it.days.size and it.days[night].inspection is not none)
   }

@@ -3,10 +3,11 @@ import ./fixtures { february, row_of, train }
 import ./forecast { forecast }
 import ./problems { problems }
 import ./sample { sample }
-import ./wear { Usage }
+import ./wear { Usage, Wear }
 
 test "a train begins the next month where it ended, with its counters" {
-  march = next_month(february([train("T1", "L OUT", km: 700)])) else panic("March follows")
+  march =
+    next_month(forecast(february([train("T1", "L OUT", km: 700)]))) else panic("March follows")
   expect march.month == YearMonth { year: 2027, month: 3 } and march.trains[0].start == "Bay"
   expect march.trains[0].wear.c == Usage { km: 3700, days: 28 }
 
@@ -17,11 +18,22 @@ test "a train begins the next month where it ended, with its counters" {
 test "a sound roster stays covered and in place for a year" {
   var plan = sample(YearMonth { year: 2027, month: 1 })
   for _ in 0..12 {
-    plan = next_month(plan) else panic("the year goes on")
+    plan = next_month(forecast(plan)) else panic("the year goes on")
     for problem in problems(forecast(plan)) {
       expect problem is :overfull(_) | :train(_, _, :overrun(_, _))
     }
   }
 }
 
-expect next_month(sample(YearMonth { year: last_year, month: 12 })) is none
+expect next_month(forecast(sample(YearMonth { year: last_year, month: 12 }))) is none
+
+test "a file's train whose counters can go no higher isn't carried on" {
+  (most_km, most_days) = (Usage { km: 1_000_000_000 - 1000 }, Usage { days: 1_000_000 - 28 })
+  full = each(most_km, most_days)
+  stranded = Train { ..train("T1", "FAR"), start: "Bay", wear: Wear { c: full } }
+  var plan = february([stranded])
+  plan.duties["FAR"].km = 1000
+  expect next_month(forecast(plan)) is not none
+  plan.trains[0].wear.c = full.plus(Usage { km: 1, days: 1 })
+  expect next_month(forecast(plan)) is none
+}

@@ -4,12 +4,13 @@
 // the month, and a train can be inspected before its very first duty.
 import json { Json }
 import time { Date, YearMonth }
-import ./wear { Level, Limits, Wear }
+import ./wear { Level, Limits, Usage, Wear }
 
 pub const first_year = 2000
 pub const last_year = 2999
 pub const max_code_size = 4
 pub const max_duty_km = 9999
+pub const max_wear = Usage { km: 1_000_000_000, days: 1_000_000 }
 
 pub type Code = Text where 1 <= it.size <= max_code_size and it.bytes.all(is_code_character)
 pub type Place = Text where not it.is_empty()
@@ -28,7 +29,7 @@ pub type Duties = Map<Code, Duty>
 // `start` and `wear` describe the train on the eve of the month. `codes` has its duty for each day,
 // or none where it stands spare. `bookings` has the inspections that were booked by hand.
 pub data Train { name: Text, start: Place, wear: Wear, codes: List<Code?>, bookings: List<Level?> }
-  where codes.size == bookings.size and wear.c.km <= 1_000_000_000 and wear.c.days <= 1_000_000
+  where codes.size == bookings.size and wear.c.is_within(max_wear)
 
 pub data Plan {
   month: YearMonth,
@@ -68,6 +69,13 @@ pub fn Plan.cover(self, code: Code, day: Size) -> Size {
 }
 
 pub fn Train.runs(self, code: Code, day: Size) -> Bool { day < @codes.size and @codes[day] == code }
+
+pub spec fn differs_only_in_codes(train: Train, other: Train) -> Bool {
+  other.name == train.name
+    and other.start == train.start
+    and other.wear == train.wear
+    and other.bookings == train.bookings
+}
 
 // Where a train stands on a night: at the end of the last duty that it ran.
 pub spec fn stands_at(train: Train, duties: Duties, night: Int) -> Place {

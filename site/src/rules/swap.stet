@@ -1,5 +1,7 @@
 // Two trains that stand at the same place can trade their duties, until they meet again.
-import ./plan { Code, Duties, Plan, Train, can_start, stands_at, starts_in_place }
+import ./plan {
+  Code, Duties, Plan, Train, can_start, differs_only_in_codes, stands_at, starts_in_place,
+}
 
 // The trains at `first` and `second` trade their duties for the days in `from..until`.
 pub data Swap { first: Size, second: Size, from: Size, until: Size }
@@ -112,13 +114,6 @@ pub spec fn Swap.is_made(self, plan: Plan, after: Plan) -> Bool {
           == plan.trains[if @from <= day < @until { giver } else { index }].codes[day]
       }
     }
-}
-
-spec fn differs_only_in_codes(train: Train, other: Train) -> Bool {
-  other.name == train.name
-    and other.start == train.start
-    and other.wear == train.wear
-    and other.bookings == train.bookings
 }
 
 fn Swap.fits(self, plan: Plan) -> Bool {
