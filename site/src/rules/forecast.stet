@@ -1,6 +1,6 @@
 // What follows from a plan: each train's nights and inspections, and how full the depot is.
 import ./plan { Duties, Place, Plan, Train, duty_of, stands_at }
-import ./schedule { Day, Leg, schedule }
+import ./schedule { Day, Leg, schedule, unused_km }
 import ./wear { Level, Limits, Usage, resets }
 
 // One train's month. `nights` has one more item than `days`, for the night after the last.
@@ -128,11 +128,19 @@ pub fn Track.is_inspected(self, night: Size) -> Bool { @days[night].inspection i
 
 pub fn Track.km(self) -> Int { @days.sum(day => Int(day.km)) }
 
-pub fn Track.wasted_km(self, limits: Limits) -> Int { @days.sum(day => Int(day.wasted_km(limits))) }
+pub fn Track.wasted_km(self, limits: Limits) -> Int {
+  claim result == @days.sum(day => unused_km(day, limits))
+
+  @days.sum(day => Int(day.wasted_km(limits)))
+}
 
 pub fn Forecast.km(self) -> Int { @tracks.sum(it => it.km()) }
 
-pub fn Forecast.wasted_km(self) -> Int { @tracks.sum(it => it.wasted_km(@plan.limits)) }
+pub fn Forecast.wasted_km(self) -> Int {
+  claim result == @tracks.sum(it => it.days.sum(day => unused_km(day, @plan.limits)))
+
+  @tracks.sum(it => it.wasted_km(@plan.limits))
+}
 
 pub fn Forecast.overfull_nights(self) -> Int { @load.count(load => load > @plan.roads) }
 
@@ -143,19 +151,52 @@ pub data Due { day: Int, cause: Cause }
 
 // When a level falls due if the train gets no more inspections after the morning of `day`.
 pub fn Track.falls_due(self, level: Level, day: Size, limits: Limits) -> Due {
+  claim @is_due(result, @days[day].morning.at(level), day, limits.at(level))
+
   @due_from(@days[day].morning.at(level), day, limits.at(level))
 }
 
 // When the level that's inspected on this night would have fallen due without it. It's none if
 // there's no inspection, or if that's overdue already.
 pub fn Track.deadline(self, night: Size, limits: Limits) -> Due? {
+  claim match @days[night].inspection {
+    some(level) if @days[night].arrival.at(level).is_within(limits.at(level)) =>
+      result is some(due) and @is_due(due, @days[night].arrival.at(level), night, limits.at(level))
+    else => result is none
+  }
+
   level = try @days[night].inspection
   (used, limit) = (@days[night].arrival.at(level), limits.at(level))
   if used.is_within(limit) { @due_from(used, night, limit) } else { none }
 }
 
+// Whether a train that has run `used` by the morning of `from` can finish every day of the month
+// before the one that's due, and can't finish that one. By distance, a day beyond the month is only
+// an estimate, so all that's said of it is that the days don't run out sooner.
+spec fn Track.is_due(self, due: Due, used: Usage, from: Int, limit: Usage) -> Bool {
+  days_left = max(0, limit.days - used.days)
+  0 <= from <= due.day
+    and (every day in from..min(due.day, @days.size) {
+      used.km + @km_through(from, day) <= limit.km
+    })
+    and match due.cause {
+      :days => due.day == from + days_left
+      :distance => due.day < from + days_left
+        and (due.day >= @days.size or used.km + @km_through(from, due.day) > limit.km)
+    }
+}
+
+spec fn Track.km_through(self, from: Int, last: Int) -> Int {
+  require 0 <= from <= last + 1 <= @days.size
+
+  @days[from..last + 1].sum(day => day.km)
+}
+
 // After the month, the train is taken to keep up its daily average.
 fn Track.due_from(self, used: Usage, day: Size, limit: Usage) -> Due {
+  require day < @days.size
+  claim @is_due(result, used, day, limit)
+
   by_days = Due { day: day + max(0, limit.days - used.days), cause: :days }
   by_distance = @day_that_passes(limit.km - used.km, day) else return by_days
 
@@ -165,8 +206,17 @@ fn Track.due_from(self, used: Usage, day: Size, limit: Usage) -> Due {
 
 // The day on which the train has run more than `km` since the morning of `from`.
 fn Track.day_that_passes(self, km: Int, from: Size) -> Int? {
+  require from < @days.size
+  claim every day in from..min(result else @days.size, @days.size) { @km_through(from, day) <= km }
+  claim if result is some(day) {
+    from <= day and (day >= @days.size or @km_through(from, day) > km)
+  }
+
   var left = km
   for day in from..@days.size {
+    invariant left == km - @km_through(from, day - 1) and (day == from or left >= 0)
+    invariant every done in from..day { @km_through(from, done) <= km }
+
     left -= @days[day].km
     if left < 0 { return day }
   }

@@ -71,15 +71,19 @@ spec fn is_crossed_so(how: Crossing, morning: Usage, km: Int, limit: Usage) -> B
 
 // The distance that the night's inspection throws away, by coming before its level's limit.
 pub fn Day.wasted_km(self, limits: Limits) -> Size {
-  // What was run and what's wasted make up the inspected level's limit, unless that was passed.
-  claim match @inspection {
-    some(level) if @arrival.at(level).km <= limits.at(level).km =>
-      @arrival.at(level).km + result == limits.at(level).km
-    else => result == 0
-  }
+  claim result == unused_km(self, limits)
 
   level = @inspection else return 0
   max(0, limits.at(level).km - @arrival.at(level).km)
+}
+
+// With what was run, this makes up the inspected level's limit, unless that was passed.
+pub spec fn unused_km(day: Day, limits: Limits) -> Int {
+  match day.inspection {
+    some(level) if day.arrival.at(level).km <= limits.at(level).km =>
+      limits.at(level).km - day.arrival.at(level).km
+    else => 0
+  }
 }
 
 // What the train has to run after this night, before it has another chance to be inspected.
