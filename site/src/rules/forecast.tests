@@ -1,4 +1,5 @@
 import ./fixtures { february, limits, train }
+import ./model { drawn_plan, plain_fleet, plain_load, scribbled_plan }
 
 test "the depot's load, the distance and the waste are added up over the fleet" {
   plan = february([train("T1", "L L L", km: 2500), train("T2", "S L S", km: 4200)])
@@ -44,4 +45,18 @@ test "an inspection's deadline is the duty that would have crossed the limit" {
 test "on a day that passes both limits, the days come first" {
   tied = forecast(february([train("T1", "S ".repeat(28))])).tracks[0]
   expect tied.falls_due(:a, 0, limits) == Due { day: 10, cause: :days }
+}
+
+test "a drawn plan's nights, inspections, flags, load and waste are the plain model's" (seed: u32) {
+  plan = each(drawn_plan(seed), scribbled_plan(seed))
+  (result, fleet) = (forecast(plan), plain_fleet(plan))
+  expect result.load == plain_load(fleet)
+  expect result.wasted_km() == fleet.sum(month => month.sum(day => day.wasted_km))
+  for index, month in fleet {
+    for n, plain in month {
+      day = result.tracks[index].days[n]
+      expect result.tracks[index].nights[n] == plain.stands and day.inspection == plain.inspection
+      expect day.overrun(plan.limits)?.0 == plain.past.last()
+    }
+  }
 }

@@ -1,5 +1,6 @@
 import ./fixtures { february, train }
 import ./forecast { forecast }
+import ./model { drawn_plan, plain_fleet, plain_load, scribbled_plan }
 import ./wear { Usage, Wear }
 
 fn besides_cover(plan: Plan) -> List<Problem> {
@@ -44,4 +45,54 @@ test "a night is overfull only with more trains than roads" {
 test "a day's gaps are the duties with no train, and those with several" {
   plan = february([train("T1", "L"), train("T2", "L"), train("T3", "OUT")])
   expect gaps(plan, 0) == Gaps { uncovered: ["S", "IN", "FAR"], doubled: ["L"] }
+}
+
+test "a drawn plan's problems are the plain model's, each listed once and in order" (seed: u32) {
+  plan = each(drawn_plan(seed), scribbled_plan(seed))
+  fleet = plain_fleet(plan)
+  var expected = List<Text>()
+  for day in 0..28 {
+    for index, it in plan.trains {
+      today = fleet[index][day]
+      if today.past.last() is some(level) {
+        yesterday = if day > 0 { fleet[index][day - 1].past.last() } else { none }
+        is_reset = today.inspection is some(done) and Int(done) >= Int(level)
+        if yesterday != level or is_reset { expected.push("{index} {day} past {level.letter}") }
+      }
+
+      if it.codes[day] is some(code) {
+        if code == "ZZ" {
+          expected.push("{index} {day} unknown")
+        } else if plan.duties[code].from != today.stands {
+          expected.push("{index} {day} misplaced")
+        }
+      }
+
+      if it.bookings[day] is not none and today.stands != "Hub" {
+        expected.push("{index} {day} away")
+      }
+    }
+  }
+
+  for night, load in plain_load(fleet) {
+    if load > plan.roads { expected.push("{night} overfull") }
+  }
+
+  for day in 0..28 {
+    given = plan.trains.filter_map(it => it.codes[day]).filter(code => code != "ZZ").sorted()
+    if given != ["FAR", "IN", "L", "OUT", "S"] { expected.push("{day} cover") }
+  }
+
+  expect problems(forecast(plan)).map(problem => in_brief(problem)) == expected
+}
+
+fn in_brief(problem: Problem) -> Text {
+  match problem {
+    :train(index, day, :overrun(level, _)) => "{index} {day} past {level.letter}"
+    :train(index, day, :unknown_code) => "{index} {day} unknown"
+    :train(index, day, :misplaced) => "{index} {day} misplaced"
+    :train(index, day, :booked_away) => "{index} {day} away"
+    :overfull(night) => "{night} overfull"
+    :cover(day, _) => "{day} cover"
+  }
 }

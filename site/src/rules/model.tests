@@ -1,0 +1,124 @@
+// Drawn plans, and a slow, plain model of a train's month that shares no code with the rules.
+import random
+import ./fixtures { february, train }
+import ./plan { Code, Plan, Train }
+import ./wear { Level, Limits, Usage, Wear }
+
+// Four trains are at Hub and two at Bay each night, and they draw lots for the duties from there.
+// So the roster is sound, but the limits are tight, and a train may begin the month past them.
+pub fn drawn_plan(seed: u32) -> Plan {
+  var rng = random.new(seed)
+  var plan = february([])
+  plan.roads = 1 + rng.below(3)
+  for code in plan.duties.keys() { plan.duties[code].km = 100 * rng.below(20) }
+
+  var most = Usage { km: 2000, days: 2 }, limits = List<Usage>()
+  for _ in 0..3 {
+    most = Usage { km: most.km + 100 * rng.below(60), days: most.days + rng.below(12) }
+    limits.push(most)
+  }
+
+  plan.limits = Limits { a: limits[0], b: limits[1], c: limits[2] }
+  for index in 0..6 {
+    var run = Usage {}, runs = List<Usage>()
+    for limit in limits {
+      run = Usage {
+        km: max(run.km, 100 * rng.below(limit.km / 100 + 5)),
+        days: max(run.days, rng.below(limit.days + 2)),
+      }
+
+      runs.push(run)
+    }
+
+    plan.trains.push(Train {
+      ..train("T{index}", ""),
+      start: if index < 2 { "Bay" } else { "Hub" },
+      wear: Wear { a: runs[0], b: runs[1], c: runs[2] },
+    })
+  }
+
+  var places = plan.trains.map(it => it.start)
+  for day in 0..28 {
+    var from_hub: List<Code?> = ["L", "S", "OUT", none], from_bay: List<Code?> = ["FAR", "IN"]
+    rng.shuffle(edit from_hub)
+    rng.shuffle(edit from_bay)
+    for index in 0..6 {
+      is_home = places[index] == "Hub"
+      if is_home and rng.below(20) == 0 {
+        plan.trains[index].bookings[day] = Level.all[rng.below(3)]
+      }
+
+      code = if is_home { from_hub.remove(0) } else { from_bay.remove(0) }
+      plan.trains[index].codes[day] = code
+      places[index] = plan.duties[code else continue].to
+    }
+  }
+
+  plan
+}
+
+// The same, with a few slips such as a planner makes halfway through typing.
+pub fn scribbled_plan(seed: u32) -> Plan {
+  var rng = random.new(Int(seed) + 1), plan = drawn_plan(seed)
+  codes: List<Code?> = ["L", "S", "OUT", "IN", "FAR", "ZZ", none]
+  for _ in 0..1 + rng.below(4) {
+    (index, day) = (rng.below(6), rng.below(28))
+    plan.trains[index].codes[day] = codes[rng.below(codes.size)]
+    if rng.below(2) == 0 { plan.trains[index].bookings[day] = :b }
+  }
+
+  plan
+}
+
+// `stands` is where the night before is spent, and `past` has the levels that the day ends beyond.
+pub data PlainDay { stands: Text, inspection: Level?, wasted_km: Int, past: List<Level> }
+
+pub fn plain_month(plan: Plan, index: Size) -> List<PlainDay> {
+  it = plan.trains[index]
+  var place = "{it.start}", stands = List<Text>(), kms = List<Int>()
+  for code in it.codes {
+    stands.push(place)
+    duty = if code is some(typed) { plan.duties.get(typed) } else { none }
+    kms.push(duty?.km else 0)
+    if duty is some(run) { place = run.to }
+  }
+
+  limits = [plan.limits.a, plan.limits.b, plan.limits.c]
+  var used = [it.wear.a, it.wear.b, it.wear.c], month = List<PlainDay>()
+  for day, km in kms {
+    var inspection: Level? = none
+    if stands[day] == plan.depot {
+      var back = day + 1
+      while back < kms.size and stands[back] != plan.depot { back += 1 }
+
+      for rank, level in Level.all {
+        is_due = used[rank].km + kms[day..back].sum() > limits[rank].km
+          or used[rank].days + back - day > limits[rank].days
+        if is_due or it.bookings[day] == level { inspection = level }
+      }
+    }
+
+    var wasted_km = 0, past = List<Level>()
+    if inspection is some(level) {
+      wasted_km = max(0, limits[Int(level)].km - used[Int(level)].km)
+      for rank in 0..=Int(level) { used[rank] = Usage {} }
+    }
+
+    for rank, level in Level.all {
+      used[rank] = Usage { km: used[rank].km + km, days: used[rank].days + 1 }
+      if used[rank].km > limits[rank].km or used[rank].days > limits[rank].days { past.push(level) }
+    }
+
+    month.push(PlainDay { stands: stands[day], inspection, wasted_km, past })
+  }
+
+  month
+}
+
+pub fn plain_fleet(plan: Plan) -> List<List<PlainDay>> {
+  List.filled_by(plan.trains.size, index => plain_month(plan, index))
+}
+
+pub fn plain_load(fleet: [List<PlainDay>]) -> List<Int> {
+  List.filled_by(28, night => Int(fleet.count(month => month[night].inspection is not none)))
+}
