@@ -1,5 +1,6 @@
 import ./fixtures { february, row_of, train }
 import ./forecast { forecast }
+import ./model { PlainDay, drawn_plan, plain_fleet, plain_load }
 import ./plan { Plan, Train }
 import ./remedies { Early }
 import ./swap { Swap }
@@ -161,4 +162,123 @@ test "an inspection that was booked by hand is moved, and not done twice" {
 
   best = advice_for(:overfull(3), plan)[0]
   expect best.forecast.load[3] == 1 and best.forecast.load.sum() == 2
+}
+
+// By the plain model: no day is past a level that it wasn't, and no booking is missed.
+fn is_plainly_harmless(before: [List<PlainDay>], plan: Plan, after: [List<PlainDay>]) -> Bool {
+  for index, month in after {
+    for n, day in month {
+      if day.past.any(level => not before[index][n].past.has(level)) { return false }
+      if plan.trains[index].bookings[n] is not none and day.stands != "Hub" { return false }
+    }
+  }
+
+  true
+}
+
+test "settling a drawn plan comes to an end, and leaves it sound and no train worse off" (
+  seed: u32,
+) {
+  set_time_limit(120s)
+  plan = drawn_plan(seed)
+  var settling = Settling(forecast(plan)), steps = 0
+  while settling.step() {
+    steps += 1
+    expect steps < 500
+  }
+
+  settled = settling.outlook.plan
+  expect_sound(settled)
+  expect is_plainly_harmless(plain_fleet(plan), settled, plain_fleet(settled))
+  expect troubles(settling.outlook).all(it => settling.hopeless.has(it))
+}
+
+// This train's swaps that begin in the week up to `day`, and last until one of the two trains' next
+// three meetings or the month's end.
+fn plain_swaps(plan: Plan, fleet: [List<PlainDay>], index: Size, day: Size) -> List<Plan> {
+  var found = List<Plan>()
+  for from in max(0, day - 7)..=day {
+    for other in 0..fleet.size {
+      if other == index or fleet[other][from].stands != fleet[index][from].stands { continue }
+      var changed = copy plan, meetings = 0
+      for n in from..28 {
+        changed.trains[index].codes[n] = plan.trains[other].codes[n]
+        changed.trains[other].codes[n] = plan.trains[index].codes[n]
+        if n == 27 or fleet[other][n + 1].stands == fleet[index][n + 1].stands {
+          meetings += 1
+          if meetings <= 3 or n == 27 { found.push(changed) }
+        }
+      }
+    }
+  }
+
+  found
+}
+
+fn plain_earlier(plan: Plan, fleet: [List<PlainDay>], index: Size, night: Size) -> List<Plan> {
+  var found = List<Plan>()
+  level = fleet[index][night].inspection else return found
+  for earlier in max(0, night - 7)..night {
+    var changed = copy plan
+    edit bookings = changed.trains[index].bookings
+    bookings[night] = none
+    if Int(bookings[earlier] else :a) <= Int(level) { bookings[earlier] = level }
+    found.push(changed)
+  }
+
+  found
+}
+
+// The days past a limit, the trains that have no road, and the wasted distance.
+fn plain_cost(plan: Plan) -> (Int, Int, Int) {
+  fleet = plain_fleet(plan)
+  (
+    fleet.sum(month => Int(month.count(day => not day.past.is_empty()))),
+    plain_load(fleet).sum(load => max(0, load - plan.roads)),
+    fleet.sum(month => month.sum(day => day.wasted_km)),
+  )
+}
+
+fn plainly_helps(trouble: Trouble, plan: Plan, changed: Plan) -> Bool {
+  (before, after) = (plain_fleet(plan), plain_fleet(changed))
+  (was, now) = (plain_load(before), plain_load(after))
+  is_plainly_harmless(before, changed, after) and match trouble {
+    :overrun(index, day) => after[index][day].past.is_empty()
+    :overfull(night) => now[night] < was[night]
+      and plain_cost(changed).1 <= plain_cost(plan).1
+      and List.filled_by(night, n => now[n] <= plan.roads or now[n] <= was[n]).all(it => it)
+  }
+}
+
+test "the best swap and the best early inspection that help are both offered, best first" (
+  seed: u32,
+  pick: u8,
+) {
+  set_time_limit(120s)
+  plan = drawn_plan(seed)
+  fleet = plain_fleet(plan)
+  all = troubles(forecast(plan))
+  expect all.size == plain_cost(plan).0 + plain_load(fleet).count(load => load > plan.roads)
+  if all.is_empty() { return }
+  trouble = all[Int(pick) % all.size]
+  var swaps = List<Plan>(), earlier = List<Plan>()
+  match trouble {
+    :overrun(index, day) => swaps = plain_swaps(plan, fleet, index, day)
+    :overfull(night) => for index, month in fleet {
+      if month[night].inspection is none { continue }
+      swaps.append(plain_swaps(plan, fleet, index, night))
+      earlier.append(plain_earlier(plan, fleet, index, night))
+    }
+  }
+
+  offered = advice_for(trouble, plan)
+  costs = offered.map(it => plain_cost(it.forecast.plan))
+  expect costs == costs.sorted()
+  for (is_swap, changes) in [(true, swaps), (false, earlier)] {
+    best = changes.filter(it => plainly_helps(trouble, plan, it)).map(it => plain_cost(it)).min()
+    expect offered.find_where(it => (it.remedy is :swap(_)) == is_swap).map(at => costs[at]) == best
+  }
+
+  pairs = offered.filter(it => it.remedy is :swap(_)).map(it => it.remedy.trains().sorted())
+  expect pairs.size <= 2 and offered.size <= pairs.size + 1 and Set.of(pairs).size == pairs.size
 }
