@@ -1,6 +1,6 @@
 // Writing codes into the roster. A cell's line is its train, and its column is its day.
 import extra/data_table/cells { Block }
-import ./plan { Code, Plan }
+import ./plan { Code, Plan, differs_only_in_roster }
 
 pub data NotACode { typed: Text }
 
@@ -12,9 +12,37 @@ pub fn read_code(typed: Str) -> Code? {
 }
 
 pub fn fill(edit plan: Plan, block: Block, code: Code?) {
-  for line in block.top..=block.bottom {
-    for day in block.left..=block.right { plan.trains[line].codes[day] = code }
+  claim changes_only(block, old plan, plan)
+  claim every line, train in plan.trains {
+    every day, given in train.codes {
+      if is_in(block, line, day) { given == code }
+    }
   }
+
+  for line in block.top..=block.bottom {
+    invariant every done in block.top..line {
+      every day in block.left..=block.right { plan.trains[done].codes[day] == code }
+    }
+
+    for day in block.left..=block.right {
+      invariant every done in block.left..day { plan.trains[line].codes[done] == code }
+
+      plan.trains[line].codes[day] = code
+    }
+  }
+}
+
+// Whether nothing but the codes in this block has changed.
+spec fn changes_only(block: Block, before: Plan, after: Plan) -> Bool {
+  differs_only_in_roster(before, after) and every line, train in before.trains {
+    every day, code in train.codes {
+      is_in(block, line, day) or after.trains[line].codes[day] == code
+    }
+  }
+}
+
+spec fn is_in(block: Block, line: Int, day: Int) -> Bool {
+  block.top <= line <= block.bottom and block.left <= day <= block.right
 }
 
 // Repeats the pattern in `source` over `target`, which is a larger block round it.
@@ -22,6 +50,8 @@ pub fn fill(edit plan: Plan, block: Block, code: Code?) {
 // Two trains can't share a duty, so a pattern that's carried down to more trains is staggered: each
 // is one day further on in it than the train above. That makes a rotation out of a single row.
 pub fn repeat(edit plan: Plan, source: Block, target: Block) {
+  claim changes_only(target, old plan, plan)
+
   rows = plan.trains[source.top..=source.bottom].map(
     train => train.codes[source.left..=source.right].list()
   )

@@ -77,6 +77,14 @@ pub spec fn differs_only_in_codes(train: Train, other: Train) -> Bool {
     and other.bookings == train.bookings
 }
 
+// Whether the two plans are the same, apart from which duty each train has on each day.
+pub spec fn differs_only_in_roster(plan: Plan, other: Plan) -> Bool {
+  other.month == plan.month
+    and identical(other, Plan { ..plan, trains: other.trains })
+    and other.trains.size == plan.trains.size
+    and every index, train in plan.trains { differs_only_in_codes(train, other.trains[index]) }
+}
+
 // Where a train stands on a night: at the end of the last duty that it ran.
 pub spec fn stands_at(train: Train, duties: Duties, night: Int) -> Place {
   require 0 <= night <= train.codes.size

@@ -1,6 +1,6 @@
 // Adding, changing and removing a plan's duties and trains.
 import unicode
-import ./plan { Code, Duties, Duty, Place, Plan, Train }
+import ./plan { Code, Duties, Duty, Place, Plan, Train, differs_only_in_codes }
 import ./wear { Level, Wear }
 
 pub type Refusal = code_taken | name_taken | gone
@@ -13,6 +13,14 @@ pub fn read_place(typed: Str, known: [Place]) -> Place? {
 
 // Adds a duty, or replaces the one that was called `was`. The roster follows a change of code.
 pub fn put_duty(edit plan: Plan, was: Code?, code: Code, duty: Duty) {
+  claim if fails { identical(plan, old plan) } else { plan.duties.get(code) == duty }
+  claim every other, kept in old plan.duties { other == was or plan.duties.get(other) == kept }
+  claim if succeeds and was is some(old_code) {
+    is_recoded(old plan.trains, plan.trains, old_code, code)
+  }
+
+  claim if was is none { plan.trains == old plan.trains }
+
   if code != was and plan.duties.has(code) { fail Refusal.code_taken }
   if was is some(old_code) and not plan.duties.has(old_code) { fail Refusal.gone }
 
@@ -29,14 +37,49 @@ pub fn put_duty(edit plan: Plan, was: Code?, code: Code, duty: Duty) {
 
 // The trains that ran it become spare on those days.
 pub fn remove_duty(edit plan: Plan, code: Code) {
+  claim every other: Code {
+    plan.duties.get(other) == if other == code { none } else { (old plan.duties).get(other) }
+  }
+
+  claim is_recoded(old plan.trains, plan.trains, code, none)
+
   plan.duties.retain((other, _) => other != code)
   recode(edit plan, code, none)
 }
 
 fn recode(edit plan: Plan, from: Code, to: Code?) {
+  claim identical(plan.duties, old plan.duties)
+  claim is_recoded(old plan.trains, plan.trains, from, to)
+
   for index in 0..plan.trains.size {
+    invariant is_recoded_until(old plan.trains, plan.trains, from, to, index, 0)
+
     for day in 0..plan.days() {
+      invariant is_recoded_until(old plan.trains, plan.trains, from, to, index, day)
+
       if plan.trains[index].codes[day] == from { plan.trains[index].codes[day] = to }
+    }
+  }
+}
+
+// Whether every day that had `from` now has `to`, and the trains are otherwise as they were.
+spec fn is_recoded(before: [Train], after: [Train], from: Code, to: Code?) -> Bool {
+  is_recoded_until(before, after, from, to, before.size, 0)
+}
+
+// The same, of the cells that come before this line and column.
+spec fn is_recoded_until(
+  before: [Train],
+  after: [Train],
+  from: Code,
+  to: Code?,
+  line: Int,
+  column: Int,
+) -> Bool {
+  after.size == before.size and every index, train in before {
+    differs_only_in_codes(train, after[index]) and every day, code in train.codes {
+      is_done = index < line or (index == line and day < column)
+      after[index].codes[day] == if is_done and code == from { to } else { code }
     }
   }
 }
