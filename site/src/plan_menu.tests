@@ -1,6 +1,7 @@
 import test_tabs { BrowserTab, css, open_tab, wait }
 import ./pages { open_with, row }
 import ./rules/fixtures { february, train }
+import ./rules/plan { Train }
 
 with test_tabs
 
@@ -56,4 +57,14 @@ test "a plan can be built from nothing, and the example brought back" {
   choose(tab, "Load the example…")
   tab.click("Load it")
   expect tab.is_visible("5 problems")
+}
+
+test "a plan that can't be carried on is left as it is, and the planner is told why" {
+  tab = open_with(february([Train { ..train("T1", "FAR", km: 1_000_000_000), start: "Bay" }]))
+  choose(tab, "Carry on into next month…")
+  tab.click("Carry on")
+  expect tab.is_visible(
+    "A plan can't go past 2999, or a train past 1,000,000,000 km or 1,000,000 days since its C."
+  )
+  expect tab.is_visible("February 2027 · Hub depot") and tab.is_disabled("Undo")
 }

@@ -2,7 +2,7 @@ import test_tabs { css, open_tab, wait }
 import ../pages { cell, open_with, row }
 import ../rules/fixtures { february, train }
 import ../rules/plan { Plan, Train }
-import ../rules/wear { Limits, Usage }
+import ../rules/wear { Limits, Usage, Wear }
 
 with test_tabs
 
@@ -121,4 +121,31 @@ test "when nothing helps, applying the best for each says so and leaves the plan
   wait(1s)
   expect tab.is_visible("No swap or early inspection helps with these.")
   expect tab.is_disabled("Undo") and row(tab, 0, 2) == "IN ·"
+}
+
+test "when only some problems can be mended, the planner is told that some are left" {
+  var plan = crowded()
+  plan.trains.push(Train { ..train("T3", "IN", km: 4900), start: "Bay" })
+  tab = open_with(plan)
+  expect tab.has_text(css(".hint"), "No swap was found that keeps this train within its limit.")
+  tab.click("Apply the best for each")
+  wait(1s)
+  expect tab.has_text(css("body"), "this month. Some problems are left.")
+  expect tab.texts(css(".problem"))[0] == "T3 would cross its A limit 100 km into IN on Mon 1."
+  expect tab.count(css(".bar.over")) == 0
+}
+
+test "a flag names the level that's passed, and whether by distance or by days" {
+  (near_b, at_c) = (Usage { km: 19_600 }, Usage { days: 120 })
+  away = Train { ..train("T1", "IN"), start: "Bay" }
+  tab = open_with(february([
+    Train { ..away, wear: Wear { b: near_b, c: near_b } },
+    Train { ..away, name: "T2", wear: Wear { c: at_c } },
+    Train { ..away, name: "T3", wear: Wear { c: Usage { km: 60_001 } } },
+  ]))
+  expect tab.texts(css(".problem"))[..3] == [
+    "T1 would cross its B limit 400 km into IN on Mon 1.",
+    "T2 would be past its C limit in days on Mon 1.",
+    "T3 would already be past its C limit on Mon 1.",
+  ]
 }
