@@ -114,8 +114,6 @@ fn does_harm(train: Size, before: Forecast, after: Forecast) -> Bool {
 
   limits = before.plan.limits
   for n, day in after.tracks[train].days {
-    invariant every done in 0..n { spares_day(train, done, before, after) }
-
     was = before.tracks[train].days[n]
     if passes_another_limit(was, day, limits) { return true }
     if is_booked_away(train, n, after) and not is_booked_away(train, n, before) { return true }

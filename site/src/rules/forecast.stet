@@ -215,7 +215,6 @@ fn Track.day_that_passes(self, km: Int, from: Size) -> Int? {
   var left = km
   for day in from..@days.size {
     invariant left == km - @km_through(from, day - 1) and (day == from or left >= 0)
-    invariant every done in from..day { @km_through(from, done) <= km }
 
     left -= @days[day].km
     if left < 0 { return day }

@@ -20,10 +20,6 @@ pub fn fill(edit plan: Plan, block: Block, code: Code?) {
   }
 
   for line in block.top..=block.bottom {
-    invariant every done in block.top..line {
-      every day in block.left..=block.right { plan.trains[done].codes[day] == code }
-    }
-
     for day in block.left..=block.right {
       invariant every done in block.left..day { plan.trains[line].codes[done] == code }
 

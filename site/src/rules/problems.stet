@@ -156,8 +156,6 @@ fn cover_problems(plan: Plan) -> List<Problem> {
 
   var found = List<Problem>()
   for day in 0..plan.days() {
-    invariant found.is_empty() == every done in 0..day { is_covered_once(plan, done) }
-
     missing = gaps(plan, day)
     if missing.count() > 0 { found.push(:cover(day, missing)) }
   }

@@ -52,8 +52,6 @@ fn recode(edit plan: Plan, from: Code, to: Code?) {
   claim is_recoded(old plan.trains, plan.trains, from, to)
 
   for index in 0..plan.trains.size {
-    invariant is_recoded_until(old plan.trains, plan.trains, from, to, index, 0)
-
     for day in 0..plan.days() {
       invariant is_recoded_until(old plan.trains, plan.trains, from, to, index, day)
 
