@@ -1,6 +1,6 @@
 // Tries out each remedy for a trouble, and suggests the best of those that help.
 import ./forecast { Forecast }
-import ./harm { harmless_in_turn, is_harmless, keeps_setup, spares_day, spares_train }
+import ./harm { harmless_in_turn, is_harmless, keeps_setup, spares_train }
 import ./remedies { Remedy, Trouble, remedies }
 import ./schedule { Day }
 import ./wear { Level, Limits }
@@ -29,15 +29,29 @@ pub fn cost(outlook: Forecast) -> Cost {
 pub fn suggestions(trouble: Trouble, outlook: Forecast) -> List<Suggestion> {
   claim every it in result { is_sound(it, trouble, outlook) }
 
+  // Something is suggested whenever any remedy that's proposed passes its trial.
+  claim if result.is_empty() {
+    every remedy in remedies(trouble, outlook) { try_out(remedy, trouble, outlook) is none }
+  }
+
   var rated = List<(Remedy, Cost)>()
-  for remedy in remedies(trouble, outlook) {
+  proposed = remedies(trouble, outlook)
+  for at, remedy in proposed {
+    invariant if rated.is_empty() {
+      every done in proposed[..at] { try_out(done, trouble, outlook) is none }
+    }
+
+    invariant every (passed, _) in rated { try_out(passed, trouble, outlook) is not none }
+
     tried = try_out(remedy, trouble, outlook) else continue
     rated.push((remedy, cost(tried.forecast)))
   }
 
   rated.sort_by(((remedy, it)) => (it.overrun_days, it.excess, it.wasted_km, days_changed(remedy)))
   var chosen = List<Remedy>()
-  for (remedy, _) in rated {
+  for at, (remedy, _) in rated {
+    invariant if at == 0 { chosen.is_empty() } else { chosen.first() == rated[0].0 }
+
     if adds_a_choice(remedy, chosen) { chosen.push(remedy) }
   }
 
@@ -185,6 +199,12 @@ pub fn Settling.new(start: Forecast) -> Settling {
 // Works on one trouble, so that the page can draw in between. Returns false when none is left.
 pub fn Settling.step(edit self) -> Bool {
   claim identical(@start, old @start)
+
+  // It goes on until each trouble that's left has been found to have no suggestion.
+  claim result == any it in troubles(old @outlook) { not (old @hopeless).has(it) }
+  claim every it in @hopeless {
+    (old @hopeless).has(it) or suggestions(it, old @outlook).is_empty()
+  }
 
   trouble = troubles(@outlook).first_where(it => not @hopeless.has(it)) else return false
   if suggestions(trouble, @outlook).first() is some(best) {

@@ -1,5 +1,5 @@
 // What following the page's advice must never do to a plan, be it one suggestion or many.
-import ./forecast { Forecast, Track }
+import ./forecast { Forecast }
 import ./plan { Code, Plan, Train, starts_in_place }
 import ./wear { Level, resets }
 
@@ -55,7 +55,7 @@ pub spec fn keeps_bookings(before: Plan, after: Plan) -> Bool {
   }
 }
 
-pub spec fn is_booked_by(night: Int, level: Level, train: Train) -> Bool {
+spec fn is_booked_by(night: Int, level: Level, train: Train) -> Bool {
   any earlier, booked in train.bookings { earlier <= night and resets(booked, level) }
 }
 
@@ -67,7 +67,7 @@ pub spec fn spares_train(index: Int, before: Forecast, after: Forecast) -> Bool 
 
 // The train isn't past any level's limit that it was within, and it isn't away from the depot for a
 // booking unless it was already.
-pub spec fn spares_day(index: Int, day: Int, before: Forecast, after: Forecast) -> Bool {
+spec fn spares_day(index: Int, day: Int, before: Forecast, after: Forecast) -> Bool {
   require keeps_setup(before.plan, after.plan)
   require 0 <= index < before.plan.trains.size and 0 <= day < before.plan.days()
 
