@@ -23,18 +23,43 @@ The browser keeps one plan, which its tabs share. Every change can be undone unt
 
 ## The rules that it keeps
 
-The rules are in site/src/rules, which has no vars or views. These are **proved** for every plan, for calls that return:
+The rules are in site/src/rules, which has no vars or views.
+
+### Proved
+
+These hold for every plan, for calls that return.
 
 - **Inspections are nested.** One resets its own level's distance and days and those of the lighter levels, and leaves the heavier ones as they were. Each day then adds its duty's distance, and one day, to every level.
-- **Every day past a limit is flagged, and no other is,** whether by distance or by days. If a duty is said to cross a limit partway through, the distance into it is exact.
-- **No train leaves the depot on a duty that crosses a limit without having had that inspection,** and none is inspected anywhere else. Given a train's depot nights, the same holds for a trip of any length.
-- **A train spends the night where its last duty ended,** and a duty is flagged as out of place exactly when it starts somewhere else. A duty is listed as uncovered or doubled exactly when it is.
-- **A swap keeps every duty's cover.** No duty gains or loses a train on any day, and each that changes hands has exactly one. So a roster that covered every duty once still does.
-- **A swap starts each train where it stands.** That holds for every duty that changes hands, and no duty on any other day is put out of place. A swap that meets those conditions, between trains that meet at both its ends, is never refused.
+- **Every day past a limit is flagged, and no other is.** The flag names the heaviest level that's passed, and says truly whether that limit was passed already, runs out of days that morning, or is crossed partway through the duty, and how far in.
+- **No train leaves the depot on a trip that crosses a limit without having had that inspection,** and none is inspected anywhere else. A booking for a night at the depot is always done.
+- **No inspection is sooner or heavier than it has to be.** It was booked by hand, or its own level wouldn't have lasted until the train is back at the depot or the month ends.
+- **A train spends the night where its last duty ended,** and a duty is flagged as out of place exactly when it starts somewhere else. A duty is marked as uncovered or doubled exactly when it is.
+- **A forecast is always that of its own plan,** whether it's made afresh or updated for a suggestion. So these rules hold of each of its trains, and a night's load is the number of trains inspected.
+- **The list of problems is empty exactly when nothing is wrong:** no train is past a limit, out of place, given an unknown code or away for a booking, no night is overfull, and every duty has one train each day. Each overfull night is listed, and so is each day whose flag is for a limit that's passed that day.
+- **A due date within the month is exact,** with its cause, and so is a later one that goes by days, unless the estimated distance comes first.
+- **The month's waste** is the sum of what each inspection leaves of its own level's distance.
+- **A swap trades two trains' duties on its days, and changes nothing else.** No duty gains or loses a train, and each that changes hands has exactly one, and starts where its new train stands. No other duty is put out of place. A swap that meets those conditions, between trains that meet at both its ends, is never refused. An early inspection changes only one train's bookings, on two nights.
+- **The next month begins where this one ends.** Each train has its last place and its last evening's counters, and the depot, limits and duties are the same. It's refused only after the year 2999, or for a train with over 1,000,000,000 km or 1,000,000 days since its C.
+- **Filling or repeating changes only the codes in its block,** and filling gives each the chosen code. The roster follows a duty that's renamed or removed, and no train changes in any other way.
 
-These are **checked on every call**, and tested but not proved. A suggestion is dropped unless it eases its problem, puts no train past a level's limit on a day when it was within it, and takes none away from a booking. One for an overfull night also has to leave every earlier night, and the month in all, no more crowded.
+### Advice
 
-These are **only tested**: looking up a code's duty and counting a duty's trains, which the claims take as their definitions; that an inspection isn't placed sooner than it has to be; the depot's load, the due dates and the wasted distance; finding and ranking the suggestions; gathering the flags into the list of problems; repeating patterns; carrying a month on; and all that the page draws and does, including that its buttons swap duties only by the proved function.
+Every suggestion is proved to be just the swap or early inspection that it names, so it keeps the cover, starts each train where it stands, and loses no booking.
+
+The rest is **checked on every call**, and a suggestion that fails is dropped. It's proved that none escapes the check, and that those which pass keep these rules:
+
+- No train is past a level's limit on a day when it was within it, and none is taken away from a booking.
+- The problem is eased. A day that was past a limit is within them all. An overfull night has fewer trains, and neither an earlier night nor the month in all is more overfull.
+
+"Apply" and "Apply the best for each" are proved to save only a plan that keeps the cover, the places, the bookings and the first of those two rules, however many suggestions went into it. site/src/rules/harm.stet has the exact terms. That the plan hasn't changed since the advice was worked out is checked as it's saved. This proof rests on Stet's experimental model of a page.
+
+If any remedy that's proposed passes the check, something is suggested. Proposing and ranking them are only tested.
+
+### Only tested
+
+- **Against a plain model, on drawn plans:** that the best swap and early inspection are found and ranked, that "Apply the best for each" comes to an end, and the order and the other lines of the list of problems. The model also goes over the forecast again, in case a claim is mistaken.
+- **By examples, and some drawn cases:** which codes a repeated or pasted pattern writes, the rows of duties that the next month is given, a due date that's estimated beyond the month, the planned distance, a month's length, and adding or changing a train.
+- **In a browser:** all that the page draws, including the figures on a suggestion's card, and what its other controls do. That includes giving the rules the saved plan, and saving, files and undo.
 
 ## Where the brief was silent
 
@@ -42,7 +67,9 @@ These are **only tested**: looking up a code's duty and counting a duty's trains
 - A limit may be reached but not passed. Days count while a train stands spare, too.
 - An inspection's waste is what's left of its own level's distance, even if the days were what brought it due. A suggestion's figure is the change in the month's total, since moving one inspection moves those after it.
 - Nothing is planned beyond the month's last day, so a train may end it away from the depot and near a limit. That's flagged once the plan is carried on. Dates beyond the month assume that the train keeps up its daily average.
-- A suggestion is one swap or one early inspection, which begins up to a week before its problem. "Apply the best for each" takes them one at a time, so it may miss a better plan, or leave some problems.
+- A suggestion is one swap or one early inspection, which begins up to a week before its problem. A swap lasts until one of the two trains' next three meetings, or to the month's end, so a longer one that would help can be missed. "Apply the best for each" takes them one at a time, so it may miss a better plan, or leave some problems.
+- A day that's past several limits is flagged once, for the heaviest. A train that stays past that one is listed on the first day only.
+- A suggestion may leave a train further past a limit that it was past that day anyway, since that can be the only way to get it home or to spare another. One that mends an overrun may crowd the depot.
 - A code that no duty has is kept and flagged, and the train counts as spare that day.
 
 ## Stet's parts
