@@ -35,8 +35,8 @@ These hold for every plan, for calls that return.
 - **No inspection is sooner or heavier than it has to be.** It was booked by hand, or its own level wouldn't have lasted until the train is back at the depot or the month ends.
 - **A train spends the night where its last duty ended,** and a duty is flagged as out of place exactly when it starts somewhere else. A duty is marked as uncovered or doubled exactly when it is.
 - **A forecast is always that of its own plan,** whether it's made afresh or updated for a suggestion. So these rules hold of each of its trains, and a night's load is the number of trains inspected.
-- **The list of problems is empty exactly when nothing is wrong:** no train is past a limit, out of place, given an unknown code or away for a booking, no night is overfull, and every duty has one train each day. Each overfull night is listed, and so is each day whose flag is for a limit that's passed that day.
-- **A due date within the month is exact,** with its cause, and so is a later one that goes by days, unless the estimated distance comes first.
+- **The list of problems is empty exactly when nothing is wrong:** no train is past a limit, out of place, given an unknown code or away for a booking, no night is overfull, and every duty has one train each day. Each overfull night is listed, and so is each flag for a limit that's crossed partway or runs out of days.
+- **A due date within the month is exact,** and so is its cause.
 - **The month's waste** is the sum of what each inspection leaves of its own level's distance.
 - **A swap trades two trains' duties on its days, and changes nothing else.** No duty gains or loses a train, and each that changes hands has exactly one, and starts where its new train stands. No other duty is put out of place. A swap that meets those conditions, between trains that meet at both its ends, is never refused. An early inspection changes only one train's bookings, on two nights.
 - **The next month begins where this one ends.** Each train has its last place and its last evening's counters, and the depot, limits and duties are the same. It's refused only after the year 2999, or for a train with over 1,000,000,000 km or 1,000,000 days since its C.
@@ -58,7 +58,7 @@ If any remedy that's proposed passes the check, something is suggested. Proposin
 ### Only tested
 
 - **Against a plain model, on drawn plans:** that the best swap and early inspection are found and ranked, that "Apply the best for each" comes to an end, and the order and the other lines of the list of problems. The model also goes over the forecast again, in case a claim is mistaken.
-- **By examples, and some drawn cases:** which codes a repeated or pasted pattern writes, the rows of duties that the next month is given, a due date that's estimated beyond the month, the planned distance, a month's length, and adding or changing a train.
+- **By examples, and some drawn cases:** which codes a repeated or pasted pattern writes, the rows of duties that the next month is given, a due date beyond the month, the planned distance, a month's length, and adding or changing a train.
 - **In a browser:** all that the page draws, including the figures on a suggestion's card, and what its other controls do. That includes giving the rules the saved plan, and saving, files and undo.
 
 ## Where the brief was silent
