@@ -37,3 +37,13 @@ test "a file's train whose counters can go no higher isn't carried on" {
   plan.trains[0].wear.c = full.plus(Usage { km: 1, days: 1 })
   expect next_month(forecast(plan)) is none
 }
+
+test "a train that's away as the month ends can still get home in the next" {
+  // T1 leaves for Bay on the 28th. That's 4,500 km since its A, and IN would make it 5,500.
+  var plan =
+    february([train("T1", "- ".repeat(26) + "L OUT"), Train { ..train("T2", "IN"), start: "Bay" }])
+  plan.duties["L"].km = 3500
+  march = forecast(next_month(forecast(plan)) else panic("March follows"))
+  expect row_of(march.plan, 0, 1) == "IN"
+  expect march.tracks[0].days[0].overrun(plan.limits) is none
+}
