@@ -1,5 +1,5 @@
 import ./fixtures { february, limits, train }
-import ./model { drawn_plan, plain_fleet, plain_load, scribbled_plan }
+import ./model { drawn_plan, plain_fleet, plain_load, plain_way_home, scribbled_plan }
 
 test "the depot's load, the distance and the waste are added up over the fleet" {
   plan = february([train("T1", "L L L", km: 2500), train("T2", "S L S", km: 4200)])
@@ -57,6 +57,20 @@ test "a drawn plan's nights, inspections, flags, load and waste are the plain mo
       day = result.tracks[index].days[n]
       expect result.tracks[index].nights[n] == plain.stands and day.inspection == plain.inspection
       expect day.overrun(plan.limits)?.0 == plain.past.last()
+    }
+  }
+}
+
+test "no train ends the month unable to get home, if its last depot night could have helped" (
+  seed: u32,
+) {
+  plan = each(drawn_plan(seed), scribbled_plan(seed))
+  for it in forecast(plan).tracks {
+    left = it.nights[..28].find_last_where(place => place == "Hub") else continue
+    home = plain_way_home(plan, it.nights[28])
+    for level in Level.all {
+      expect it.days[27].evening.at(level).plus(home).is_within(plan.limits.at(level))
+        or resets(it.days[left].inspection, level)
     }
   }
 }

@@ -70,6 +70,26 @@ pub fn scribbled_plan(seed: u32) -> Plan {
   plan
 }
 
+// The distance and the days of every way from `place` to the depot that takes up to `most` duties.
+fn plain_ways_home(plan: Plan, place: Str, most: Int) -> List<Usage> {
+  if place == plan.depot { return [Usage {}] }
+  var ways = List<Usage>()
+  for _, duty in plan.duties {
+    if most == 0 or duty.from != place { continue }
+    for rest in plain_ways_home(plan, duty.to, most - 1) {
+      ways.push(Usage { km: duty.km + rest.km, days: 1 + rest.days })
+    }
+  }
+
+  ways
+}
+
+// No way home is shorter or quicker than this, in a plan that has up to four places.
+pub fn plain_way_home(plan: Plan, place: Str) -> Usage {
+  ways = plain_ways_home(plan, place, 3)
+  Usage { km: ways.map(it => it.km).min() else 0, days: ways.map(it => it.days).min() else 0 }
+}
+
 // `stands` is where the night before is spent, and `past` has the levels that the day ends beyond.
 pub data PlainDay { stands: Text, inspection: Level?, wasted_km: Int, past: List<Level> }
 
