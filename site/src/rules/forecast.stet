@@ -1,10 +1,12 @@
 // What follows from a plan: each train's nights and inspections, and how full the depot is.
 import ./plan { Duties, Place, Plan, Train, duty_of, stands_at }
 import ./schedule { Day, Leg, schedule, unused_km }
+import ./way_home { way_home }
 import ./wear { Level, Limits, Usage, resets }
 
-// One train's month. `nights` has one more item than `days`, for the night after the last.
-pub data Track { nights: List<Place>, days: List<Day> }
+// One train's month. `nights` has one more item than `days`, for the night after the last. `onward`
+// is the least that the train has to run from there, to get back to the depot.
+pub data Track { nights: List<Place>, days: List<Day>, onward: Usage }
 
 // A forecast holds the plan that it's for, so the two can't be mismatched. `load` has the number of
 // trains that are inspected on each night. The tracks are shared, since each swap that's tried out
@@ -62,10 +64,18 @@ pub fn track(train: Train, duties: Duties, depot: Place, limits: Limits) -> Trac
   }
 
   // All that's claimed of a schedule holds of the train's own duties, nights and bookings.
-  claim result.days == schedule(train.wear, legs(train, result.nights, duties, depot), limits)
+  claim result.onward == way_home(stands_at(train, duties, train.codes.size), duties, depot)
+  claim result.days == schedule(
+    train.wear,
+    legs(train, result.nights, duties, depot),
+    limits,
+    onward: result.onward,
+  )
 
   nights = train.nights(duties)
-  Track { days: schedule(train.wear, legs(train, nights, duties, depot), limits), nights }
+  onward = way_home(nights[train.codes.size], duties, depot)
+  days = schedule(train.wear, legs(train, nights, duties, depot), limits, onward: onward)
+  Track { nights, days, onward }
 }
 
 fn legs(train: Train, nights: [Place], duties: Duties, depot: Place) -> List<Leg> {

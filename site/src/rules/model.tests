@@ -103,6 +103,7 @@ pub fn plain_month(plan: Plan, index: Size) -> List<PlainDay> {
     if duty is some(run) { place = run.to }
   }
 
+  way_home = plain_way_home(plan, place)
   limits = [plan.limits.a, plan.limits.b, plan.limits.c]
   var used = [it.wear.a, it.wear.b, it.wear.c], month = List<PlainDay>()
   for day, km in kms {
@@ -111,9 +112,10 @@ pub fn plain_month(plan: Plan, index: Size) -> List<PlainDay> {
       var back = day + 1
       while back < kms.size and stands[back] != plan.depot { back += 1 }
 
+      home = if back == kms.size { way_home } else { Usage {} }
       for rank, level in Level.all {
-        is_due = used[rank].km + kms[day..back].sum() > limits[rank].km
-          or used[rank].days + back - day > limits[rank].days
+        is_due = used[rank].km + kms[day..back].sum() + home.km > limits[rank].km
+          or used[rank].days + back - day + home.days > limits[rank].days
         if is_due or it.bookings[day] == level { inspection = level }
       }
     }

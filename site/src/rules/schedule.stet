@@ -87,25 +87,27 @@ pub spec fn unused_km(day: Day, limits: Limits) -> Int {
 }
 
 // What the train has to run after this night, before it has another chance to be inspected.
-fn run_until_depot(legs: [Leg], night: Size) -> Usage {
+fn run_until_depot(legs: [Leg], night: Size, onward: Usage) -> Usage {
   require night < legs.size
-  claim result.km == legs[night].km + km_away(legs, night + 1)
-  claim result.days == 1 + days_away(legs, night + 1)
+  spec trip_km = legs[night].km + km_away(legs, night + 1, onward)
+  spec trip_days = 1 + days_away(legs, night + 1, onward)
+  claim result.km == trip_km and result.days == trip_days
 
   var run = Usage { km: legs[night].km, days: 1 }
   for later in night + 1..legs.size {
     // What's been added up and what's still to come make the whole trip.
-    invariant run.km + km_away(legs, later) == legs[night].km + km_away(legs, night + 1)
-    invariant run.days + days_away(legs, later) == 1 + days_away(legs, night + 1)
+    invariant run.km + km_away(legs, later, onward) == trip_km
+    invariant run.days + days_away(legs, later, onward) == trip_days
 
-    if legs[later].is_at_depot { break }
+    if legs[later].is_at_depot { return run }
     run = run.plus(Usage { km: legs[later].km, days: 1 })
   }
 
-  run
+  run.plus(onward)
 }
 
-pub fn schedule(start: Wear, legs: [Leg], limits: Limits) -> List<Day> {
+// `onward` is what the train still has to run after the last leg, to get back to the depot.
+pub fn schedule(start: Wear, legs: [Leg], limits: Limits, onward: Usage = Usage {}) -> List<Day> {
   claim result.size == legs.size
 
   // The counters carry over from each day to the next, and each duty is added to them.
@@ -129,12 +131,20 @@ pub fn schedule(start: Wear, legs: [Leg], limits: Limits) -> List<Day> {
     }
   }
 
+  // The same goes for its way home after the last leg.
+  claim if result.last() is some(day) and last_depot_night(legs, legs.size - 1) is some(night) {
+    every level: Level {
+      gets_home(day.evening.at(level), legs, legs.size, onward, limits.at(level))
+        or resets(result[night].inspection, level)
+    }
+  }
+
   // No inspection comes sooner, or is heavier, than it has to be: it was booked, or its own level
   // wouldn't have lasted until the train's next night at the depot.
   claim every n, day in result {
     if day.inspection is some(level) {
       legs[n].booked == level
-        or not lasts_the_trip(day.arrival.at(level), legs, n, limits.at(level))
+        or not lasts_the_trip(day.arrival.at(level), legs, n, onward, limits.at(level))
     }
   }
 
@@ -148,13 +158,13 @@ pub fn schedule(start: Wear, legs: [Leg], limits: Limits) -> List<Day> {
       if last_depot_night(legs, n) is some(left) {
         every level: Level {
           resets(days[left].inspection, level)
-            or gets_home(day.evening.at(level), legs, n + 1, limits.at(level))
+            or gets_home(day.evening.at(level), legs, n + 1, onward, limits.at(level))
         }
       }
     }
 
     inspection = if leg.is_at_depot {
-      heavier(leg.booked, arrival.needed_before(run_until_depot(legs, night), limits))
+      heavier(leg.booked, arrival.needed_before(run_until_depot(legs, night, onward), limits))
     } else {
       none
     }
@@ -176,33 +186,34 @@ spec fn last_depot_night(legs: [Leg], day: Int) -> Int? {
   if day == 0 { none } else { last_depot_night(legs, day - 1) }
 }
 
-// The distance and the days from this night until the train is at the depot, or the month ends.
-spec fn km_away(legs: [Leg], night: Int) -> Int {
+// The distance and the days from this night until the train is at the depot.
+spec fn km_away(legs: [Leg], night: Int, onward: Usage) -> Int {
   require 0 <= night <= legs.size
   claim result >= 0
   decreases legs.size - night
 
-  if night == legs.size or legs[night].is_at_depot { return 0 }
-  legs[night].km + km_away(legs, night + 1)
+  if night == legs.size { return onward.km }
+  if legs[night].is_at_depot { 0 } else { legs[night].km + km_away(legs, night + 1, onward) }
 }
 
-spec fn days_away(legs: [Leg], night: Int) -> Int {
+spec fn days_away(legs: [Leg], night: Int, onward: Usage) -> Int {
   require 0 <= night <= legs.size
   claim result >= 0
   decreases legs.size - night
 
-  if night == legs.size or legs[night].is_at_depot { return 0 }
-  1 + days_away(legs, night + 1)
+  if night == legs.size { return onward.days }
+  if legs[night].is_at_depot { 0 } else { 1 + days_away(legs, night + 1, onward) }
 }
 
 // Whether a train that leaves after this night gets back within the limit.
-spec fn lasts_the_trip(used: Usage, legs: [Leg], night: Int, limit: Usage) -> Bool {
+spec fn lasts_the_trip(used: Usage, legs: [Leg], night: Int, onward: Usage, limit: Usage) -> Bool {
   require 0 <= night < legs.size
 
-  used.km + legs[night].km + km_away(legs, night + 1) <= limit.km
-    and used.days + 1 + days_away(legs, night + 1) <= limit.days
+  used.km + legs[night].km + km_away(legs, night + 1, onward) <= limit.km
+    and used.days + 1 + days_away(legs, night + 1, onward) <= limit.days
 }
 
-spec fn gets_home(used: Usage, legs: [Leg], night: Int, limit: Usage) -> Bool {
-  used.km + km_away(legs, night) <= limit.km and used.days + days_away(legs, night) <= limit.days
+spec fn gets_home(used: Usage, legs: [Leg], night: Int, onward: Usage, limit: Usage) -> Bool {
+  used.km + km_away(legs, night, onward) <= limit.km
+    and used.days + days_away(legs, night, onward) <= limit.days
 }
