@@ -60,6 +60,26 @@ test "a train that's past its A limit isn't sent past its B limit too, to spare 
   expect row_of(advice_for(:overrun(1, 1), plan)[0].forecast.plan, 0, 2) == "FAR IN"
 }
 
+test "a train that's standing past its limit isn't sent out, to spare another" {
+  plan = by_distance([
+    Train { ..train("T1", "- IN", km: 5001), start: "Bay" },
+    Train { ..train("T2", "FAR IN", km: 3000), start: "Bay" },
+  ])
+  expect advice_for(:overrun(1, 1), plan).is_empty()
+}
+
+test "an overrun isn't handed to a train that would then have too little left to get home" {
+  var plan = by_distance([
+    Train { ..train("T1", "FAR", km: 4000), start: "Bay" },
+    Train { ..train("T2", "", km: 2501), start: "Bay" },
+  ])
+  expect advice_for(:overrun(0, 0), plan).is_empty()
+
+  // FAR and IN are 2,500 km together.
+  plan.trains[1].wear.a.km = 2500
+  expect row_of(advice_for(:overrun(0, 0), plan)[0].forecast.plan, 1, 1) == "FAR"
+}
+
 test "settling spreads an idle fleet's inspections over the nights" {
   var settling = Settling(forecast(february([train("T1", ""), train("T2", ""), train("T3", "")])))
   while settling.step() {}
