@@ -1,7 +1,8 @@
 // What following the page's advice must never do to a plan, be it one suggestion or many.
-import ./forecast { Forecast }
+import ./forecast { Forecast, Track }
 import ./plan { Code, Plan, Train, starts_in_place }
-import ./wear { Level, resets }
+import ./schedule { km_beyond }
+import ./wear { Level, Limits, resets }
 
 pub spec fn is_harmless(before: Forecast, after: Forecast) -> Bool {
   keeps_setup(before.plan, after.plan)
@@ -62,7 +63,23 @@ spec fn is_booked_by(night: Int, level: Level, train: Train) -> Bool {
 pub spec fn spares_train(index: Int, before: Forecast, after: Forecast) -> Bool {
   require keeps_setup(before.plan, after.plan) and 0 <= index < before.plan.trains.size
 
-  every day in 0..before.plan.days() { spares_day(index, day, before, after) }
+  (was, now) = (before.tracks[index].value, after.tracks[index].value)
+  (every day in 0..before.plan.days() { spares_day(index, day, before, after) })
+    and every level: Level { spares_level(was, now, level, before.plan.limits) }
+}
+
+// Over the month the train runs no further past this level's limit than it did. If it could get
+// home within that limit once the month is over, it still can.
+pub spec fn spares_level(was: Track, now: Track, level: Level, limits: Limits) -> Bool {
+  now.days.sum(day => km_beyond(day, level, limits))
+      <= was.days.sum(day => km_beyond(day, level, limits))
+    and (can_get_home(now, level, limits) or not can_get_home(was, level, limits))
+}
+
+spec fn can_get_home(track: Track, level: Level, limits: Limits) -> Bool {
+  last = track.days.last() else return true
+  last.evening.at(level).km + track.onward.km <= limits.at(level).km
+    and last.evening.at(level).days + track.onward.days <= limits.at(level).days
 }
 
 // The train isn't past any level's limit that it was within, and it isn't away from the depot for a

@@ -69,6 +69,12 @@ spec fn is_crossed_so(how: Crossing, morning: Usage, km: Int, limit: Usage) -> B
   }
 }
 
+// How much of a day's duty lies past a level's limit. Once the days have run out, all of it does.
+pub spec fn km_beyond(day: Day, level: Level, limits: Limits) -> Int {
+  if day.evening.at(level).days > limits.at(level).days { return day.km }
+  min(day.km, max(0, day.evening.at(level).km - limits.at(level).km))
+}
+
 // The distance that the night's inspection throws away, by coming before its level's limit.
 pub fn Day.wasted_km(self, limits: Limits) -> Size {
   claim result == unused_km(self, limits)
