@@ -1,6 +1,6 @@
 // Tries out each remedy for a trouble, and suggests the best of those that help.
-import ./forecast { Forecast }
-import ./harm { harmless_in_turn, is_harmless, keeps_setup, spares_train }
+import ./forecast { Forecast, Track }
+import ./harm { harmless_in_turn, is_harmless, keeps_setup, spares_level, spares_train }
 import ./remedies { Remedy, Trouble, remedies }
 import ./schedule { Day }
 import ./wear { Level, Limits }
@@ -120,8 +120,8 @@ pub fn try_out(remedy: Remedy, trouble: Trouble, outlook: Forecast) -> Suggestio
   if helps { Suggestion { remedy, forecast: changed } } else { none }
 }
 
-// Whether a train is now past some level's limit on a day when it was within it, or now misses a
-// booking.
+// Whether a train is now past some level's limit on a day when it was within it, runs further past
+// one, is stranded at the month's end, or misses a booking.
 fn does_harm(train: Size, before: Forecast, after: Forecast) -> Bool {
   proved require keeps_setup(before.plan, after.plan) and train < before.plan.trains.size
   claim result == not spares_train(train, before, after)
@@ -133,7 +133,16 @@ fn does_harm(train: Size, before: Forecast, after: Forecast) -> Bool {
     if is_booked_away(train, n, after) and not is_booked_away(train, n, before) { return true }
   }
 
-  false
+  is_worn_further(before.tracks[train], after.tracks[train], limits)
+}
+
+fn is_worn_further(was: Track, now: Track, limits: Limits) -> Bool {
+  claim result == any level: Level { not spares_level(was, now, level, limits) }
+
+  Level.all.any(
+    level => now.km_past(level, limits) > was.km_past(level, limits)
+      or (now.is_stranded(level, limits) and not was.is_stranded(level, limits))
+  )
 }
 
 fn passes_another_limit(was: Day, now: Day, limits: Limits) -> Bool {

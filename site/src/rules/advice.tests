@@ -55,9 +55,20 @@ test "a train that's past its A limit isn't sent past its B limit too, to spare 
   // FAR would take T1 to 20,100 km of its B's 20,000.
   expect advice_for(:overrun(1, 1), plan).is_empty()
 
-  // With 1,100 km less, it gets home at exactly 20,000.
+  // With 1,100 km less, it would get home at exactly 20,000, but further past its A.
   plan.trains[0].wear.b.km = 17_500
-  expect row_of(advice_for(:overrun(1, 1), plan)[0].forecast.plan, 0, 2) == "FAR IN"
+  expect advice_for(:overrun(1, 1), plan).is_empty()
+}
+
+test "an overdue train may be brought home sooner, unless it would pass another limit sooner" {
+  overdue = Wear { a: Usage { km: 5001 }, b: Usage { km: 19_000 }, c: Usage { km: 30_000 } }
+  var plan = february([
+    Train { ..train("T1", "- IN"), start: "Bay", wear: overdue },
+    Train { ..train("T2", "IN"), start: "Bay" },
+  ])
+  expect row_of(advice_for(:overrun(0, 1), plan)[0].forecast.plan, 0, 2) == "IN -"
+  plan.trains[0].wear.b.km = 19_001
+  expect advice_for(:overrun(0, 1), plan).is_empty()
 }
 
 test "a train that's standing past its limit isn't sent out, to spare another" {
@@ -184,10 +195,18 @@ test "an inspection that was booked by hand is moved, and not done twice" {
   expect best.forecast.load[3] == 1 and best.forecast.load.sum() == 2
 }
 
-// By the plain model: no day is past a level that it wasn't, and no booking is missed.
+// By the plain model: no day is past a level that it wasn't, no train runs further past one or is
+// newly stranded, and no booking is missed.
 fn is_plainly_harmless(before: [List<PlainDay>], plan: Plan, after: [List<PlainDay>]) -> Bool {
   for index, month in after {
+    for rank in 0..3 {
+      if month.sum(day => day.km_past[rank]) > before[index].sum(day => day.km_past[rank]) {
+        return false
+      }
+    }
+
     for n, day in month {
+      if day.stranded.any(level => not before[index][n].stranded.has(level)) { return false }
       if day.past.any(level => not before[index][n].past.has(level)) { return false }
       if plan.trains[index].bookings[n] is not none and day.stands != "Hub" { return false }
     }

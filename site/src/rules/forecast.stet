@@ -1,6 +1,6 @@
 // What follows from a plan: each train's nights and inspections, and how full the depot is.
 import ./plan { Duties, Place, Plan, Train, duty_of, stands_at }
-import ./schedule { Day, Leg, schedule, unused_km }
+import ./schedule { Day, Leg, km_beyond, schedule, unused_km }
 import ./way_home { way_home }
 import ./wear { Level, Limits, Usage, resets }
 
@@ -142,6 +142,17 @@ pub fn Track.wasted_km(self, limits: Limits) -> Int {
   claim result == @days.sum(day => unused_km(day, limits))
 
   @days.sum(day => Int(day.wasted_km(limits)))
+}
+
+pub fn Track.km_past(self, level: Level, limits: Limits) -> Int {
+  claim result == @days.sum(day => km_beyond(day, level, limits))
+
+  @days.sum(day => day.km_past(level, limits))
+}
+
+// Whether the train ends the month with too little of this level left to get back to the depot.
+pub fn Track.is_stranded(self, level: Level, limits: Limits) -> Bool {
+  @days.last() is some(day) and not day.evening.at(level).plus(@onward).is_within(limits.at(level))
 }
 
 pub fn Forecast.km(self) -> Int { @tracks.sum(it => it.km()) }

@@ -91,7 +91,15 @@ pub fn plain_way_home(plan: Plan, place: Str) -> Usage {
 }
 
 // `stands` is where the night before is spent, and `past` has the levels that the day ends beyond.
-pub data PlainDay { stands: Text, inspection: Level?, wasted_km: Int, past: List<Level> }
+// On the last day, `stranded` has the levels that won't last the way home.
+pub data PlainDay {
+  stands: Text,
+  inspection: Level?,
+  wasted_km: Int,
+  past: List<Level>,
+  km_past: [Int; 3],
+  stranded: List<Level>,
+}
 
 pub fn plain_month(plan: Plan, index: Size) -> List<PlainDay> {
   it = plan.trains[index]
@@ -120,7 +128,7 @@ pub fn plain_month(plan: Plan, index: Size) -> List<PlainDay> {
       }
     }
 
-    var wasted_km = 0, past = List<Level>()
+    var wasted_km = 0, past = List<Level>(), km_past = [0; 3], stranded = List<Level>()
     if inspection is some(level) {
       wasted_km = max(0, limits[Int(level)].km - used[Int(level)].km)
       for rank in 0..=Int(level) { used[rank] = Usage {} }
@@ -129,9 +137,17 @@ pub fn plain_month(plan: Plan, index: Size) -> List<PlainDay> {
     for rank, level in Level.all {
       used[rank] = Usage { km: used[rank].km + km, days: used[rank].days + 1 }
       if used[rank].km > limits[rank].km or used[rank].days > limits[rank].days { past.push(level) }
+      if used[rank].km > limits[rank].km {
+        km_past[rank] = min(km, used[rank].km - limits[rank].km)
+      }
+
+      if used[rank].days > limits[rank].days { km_past[rank] = km }
+      is_short = used[rank].km + way_home.km > limits[rank].km
+        or used[rank].days + way_home.days > limits[rank].days
+      if day == kms.size - 1 and is_short { stranded.push(level) }
     }
 
-    month.push(PlainDay { stands: stands[day], inspection, wasted_km, past })
+    month.push(PlainDay { stands: stands[day], inspection, wasted_km, past, km_past, stranded })
   }
 
   month

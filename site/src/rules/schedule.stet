@@ -69,6 +69,16 @@ spec fn is_crossed_so(how: Crossing, morning: Usage, km: Int, limit: Usage) -> B
   }
 }
 
+pub fn Day.km_past(self, level: Level, limits: Limits) -> Int {
+  claim result == km_beyond(self, level, limits)
+
+  match crossing(@morning.at(level), @km, limits.at(level)) {
+    none => 0
+    some(:partway(after_km)) => @km - after_km
+    some(_) => @km
+  }
+}
+
 // How much of a day's duty lies past a level's limit. Once the days have run out, all of it does.
 pub spec fn km_beyond(day: Day, level: Level, limits: Limits) -> Int {
   if day.evening.at(level).days > limits.at(level).days { return day.km }
