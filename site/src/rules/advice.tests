@@ -195,6 +195,14 @@ test "an inspection that was booked by hand is moved, and not done twice" {
   expect best.forecast.load[3] == 1 and best.forecast.load.sum() == 2
 }
 
+test "a booking isn't moved onto another, which would cancel one of them" {
+  var plan = by_distance([train("T1", "S S S S"), train("T2", "S")])
+  for (index, night) in [(0, 1), (0, 3), (1, 3)] { plan.trains[index].bookings[night] = :a }
+
+  offered = advice_for(:overfull(3), plan)
+  expect not offered.is_empty() and offered.all(it => it.forecast.load.sum() == 3)
+}
+
 // By the plain model: no day is past a level that it wasn't, no train runs further past one or is
 // newly stranded, and no booking is missed.
 fn is_plainly_harmless(before: [List<PlainDay>], plan: Plan, after: [List<PlainDay>]) -> Bool {
