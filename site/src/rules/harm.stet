@@ -45,16 +45,20 @@ pub spec fn keeps_places(before: Plan, after: Plan) -> Bool {
   }
 }
 
-// Whatever was booked by hand is still booked, for the same night or an earlier one.
+// Whatever was booked by hand is still booked, for the same night or an earlier one. No two
+// bookings have become one.
 pub spec fn keeps_bookings(before: Plan, after: Plan) -> Bool {
   require keeps_setup(before, after)
 
   every index, train in before.trains {
-    every night, booked in train.bookings {
-      if booked is some(level) { is_booked_by(night, level, after.trains[index]) }
-    }
+    times_booked(after.trains[index]) >= times_booked(train)
+      and every night, booked in train.bookings {
+        if booked is some(level) { is_booked_by(night, level, after.trains[index]) }
+      }
   }
 }
+
+spec fn times_booked(train: Train) -> Int { train.bookings.count(booked => booked is not none) }
 
 spec fn is_booked_by(night: Int, level: Level, train: Train) -> Bool {
   any earlier, booked in train.bookings { earlier <= night and resets(booked, level) }
