@@ -268,6 +268,7 @@ fn plain_earlier(plan: Plan, fleet: [List<PlainDay>], index: Size, night: Size) 
   for earlier in max(0, night - 7)..night {
     var changed = copy plan
     edit bookings = changed.trains[index].bookings
+    if bookings[earlier] is not none and bookings[night] is not none { continue }
     bookings[night] = none
     if Int(bookings[earlier] else :a) <= Int(level) { bookings[earlier] = level }
     found.push(changed)

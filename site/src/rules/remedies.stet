@@ -39,11 +39,15 @@ pub fn Remedy.applied_to(self, plan: Plan) -> Plan? {
   }
 }
 
-fn Early.applied_to(self, plan: Plan) -> Plan {
-  claim @is_made(plan, result)
+// Returns none if both nights are booked, since one of the two bookings would be lost.
+fn Early.applied_to(self, plan: Plan) -> Plan? {
+  spec was = plan.trains[@train].bookings
+  claim (result is none) == (was[@night] is not none and was[@due] is not none)
+  claim if result is some(after) { @is_made(plan, after) and keeps_bookings(plan, after) }
 
-  var after = copy plan
   booked = plan.trains[@train].bookings
+  if booked[@night] is not none and booked[@due] is not none { return none }
+  var after = copy plan
   after.trains[@train].bookings[@due] = none
   after.trains[@train].bookings[@night] = heavier(heavier(@level, booked[@due]), booked[@night])
   after
