@@ -61,6 +61,16 @@ test "an early inspection becomes a booking" {
   expect tab.texts(css("#cell-1-0 .by-hand")) == ["A"] and tab.texts(css(".bar")) == ["1", "1"]
 }
 
+test "an early inspection's card names its own night, and not the one that follows it" {
+  // Each is away from Thu 4 until it falls due on Thu 11. Done on the 4th, it's next due on the
+  // 14th.
+  trip = "- - - OUT - - - - - IN"
+  tab = open_with(february([train("T1", trip), train("T2", trip)]))
+  expect tab.texts(css(".suggestion h3")) == ["Inspect T1 7 nights early"]
+  expect tab.texts(css(".suggestion p"))
+    == ["T1's A moves to the night before Thu 4, with 5,000 km unused in place of 3,000 km."]
+}
+
 test "a red bar chooses its night, and a problem with no remedy gets a hint" {
   tab = open_with(crowded())
   tab.click("On Mon 1, no train runs OUT, IN, FAR.")
