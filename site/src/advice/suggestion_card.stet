@@ -78,7 +78,7 @@ fn details(suggestion: Suggestion, plan: Plan, before: Forecast) -> List<Text> {
 
   if advisor.trouble is some(:overfull(night)) {
     for train in suggestion.remedy.trains() {
-      if moved(train, night, plan, before, suggestion.forecast) is some(text) {
+      if moved(suggestion, train, night, before) is some(text) {
         sentences.push(text)
       }
     }
@@ -88,13 +88,13 @@ fn details(suggestion: Suggestion, plan: Plan, before: Forecast) -> List<Text> {
 }
 
 // Says where this train's inspection goes, if it leaves the overfull night.
-fn moved(train: Size, night: Size, plan: Plan, before: Forecast, after: Forecast) -> Text? {
-  (was, now) = (before.tracks[train], after.tracks[train])
+fn moved(suggestion: Suggestion, train: Size, night: Size, before: Forecast) -> Text? {
+  (plan, was, now) = (before.plan, before.tracks[train], suggestion.forecast.tracks[train])
   level = try was.days[night].inspection
   if now.is_inspected(night) { return none }
   subject = "{plan.trains[train].name}'s {level.letter}"
   new_night =
-    now.nearest_new_inspection(level, night, was) else return "{subject} isn't needed that night."
+    suggestion.new_night(train, level, night, before) else return "{subject} isn't needed that night."
 
   day = now.days[new_night]
   unused = max(0, plan.limits.at(level).km - day.arrival.at(level).km)

@@ -14,6 +14,19 @@ pub data Cost { overrun_days: Int, excess: Int, wasted_km: Int }
 // `forecast` and its plan are as they would be with the remedy.
 pub data Suggestion { remedy: Remedy, forecast: Forecast }
 
+// The night to which this moves the inspection that a train had on `night`, if it's still needed.
+pub fn Suggestion.new_night(
+  self,
+  train: Size,
+  level: Level,
+  night: Size,
+  before: Forecast,
+) -> Size? {
+  claim if @remedy is :early(early) { result == early.night }
+
+  @forecast.tracks[train].nearest_new_inspection(level, night, before.tracks[train])
+}
+
 pub fn cost(outlook: Forecast) -> Cost {
   plan = outlook.plan
   Cost {

@@ -1,6 +1,6 @@
 import ./fixtures { february, row_of, train }
 import ./forecast { forecast }
-import ./model { PlainDay, drawn_plan, plain_fleet, plain_load }
+import ./model { PlainDay, drawn_plan, plain_fleet, plain_load, plain_month }
 import ./plan { Plan, Train }
 import ./remedies { Early }
 import ./swap { Swap }
@@ -329,4 +329,30 @@ test "the best swap and the best early inspection that help are both offered, be
 
   pairs = offered.filter(it => it.remedy is :swap(_)).map(it => it.remedy.trains().sorted())
   expect pairs.size <= 2 and offered.size <= pairs.size + 1 and Set.of(pairs).size == pairs.size
+}
+
+test "inspections that a swap moves keep their order, and no two are said to become one" (
+  seed: u32,
+  pick: u8,
+) {
+  set_time_limit(120s)
+  before = forecast(drawn_plan(seed))
+  all = troubles(before)
+  if all.is_empty() { return }
+  for it in suggestions(all[Int(pick) % all.size], before) {
+    if it.remedy is :early(_) { continue }
+    for index in it.remedy.trains() {
+      (was, now) = (plain_month(before.plan, index), plain_month(it.forecast.plan, index))
+
+      // Every inspection includes an A.
+      (had, has) =
+        (was.map(day => day.inspection is not none), now.map(day => day.inspection is not none))
+      nights = List.filled_by(28, night => Size(night))
+      (lost, gained) =
+        (nights.filter(n => had[n] and not has[n]), nights.filter(n => has[n] and not had[n]))
+      for place, night in lost {
+        expect it.new_night(index, :a, night, before) == gained.get(place)
+      }
+    }
+  }
 }
