@@ -78,9 +78,7 @@ fn details(suggestion: Suggestion, plan: Plan, before: Forecast) -> List<Text> {
 
   if advisor.trouble is some(:overfull(night)) {
     for train in suggestion.remedy.trains() {
-      if moved(suggestion, train, night, before) is some(text) {
-        sentences.push(text)
-      }
+      if moved(suggestion, train, night, before) is some(text) { sentences.push(text) }
     }
   }
 
@@ -93,8 +91,8 @@ fn moved(suggestion: Suggestion, train: Size, night: Size, before: Forecast) -> 
   level = try was.days[night].inspection
   if now.is_inspected(night) { return none }
   subject = "{plan.trains[train].name}'s {level.letter}"
-  new_night =
-    suggestion.new_night(train, level, night, before) else return "{subject} isn't needed that night."
+  new_night = suggestion.new_night(train, level, night, before)
+    else return "{subject} isn't needed that night."
 
   day = now.days[new_night]
   unused = max(0, plan.limits.at(level).km - day.arrival.at(level).km)

@@ -24,7 +24,12 @@ pub fn Suggestion.new_night(
 ) -> Size? {
   claim if @remedy is :early(early) { result == early.night }
 
-  @forecast.tracks[train].nearest_new_inspection(level, night, before.tracks[train])
+  if @remedy is :early(early) { return early.night }
+
+  // A swap may move several inspections, which keep their order.
+  (was, now) = (before.tracks[train], @forecast.tracks[train])
+  place = was.nights_not_in(now, level).count(lost => lost < night)
+  now.nights_not_in(was, level).get(place)
 }
 
 pub fn cost(outlook: Forecast) -> Cost {

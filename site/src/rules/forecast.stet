@@ -254,8 +254,8 @@ pub fn Track.next_inspection(self, level: Level, day: Size) -> Size? {
   none
 }
 
-// The night nearest to `night` on which this level is done here, but isn't in `other`.
-pub fn Track.nearest_new_inspection(self, level: Level, night: Size, other: Track) -> Size? {
+// The nights on which this level is done here, but isn't in `other`.
+pub fn Track.nights_not_in(self, other: Track, level: Level) -> List<Size> {
   var nights = List<Size>()
   for n, day in @days {
     if resets(day.inspection, level) and not resets(other.days[n].inspection, level) {
@@ -263,5 +263,5 @@ pub fn Track.nearest_new_inspection(self, level: Level, night: Size, other: Trac
     }
   }
 
-  nights.min_by(n => (Int(n) - night).abs())
+  nights
 }
