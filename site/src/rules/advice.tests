@@ -99,6 +99,16 @@ test "settling spreads an idle fleet's inspections over the nights" {
   expect settling.outlook.load.max() == 1
 }
 
+test "settling comes back to a trouble that a later change has made mendable" {
+  // Nothing helps T0 on the second day, until another has been mended.
+  start = forecast(drawn_plan(15))
+  expect troubles(start).has(:overrun(0, 1)) and suggestions(:overrun(0, 1), start).is_empty()
+  var settling = Settling(start)
+  while settling.step() {}
+
+  expect not troubles(settling.outlook).has(:overrun(0, 1))
+}
+
 type Start { km: Int where 0 <= it <= 5000, days: Int where 0 <= it <= 10 }
 type FarKm = Int where 0 <= it <= 4000
 
