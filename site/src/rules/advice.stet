@@ -227,7 +227,8 @@ pub fn Settling.new(start: Forecast) -> Settling {
 pub fn Settling.step(edit self) -> Bool {
   claim identical(@start, old @start)
 
-  // It goes on until each trouble that's left has been found to have no suggestion.
+  // It goes on until no trouble that's left has a suggestion.
+  claim result or every it in troubles(@outlook) { suggestions(it, @outlook).is_empty() }
   claim result == any it in troubles(old @outlook) { not (old @hopeless).has(it) }
   claim every it in @hopeless {
     (old @hopeless).has(it) or suggestions(it, old @outlook).is_empty()
