@@ -206,16 +206,19 @@ pub fn troubles(outlook: Forecast) -> List<Trouble> {
   found
 }
 
-// Takes the best suggestion for each trouble in turn, and passes over those that have none.
+// Takes the best suggestion for each trouble in turn. One that has none is `put_off` until the rest
+// have been tried, and is `hopeless` until the plan next changes.
 pub type Settling {
   pub readonly start: Forecast,
   pub readonly outlook: Forecast,
   pub readonly changes: Int = 0,
+  put_off: List<Trouble> = [],
   hopeless: List<Trouble> = [],
 }
   // However many suggestions are taken, together they do no harm.
   claim is_harmless(@start, @outlook)
   claim @changes >= 0 and if @changes == 0 { @outlook == @start }
+  claim every it in @hopeless { suggestions(it, @outlook).is_empty() }
 
 pub fn Settling.new(start: Forecast) -> Settling {
   claim identical(result.start, start) and result.changes == 0
@@ -230,16 +233,16 @@ pub fn Settling.step(edit self) -> Bool {
   // It goes on until no trouble that's left has a suggestion.
   claim result or every it in troubles(@outlook) { suggestions(it, @outlook).is_empty() }
   claim result == any it in troubles(old @outlook) { not (old @hopeless).has(it) }
-  claim every it in @hopeless {
-    (old @hopeless).has(it) or suggestions(it, old @outlook).is_empty()
-  }
 
-  trouble = troubles(@outlook).first_where(it => not @hopeless.has(it)) else return false
+  open = troubles(@outlook).filter(it => not @hopeless.has(it))
+  trouble = open.first_where(it => not @put_off.has(it)) else open.first() else return false
   if suggestions(trouble, @outlook).first() is some(best) {
     proof harmless_in_turn(@start, @outlook, best.forecast)
     @outlook = best.forecast
     @changes += 1
+    @hopeless.clear()
   } else {
+    @put_off.push(trouble)
     @hopeless.push(trouble)
   }
 

@@ -247,7 +247,7 @@ test "settling a drawn plan comes to an end, and leaves it sound and no train wo
   settled = settling.outlook.plan
   expect_sound(settled)
   expect is_plainly_harmless(plain_fleet(plan), settled, plain_fleet(settled))
-  expect troubles(settling.outlook).all(it => settling.hopeless.has(it))
+  expect troubles(settling.outlook).all(it => suggestions(it, settling.outlook).is_empty())
 }
 
 // This train's swaps that begin in the week up to `day`, and last until one of the two trains' next
