@@ -18,6 +18,13 @@ test "the fleet shows when every level falls due, and why" {
   ]
 }
 
+test "a train that's inspected on the eve of the month is shown as due on its first day" {
+  tab = open_with(february([train("T1", "L", km: 59_000)]))
+  tab.click("Fleet")
+  expect table_rows(tab)[0]
+    .starts_with("T1 | Hub | Mon 1 by distance | Mon 1 by distance | Mon 1 by distance |")
+}
+
 test "a new train needs a name of its own, and readings that are nested" {
   tab = open_fleet()
   tab.click("Add a train")
