@@ -177,6 +177,13 @@ pub fn Track.falls_due(self, level: Level, day: Size, limits: Limits) -> Due {
   @due_from(@days[day].morning.at(level), day, limits.at(level))
 }
 
+// When a level first falls due, by the readings that the train has on the eve of the month.
+pub fn Track.first_due(self, level: Level, limits: Limits) -> Due {
+  claim @is_due(result, @days[0].arrival.at(level), 0, limits.at(level))
+
+  @falls_due(level, 0, limits)
+}
+
 // When the level that's inspected on this night would have fallen due without it. It's none if
 // there's no inspection, or if that's overdue already.
 pub fn Track.deadline(self, night: Size, limits: Limits) -> Due? {

@@ -84,7 +84,7 @@ pub view Fleet() {
 }
 
 view FirstDue(level: Level, track: Track) {
-  due = track.falls_due(level, 0, store.plan.limits)
+  due = track.first_due(level, store.plan.limits)
 
   "{words.due_date(due, store.plan)} "
   <small>"by {due.cause.name}"</small>
@@ -97,9 +97,9 @@ fn row_of(index: Size) -> TrainRow {
     index,
     name: train.name,
     start: train.start,
-    a: track.falls_due(:a, 0, limits).day,
-    b: track.falls_due(:b, 0, limits).day,
-    c: track.falls_due(:c, 0, limits).day,
+    a: track.first_due(:a, limits).day,
+    b: track.first_due(:b, limits).day,
+    c: track.first_due(:c, limits).day,
     km: track.km(),
     wasted_km: track.wasted_km(limits),
   }
