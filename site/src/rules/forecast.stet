@@ -181,7 +181,7 @@ pub fn Track.falls_due(self, level: Level, day: Size, limits: Limits) -> Due {
 pub fn Track.first_due(self, level: Level, limits: Limits) -> Due {
   claim @is_due(result, @days[0].arrival.at(level), 0, limits.at(level))
 
-  @falls_due(level, 0, limits)
+  @due_from(@days[0].arrival.at(level), 0, limits.at(level))
 }
 
 // When the level that's inspected on this night would have fallen due without it. It's none if

@@ -48,7 +48,7 @@ pub view Fleet() {
       <hgroup>
         <h2>"Fleet"</h2>
         <p>
-          "Each level's date is the first day that the train couldn't finish, if it had no inspection after the month began. Beyond the month, it's taken to keep up its daily average."
+          "Each level's date is the first day that the train couldn't finish, if it had no more inspections. Beyond the month, it's taken to keep up its daily average."
         </p>
       </hgroup>
       <button class="primary" on.click={@form = :adding}>
