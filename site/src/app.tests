@@ -81,3 +81,15 @@ test "a paste doesn't reach the board from behind a dialog, or from another scre
   tab.paste(role(:tab, "Roster"), "L")
   expect row(tab, 0, 1) == "L"
 }
+
+test "a tab that slept through another tab's work doesn't save over it" {
+  tab = open_with(february([train("T1", "")]))
+  tab.store(:local, "plan", json.encode(february([train("T1", "L L L")])), is_heard: false)
+  tab.click(css(".palette button", text: "OUT"))
+  expect row(tab, 0, 3) == "L L L"
+  expect tab.is_visible("Another tab had changed the plan, so this change wasn't made.")
+  tab.click(cell(0, 3))
+  type_codes(tab, "s")
+  tab.reload()
+  expect row(tab, 0, 4) == "L L L S"
+}
