@@ -78,8 +78,7 @@ view OpenFile(on.close) {
 
     text = await Files.read_text(files.first() else return)
     if json.try_decode<Plan>(text else "") is some(plan) {
-      store.replace_plan(plan)
-      await on.close()
+      if store.replace_plan(plan) { await on.close() }
     } else {
       @problem = "That isn't a plan that this page saved, so nothing was changed."
     }
@@ -114,15 +113,15 @@ view NewPlanForm(on.close) {
     }
 
     place = read_place(@depot, []) else fail Mistake { text: "Say where the depot is." }
-    store.replace_plan(Plan {
+    empty = Plan {
       ..store.plan,
       month: YearMonth { year: number, month: @month },
       depot: place,
       duties: Duties(),
       trains: [],
-    })
+    }
 
-    on.close()
+    if store.replace_plan(empty) { on.close() }
   }
 
   <FormDialog

@@ -11,7 +11,7 @@ const changes: List<List<Text>> = [
   ["Undo"],
   ["Redo"],
   ["Book A"],
-  ["Apply: Inspect T1 1 night early"],
+  [css(".suggestion:first-child .choices button:last-child")],
   ["Apply the best for each"],
   ["Plan", "Clear the roster"],
   ["Plan", "Carry on into next month…", "Carry on"],

@@ -70,8 +70,9 @@ fn row_of(code: Code, duty: Duty) -> DutyRow {
 }
 
 fn remove(code: Code) {
-  store.change(plan => setup.remove_duty(edit plan, code))
-  toasts.show("Removed {code}, and took it off the roster.")
+  if store.change(plan => setup.remove_duty(edit plan, code)) {
+    toasts.show("Removed {code}, and took it off the roster.")
+  }
 }
 
 view DutyForm(form: Form, on.close) {
@@ -92,11 +93,13 @@ view DutyForm(form: Form, on.close) {
     distance = DutyKm.of(@km else -1)
       else fail Mistake { text: "The distance has to be from 0 to {max_duty_km.with_commas()} km." }
     (old_code, duty) = (copy @was, Duty { from: start, to: end, km: distance })
-    store.change(plan => setup.put_duty(edit plan, old_code, new_code, duty)) catch refusal {
+    is_saved = store.change(
+      plan => setup.put_duty(edit plan, old_code, new_code, duty)
+    ) catch refusal {
       fail Mistake { text: explain(refusal) }
     }
 
-    on.close()
+    if is_saved { on.close() }
   }
 
   <FormDialog

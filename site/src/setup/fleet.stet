@@ -106,6 +106,6 @@ fn row_of(index: Size) -> TrainRow {
 }
 
 fn remove(index: Size) {
-  toasts.show("Removed {store.plan.trains[index].name}.")
-  store.change(plan => _ = plan.trains.remove(index))
+  name = copy store.plan.trains[index].name
+  if store.change(plan => _ = plan.trains.remove(index)) { toasts.show("Removed {name}.") }
 }

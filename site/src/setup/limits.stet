@@ -35,8 +35,10 @@ view LimitsForm() {
     count = Roads.of(@roads else 0)
       else fail Mistake { text: "The depot has to have from 1 to 99 roads." }
     @problem = none
-    store.change(plan => (plan.depot, plan.roads, plan.limits) = (place, count, Limits { a, b, c }))
-    toasts.show("Saved the limits.", kind: :success)
+    limits = Limits { a, b, c }
+    if store.change(plan => (plan.depot, plan.roads, plan.limits) = (place, count, limits)) {
+      toasts.show("Saved the limits.", kind: :success)
+    }
   }
 
   <form on.submit={save() catch mistake { @problem = mistake.text }}>

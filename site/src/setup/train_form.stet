@@ -19,15 +19,14 @@ pub view TrainForm(train: Train?, on.close) {
     place = read_place(@start, store.plan.places())
       else fail Mistake { text: "Say where the train begins the month." }
     (a, b, c) = read_levels(@levels, 0)
-    store.change(plan => setup.put_train(edit plan, train?.name, new_name, place, Wear {
-      a,
-      b,
-      c,
-    })) catch refusal {
+    wear = Wear { a, b, c }
+    is_saved = store.change(
+      plan => setup.put_train(edit plan, train?.name, new_name, place, wear)
+    ) catch refusal {
       fail Mistake { text: explain(refusal) }
     }
 
-    on.close()
+    if is_saved { on.close() }
   }
 
   <FormDialog
