@@ -68,3 +68,13 @@ test "a plan that can't be carried on is left as it is, and the planner is told 
   )
   expect tab.is_visible("February 2027 · Hub depot") and tab.is_disabled("Undo")
 }
+
+test "a yes to carrying on from one month doesn't carry on from the next" {
+  (tab, other) = (open_with(february([train("T1", "L")])), open_tab("/"))
+  for it in [tab, other] { choose(it, "Carry on into next month…") }
+
+  for it in [other, tab] { it.click("Carry on") }
+
+  expect other.is_visible("March 2027 · Hub depot")
+  expect tab.is_visible("Another tab has moved to March 2027, so nothing was carried on.")
+}

@@ -60,3 +60,15 @@ test "a form that's canceled changes nothing, and one for a duty that has gone s
   tab.click("Save")
   expect tab.is_visible("This has been removed or renamed in another tab.")
 }
+
+test "a form doesn't put back a distance that another tab has changed since it was opened" {
+  (tab, other) = (open_duties(), open_duties())
+  for it in [tab, other] { it.click("Edit L") }
+
+  other.type("Distance in km", "2400")
+  other.click("Save")
+  tab.type("Code", "LONG")
+  tab.click("Save")
+  expect table_rows(other)[0].starts_with("L | Hub | Hub | 2,400")
+  expect tab.is_visible("This has been changed or removed in another tab.")
+}

@@ -1,5 +1,5 @@
-import test_tabs { BrowserTab, css }
-import ../pages { open_with, row, table_rows }
+import test_tabs { BrowserTab, css, in_row, open_tab }
+import ../pages { cell, open_with, row, table_rows }
 import ../rules/fixtures { february, train }
 
 with test_tabs
@@ -59,4 +59,27 @@ test "a train that's changed keeps its duties, and one that's removed can be bro
   expect tab.is_visible("T9 stands at Bay on Mon 1, but L starts from Hub.")
   tab.click("Undo")
   expect tab.count(css(".board tbody tr")) == 2
+}
+
+test "a form that was opened before the month was carried on doesn't put the counters back" {
+  tab = open_fleet()
+  tab.click("Edit T2")
+  other = open_tab("/")
+  for button in ["Plan", "Carry on into next month…", "Carry on"] { other.click(button) }
+
+  tab.type("Name", "T9")
+  tab.click("Save")
+  other.click(cell(1, 0))
+  expect other.texts(css(".used"))[2] == "4,000 of 60,000 km, 29 of 120 days"
+  expect tab.is_visible("This has been changed or removed in another tab.")
+}
+
+test "of a file's two trains that share a name, the one that's edited is changed" {
+  tab = open_with(february([train("T1", "S", km: 100), train("T1", "L", km: 4000)]))
+  tab.click("Fleet")
+  tab.click(in_row("2,000", "Edit T1"))
+  tab.type("Name", "T2")
+  tab.click("Save")
+  tab.click("Roster")
+  expect tab.texts(css(".detail h2, .used span:first-child b"))[..2] == ["T1 on Mon 1", "600"]
 }
