@@ -11,16 +11,20 @@ pub fn read_place(typed: Str, known: [Place]) -> Place? {
   known.first_where(place => unicode.name_key(place) == unicode.name_key(name)) else name
 }
 
-// Adds a duty, or replaces the one that was called `was`. The roster follows a change of code.
-pub fn put_duty(edit plan: Plan, was: Code?, code: Code, duty: Duty) {
+// Adds a duty, or replaces the one that the planner was `shown`. The roster follows a change of
+// code.
+pub fn put_duty(edit plan: Plan, shown: (Code, Duty)?, code: Code, duty: Duty) {
+  // A duty that has changed since it was shown isn't overwritten.
+  claim if succeeds and shown is some((old_code, seen)) { (old plan.duties).get(old_code) == seen }
   claim if fails { identical(plan, old plan) } else { plan.duties.get(code) == duty }
-  claim every other, kept in old plan.duties { other == was or plan.duties.get(other) == kept }
-  claim if succeeds and was is some(old_code) {
+  claim every other, kept in old plan.duties { other == shown?.0 or plan.duties.get(other) == kept }
+  claim if succeeds and shown is some((old_code, _)) {
     is_recoded(old plan.trains, plan.trains, old_code, code)
   }
 
-  claim if was is none { plan.trains == old plan.trains }
+  claim if shown is none { plan.trains == old plan.trains }
 
+  was = shown?.0
   if code != was and plan.duties.has(code) { fail Refusal.code_taken }
   if was is some(old_code) and not plan.duties.has(old_code) { fail Refusal.gone }
 
@@ -97,8 +101,25 @@ pub fn clear_roster(edit plan: Plan) {
   plan.trains = plan.trains.map(train => spare_train(train.name, train.start, train.wear, days))
 }
 
-// Adds a train, or describes afresh the one that was called `was`, which keeps its duties.
-pub fn put_train(edit plan: Plan, was: Str?, name: Str, start: Place, wear: Wear) {
+// Adds a train, or describes afresh the one that the planner was `shown`, which keeps its duties.
+pub fn put_train(edit plan: Plan, shown: Train?, name: Str, start: Place, wear: Wear) {
+  claim if fails { identical(plan, old plan) }
+
+  // No readings are overwritten but those that were shown.
+  claim every index, train in old plan.trains {
+    plan.trains[index] == train
+      or (shown is some(seen)
+        and is_described_as(train, seen)
+        and plan.trains[index] == Train { ..train, name, start, wear })
+  }
+
+  claim if succeeds {
+    any train in plan.trains {
+      train.name == name and train.start == start and train.wear == wear
+    }
+  }
+
+  was = shown?.name
   is_taken = plan.trains.any(
     train => train.name != was and unicode.name_key(train.name) == unicode.name_key(name)
   )
@@ -110,4 +131,8 @@ pub fn put_train(edit plan: Plan, was: Str?, name: Str, start: Place, wear: Wear
   index = plan.trains.find_where(it => it.name == was) else fail Refusal.gone
   edit train = plan.trains[index]
   (train.name, train.start, train.wear) = (name, start, wear)
+}
+
+spec fn is_described_as(train: Train, other: Train) -> Bool {
+  train.name == other.name and train.start == other.start and train.wear == other.wear
 }

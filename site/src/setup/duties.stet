@@ -76,8 +76,8 @@ fn remove(code: Code) {
 }
 
 view DutyForm(form: Form, on.close) {
-  var was = if form is :changing(code, _) { some(code) } else { none }
-  var code = "{@was else ""}"
+  var shown = if form is :changing(code, duty) { some((code, duty)) } else { none }
+  var code = "{@shown?.0 else ""}"
   var from = "{if form is :changing(_, duty) { duty.from } else { store.plan.depot }}"
   var to = "{if form is :changing(_, duty) { duty.to } else { store.plan.depot }}"
   var km: Int? = if form is :changing(_, duty) { some(Int(duty.km)) } else { none }
@@ -92,10 +92,8 @@ view DutyForm(form: Form, on.close) {
       else fail Mistake { text: "Say where the duty ends." }
     distance = DutyKm.of(@km else -1)
       else fail Mistake { text: "The distance has to be from 0 to {max_duty_km.with_commas()} km." }
-    (old_code, duty) = (copy @was, Duty { from: start, to: end, km: distance })
-    is_saved = store.change(
-      plan => setup.put_duty(edit plan, old_code, new_code, duty)
-    ) catch refusal {
+    (seen, duty) = (copy @shown, Duty { from: start, to: end, km: distance })
+    is_saved = store.change(plan => setup.put_duty(edit plan, seen, new_code, duty)) catch refusal {
       fail Mistake { text: explain(refusal) }
     }
 
@@ -103,7 +101,7 @@ view DutyForm(form: Form, on.close) {
   }
 
   <FormDialog
-    title={if @was is some(name) { "Duty {name}" } else { "New duty" }}
+    title={if @shown is some((name, _)) { "Duty {name}" } else { "New duty" }}
     problem={@problem}
     on.close={on.close()}
     on.save={save() catch mistake { @problem = mistake.text }}

@@ -21,7 +21,7 @@ pub view TrainForm(train: Train?, on.close) {
     (a, b, c) = read_levels(@levels, 0)
     wear = Wear { a, b, c }
     is_saved = store.change(
-      plan => setup.put_train(edit plan, train?.name, new_name, place, wear)
+      plan => setup.put_train(edit plan, train, new_name, place, wear)
     ) catch refusal {
       fail Mistake { text: explain(refusal) }
     }
