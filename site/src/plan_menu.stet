@@ -45,6 +45,7 @@ pub view PlanDialogs() {
 action carry_on() {
   skip if running
 
+  month = copy store.plan.month
   detail = "Each train keeps its counters, begins where it ends this month, and takes a row of duties that starts there. {replaces}"
   if not await dialog.confirm(
     "Carry on from {words.month(store.plan)}?",
@@ -52,6 +53,11 @@ action carry_on() {
     accept: "Carry on",
   ) {
     return
+  }
+
+  if store.plan.month != month {
+    moved_to = words.month(store.plan)
+    return toasts.show("Another tab has moved to {moved_to}, so nothing was carried on.")
   }
 
   too_far = "A plan can't go past {last_year}, or a train past {words.km(max_wear.km)} or {max_wear.days.with_commas()} days since its C."

@@ -3,7 +3,7 @@ import unicode
 import ./plan { Code, Duties, Duty, Place, Plan, Train, differs_only_in_codes }
 import ./wear { Level, Wear }
 
-pub type Refusal = code_taken | name_taken | gone
+pub type Refusal = code_taken | name_taken | outdated
 
 // Reads a typed place. One that the plan has already keeps its spelling, so "rome" is Rome.
 pub fn read_place(typed: Str, known: [Place]) -> Place? {
@@ -26,7 +26,7 @@ pub fn put_duty(edit plan: Plan, shown: (Code, Duty)?, code: Code, duty: Duty) {
 
   was = shown?.0
   if code != was and plan.duties.has(code) { fail Refusal.code_taken }
-  if was is some(old_code) and not plan.duties.has(old_code) { fail Refusal.gone }
+  if shown is some((old_code, seen)) and plan.duties.get(old_code) != seen { fail Refusal.outdated }
 
   // The Map is built again, so that a renamed duty keeps its place in the list.
   var duties = Duties()
@@ -119,18 +119,22 @@ pub fn put_train(edit plan: Plan, shown: Train?, name: Str, start: Place, wear: 
     }
   }
 
-  was = shown?.name
-  is_taken = plan.trains.any(
-    train => train.name != was and unicode.name_key(train.name) == unicode.name_key(name)
-  )
-  if is_taken { fail Refusal.name_taken }
-  if was is none {
-    return plan.trains.push(spare_train(name, start, wear, plan.days()))
+  position = if shown is some(seen) { some(find_again(seen, plan.trains)) } else { none }
+  for index, other in plan.trains {
+    is_alike = unicode.name_key(other.name) == unicode.name_key(name)
+    if is_alike and index != position { fail Refusal.name_taken }
   }
 
-  index = plan.trains.find_where(it => it.name == was) else fail Refusal.gone
+  index = position else return plan.trains.push(spare_train(name, start, wear, plan.days()))
   edit train = plan.trains[index]
   (train.name, train.start, train.wear) = (name, start, wear)
+}
+
+// Its duties may have changed since it was seen, and in a file, two trains may share a name.
+fn find_again(seen: Train, trains: [Train]) -> Size {
+  trains.find(seen)
+    else trains.find_where(it => (it.name, it.start, it.wear) == (seen.name, seen.start, seen.wear))
+    else fail Refusal.outdated
 }
 
 spec fn is_described_as(train: Train, other: Train) -> Bool {

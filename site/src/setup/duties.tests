@@ -58,7 +58,7 @@ test "a form that's canceled changes nothing, and one for a duty that has gone s
   expect tab.value("Distance in km") == "2000"
   open_duties().click("Remove L")
   tab.click("Save")
-  expect tab.is_visible("This has been removed or renamed in another tab.")
+  expect tab.is_visible("This has been changed or removed in another tab.")
 }
 
 test "a form doesn't put back a distance that another tab has changed since it was opened" {

@@ -83,3 +83,13 @@ test "of a file's two trains that share a name, the one that's edited is changed
   tab.click("Roster")
   expect tab.texts(css(".detail h2, .used span:first-child b"))[..2] == ["T1 on Mon 1", "600"]
 }
+
+test "a form can still be saved after another tab has given its train other duties" {
+  tab = open_fleet()
+  tab.click("Edit T2")
+  _ = open_with(february([train("T2", "S S")]))
+  tab.type("Name", "T9")
+  tab.click("Save")
+  tab.click("Roster")
+  expect row(tab, 0, 2) == "S S" and tab.is_visible("T9 on Mon 1")
+}

@@ -51,7 +51,7 @@ pub fn explain(refusal: Refusal) -> Text {
   match refusal {
     :code_taken => "Another duty has that code."
     :name_taken => "Another train has that name."
-    :gone => "This has been removed or renamed in another tab."
+    :outdated => "This has been changed or removed in another tab."
   }
 }
 
