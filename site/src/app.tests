@@ -1,3 +1,4 @@
+import clock { FakeClock }
 import json
 import test_tabs { css, open_tab, role }
 import ./pages { cell, open_with, row, table_rows, type_codes }
@@ -92,4 +93,12 @@ test "a tab that slept through another tab's work doesn't save over it" {
   type_codes(tab, "s")
   tab.reload()
   expect row(tab, 0, 4) == "L L L S"
+}
+
+test "a saved plan opens on a device whose clock has gone back to 1970" {
+  with Clock = FakeClock { ms: 0 } {
+    tab = open_with(february([train("T1", "L")]))
+    tab.reload()
+    expect row(tab, 0, 1) == "L"
+  }
 }
