@@ -1,12 +1,14 @@
 // A made-up fleet on real Italian lines, for a first visit. A code's letter is where it ends.
 import time { YearMonth }
-import ./plan { Code, Duties, Duty, Place, Plan, Train, days_in }
+import ./plan { Code, Duties, Duty, Place, Plan, Train, days_in, first_year, last_year }
 import ./wear { Level, Limits, Usage, Wear }
 
 const south: List<Code?> = ["R1", "N1", "M1", "R2", "M2"]
 const north: List<Code?> = ["V1", "M3", "T1", "M4", none]
 
-pub fn sample(month: YearMonth) -> Plan {
+pub fn sample(wanted: YearMonth) -> Plan {
+  // A device's clock may give a year that no plan can have.
+  month = YearMonth { ..wanted, year: wanted.year.clamp(first_year, last_year) }
   duties = sample_duties()
   var trains = List<Train>()
   for index, wear in readings() {
