@@ -1,6 +1,7 @@
 import test_tabs { css }
 import ../pages { cell, open_with, row }
 import ../rules/fixtures { february, train }
+import ../rules/wear { Level }
 
 with test_tabs
 
@@ -21,6 +22,17 @@ test "an inspection is drawn on its night, and a corner marks the duty that woul
   expect tab.count(css("#cell-0-2 .due")) == 1
   expect tab.count(css("#cell-0-1 .due, #cell-0-3 .due, #cell-0-2 .level-badge")) == 0
   expect tab.attribute(css("#cell-0-2 .gauge"), "style")?.contains("50%") == true
+}
+
+test "an inspection is marked as booked by hand only if its own level was" {
+  var plan = february([train("T1", "L", km: 19_000)])
+  booked = each(Level.a, Level.b, Level.c)
+  plan.trains[0].bookings[0] = booked
+  tab = open_with(plan)
+
+  // A B is due that night, whatever is booked.
+  expect tab.texts(css("#cell-0-0 .level-badge")) == [if booked is :c { "C" } else { "B" }]
+  expect tab.count(css("#cell-0-0 .by-hand")) == Int(booked is not :a)
 }
 
 test "a duty that would cross a limit is hatched from that point on" {
