@@ -16,7 +16,7 @@ pub view DutyTile(face: Face) {
   </div>
   if face.falls_due is some(level) { <i class="due" data-level={level}></i> }
   if face.inspection is some(level) {
-    <LevelBadge level={level} class="night" class.by-hand={face.booked is not none}/>
+    <LevelBadge level={level} class="night" class.by-hand={face.booked == level}/>
   } else if face.booked is some(level) {
     <LevelBadge level={level} class="night by-hand missed"/>
   }
