@@ -191,10 +191,23 @@ fn relieves(night: Size, before: [Int], after: [Int], roads: Int) -> Bool {
 
 // Everything that there may be advice for: the days past a limit, and then the overfull nights.
 pub fn troubles(outlook: Forecast) -> List<Trouble> {
+  claim every day in 0..outlook.plan.days() {
+    lists_overruns(result, day, outlook.tracks.size, outlook)
+  }
+
+  claim every night, load in outlook.load {
+    if load > outlook.plan.roads { result.has(:overfull(night)) }
+  }
+
   plan = outlook.plan
   var found = List<Trouble>()
   for day in 0..plan.days() {
+    invariant every done in 0..day { lists_overruns(found, done, outlook.tracks.size, outlook) }
+
     for train, track in outlook.tracks {
+      invariant every done in 0..day { lists_overruns(found, done, outlook.tracks.size, outlook) }
+      invariant lists_overruns(found, day, train, outlook)
+
       if track.days[day].overrun(plan.limits) is not none { found.push(:overrun(train, day)) }
     }
   }
@@ -204,6 +217,17 @@ pub fn troubles(outlook: Forecast) -> List<Trouble> {
   }
 
   found
+}
+
+// Whether `listed` has each of the first `trains` trains that's past a limit on this day.
+spec fn lists_overruns(listed: [Trouble], day: Size, trains: Int, outlook: Forecast) -> Bool {
+  every train, track in outlook.tracks {
+    if train < trains
+        and day < track.days.size
+        and track.days[day].overrun(outlook.plan.limits) is not none {
+      listed.has(:overrun(train, day))
+    }
+  }
 }
 
 // Takes the best suggestion for each trouble in turn. One that has none is `put_off` until the rest
