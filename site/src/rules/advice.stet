@@ -202,8 +202,6 @@ pub fn troubles(outlook: Forecast) -> List<Trouble> {
   plan = outlook.plan
   var found = List<Trouble>()
   for day in 0..plan.days() {
-    invariant every done in 0..day { lists_overruns(found, done, outlook.tracks.size, outlook) }
-
     for train, track in outlook.tracks {
       invariant every done in 0..day { lists_overruns(found, done, outlook.tracks.size, outlook) }
       invariant lists_overruns(found, day, train, outlook)
