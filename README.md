@@ -9,6 +9,15 @@ It's a web page with no server, written in Stet. Stet's pages are experimental, 
     stet prove          # proves the claims
     stet release        # writes the site to site/dist
 
+## Questions for the owner
+
+1. **Should the page look further past the month's end?** A train that ends the month away is inspected in time for the shortest way home. It can still pass a limit next month, if it's given a longer way or if even a fresh inspection won't last, and that's flagged only once the plan is carried on. So is crowding on the next month's first nights. The alternative is to forecast into next month's roster, which isn't known yet.
+2. **Should waste count the lighter levels too?** It counts only an inspection's own level, and only within the month. So a C that comes three days after a B isn't charged for that B, and pushing an inspection into next month looks like a saving.
+3. **Should a day that passes several limits show each of them?** It's flagged once, for the heaviest, though a lighter one may be crossed earlier in the duty. A train that stays past the heaviest is listed on the first day only.
+4. **Should advice move a booking that was made by hand?** It may move one earlier, and "Apply the best for each" doesn't ask first. The alternative is to leave them fixed, and mend fewer nights.
+5. **Should the search for swaps be wider, or faster?** A swap begins up to a week before its problem, and lasts until one of the two trains' next three meetings or the month's end. On drawn plans, a full search found one for 8 of 155 overfull nights that were offered none. But advice is worked out after every edit, which in a test build takes about 0.3 s with 40 trains and 4 s with 130. A fleet that large would need a button to ask for it.
+6. **Should the Limits screen keep what hasn't been saved?** Leaving it without pressing Save drops what was typed.
+
 ## Using it
 
 It opens on a made-up fleet with five problems to mend.
@@ -19,7 +28,7 @@ It opens on a made-up fleet with five problems to mend.
 - **Choose** a problem or a red depot bar, and preview or apply its suggestions. Select any day to see that train's counters and due dates, or to book an inspection by hand.
 - **Fleet, Duties and Limits** hold your own trains, duties and depot. The Plan menu carries the month on into the next, and saves or opens a file.
 
-The browser keeps one plan, which its tabs share. Every change can be undone until the page is reloaded, or another tab changes the plan.
+The browser keeps one plan, which its tabs share. The last 200 changes can be undone until the page is reloaded, or another tab changes the plan. A change is refused, with a notice, if its tab has missed another's work, or if its form shows a train or a duty that has changed since.
 
 ## The rules that it keeps
 
@@ -31,45 +40,45 @@ These hold for every plan, for calls that return.
 
 - **Inspections are nested.** One resets its own level's distance and days and those of the lighter levels, and leaves the heavier ones as they were. Each day then adds its duty's distance, and one day, to every level.
 - **Every day past a limit is flagged, and no other is.** The flag names the heaviest level that's passed, and says truly whether that limit was passed already, runs out of days that morning, or is crossed partway through the duty, and how far in.
-- **No train leaves the depot on a trip that crosses a limit without having had that inspection,** and none is inspected anywhere else. A booking for a night at the depot is always done.
-- **No inspection is sooner or heavier than it has to be.** It was booked by hand, or its own level wouldn't have lasted until the train is back at the depot or the month ends.
+- **No train leaves the depot on a trip that crosses a limit without having had that inspection,** and none is inspected anywhere else. A booking for a night at the depot is always done. A trip that's unfinished at the month's end is taken to go on by the shortest way home. Finding that way is only tested.
+- **No inspection is sooner or heavier than it has to be.** It was booked by hand, or its own level wouldn't have lasted to the end of that trip.
 - **A train spends the night where its last duty ended,** and a duty is flagged as out of place exactly when it starts somewhere else. A duty is marked as uncovered or doubled exactly when it is.
 - **A forecast is always that of its own plan,** whether it's made afresh or updated for a suggestion. So these rules hold of each of its trains, and a night's load is the number of trains inspected.
-- **The list of problems is empty exactly when nothing is wrong:** no train is past a limit, out of place, given an unknown code or away for a booking, no night is overfull, and every duty has one train each day. Each overfull night is listed, and so is each flag for a limit that's crossed partway or runs out of days.
-- **A due date within the month is exact,** and so is its cause.
+- **The list of problems is empty exactly when nothing is wrong within the month:** no train is past a limit, out of place, given an unknown code or away for a booking, no night is overfull, and every duty has one train each day. Each overfull night is listed, and so is each flag for a limit that's crossed partway or runs out of days.
+- **A due date within the month is exact,** and so is its cause. A train's first is worked out from its readings on the eve of the month.
 - **The month's waste** is the sum of what each inspection leaves of its own level's distance.
 - **A swap trades two trains' duties on its days, and changes nothing else.** No duty gains or loses a train, and each that changes hands has exactly one, and starts where its new train stands. No other duty is put out of place. A swap that meets those conditions, between trains that meet at both its ends, is never refused. An early inspection changes only one train's bookings, on two nights.
 - **The next month begins where this one ends.** Each train has its last place and its last evening's counters, and the depot, limits and duties are the same. It's refused only after the year 2999, or for a train with over 1,000,000,000 km or 1,000,000 days since its C.
 - **Filling or repeating changes only the codes in its block,** and filling gives each the chosen code. The roster follows a duty that's renamed or removed, and no train changes in any other way.
+- **Changing a train or a duty overwrites only the one that was shown,** and only if it's still described as it was. A train keeps its duties and bookings.
 
 ### Advice
 
-Every suggestion is proved to be just the swap or early inspection that it names, so it keeps the cover, starts each train where it stands, and loses no booking.
+Every suggestion is proved to be just the swap or early inspection that it names, so it keeps the cover, starts each train where it stands, and loses no booking, even by making two into one.
 
 The rest is **checked on every call**, and a suggestion that fails is dropped. It's proved that none escapes the check, and that those which pass keep these rules:
 
-- No train is past a level's limit on a day when it was within it, and none is taken away from a booking.
+- No train is past a level's limit on a day when it was within it, or runs further past one over the month. None is taken away from a booking, or newly left with too little to get home after the month's end.
 - The problem is eased. A day that was past a limit is within them all. An overfull night has fewer trains, and neither an earlier night nor the month in all is more overfull.
 
 "Apply" and "Apply the best for each" are proved to save only a plan that keeps the cover, the places, the bookings and the first of those two rules, however many suggestions went into it. site/src/rules/harm.stet has the exact terms. That the plan hasn't changed since the advice was worked out is checked as it's saved. This proof rests on Stet's experimental model of a page.
 
-If any remedy that's proposed passes the check, something is suggested. Proposing and ranking them are only tested.
+If any remedy that's proposed passes the check, something is suggested. The search behind "Apply the best for each" stops only when no overrun or overfull night that's left has a suggestion. Proposing and ranking remedies, and that the check passes the good ones, are only tested.
 
 ### Only tested
 
-- **Against a plain model, on drawn plans:** that the best swap and early inspection are found and ranked, that "Apply the best for each" comes to an end, and the order and the other lines of the list of problems. The model also goes over the forecast again, in case a claim is mistaken.
-- **By examples, and some drawn cases:** which codes a repeated or pasted pattern writes, the rows of duties that the next month is given, a due date beyond the month, the planned distance, a month's length, and adding or changing a train.
-- **In a browser:** all that the page draws, including the figures on a suggestion's card, and what its other controls do. That includes giving the rules the saved plan, and saving, files and undo.
+- **Against a plain model, on drawn plans:** that the best swap and early inspection are found and ranked, that "Apply the best for each" comes to an end, the shortest way home, where a swap moves an inspection to, and the order and the other lines of the list of problems. The model also goes over the forecast again, in case a claim is mistaken.
+- **By examples, and some drawn cases:** which codes a repeated or pasted pattern writes, the rows of duties that the next month is given, a due date beyond the month, the planned distance, a month's length, and when a train or a duty is accepted.
+- **In a browser:** all that the page draws, including the figures on a suggestion's card, and what its other controls do. That includes giving the rules the saved plan, and saving, files, undo and keeping tabs from saving over each other.
 
 ## Where the brief was silent
 
 - There's one depot. Each inspection takes one night on one of its roads, whatever its level. Every duty runs every day.
 - A limit may be reached but not passed. Days count while a train stands spare, too.
 - An inspection's waste is what's left of its own level's distance, even if the days were what brought it due. A suggestion's figure is the change in the month's total, since moving one inspection moves those after it.
-- Nothing is planned beyond the month's last day, so a train may end it away from the depot and near a limit. That's flagged once the plan is carried on. Dates beyond the month assume that the train keeps up its daily average.
-- A suggestion is one swap or one early inspection, which begins up to a week before its problem. A swap lasts until one of the two trains' next three meetings, or to the month's end, so a longer one that would help can be missed. "Apply the best for each" takes them one at a time, so it may miss a better plan, or leave some problems.
-- A day that's past several limits is flagged once, for the heaviest. A train that stays past that one is listed on the first day only.
-- A suggestion may leave a train further past a limit that it was past that day anyway, since that can be the only way to get it home or to spare another. One that mends an overrun may crowd the depot.
+- No inspection is planned beyond the month's last day. Dates beyond the month assume that the train keeps up its daily average.
+- A suggestion is one swap or one early inspection, which begins up to a week before its problem. "Apply the best for each" takes them one at a time, so it may miss a better plan, or leave some problems.
+- A suggestion may bring an overdue train home sooner, but never adds to its distance past the limit, so any other way home is the planner's to choose. One that mends an overrun may crowd the depot, which its card shows.
 - A code that no duty has is kept and flagged, and the train counts as spare that day.
 
 ## Stet's parts
