@@ -50,7 +50,7 @@ These hold for every plan, for calls that return.
 - **A swap trades two trains' duties on its days, and changes nothing else.** No duty gains or loses a train, and each that changes hands has exactly one, and starts where its new train stands. No other duty is put out of place. A swap that meets those conditions, between trains that meet at both its ends, is never refused. An early inspection changes only one train's bookings, on two nights.
 - **The next month begins where this one ends.** Each train has its last place and its last evening's counters, and the depot, limits and duties are the same. It's refused only after the year 2999, or for a train with over 1,000,000,000 km or 1,000,000 days since its C.
 - **Filling or repeating changes only the codes in its block,** and filling gives each the chosen code. The roster follows a duty that's renamed or removed, and no train changes in any other way.
-- **Changing a train or a duty overwrites only the one that was shown,** and only if it's still described as it was. A train keeps its duties and bookings.
+- **Changing a train overwrites no readings but those that were shown,** and it keeps its duties and bookings. Changing a duty overwrites no duty but the one that was shown, and only if that's still the same.
 
 ### Advice
 
