@@ -9,15 +9,6 @@ It's a web page with no server, written in Stet. Stet's pages are experimental, 
     stet prove          # proves the claims
     stet release        # writes the site to site/dist
 
-## Questions for the owner
-
-1. **Should the page look further past the month's end?** A train that ends the month away is inspected in time for the shortest way home. It can still pass a limit next month, if it's given a longer way or if even a fresh inspection won't last, and that's flagged only once the plan is carried on. So is crowding on the next month's first nights. The alternative is to forecast into next month's roster, which isn't known yet.
-2. **Should waste count the lighter levels too?** It counts only an inspection's own level, and only within the month. So a C that comes three days after a B isn't charged for that B, and pushing an inspection into next month looks like a saving.
-3. **Should a day that passes several limits show each of them?** It's flagged once, for the heaviest, though a lighter one may be crossed earlier in the duty. A train that stays past the heaviest is listed on the first day only.
-4. **Should advice move a booking that was made by hand?** It may move one earlier, and "Apply the best for each" doesn't ask first. The alternative is to leave them fixed, and mend fewer nights.
-5. **Should the search for swaps be wider, or faster?** A swap begins up to a week before its problem, and lasts until one of the two trains' next three meetings or the month's end. On drawn plans, a full search found one for 8 of 155 overfull nights that were offered none. But advice is worked out after every edit, which in a test build takes about 0.3 s with 40 trains and 4 s with 130. A fleet that large would need a button to ask for it.
-6. **Should the Limits screen keep what hasn't been saved?** Leaving it without pressing Save drops what was typed.
-
 ## Using it
 
 It opens on a made-up fleet with five problems to mend.
@@ -29,6 +20,17 @@ It opens on a made-up fleet with five problems to mend.
 - **Fleet, Duties and Limits** hold your own trains, duties and depot. The Plan menu carries the month on into the next, and saves or opens a file.
 
 The browser keeps one plan, which its tabs share. The last 200 changes can be undone until the page is reloaded, or another tab changes the plan. A change is refused, with a notice, if its tab has missed another's work, or if its form shows a train or a duty that has changed since.
+
+## Days out of service
+
+Each level has its days out of service, from 0 to 14, and a heavier level never has fewer than a lighter one. The example has 0 throughout, and so has a plan that was saved without them.
+
+- **The stay.** An inspection of N days holds its train for the N days after its first night. It takes a road on N + 1 nights, wherever the roster has the train. It's counted once, and resets and wastes on its first night. Another may begin during a stay. The train still takes one road, and is held until both are over.
+- **The counters.** A held day spent spare at the depot adds no day to the levels that the inspection resets. Heavier levels go on counting, and due dates follow the counters.
+- **When it begins.** A booked inspection begins on its booked night. One that the page places begins on the last depot night that's in time, unless it would then hold the train on a day with a duty, and the train stands spare at the depot just before. Then it moves back just far enough to finish before that duty, or else to the night before the first of those spare days.
+- **Clashes.** Each duty on a held day is a problem, which names the heaviest level that holds the train. The duty's distance, day, night stop and cover still count as typed.
+- **Advice.** A suggestion for a clash clears it, leaves that day with fewer, and leaves no earlier day, nor the month, with more. It may crowd the depot. One for an overfull night considers every train on a road that night, and makes no new clash. One that mends an overrun may make clashes. In ranking, and in "Apply the best for each", clashes come after overruns and before overfull nights.
+- **Carrying on.** An unfinished stay goes on into the next month with its remaining days and nights, and isn't counted or wasted again.
 
 ## The rules that it keeps
 
@@ -73,13 +75,23 @@ If any remedy that's proposed passes the check, something is suggested. The sear
 
 ## Where the brief was silent
 
-- There's one depot. Each inspection takes one night on one of its roads, whatever its level. Every duty runs every day.
-- A limit may be reached but not passed. Days count while a train stands spare, too.
+- There's one depot, and any of its roads takes any level. Every duty runs every day.
+- A limit may be reached but not passed. Days count while a train stands spare, too, unless it's held.
+- A day that passes several limits is flagged once, for the heaviest, though a lighter one may be crossed earlier in the duty. A train that stays past the heaviest is listed on the first day only.
 - An inspection's waste is what's left of its own level's distance, even if the days were what brought it due. A suggestion's figure is the change in the month's total, since moving one inspection moves those after it.
+- Advice may move a booking that was made by hand to an earlier night, and "Apply the best for each" doesn't ask first.
 - No inspection is planned beyond the month's last day. Dates beyond the month assume that the train keeps up its daily average.
 - A suggestion is one swap or one early inspection, which begins up to a week before its problem. "Apply the best for each" takes them one at a time, so it may miss a better plan, or leave some problems.
 - A suggestion may bring an overdue train home sooner, but never adds to its distance past the limit, so any other way home is the planner's to choose. One that mends an overrun may crowd the depot, which its card shows.
 - A code that no duty has is kept and flagged, and the train counts as spare that day.
+
+## Its limits
+
+- **It doesn't forecast next month's roster.** A train that ends the month away is inspected in time for the shortest way home. It can still pass a limit next month, if it's given a longer way or if even a fresh inspection won't last. That's flagged only once the plan is carried on, and so are clashes and crowding in the next month's first days.
+- **Waste counts only an inspection's own level, and only within the month.** So a C that comes three days after a B isn't charged for that B, and pushing an inspection into next month looks like a saving.
+- **The search for swaps is bounded.** A swap begins up to a week before its problem, and lasts until one of the two trains' next three meetings or the month's end. On drawn plans, a full search found one for 8 of 155 overfull nights that were offered none.
+- **Advice is worked out after every edit.** In a test build that takes about 0.3 s with 40 trains and 4 s with 130.
+- **The Limits screen keeps only what's saved.** Leaving it without pressing Save drops what was typed.
 
 ## Stet's parts
 
