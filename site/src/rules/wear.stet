@@ -40,8 +40,23 @@ pub fn Usage.is_within(self, limit: Usage) -> Bool { @km <= limit.km and @days <
 
 pub const max_limit = Usage { km: 99_999_999, days: 99_999 }
 
-// What a train may run between two inspections of each level.
-pub data Limits { a: Usage, b: Usage, c: Usage }
+pub const max_days_out = 14
+
+pub type DayCount = Int where 0 <= it <= max_days_out
+
+// For how many days an inspection of each level keeps its train out of service.
+pub data DaysOut { a: DayCount = 0, b: DayCount = 0, c: DayCount = 0 } where a <= b and b <= c
+
+pub fn DaysOut.at(self, level: Level) -> DayCount {
+  match level {
+    :a => @a
+    :b => @b
+    :c => @c
+  }
+}
+
+// What a train may run between two inspections of each level, and how long each takes.
+pub data Limits { a: Usage, b: Usage, c: Usage, days_out: DaysOut = DaysOut {} }
   where a.km >= 1 and a.days >= 1 and a.is_within(b) and b.is_within(c) and c.is_within(max_limit)
 
 pub fn Limits.at(self, level: Level) -> Usage {
@@ -93,6 +108,9 @@ pub fn Wear.after_night(self, inspection: Level?) -> Wear {
 pub proof fn levels_are_as_named(wear: Wear, limits: Limits) {
   claim wear.at(:a) == wear.a and wear.at(:b) == wear.b and wear.at(:c) == wear.c
   claim limits.at(:a) == limits.a and limits.at(:b) == limits.b and limits.at(:c) == limits.c
+  claim limits.days_out.at(:a) == limits.days_out.a
+    and limits.days_out.at(:b) == limits.days_out.b
+    and limits.days_out.at(:c) == limits.days_out.c
   claim every level: Level {
     not resets(none, level)
       and resets(:a, level) == (level is :a)

@@ -1,4 +1,4 @@
-import test_tabs { css }
+import test_tabs { css, open_tab }
 import ../pages { open_with }
 import ../rules/fixtures { february, train }
 
@@ -21,4 +21,30 @@ test "new limits and roads move the inspections, and the form follows an Undo" {
   tab.click("Limits")
   tab.click("Undo")
   expect tab.value("A days") == "10"
+}
+
+test "days out of service are whole numbers from 0 to 14" {
+  tab = open_tab("/")
+  tab.click("Limits")
+  expect ["A", "B", "C"].all(letter => tab.value("{letter} days out of service") == "0")
+  tab.type("C days out of service", each("15", "-1", "1.5", ""))
+  tab.click("Save")
+  expect tab.is_visible("For C's days out of service, give a whole number from 0 to 14.")
+  expect tab.is_disabled("Undo")
+}
+
+test "a heavier level can't have fewer days out of service than a lighter one" {
+  tab = open_tab("/")
+  tab.click("Limits")
+  tab.type("B days out of service", "3")
+  tab.type("C days out of service", "2")
+  tab.click("Save")
+  expect tab.is_visible("C includes B, so it can't have fewer days out of service than B.")
+  expect tab.is_disabled("Undo")
+  tab.type("C days out of service", "14")
+  tab.click("Save")
+  tab.reload()
+  tab.click("Limits")
+  expect ["A", "B", "C"].map(letter => tab.value("{letter} days out of service"))
+    == ["0", "3", "14"]
 }

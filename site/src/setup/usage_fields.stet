@@ -14,8 +14,8 @@ pub fn read_levels(levels: [Typed], least: Int) -> (Usage, Usage, Usage) {
   var usages = List<Usage>()
   for index, level in Level.all {
     usage = Usage {
-      km: number(levels[index].km, least, max_limit.km, "{level.letter}'s distance"),
-      days: number(levels[index].days, least, max_limit.days, "{level.letter}'s days"),
+      km: read_number(levels[index].km, least, max_limit.km, "{level.letter}'s distance"),
+      days: read_number(levels[index].days, least, max_limit.days, "{level.letter}'s days"),
     }
 
     if index > 0 and not usages[index - 1].is_within(usage) {
@@ -31,7 +31,7 @@ pub fn read_levels(levels: [Typed], least: Int) -> (Usage, Usage, Usage) {
   (usages[0], usages[1], usages[2])
 }
 
-fn number(entered: Int?, least: Int, most: Int, name: Str) -> Int {
+pub fn read_number(entered: Int?, least: Int, most: Int, name: Str) -> Int {
   if entered is some(value) and least <= value <= most { return value }
   fail Mistake { text: "For {name}, give a whole number from {least} to {most.with_commas()}." }
 }
