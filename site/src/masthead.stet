@@ -50,7 +50,7 @@ pub view Masthead(on.help) {
 view Totals() {
   <dl>
     <div><dt>"Planned"</dt><dd>{words.km(shown.forecast.km())}</dd></div>
-    <div><dt>"Inspections"</dt><dd>"{shown.forecast.load.sum()}"</dd></div>
+    <div><dt>"Inspections"</dt><dd>"{shown.forecast.inspections()}"</dd></div>
     <div data-tip="The distance that each inspection leaves unused under its limit, added up">
       <dt>"Wasted"</dt>
       <dd>{words.km(shown.forecast.wasted_km())}</dd>

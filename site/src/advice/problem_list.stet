@@ -34,7 +34,7 @@ pub fn show(problem: Problem) {
   advisor.choose(problem)
   line = match problem {
     :train(index, _, _) => some(index)
-    :overfull(night) => store.forecast.tracks.find_where(track => track.is_inspected(night))
+    :overfull(night) => store.forecast.tracks.find_where(track => track.takes_road(night))
     :cover(_, _) => cursor.cell?.line
   }
 

@@ -89,7 +89,7 @@ fn details(suggestion: Suggestion, plan: Plan, before: Forecast) -> List<Text> {
 fn moved(suggestion: Suggestion, train: Size, night: Size, before: Forecast) -> Text? {
   (plan, was, now) = (before.plan, before.tracks[train], suggestion.forecast.tracks[train])
   level = try was.days[night].inspection
-  if now.is_inspected(night) { return none }
+  if now.takes_road(night) { return none }
   subject = "{plan.trains[train].name}'s {level.letter}"
   new_night = suggestion.new_night(train, level, night, before)
     else return "{subject} isn't needed that night."

@@ -1,6 +1,6 @@
 import test_tabs { css }
 import ../pages { cell, open_with, row }
-import ../rules/fixtures { february, train }
+import ../rules/fixtures { february, slow_example, train }
 import ../rules/wear { Level }
 
 with test_tabs
@@ -59,4 +59,8 @@ test "a day is tinted by where it ends, and its gauge goes by days when those ar
   expect [0, 1, 2].map(day => tab.attribute(css("#cell-0-{day} .tile"), "data-place") else "")
     == ["1", "1", "0"]
   expect tab.attribute(css("#cell-0-6 .gauge"), "style")?.contains("70%") == true
+}
+
+test "the month's totals count an inspection once, however many nights it takes" {
+  expect open_with(slow_example()).texts(css("header dd")) == ["310,620 km", "45", "48,050 km"]
 }

@@ -1,7 +1,8 @@
 // Small plans with round numbers, for tests whose answers are worked out by hand.
 import time { YearMonth }
 import ./plan { Code, Duties, Duty, Plan, Train }
-import ./wear { Level, Limits, Usage, Wear }
+import ./sample { sample }
+import ./wear { DaysOut, Level, Limits, Usage, Wear }
 
 pub const limits = Limits {
   a: Usage { km: 5000, days: 10 },
@@ -52,4 +53,43 @@ pub fn february(trains: List<Train>) -> Plan {
 // A train's first days, written as `train` reads them.
 pub fn row_of(plan: Plan, index: Size, days: Size) -> Text {
   plan.trains[index].codes[..days].map(code => "{code else "-"}").join(" ")
+}
+
+// March 2027 has 31 days, and begins on a Monday. This is the example, with a C that takes 2 days.
+pub fn slow_example() -> Plan {
+  var plan = sample(YearMonth { year: 2027, month: 3 })
+  plan.limits.days_out = DaysOut { c: 2 }
+  plan
+}
+
+// With those limits and one road, T1 runs L1 daily and T2 stands spare, except on the `released`
+// days. T1 has run `km` and 100 days since its C.
+pub fn pair(released: [Size] = [], km: Size = 124_000) -> Plan {
+  var plan = Plan { ..slow_example(), roads: 1, duties: Duties(), trains: [] }
+  plan.duties["L1"] = Duty { from: "Milan", to: "Milan", km: 1000 }
+  for name in ["T1", "T2"] {
+    plan.trains.push(Train {
+      name,
+      start: "Milan",
+      wear: Wear { c: if name == "T1" { Usage { km, days: 100 } } else { Usage {} } },
+      codes: List.filled_by(31, day => if released.has(day) == (name == "T2") {
+        Code.of("L1")
+      } else {
+        none
+      }),
+      bookings: List<Level?>.filled(31, none),
+    })
+  }
+
+  plan
+}
+
+// The pair, where a B takes 2 days too. T2 has one booked the night before Wed 3, and begins the
+// month `days` after its C.
+pub fn pair_with_slow_b(days: Size) -> Plan {
+  var plan = pair(km: 0)
+  plan.limits.days_out = DaysOut { b: 2, c: 2 }
+  plan.trains[1].bookings[2] = :b
+  plan.trains[1].wear.c.days = days
+  plan
 }

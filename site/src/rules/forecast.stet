@@ -9,7 +9,7 @@ import ./wear { Level, Limits, Usage, resets }
 pub data Track { nights: List<Place>, days: List<Day>, onward: Usage }
 
 // A forecast holds the plan that it's for, so the two can't be mismatched. `load` has the number of
-// trains that are inspected on each night. The tracks are shared, since each swap that's tried out
+// trains that take a road on each night. The tracks are shared, since each swap that's tried out
 // changes only two of them.
 pub type Forecast {
   pub readonly plan: Plan,
@@ -27,7 +27,7 @@ pub type Forecast {
     every night, place in @tracks[index].nights { place == stands_at(train, @plan.duties, night) }
   }
   claim every night, count in @load {
-    count == @tracks.count(it => night < it.days.size and it.days[night].inspection is not none)
+    count == @tracks.count(it => night < it.days.size and it.days[night].stay.takes_road())
   }
 
 pub fn track(train: Train, duties: Duties, depot: Place, limits: Limits) -> Track {
@@ -84,13 +84,13 @@ fn legs(train: Train, nights: [Place], duties: Duties, depot: Place) -> List<Leg
   claim every n, leg in result {
     leg.is_at_depot == (nights[n] == depot)
       and leg.booked == train.bookings[n]
-      and leg.km == (duty_of(train.codes[n], duties)?.km else 0)
+      and leg.duty_km == duty_of(train.codes[n], duties)?.km
   }
 
   List.filled_by(train.codes.size, day => Leg {
     is_at_depot: nights[day] == depot,
     booked: train.bookings[day],
-    km: duty_of(train.codes[day], duties)?.km else 0,
+    duty_km: duty_of(train.codes[day], duties)?.km,
   })
 }
 
@@ -98,7 +98,7 @@ pub fn forecast(take plan: Plan) -> Forecast {
   claim identical(result.plan, plan)
 
   tracks = plan.trains.map(train => Frozen.of(track(train, plan.duties, plan.depot, plan.limits)))
-  load = List.filled_by(plan.days(), night => tracks.count(it => it.is_inspected(night)))
+  load = List.filled_by(plan.days(), night => tracks.count(it => it.takes_road(night)))
   Forecast { plan, tracks, load }
 }
 
@@ -125,7 +125,7 @@ pub fn Forecast.with_trains(self, changed: [Size], take plan: Plan) -> Forecast 
 
     fresh = track(plan.trains[index], plan.duties, plan.depot, plan.limits)
     for night in 0..load.size {
-      load[night] += Int(fresh.is_inspected(night)) - Int(tracks[index].is_inspected(night))
+      load[night] += Int(fresh.takes_road(night)) - Int(tracks[index].takes_road(night))
     }
 
     tracks[index] = Frozen.of(fresh)
@@ -134,7 +134,7 @@ pub fn Forecast.with_trains(self, changed: [Size], take plan: Plan) -> Forecast 
   Forecast { plan, tracks, load }
 }
 
-pub fn Track.is_inspected(self, night: Size) -> Bool { @days[night].inspection is not none }
+pub fn Track.takes_road(self, night: Size) -> Bool { @days[night].stay.takes_road() }
 
 pub fn Track.km(self) -> Int { @days.sum(day => Int(day.km)) }
 
@@ -156,6 +156,11 @@ pub fn Track.is_stranded(self, level: Level, limits: Limits) -> Bool {
 }
 
 pub fn Forecast.km(self) -> Int { @tracks.sum(it => it.km()) }
+
+// Each is counted once, on its first night.
+pub fn Forecast.inspections(self) -> Int {
+  @tracks.sum(it => Int(it.days.count(day => day.inspection is not none)))
+}
 
 pub fn Forecast.wasted_km(self) -> Int {
   claim result == @tracks.sum(it => it.days.sum(day => unused_km(day, @plan.limits)))

@@ -1,5 +1,5 @@
-import ./fixtures { february, limits, train }
-import ./model { drawn_plan, plain_fleet, plain_load, plain_way_home, scribbled_plan }
+import ./fixtures { february, limits, pair, pair_with_slow_b, slow_example, train }
+import ./model { drawn_plan, drawn_plans, plain_fleet, plain_load, plain_way_home, scribbled_plan }
 
 test "the depot's load, the distance and the waste are added up over the fleet" {
   plan = february([train("T1", "L L L", km: 2500), train("T2", "S L S", km: 4200)])
@@ -48,7 +48,7 @@ test "on a day that passes both limits, the days come first" {
 }
 
 test "a drawn plan's nights, inspections, flags, load and waste are the plain model's" (seed: u32) {
-  plan = each(drawn_plan(seed), scribbled_plan(seed))
+  plan = drawn_plans(seed)[each(0..4)]
   (result, fleet) = (forecast(plan), plain_fleet(plan))
   expect result.load == plain_load(fleet)
   expect result.wasted_km() == fleet.sum(month => month.sum(day => day.wasted_km))
@@ -56,6 +56,8 @@ test "a drawn plan's nights, inspections, flags, load and waste are the plain mo
     for n, plain in month {
       day = result.tracks[index].days[n]
       expect result.tracks[index].nights[n] == plain.stands and day.inspection == plain.inspection
+      expect day.stay.held_for() == plain.held_for
+      expect [day.evening.a, day.evening.b, day.evening.c] == plain.evening
       expect day.overrun(plan.limits)?.0 == plain.past.last()
     }
   }
@@ -73,4 +75,35 @@ test "no train ends the month unable to get home, if its last depot night could 
         or resets(it.days[left].inspection, level)
     }
   }
+}
+
+// The nights on which a level's inspections begin, and the days on which the train is held.
+fn first_nights(track: Track, level: Level) -> List<Int> {
+  List.filled_by(track.days.size, n => Int(n)).filter(n => track.days[n].inspection == level)
+}
+
+fn held_days(track: Track) -> List<Int> {
+  List
+    .filled_by(track.days.size, n => Int(n))
+    .filter(n => track.days[n].stay.held_for() is not none)
+}
+
+test "an inspection of two days takes a road on three nights, and is counted and wastes once" {
+  result = forecast(pair())
+  expect first_nights(result.tracks[0], :c) == [4] and held_days(result.tracks[0]) == [4, 5]
+  expect result.load[3..8] == [0, 1, 1, 1, 0]
+  example = forecast(slow_example())
+  expect example.inspections() == 45 and example.wasted_km() == 48_050
+}
+
+test "a heavier level goes on counting during a stay" {
+  track = forecast(pair_with_slow_b(0)).tracks[1]
+  expect held_days(track) == [2, 3]
+  expect Level.all.map(level => track.days[4].evening.at(level).days) == [1, 1, 5]
+}
+
+test "two stays that overlap take one road, and hold the train until both are over" {
+  result = forecast(pair_with_slow_b(177))
+  expect first_nights(result.tracks[1], :c) == [3] and held_days(result.tracks[1]) == [2, 3, 4]
+  expect result.load[1..7] == [0, 1, 1, 1, 1, 0]
 }

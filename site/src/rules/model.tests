@@ -2,11 +2,12 @@
 import random
 import ./fixtures { february, train }
 import ./plan { Code, Plan, Train }
-import ./wear { Level, Limits, Usage, Wear }
+import ./wear { DaysOut, Level, Limits, Usage, Wear }
 
 // Four trains are at Hub and two at Bay each night, and they draw lots for the duties from there.
 // So the roster is sound, but the limits are tight, and a train may begin the month past them.
-pub fn drawn_plan(seed: u32) -> Plan {
+// If it `has_stays`, inspections take days, and a train that's spare tends to stay spare.
+pub fn drawn_plan(seed: u32, has_stays: Bool = false) -> Plan {
   var rng = random.new(seed)
   var plan = february([])
   plan.roads = 1 + rng.below(3)
@@ -37,11 +38,22 @@ pub fn drawn_plan(seed: u32) -> Plan {
     })
   }
 
+  if has_stays {
+    days = List.filled_by(3, _ => rng.below(if rng.below(6) == 0 { 15 } else { 4 })).sorted()
+    plan.limits.days_out = DaysOut { a: days[0], b: days[1], c: days[2] }
+  }
+
   var places = plan.trains.map(it => it.start)
   for day in 0..28 {
     var from_hub: List<Code?> = ["L", "S", "OUT", none], from_bay: List<Code?> = ["FAR", "IN"]
     rng.shuffle(edit from_hub)
     rng.shuffle(edit from_bay)
+    if has_stays and day > 0 and rng.below(3) > 0 {
+      rested = plan.trains.find_where(it => it.codes[day - 1] is none) else panic("one is spare")
+      from_hub.retain(code => code is not none)
+      from_hub.insert(places[..rested].count(place => place == "Hub"), none)
+    }
+
     for index in 0..6 {
       is_home = places[index] == "Hub"
       if is_home and rng.below(20) == 0 {
@@ -58,8 +70,8 @@ pub fn drawn_plan(seed: u32) -> Plan {
 }
 
 // The same, with a few slips such as a planner makes halfway through typing.
-pub fn scribbled_plan(seed: u32) -> Plan {
-  var rng = random.new(Int(seed) + 1), plan = drawn_plan(seed)
+pub fn scribbled_plan(seed: u32, has_stays: Bool = false) -> Plan {
+  var rng = random.new(Int(seed) + 1), plan = drawn_plan(seed, has_stays: has_stays)
   codes: List<Code?> = ["L", "S", "OUT", "IN", "FAR", "ZZ", none]
   for _ in 0..1 + rng.below(4) {
     (index, day) = (rng.below(6), rng.below(28))
@@ -68,6 +80,14 @@ pub fn scribbled_plan(seed: u32) -> Plan {
   }
 
   plan
+}
+
+// A sound plan and a scribbled one, each with and without stays.
+pub fn drawn_plans(seed: u32) -> List<Plan> {
+  [false, true].flat_map(it => [
+    drawn_plan(seed, has_stays: it),
+    scribbled_plan(seed, has_stays: it),
+  ])
 }
 
 // The distance and the days of every way from `place` to the depot that takes up to `most` duties.
@@ -95,25 +115,38 @@ pub fn plain_way_home(plan: Plan, place: Str) -> Usage {
 pub data PlainDay {
   stands: Text,
   inspection: Level?,
+  takes_road: Bool,
+  held_for: Level?,
+  evening: [Usage; 3],
   wasted_km: Int,
   past: List<Level>,
   km_past: [Int; 3],
   stranded: List<Level>,
 }
 
+// An inspection that has begun, and the night on which it last takes a road.
+data Work { level: Level, last_night: Int }
+
+// Whether this level's work, or a heavier one's, has begun and takes a road on this night.
+fn lasts_until(works: [Work], level: Level, night: Int) -> Bool {
+  works.any(work => Int(work.level) >= Int(level) and work.last_night >= night)
+}
+
 pub fn plain_month(plan: Plan, index: Size) -> List<PlainDay> {
   it = plan.trains[index]
-  var place = "{it.start}", stands = List<Text>(), kms = List<Int>()
+  var place = "{it.start}", stands = List<Text>(), kms = List<Int>(), idle = List<Bool>()
   for code in it.codes {
     stands.push(place)
     duty = if code is some(typed) { plan.duties.get(typed) } else { none }
     kms.push(duty?.km else 0)
+    idle.push(duty is none and place == plan.depot)
     if duty is some(run) { place = run.to }
   }
 
   way_home = plain_way_home(plan, place)
   limits = [plan.limits.a, plan.limits.b, plan.limits.c]
-  var used = [it.wear.a, it.wear.b, it.wear.c], month = List<PlainDay>()
+  days_out = [plan.limits.days_out.a, plan.limits.days_out.b, plan.limits.days_out.c]
+  var used = [it.wear.a, it.wear.b, it.wear.c], month = List<PlainDay>(), works = List<Work>()
   for day, km in kms {
     var inspection: Level? = none
     if stands[day] == plan.depot {
@@ -122,9 +155,11 @@ pub fn plain_month(plan: Plan, index: Size) -> List<PlainDay> {
 
       home = if back == kms.size { way_home } else { Usage {} }
       for rank, level in Level.all {
+        paused = Int(idle[day] and lasts_until(works, level, day + 1))
         is_due = used[rank].km + kms[day..back].sum() + home.km > limits[rank].km
-          or used[rank].days + back - day + home.days > limits[rank].days
-        if is_due or it.bookings[day] == level { inspection = level }
+          or used[rank].days + back - day - paused + home.days > limits[rank].days
+        is_being_done = used[rank] == Usage {} and lasts_until(works, level, day)
+        if (is_due and not is_being_done) or it.bookings[day] == level { inspection = level }
       }
     }
 
@@ -132,10 +167,13 @@ pub fn plain_month(plan: Plan, index: Size) -> List<PlainDay> {
     if inspection is some(level) {
       wasted_km = max(0, limits[Int(level)].km - used[Int(level)].km)
       for rank in 0..=Int(level) { used[rank] = Usage {} }
+
+      works.push(Work { level, last_night: day + days_out[Int(level)] })
     }
 
     for rank, level in Level.all {
-      used[rank] = Usage { km: used[rank].km + km, days: used[rank].days + 1 }
+      counts = not (idle[day] and lasts_until(works, level, day + 1))
+      used[rank] = Usage { km: used[rank].km + km, days: used[rank].days + Int(counts) }
       if used[rank].km > limits[rank].km or used[rank].days > limits[rank].days { past.push(level) }
       if used[rank].km > limits[rank].km {
         km_past[rank] = min(km, used[rank].km - limits[rank].km)
@@ -147,7 +185,20 @@ pub fn plain_month(plan: Plan, index: Size) -> List<PlainDay> {
       if day == kms.size - 1 and is_short { stranded.push(level) }
     }
 
-    month.push(PlainDay { stands: stands[day], inspection, wasted_km, past, km_past, stranded })
+    month.push(PlainDay {
+      stands: stands[day],
+      inspection,
+      takes_road: works.any(work => work.last_night >= day),
+      held_for: works
+        .filter(work => work.last_night > day)
+        .map(work => work.level)
+        .max_by(level => Int(level)),
+      evening: used,
+      wasted_km,
+      past,
+      km_past,
+      stranded,
+    })
   }
 
   month
@@ -158,5 +209,5 @@ pub fn plain_fleet(plan: Plan) -> List<List<PlainDay>> {
 }
 
 pub fn plain_load(fleet: [List<PlainDay>]) -> List<Int> {
-  List.filled_by(28, night => Int(fleet.count(month => month[night].inspection is not none)))
+  List.filled_by(28, night => Int(fleet.count(month => month[night].takes_road)))
 }

@@ -1,31 +1,60 @@
 // Adds up one train's distance day by day, and puts each inspection on the last night at the depot
 // that's still in time.
 import ./plan { DutyKm }
-import ./wear { Crossing, Level, Limits, Usage, Wear, crossing, heavier, resets }
+import ./stay { Stay }
+import ./wear { Crossing, DaysOut, Level, Limits, Usage, Wear, crossing, heavier, resets }
 
 // A day and the night before it, as the roster has them. `booked` is an inspection that was booked
-// by hand, which only takes place if the train is at the depot.
-pub data Leg { is_at_depot: Bool, booked: Level?, km: DutyKm }
+// by hand, which only takes place if the train is at the depot. A spare day has no `duty_km`.
+pub data Leg { is_at_depot: Bool, booked: Level?, duty_km: DutyKm? }
+
+pub fn Leg.km(self) -> DutyKm { @duty_km else 0 }
+
+// Whether the train stands spare at the depot.
+pub fn Leg.is_idle(self) -> Bool { @is_at_depot and @duty_km is none }
 
 // A train's wear as a night begins, after that night's inspection, and after the next day's duty.
+// `inspection` is the one that begins that night. `under_way` is the stay without it, and `stay` is
+// with it.
 pub type Day {
   pub readonly arrival: Wear,
+  pub readonly under_way: Stay,
   pub readonly inspection: Level?,
+  pub readonly stay: Stay,
   pub readonly morning: Wear,
+  pub readonly is_idle: Bool,
   pub readonly km: DutyKm,
   pub readonly evening: Wear,
 }
   claim every level: Level {
     @morning.at(level) == if resets(@inspection, level) { Usage {} } else { @arrival.at(level) }
   }
+  // A held day spent spare at the depot adds no day to the levels that are being done.
   claim every level: Level {
     @evening.at(level).km == @morning.at(level).km + @km
-      and @evening.at(level).days == @morning.at(level).days + 1
+      and @evening.at(level).days
+        == @morning.at(level).days + if @is_idle and @stay.nights(level) > 1 { 0 } else { 1 }
   }
 
-fn Day.new(arrival: Wear, inspection: Level?, km: DutyKm) -> Day {
+fn Day.new(arrival: Wear, under_way: Stay, inspection: Level?, leg: Leg, days_out: DaysOut) -> Day {
+  stay = under_way.beginning(inspection, days_out)
   morning = arrival.after_night(inspection)
-  Day { arrival, inspection, morning, km, evening: morning.after_running(Usage { km, days: 1 }) }
+  evening = morning.after_day(leg.km(), if leg.is_idle() { stay.held_for() } else { none })
+  Day {
+    arrival,
+    under_way,
+    inspection,
+    stay,
+    morning,
+    is_idle: leg.is_idle(),
+    km: leg.km(),
+    evening,
+  }
+}
+
+fn Day.crossing(self, level: Level, limits: Limits) -> Crossing? {
+  morning = @morning.at(level)
+  crossing(morning, @km, limits.at(level), days: @evening.at(level).days - morning.days)
 }
 
 // Whether the train ends this day past a level's limit, by distance or by days.
@@ -49,22 +78,23 @@ pub fn Day.overrun(self, limits: Limits) -> (Level, Crossing)? {
   }
 
   claim if result is some((level, how)) {
-    is_crossed_so(how, @morning.at(level), @km, limits.at(level))
+    is_crossed_so(how, @morning.at(level), @evening.at(level), limits.at(level))
   }
 
-  if crossing(@morning.c, @km, limits.c) is some(how) { return (:c, how) }
-  if crossing(@morning.b, @km, limits.b) is some(how) { return (:b, how) }
-  if crossing(@morning.a, @km, limits.a) is some(how) { return (:a, how) }
+  if @crossing(:c, limits) is some(how) { return (:c, how) }
+  if @crossing(:b, limits) is some(how) { return (:b, how) }
+  if @crossing(:a, limits) is some(how) { return (:a, how) }
   none
 }
 
-// Whether a day that begins at `morning` and runs `km` passes the limit in just this way. No two
+// Whether a day that goes from `morning` to `evening` passes the limit in just this way. No two
 // ways can both be true, so a duty that crosses partway through can be flagged as nothing else.
-spec fn is_crossed_so(how: Crossing, morning: Usage, km: Int, limit: Usage) -> Bool {
+spec fn is_crossed_so(how: Crossing, morning: Usage, evening: Usage, limit: Usage) -> Bool {
   match how {
-    :partway(after_km) =>
-      morning.days < limit.days and 0 <= after_km < km and morning.km + after_km == limit.km
-    :out_of_days => morning.days == limit.days and morning.km <= limit.km
+    :partway(after_km) => evening.days <= limit.days
+      and 0 <= after_km < evening.km - morning.km
+      and morning.km + after_km == limit.km
+    :out_of_days => morning.days == limit.days < evening.days and morning.km <= limit.km
     :already_over => morning.days > limit.days or morning.km > limit.km
   }
 }
@@ -72,7 +102,7 @@ spec fn is_crossed_so(how: Crossing, morning: Usage, km: Int, limit: Usage) -> B
 pub fn Day.km_past(self, level: Level, limits: Limits) -> Int {
   claim result == km_beyond(self, level, limits)
 
-  match crossing(@morning.at(level), @km, limits.at(level)) {
+  match @crossing(level, limits) {
     none => 0
     some(:partway(after_km)) => @km - after_km
     some(_) => @km
@@ -105,21 +135,38 @@ pub spec fn unused_km(day: Day, limits: Limits) -> Int {
 // What the train has to run after this night, before it has another chance to be inspected.
 fn run_until_depot(legs: [Leg], night: Size, onward: Usage) -> Usage {
   require night < legs.size
-  spec trip_km = legs[night].km + km_away(legs, night + 1, onward)
+  spec trip_km = legs[night].km() + km_away(legs, night + 1, onward)
   spec trip_days = 1 + days_away(legs, night + 1, onward)
   claim result.km == trip_km and result.days == trip_days
 
-  var run = Usage { km: legs[night].km, days: 1 }
+  var run = Usage { km: legs[night].km(), days: 1 }
   for later in night + 1..legs.size {
     // What's been added up and what's still to come make the whole trip.
     invariant run.km + km_away(legs, later, onward) == trip_km
     invariant run.days + days_away(legs, later, onward) == trip_days
 
     if legs[later].is_at_depot { return run }
-    run = run.plus(Usage { km: legs[later].km, days: 1 })
+    run = run.plus(Usage { km: legs[later].km(), days: 1 })
   }
 
   run.plus(onward)
+}
+
+// Whether a level has to be begun on this night at the depot.
+fn is_due(
+  level: Level,
+  arrival: Wear,
+  under_way: Stay,
+  leg: Leg,
+  trip: Usage,
+  limits: Limits,
+) -> Bool {
+  used = arrival.at(level)
+
+  // Nothing is gained by beginning a level again while it's under way, and still at zero.
+  if used == Usage {} and under_way.nights(level) > 0 { return false }
+  paused = min(under_way.held_days(level), Int(leg.is_idle()))
+  not used.plus(Usage { ..trip, days: trip.days - paused }).is_within(limits.at(level))
 }
 
 // `onward` is what the train still has to run after the last leg, to get back to the depot.
@@ -128,7 +175,9 @@ pub fn schedule(start: Wear, legs: [Leg], limits: Limits, onward: Usage = Usage 
 
   // The counters carry over from each day to the next, and each duty is added to them.
   claim every n, day in result {
-    day.km == legs[n].km and day.arrival == if n == 0 { start } else { result[n - 1].evening }
+    day.km == legs[n].km()
+      and day.is_idle == legs[n].is_idle()
+      and day.arrival == if n == 0 { start } else { result[n - 1].evening }
   }
 
   // A train is only inspected at the depot, and there it gets all that was booked.
@@ -164,7 +213,7 @@ pub fn schedule(start: Wear, legs: [Leg], limits: Limits, onward: Usage = Usage 
     }
   }
 
-  var days = List<Day>(), arrival = start
+  var days = List<Day>(), arrival = start, under_way = Stay {}
   for night, leg in legs {
     invariant days.size == night
       and arrival == if night == 0 { start } else { days[night - 1].evening }
@@ -180,13 +229,15 @@ pub fn schedule(start: Wear, legs: [Leg], limits: Limits, onward: Usage = Usage 
     }
 
     inspection = if leg.is_at_depot {
-      heavier(leg.booked, arrival.needed_before(run_until_depot(legs, night, onward), limits))
+      trip = run_until_depot(legs, night, onward)
+      due = Level.all.last_where(level => is_due(level, arrival, under_way, leg, trip, limits))
+      heavier(leg.booked, due)
     } else {
       none
     }
 
-    day = Day(arrival, inspection, leg.km)
-    arrival = day.evening
+    day = Day(arrival, under_way, inspection, leg, limits.days_out)
+    (arrival, under_way) = (day.evening, day.stay.next_night())
     days.push(day)
   }
 
@@ -209,7 +260,7 @@ spec fn km_away(legs: [Leg], night: Int, onward: Usage) -> Int {
   decreases legs.size - night
 
   if night == legs.size { return onward.km }
-  if legs[night].is_at_depot { 0 } else { legs[night].km + km_away(legs, night + 1, onward) }
+  if legs[night].is_at_depot { 0 } else { legs[night].km() + km_away(legs, night + 1, onward) }
 }
 
 spec fn days_away(legs: [Leg], night: Int, onward: Usage) -> Int {
@@ -225,7 +276,7 @@ spec fn days_away(legs: [Leg], night: Int, onward: Usage) -> Int {
 spec fn lasts_the_trip(used: Usage, legs: [Leg], night: Int, onward: Usage, limit: Usage) -> Bool {
   require 0 <= night < legs.size
 
-  used.km + legs[night].km + km_away(legs, night + 1, onward) <= limit.km
+  used.km + legs[night].km() + km_away(legs, night + 1, onward) <= limit.km
     and used.days + 1 + days_away(legs, night + 1, onward) <= limit.days
 }
 

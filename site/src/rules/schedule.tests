@@ -1,8 +1,9 @@
 import ./fixtures { limits }
+import ./wear { DayCount }
 
-fn home(km: DutyKm) -> Leg { Leg { is_at_depot: true, booked: none, km } }
+fn home(km: DutyKm) -> Leg { Leg { is_at_depot: true, booked: none, duty_km: km } }
 
-fn away(km: DutyKm) -> Leg { Leg { is_at_depot: false, booked: none, km } }
+fn away(km: DutyKm) -> Leg { Leg { is_at_depot: false, booked: none, duty_km: km } }
 
 fn since_major(km: Size) -> Wear { Wear { a: Usage { km }, b: Usage { km }, c: Usage { km } } }
 
@@ -51,7 +52,7 @@ test "a booking takes place at the depot only, and gives way to a heavier need" 
 fn run_since(level: Level, start: Wear, days: [Day], legs: [Leg], until: Size) -> Usage {
   var run = Usage {}
   for n in reverse 0..until {
-    run = Usage { km: run.km + legs[n].km, days: run.days + 1 }
+    run = Usage { km: run.km + legs[n].km(), days: run.days + 1 }
     if days[n].inspection is some(done) and Int(done) >= Int(level) { return run }
   }
 
@@ -84,18 +85,64 @@ test "no inspection could have waited for the train's next night at the depot" (
     var run = run_since(level, start, days, legs, night)
     for later in night..legs.size {
       if later > night and legs[later].is_at_depot { break }
-      run = Usage { km: run.km + legs[later].km, days: run.days + 1 }
+      run = Usage { km: run.km + legs[later].km(), days: run.days + 1 }
     }
 
     expect run.km > most.at(level).km or run.days > most.at(level).days
   }
 }
 
+fn day_of(arrival: Wear, inspection: Level?, km: DutyKm) -> Day {
+  Day(arrival, Stay {}, inspection, home(km), DaysOut {})
+}
+
 test "a day that passes several limits is flagged with the heaviest, and with how it's passed" {
   near_b = Usage { km: 19_500 }
-  expect Day(Wear { a: Usage { km: 4900 }, b: near_b, c: near_b }, none, 1000).overrun(limits)
+  expect day_of(Wear { a: Usage { km: 4900 }, b: near_b, c: near_b }, none, 1000).overrun(limits)
     == (:b, :partway(500))
-  expect Day(Wear { c: Usage { km: 59_700 } }, none, 1000).overrun(limits) == (:c, :partway(300))
-  expect Day(Wear { c: Usage { days: 120 } }, :b, 0).overrun(limits) == (:c, :out_of_days)
-  expect Day(Wear { c: Usage { km: 60_001 } }, :b, 0).overrun(limits) == (:c, :already_over)
+  expect day_of(Wear { c: Usage { km: 59_700 } }, none, 1000).overrun(limits) == (:c, :partway(300))
+  expect day_of(Wear { c: Usage { days: 120 } }, :b, 0).overrun(limits) == (:c, :out_of_days)
+  expect day_of(Wear { c: Usage { km: 60_001 } }, :b, 0).overrun(limits) == (:c, :already_over)
+}
+
+const nearly_due = Wear {
+  a: Usage { km: 4000, days: 8 },
+  b: Usage { km: 18_000, days: 14 },
+  c: Usage { km: 30_000, days: 111 },
+}
+
+// What that train needs before a trip of this distance and these days.
+fn needed_before(km: DutyKm, days: Size) -> Level? {
+  schedule(nearly_due, [home(km)] + List.filled(days - 1, away(0)), limits)[0].inspection
+}
+
+test "a limit may be reached, but not passed" {
+  expect needed_before(1000, 2) is none
+  expect needed_before(1001, 1) == :a
+  expect needed_before(0, 3) == :a
+}
+
+test "the heaviest level that would be passed is the one that's needed" {
+  expect needed_before(2001, 1) == :b
+  expect needed_before(0, 10) == :c
+}
+
+const spare = Leg { is_at_depot: true, booked: none, duty_km: none }
+
+fn taking(a: DayCount, b: DayCount, c: DayCount) -> Limits {
+  Limits { ..limits, days_out: DaysOut { a, b, c } }
+}
+
+test "a held day counts as usual if it has a duty, even of no length, or is spent away" {
+  legs = [Leg { ..spare, booked: :a }, home(0), Leg { ..spare, is_at_depot: false }, spare, spare]
+  days = schedule(Wear {}, legs, taking(4, 4, 4))
+  expect days.map(day => day.evening.a.days) == [0, 1, 2, 2, 3]
+  expect days.all(day => day.stay.takes_road())
+}
+
+test "a train isn't held for the heavier level once only a lighter one is left" {
+  legs = [Leg { ..spare, booked: :c }, spare, Leg { ..spare, booked: :b }, spare, spare, spare]
+  days = schedule(Wear {}, legs, taking(0, 3, 3))
+  expect days.map(day => "{day.stay.held_for()?.letter else "-"}").join("") == "CCCBB-"
+  expect days.map(day => day.evening.c.days) == [0, 0, 0, 1, 2, 3]
 }

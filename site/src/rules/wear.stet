@@ -80,11 +80,22 @@ pub fn Wear.at(self, level: Level) -> Usage {
   }
 }
 
-pub fn Wear.after_running(self, run: Usage) -> Wear {
-  claim every level: Level { result.at(level).km == @at(level).km + run.km }
-  claim every level: Level { result.at(level).days == @at(level).days + run.days }
+// The day doesn't count toward the level that's `paused`, or toward the lighter ones.
+pub fn Wear.after_day(self, km: Size, paused: Level?) -> Wear {
+  claim every level: Level { result.at(level).km == @at(level).km + km }
+  claim every level: Level {
+    result.at(level).days == @at(level).days + if resets(paused, level) { 0 } else { 1 }
+  }
 
-  Wear { a: @a.plus(run), b: @b.plus(run), c: @c.plus(run) }
+  Wear {
+    a: @a.plus(Usage { km, days: days_counted(paused, :a) }),
+    b: @b.plus(Usage { km, days: days_counted(paused, :b) }),
+    c: @c.plus(Usage { km, days: days_counted(paused, :c) }),
+  }
+}
+
+fn days_counted(paused: Level?, level: Level) -> Size {
+  if resets(paused, level) { 0 } else { 1 }
 }
 
 pub fn Wear.after_night(self, inspection: Level?) -> Wear {
@@ -119,38 +130,25 @@ pub proof fn levels_are_as_named(wear: Wear, limits: Limits) {
   }
 }
 
-// The lightest inspection that resets every level that `run` would take past its limit, or none if
-// the train can run it as it is.
-pub fn Wear.needed_before(self, run: Usage, limits: Limits) -> Level? {
-  claim every level: Level {
-    @at(level).plus(run).is_within(limits.at(level)) or resets(result, level)
-  }
-
-  claim if result is some(level) { not @at(level).plus(run).is_within(limits.at(level)) }
-
-  if not @c.plus(run).is_within(limits.c) { return :c }
-  if not @b.plus(run).is_within(limits.b) { return :b }
-  if not @a.plus(run).is_within(limits.a) { return :a }
-  none
-}
-
 // How a day takes a train past a limit.
 pub type Crossing =
   | partway(after_km: Int)  // The duty reaches the limit after this distance, and goes on.
   | out_of_days             // The last day that the limit allows was yesterday.
   | already_over            // The train was past the limit before this day began.
 
-// `morning` is what the train has run before the day's duty, which is `km` long.
-pub fn crossing(morning: Usage, km: Size, limit: Usage) -> Crossing? {
-  claim (result is none) == (morning.km + km <= limit.km and morning.days < limit.days)
+// `morning` is what the train has run before the day's duty, which is `km` long. The day counts as
+// `days`, which is 0 while the level is paused.
+pub fn crossing(morning: Usage, km: Size, limit: Usage, days: Size = 1) -> Crossing? {
+  claim (result is none) == (morning.km + km <= limit.km and morning.days + days <= limit.days)
   claim (result == :already_over) == (morning.km > limit.km or morning.days > limit.days)
-  claim (result == :out_of_days) == (morning.km <= limit.km and morning.days == limit.days)
+  claim (result == :out_of_days)
+    == (morning.km <= limit.km and morning.days <= limit.days < morning.days + days)
   claim if result is some(:partway(after_km)) {
     0 <= after_km < km and morning.km + after_km == limit.km
   }
 
   if not morning.is_within(limit) { return :already_over }
-  if morning.days == limit.days { return :out_of_days }
+  if morning.days + days > limit.days { return :out_of_days }
   left = limit.km - morning.km
   if km > left { :partway(left) } else { none }
 }

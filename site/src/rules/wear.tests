@@ -17,15 +17,13 @@ test "an inspection resets its own level and the lighter ones" {
   expect worn.after_night(:c) == Wear {}
 }
 
-test "a limit may be reached, but not passed" {
-  expect worn.needed_before(Usage { km: 1000, days: 2 }, limits) is none
-  expect worn.needed_before(Usage { km: 1001, days: 1 }, limits) == :a
-  expect worn.needed_before(Usage { km: 0, days: 3 }, limits) == :a
-}
+test "a day adds nothing to the level that's paused, or to the lighter ones" {
+  days = [none, some(Level.a), some(Level.b), some(Level.c)].map(paused => {
+    evening = worn.after_day(0, paused)
+    (evening.a.days, evening.b.days, evening.c.days)
+  })
 
-test "the heaviest level that would be passed is the one that's needed" {
-  expect worn.needed_before(Usage { km: 2001, days: 1 }, limits) == :b
-  expect worn.needed_before(Usage { km: 0, days: 11 }, limits) == :c
+  expect days == [(4, 15, 51), (3, 15, 51), (3, 14, 51), (3, 14, 50)]
 }
 
 test "a crossing says how far into the duty it comes" {
@@ -37,4 +35,9 @@ test "a crossing says how far into the duty it comes" {
 
 test "days that run out in the morning come before a distance that runs out later" {
   expect crossing(Usage { km: 4000, days: 5 }, 1400, limits.a) == :out_of_days
+}
+
+test "the days don't run out on a day that doesn't count" {
+  expect crossing(Usage { days: 5 }, 0, limits.a, days: 0) is none
+  expect crossing(Usage { days: 6 }, 0, limits.a, days: 0) == :already_over
 }
