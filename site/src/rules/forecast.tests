@@ -107,3 +107,22 @@ test "two stays that overlap take one road, and hold the train until both are ov
   expect first_nights(result.tracks[1], :c) == [3] and held_days(result.tracks[1]) == [2, 3, 4]
   expect result.load[1..7] == [0, 1, 1, 1, 1, 0]
 }
+
+test "an inspection moves back over spare days, just far enough to finish before the next duty" {
+  by_hand = forecast(pair(released: [4, 5])).tracks[0]
+  expect first_nights(by_hand, :c) == [4]
+  expect Level.all.all(level => by_hand.days[6].evening.at(level) == Usage { km: 1000, days: 1 })
+  expect first_nights(forecast(pair(released: [4, 5, 6])).tracks[0], :c) == [5]
+}
+
+test "with too few spare days, it begins the night before the first of them" {
+  expect first_nights(forecast(pair(released: [4])).tracks[0], :c) == [4]
+}
+
+test "a booked inspection isn't moved back, and one during another train's stay fills the depot" {
+  var plan = pair(released: [4, 5])
+  plan.trains[1].bookings[6] = :a
+  expect forecast(plan).load[3..8] == [0, 1, 1, 2, 0]
+  plan.trains[0].bookings[6] = :c
+  expect first_nights(forecast(plan).tracks[0], :c) == [6]
+}

@@ -133,12 +133,20 @@ fn lasts_until(works: [Work], level: Level, night: Int) -> Bool {
 }
 
 pub fn plain_month(plan: Plan, index: Size) -> List<PlainDay> {
+  plain_month_with(List<Level?>.filled(plan.trains[index].codes.size, none), plan, index)
+}
+
+// `moved` has the inspections that were moved back, by their new nights. Whenever another has to
+// be, the month is gone through again.
+fn plain_month_with(moved: [Level?], plan: Plan, index: Size) -> List<PlainDay> {
   it = plan.trains[index]
   var place = "{it.start}", stands = List<Text>(), kms = List<Int>(), idle = List<Bool>()
+  var has_duty = List<Bool>()
   for code in it.codes {
     stands.push(place)
     duty = if code is some(typed) { plan.duties.get(typed) } else { none }
     kms.push(duty?.km else 0)
+    has_duty.push(duty is not none)
     idle.push(duty is none and place == plan.depot)
     if duty is some(run) { place = run.to }
   }
@@ -159,7 +167,22 @@ pub fn plain_month(plan: Plan, index: Size) -> List<PlainDay> {
         is_due = used[rank].km + kms[day..back].sum() + home.km > limits[rank].km
           or used[rank].days + back - day - paused + home.days > limits[rank].days
         is_being_done = used[rank] == Usage {} and lasts_until(works, level, day)
-        if (is_due and not is_being_done) or it.bookings[day] == level { inspection = level }
+        if (is_due and not is_being_done) or it.bookings[day] == level or moved[day] == level {
+          inspection = level
+        }
+      }
+    }
+
+    if inspection is some(level) and it.bookings[day] != level and moved[day] != level {
+      length = days_out[Int(level)]
+      if has_duty[day..min(day + length, kms.size)].find(true) is some(offset) {
+        var night = day
+        while night > 0 and idle[night - 1] and night + length > day + offset { night -= 1 }
+
+        if night < day {
+          later = List<Level?>.filled(kms.size - night - 1, none)
+          return plain_month_with(moved[..night].list() + [some(level)] + later, plan, index)
+        }
       }
     }
 

@@ -1,5 +1,5 @@
 // Adds up one train's distance day by day, and puts each inspection on the last night at the depot
-// that's still in time.
+// that's still in time, or on an earlier one if spare days can keep it clear of a duty.
 import ./plan { DutyKm }
 import ./stay { Stay }
 import ./wear { Crossing, DaysOut, Level, Limits, Usage, Wear, crossing, heavier, resets }
@@ -152,21 +152,45 @@ fn run_until_depot(legs: [Leg], night: Size, onward: Usage) -> Usage {
   run.plus(onward)
 }
 
-// Whether a level has to be begun on this night at the depot.
+// The day of the train's next duty, if it stands spare at the depot until then, and that's at most
+// `days` days on. Otherwise it's the day after this night.
+fn next_departure(legs: [Leg], night: Size, days: Size) -> Size {
+  for day in night..min(legs.size, night + days + 1) {
+    if not legs[day].is_at_depot { break }
+    if legs[day].duty_km is not none { return day }
+  }
+
+  night
+}
+
+// Whether a level has to be begun on this night at the depot. Begun any later, it would hold the
+// train on the day that it `leaves`, so it has to last until that trip is over.
 fn is_due(
   level: Level,
   arrival: Wear,
   under_way: Stay,
-  leg: Leg,
-  trip: Usage,
+  legs: [Leg],
+  night: Size,
   limits: Limits,
+  onward: Usage,
 ) -> Bool {
-  used = arrival.at(level)
+  (used, limit, held) = (arrival.at(level), limits.at(level), under_way.held_days(level))
+  leaves = next_departure(legs, night, limits.days_out.at(level))
 
-  // Nothing is gained by beginning a level again while it's under way, and still at zero.
-  if used == Usage {} and under_way.nights(level) > 0 { return false }
-  paused = min(under_way.held_days(level), Int(leg.is_idle()))
-  not used.plus(Usage { ..trip, days: trip.days - paused }).is_within(limits.at(level))
+  // Nothing is gained by beginning it again if the train will leave its stay with the level at
+  // zero.
+  if used == Usage {} and under_way.nights(level) > leaves - night { return false }
+
+  // If it's booked before then, it only has to last until that night.
+  for booked in night + 1..=leaves {
+    if resets(legs[booked].booked, level) {
+      return not used.plus(Usage { days: max(0, booked - night - held) }).is_within(limit)
+    }
+  }
+
+  trip = run_until_depot(legs, leaves, onward)
+  paused = min(held, leaves - night + Int(legs[leaves].is_idle()))
+  not used.plus(Usage { km: trip.km, days: leaves - night + trip.days - paused }).is_within(limit)
 }
 
 // `onward` is what the train still has to run after the last leg, to get back to the depot.
@@ -229,8 +253,9 @@ pub fn schedule(start: Wear, legs: [Leg], limits: Limits, onward: Usage = Usage 
     }
 
     inspection = if leg.is_at_depot {
-      trip = run_until_depot(legs, night, onward)
-      due = Level.all.last_where(level => is_due(level, arrival, under_way, leg, trip, limits))
+      due = Level.all.last_where(
+        level => is_due(level, arrival, under_way, legs, night, limits, onward)
+      )
       heavier(leg.booked, due)
     } else {
       none

@@ -146,3 +146,28 @@ test "a train isn't held for the heavier level once only a lighter one is left" 
   expect days.map(day => "{day.stay.held_for()?.letter else "-"}").join("") == "CCCBB-"
   expect days.map(day => day.evening.c.days) == [0, 0, 0, 1, 2, 3]
 }
+
+test "an inspection that falls due on a spare day moves back too, if it would hold a later duty" {
+  start = Wear { c: Usage { days: 117 } }
+  expect inspections(schedule(start, List.filled(5, spare) + [home(1)], taking(0, 0, 3)))
+    == "--C---"
+  expect inspections(schedule(start, List.filled(6, spare) + [home(1)], taking(0, 0, 3)))
+    == "---C---"
+}
+
+test "one that moves back does the work of a lighter one, but leaves a booking where it is" {
+  start = Wear { a: Usage { days: 9 }, b: Usage { days: 9 }, c: Usage { km: 60_000, days: 9 } }
+  expect inspections(schedule(start, [spare, spare, home(1)], taking(0, 0, 2))) == "C--"
+  legs = [spare, spare, Leg { ..home(1), booked: :a }]
+  expect inspections(schedule(start, legs, taking(0, 0, 2))) == "C-A"
+}
+
+test "none is moved back to before a booking that's in time" {
+  legs = [spare, Leg { ..spare, booked: :a }, home(1)]
+  expect inspections(schedule(since_major(5000), legs, taking(2, 2, 2))) == "-A-"
+}
+
+test "one that has moved back isn't done again for a trip that's too long in any case" {
+  expect inspections(schedule(Wear {}, [spare, spare, spare, home(5001)], taking(2, 2, 2)))
+    == "-A--"
+}
