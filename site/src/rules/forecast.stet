@@ -6,7 +6,7 @@ import ./wear { Level, Limits, Usage, resets }
 
 // One train's month. `nights` has one more item than `days`, for the night after the last. `onward`
 // is the least that the train has to run from there, to get back to the depot.
-pub data Track { nights: List<Place>, days: List<Day>, onward: Usage }
+pub data Track { nights: List<Place>, days: List<Day>, onward: Usage, ends_at_depot: Bool }
 
 // A forecast holds the plan that it's for, so the two can't be mismatched. `load` has the number of
 // trains that take a road on each night. The tracks are shared, since each swap that's tried out
@@ -64,6 +64,7 @@ pub fn track(train: Train, duties: Duties, depot: Place, limits: Limits) -> Trac
   }
 
   // All that's claimed of a schedule holds of the train's own duties, nights and bookings.
+  claim result.ends_at_depot == (stands_at(train, duties, train.codes.size) == depot)
   claim result.onward == way_home(stands_at(train, duties, train.codes.size), duties, depot)
   claim result.days == schedule(
     train.wear,
@@ -75,7 +76,7 @@ pub fn track(train: Train, duties: Duties, depot: Place, limits: Limits) -> Trac
   nights = train.nights(duties)
   onward = way_home(nights[train.codes.size], duties, depot)
   days = schedule(train.wear, legs(train, nights, duties, depot), limits, onward: onward)
-  Track { nights, days, onward }
+  Track { nights, days, onward, ends_at_depot: nights[train.codes.size] == depot }
 }
 
 fn legs(train: Train, nights: [Place], duties: Duties, depot: Place) -> List<Leg> {
@@ -177,44 +178,64 @@ pub data Due { day: Int, cause: Cause }
 
 // When a level falls due if the train gets no more inspections after the morning of `day`.
 pub fn Track.falls_due(self, level: Level, day: Size, limits: Limits) -> Due {
-  claim @is_due(result, @days[day].morning.at(level), day, limits.at(level))
+  claim @is_due(
+    result,
+    @days[day].morning.at(level),
+    @days[day].stay.held_days(level),
+    day,
+    limits.at(level),
+  )
 
-  @due_from(@days[day].morning.at(level), day, limits.at(level))
+  @due_from(@days[day].morning.at(level), @days[day].stay.held_days(level), day, limits.at(level))
 }
 
 // When a level first falls due, by the readings that the train has on the eve of the month.
 pub fn Track.first_due(self, level: Level, limits: Limits) -> Due {
-  claim @is_due(result, @days[0].arrival.at(level), 0, limits.at(level))
+  claim @is_due(
+    result,
+    @days[0].arrival.at(level),
+    @days[0].under_way.held_days(level),
+    0,
+    limits.at(level),
+  )
 
-  @due_from(@days[0].arrival.at(level), 0, limits.at(level))
+  @due_from(@days[0].arrival.at(level), @days[0].under_way.held_days(level), 0, limits.at(level))
 }
 
 // When the level that's inspected on this night would have fallen due without it. It's none if
 // there's no inspection, or if that's overdue already.
 pub fn Track.deadline(self, night: Size, limits: Limits) -> Due? {
   claim match @days[night].inspection {
-    some(level) if @days[night].arrival.at(level).is_within(limits.at(level)) =>
-      result is some(due) and @is_due(due, @days[night].arrival.at(level), night, limits.at(level))
+    some(level) if @days[night].arrival.at(level).is_within(limits.at(level)) => result is some(due)
+      and @is_due(
+        due,
+        @days[night].arrival.at(level),
+        @days[night].under_way.held_days(level),
+        night,
+        limits.at(level),
+      )
     else => result is none
   }
 
   level = try @days[night].inspection
   (used, limit) = (@days[night].arrival.at(level), limits.at(level))
-  if used.is_within(limit) { @due_from(used, night, limit) } else { none }
+  held = @days[night].under_way.held_days(level)
+  if used.is_within(limit) { @due_from(used, held, night, limit) } else { none }
 }
 
 // Whether a train that has run `used` by the morning of `from` can finish every day of the month
 // before the one that's due, and can't finish that one. By distance, a day beyond the month is only
-// an estimate, so all that's said of it is that the days don't run out sooner.
-spec fn Track.is_due(self, due: Due, used: Usage, from: Int, limit: Usage) -> Bool {
-  days_left = max(0, limit.days - used.days)
+// an estimate, so all that's said of it is that the days don't run out sooner. The train is held
+// for this level on its first `held` days.
+spec fn Track.is_due(self, due: Due, used: Usage, held: Int, from: Int, limit: Usage) -> Bool {
   0 <= from <= due.day
+    and (every day in from..due.day { used.days + @days_through(from, day, held) <= limit.days })
     and (every day in from..min(due.day, @days.size) {
       used.km + @km_through(from, day) <= limit.km
     })
     and match due.cause {
-      :days => due.day == from + days_left
-      :distance => due.day < from + days_left
+      :days => used.days + @days_through(from, due.day, held) > limit.days
+      :distance => used.days + @days_through(from, due.day, held) <= limit.days
         and (due.day >= @days.size or used.km + @km_through(from, due.day) > limit.km)
     }
 }
@@ -225,16 +246,50 @@ spec fn Track.km_through(self, from: Int, last: Int) -> Int {
   @days[from..last + 1].sum(day => day.km)
 }
 
-// After the month, the train is taken to keep up its daily average.
-fn Track.due_from(self, used: Usage, day: Size, limit: Usage) -> Due {
-  require day < @days.size
-  claim @is_due(result, used, day, limit)
+// Every day counts, except the held ones that are spent spare at the depot.
+spec fn Track.days_through(self, from: Int, last: Int, held: Int) -> Int {
+  require from >= 0
 
-  by_days = Due { day: day + max(0, limit.days - used.days), cause: :days }
+  last + 1 - from - @idle_days(from, min(last + 1, from + held))
+}
+
+spec fn Track.idle_days(self, from: Int, until: Int) -> Int {
+  require from >= 0
+  claim 0 <= result <= max(0, until - from)
+  decreases until - from
+
+  if until <= from { return 0 }
+  is_idle = if until <= @days.size { @days[until - 1].is_idle } else { @ends_at_depot }
+  @idle_days(from, until - 1) + Int(is_idle)
+}
+
+// After the month, the train is taken to keep up its daily average.
+fn Track.due_from(self, used: Usage, held: Size, day: Size, limit: Usage) -> Due {
+  require day < @days.size
+  claim @is_due(result, used, held, day, limit)
+
+  by_days = Due { day: @day_that_outlasts(limit.days - used.days, held, day), cause: :days }
   by_distance = @day_that_passes(limit.km - used.km, day) else return by_days
 
   // The days run out in the morning, so they come first on a day that passes both.
   if by_distance < by_days.day { Due { day: by_distance, cause: :distance } } else { by_days }
+}
+
+// The day on which more than `days` days have counted since the morning of `from`. A train that
+// ends the month at the depot is taken to stay there for as long as it's held.
+fn Track.day_that_outlasts(self, days: Int, held: Size, from: Size) -> Int {
+  claim from <= result and @days_through(from, result, held) > days
+  claim every day in from..result { @days_through(from, day, held) <= days }
+
+  if days < 0 { return from }
+  var left = days
+  for day in from..from + held {
+    if @days.get(day)?.is_idle else @ends_at_depot { continue }
+    if left == 0 { return day }
+    left -= 1
+  }
+
+  from + held + left
 }
 
 // The day on which the train has run more than `km` since the morning of `from`.

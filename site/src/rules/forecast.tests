@@ -126,3 +126,51 @@ test "a booked inspection isn't moved back, and one during another train's stay 
   plan.trains[0].bookings[6] = :c
   expect first_nights(forecast(plan).tracks[0], :c) == [6]
 }
+
+test "a due date leaves out the held days that its level won't count" {
+  plan = pair_with_slow_b(0)
+  track = forecast(plan).tracks[1]
+
+  // A and B count from Fri 5, on whichever day of the stay it's asked. C counts from Mon 1.
+  day = each(2, 3, 4)
+  expect Level.all.map(level => track.falls_due(level, day, plan.limits).day) == [14, 49, 180]
+  expect first_nights(track, :a)[0] == 14
+
+  // Before the stay, it's the date that the train would have with no more inspections.
+  expect track.falls_due(:a, 1, plan.limits).day == 10
+}
+
+test "a due date counts a held day that has a duty, and not those left for next month" {
+  var plan = pair(released: [29], km: 0)
+  plan.limits.days_out.c = 5
+  plan.trains[1].bookings[28] = :c
+  expect forecast(plan).tracks[1].falls_due(:a, 28, plan.limits) == Due { day: 42, cause: :days }
+
+  // If it ends the month away, every day from its duty on will count.
+  plan.duties["L1"].to = "Rome"
+  expect forecast(plan).tracks[1].falls_due(:a, 28, plan.limits) == Due { day: 39, cause: :days }
+}
+
+test "a deadline allows for the stay that was under way, and not for the inspection's own" {
+  var plan = pair_with_slow_b(177)
+  expect forecast(plan).tracks[1].deadline(3, plan.limits) == Due { day: 3, cause: :days }
+  plan.trains[1].bookings[3] = :b
+  plan.trains[1].wear.c.days = 0
+  expect forecast(plan).tracks[1].deadline(3, plan.limits) == Due { day: 49, cause: :days }
+}
+
+test "on a drawn plan, the counters pass a limit on its due date, unless it's inspected first" (
+  seed: u32,
+) {
+  plan = drawn_plans(seed)[each(2, 3)]
+  for it in forecast(plan).tracks {
+    for level in Level.all {
+      for from in 0..28 {
+        until = it.next_inspection(level, from) else 28
+        passed = it.days[from..until].find_where(day => day.is_past(level, plan.limits))
+        due = it.falls_due(level, from, plan.limits).day
+        expect if passed is some(offset) { due == from + offset } else { due >= until }
+      }
+    }
+  }
+}
