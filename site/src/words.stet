@@ -24,6 +24,7 @@ pub fn fault(what: Fault, index: Size, number: Size, plan: Plan, track: Track) -
   stands = track.nights[number]
   match what {
     :overrun(level, how) => "{name} {overrun(level, how, code else "")} on {date}."
+    :clash(level) => "{name} is given {code else ""} on {date}, but is held for its {level.letter}."
     :misplaced => {
       typed = code else panic("a spare train is never out of place")
       "{name} stands at {stands} on {date}, but {typed} starts from {plan.duties[typed].from}."

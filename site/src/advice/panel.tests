@@ -159,3 +159,20 @@ test "a flag names the level that's passed, and whether by distance or by days" 
     "T3 would already be past its C limit on Mon 1.",
   ]
 }
+
+test "with 2 days for a C, the example has four clashes and another overfull night" {
+  tab = open_tab("/")
+  before = tab.texts(css(".problem"))
+  tab.click("Limits")
+  tab.type("C days out of service", "2")
+  tab.click("Save")
+  tab.click("Roster")
+  expect tab.is_visible("10 problems")
+  expect tab.texts(css(".problem")).filter(text => not before.has(text)) == [
+    "HS01 is given R2 on Sun 14, but is held for its C.",
+    "HS01 is given M2 on Mon 15, but is held for its C.",
+    "HS04 is given R1 on Tue 23, but is held for its C.",
+    "HS04 is given N1 on Wed 24, but is held for its C.",
+    "3 trains need the depot's 2 roads the night before Tue 16.",
+  ]
+}

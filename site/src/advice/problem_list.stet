@@ -18,6 +18,7 @@ pub view ProblemList() {
         >
           match problem {
             :train(_, _, :overrun(_, _)) => <Icon name={icons.flag}/>
+            :train(_, _, :clash(_)) => <Icon name={icons.wrench}/>
             :train(_, _, :unknown_code) => <Icon name={icons.circle_question_mark}/>
             :train(_, _, _) => <Icon name={icons.map_pin_off}/>
             :overfull(_) => <Icon name={icons.warehouse}/>

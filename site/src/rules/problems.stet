@@ -6,7 +6,8 @@ import ./wear { Crossing, Level }
 // What can be wrong with one train on one day.
 pub type Fault =
   | overrun(level: Level, how: Crossing)
-  | misplaced  // The duty starts somewhere other than where the train stands.
+  | clash(level: Level)  // The train is given a duty while it's held for this level.
+  | misplaced            // The duty starts somewhere other than where the train stands.
   | unknown_code
   | booked_away  // An inspection is booked for a night that's spent away from the depot.
 
@@ -55,11 +56,16 @@ pub fn faults(train: Train, track: Track, day: Size, plan: Plan) -> List<Fault> 
     }
   }
 
+  claim every level: Level {
+    result.has(:clash(level)) == (track.days[day].clash() == level)
+  }
+
   claim result.is_empty() == is_faultless(train, track, day, plan)
 
   var found = List<Fault>()
   code = train.codes[day]
   if track.days[day].overrun(plan.limits) is some((level, how)) { found.push(:overrun(level, how)) }
+  if track.days[day].clash() is some(level) { found.push(:clash(level)) }
   if not can_start(code, track.nights[day], plan.duties) { found.push(:misplaced) }
   if code is some(typed) and not plan.duties.has(typed) { found.push(:unknown_code) }
   if train.bookings[day] is not none and track.nights[day] != plan.depot {
@@ -77,7 +83,7 @@ pub fn problems(forecast: Forecast) -> List<Problem> {
   // No problem hides another: each of these has its own line, whatever else is wrong.
   claim every day in 0..forecast.plan.days() {
     every index, track in forecast.tracks {
-      lists_crossing(result, index, track.value, day, forecast.plan)
+      lists_day(result, index, track.value, day, forecast.plan)
     }
   }
 
@@ -92,7 +98,7 @@ fn train_problems(forecast: Forecast) -> List<Problem> {
   claim result.is_empty() == are_faultless_until(forecast.plan.days(), forecast)
   claim every day in 0..forecast.plan.days() {
     every index, track in forecast.tracks {
-      lists_crossing(result, index, track.value, day, forecast.plan)
+      lists_day(result, index, track.value, day, forecast.plan)
     }
   }
 
@@ -101,9 +107,7 @@ fn train_problems(forecast: Forecast) -> List<Problem> {
   for day in 0..plan.days() {
     invariant found.is_empty() == are_faultless_until(day, forecast)
     invariant every done in 0..day {
-      every index, track in forecast.tracks {
-        lists_crossing(found, index, track.value, done, plan)
-      }
+      every index, track in forecast.tracks { lists_day(found, index, track.value, done, plan) }
     }
 
     for index, train in plan.trains {
@@ -113,7 +117,7 @@ fn train_problems(forecast: Forecast) -> List<Problem> {
         })
 
       invariant every done in 0..index {
-        lists_crossing(found, done, forecast.tracks[done].value, day, plan)
+        lists_day(found, done, forecast.tracks[done].value, day, plan)
       }
 
       track = forecast.tracks[index]
@@ -170,17 +174,14 @@ spec fn is_all_clear(forecast: Forecast) -> Bool {
   }
 }
 
-// Whether `listed` has the limit that this day crosses, if it crosses one.
-spec fn lists_crossing(
-  listed: [Problem],
-  index: Size,
-  track: Track,
-  day: Size,
-  plan: Plan,
-) -> Bool {
-  if day < track.days.size and track.days[day].overrun(plan.limits) is some((level, how)) {
-    how is :already_over or listed.has(:train(index, day, :overrun(level, how)))
-  }
+// Whether `listed` has the limit that this day crosses, if it crosses one, and its clash, if it has
+// one.
+spec fn lists_day(listed: [Problem], index: Size, track: Track, day: Size, plan: Plan) -> Bool {
+  today = track.days.get(day) else return true
+  (if today.clash() is some(level) { listed.has(:train(index, day, :clash(level))) })
+    and if today.overrun(plan.limits) is some((level, how)) {
+      how is :already_over or listed.has(:train(index, day, :overrun(level, how)))
+    }
 }
 
 spec fn is_covered_once(plan: Plan, day: Int) -> Bool {
@@ -196,12 +197,13 @@ spec fn are_faultless_until(end: Int, forecast: Forecast) -> Bool {
 }
 
 // Whether a train is within every limit, has a known duty that starts where it stands or is spare,
-// and is at the depot for any booking.
+// has no duty while it's held, and is at the depot for any booking.
 spec fn is_faultless(train: Train, track: Track, day: Int, plan: Plan) -> Bool {
   0 <= day < min(train.codes.size, min(track.days.size, track.nights.size))
     and (every level: Level {
       track.days[day].evening.at(level).is_within(plan.limits.at(level))
     })
+    and track.days[day].clash() is none
     and (train.bookings[day] is none or track.nights[day] == plan.depot)
     and if train.codes[day] is some(code) {
       plan.duties.get(code) is some(duty) and duty.from == track.nights[day]

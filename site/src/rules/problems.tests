@@ -1,6 +1,6 @@
-import ./fixtures { february, train }
+import ./fixtures { february, pair, pair_with_slow_b, train }
 import ./forecast { forecast }
-import ./model { drawn_plan, plain_fleet, plain_load, scribbled_plan }
+import ./model { drawn_plans, plain_fleet, plain_load }
 import ./wear { Usage, Wear }
 
 fn besides_cover(plan: Plan) -> List<Problem> {
@@ -47,8 +47,33 @@ test "a day's gaps are the duties with no train, and those with several" {
   expect gaps(plan, 0) == Gaps { uncovered: ["S", "IN", "FAR"], doubled: ["L"] }
 }
 
+test "each duty on a held day is a clash" {
+  expect problems(forecast(pair()))
+    == [:train(0, 4, :clash(:c)), :train(0, 5, :clash(:c)), :overfull(20)]
+  expect problems(forecast(pair(released: [4]))) == [:train(0, 5, :clash(:c))]
+}
+
+test "a train that's spare on its held days has no clash" {
+  expect problems(forecast(pair(released: [4, 5, 6]))).is_empty()
+  expect problems(forecast(pair_with_slow_b(177))).is_empty()
+  var plan = pair(released: [4, 5])
+  expect problems(forecast(plan)).all(problem => problem is not :train(_, _, _))
+  plan.trains[1].bookings[6] = :a
+  expect problems(forecast(plan))[0] == :overfull(6)
+}
+
+test "a clash names the heaviest level that holds the train, and an unknown code makes none" {
+  var plan = pair_with_slow_b(177)
+  for day in 2..5 {
+    plan.trains[1].codes[day] = if day == 4 { "ZZ" } else { "L1" }
+  }
+
+  expect besides_cover(plan)[..3]
+    == [:train(1, 2, :clash(:b)), :train(1, 3, :clash(:c)), :train(1, 4, :unknown_code)]
+}
+
 test "a drawn plan's problems are the plain model's, each listed once and in order" (seed: u32) {
-  plan = each(drawn_plan(seed), scribbled_plan(seed))
+  plan = drawn_plans(seed)[each(0..4)]
   fleet = plain_fleet(plan)
   var expected = List<Text>()
   for day in 0..28 {
@@ -61,6 +86,10 @@ test "a drawn plan's problems are the plain model's, each listed once and in ord
       }
 
       if it.codes[day] is some(code) {
+        if code != "ZZ" and today.held_for is some(level) {
+          expected.push("{index} {day} held for {level.letter}")
+        }
+
         if code == "ZZ" {
           expected.push("{index} {day} unknown")
         } else if plan.duties[code].from != today.stands {
@@ -89,6 +118,7 @@ test "a drawn plan's problems are the plain model's, each listed once and in ord
 fn in_brief(problem: Problem) -> Text {
   match problem {
     :train(index, day, :overrun(level, _)) => "{index} {day} past {level.letter}"
+    :train(index, day, :clash(level)) => "{index} {day} held for {level.letter}"
     :train(index, day, :unknown_code) => "{index} {day} unknown"
     :train(index, day, :misplaced) => "{index} {day} misplaced"
     :train(index, day, :booked_away) => "{index} {day} away"

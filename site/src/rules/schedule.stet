@@ -23,6 +23,7 @@ pub type Day {
   pub readonly stay: Stay,
   pub readonly morning: Wear,
   pub readonly is_idle: Bool,
+  pub readonly has_duty: Bool,
   pub readonly km: DutyKm,
   pub readonly evening: Wear,
 }
@@ -47,9 +48,17 @@ fn Day.new(arrival: Wear, under_way: Stay, inspection: Level?, leg: Leg, days_ou
     stay,
     morning,
     is_idle: leg.is_idle(),
+    has_duty: leg.duty_km is not none,
     km: leg.km(),
     evening,
   }
+}
+
+// The heaviest level that holds the train, if it's given a duty all the same.
+pub fn Day.clash(self) -> Level? {
+  claim every level: Level { resets(result, level) == (@has_duty and @stay.nights(level) > 1) }
+
+  if @has_duty { @stay.held_for() } else { none }
 }
 
 fn Day.crossing(self, level: Level, limits: Limits) -> Crossing? {
@@ -201,6 +210,7 @@ pub fn schedule(start: Wear, legs: [Leg], limits: Limits, onward: Usage = Usage 
   claim every n, day in result {
     day.km == legs[n].km()
       and day.is_idle == legs[n].is_idle()
+      and day.has_duty == (legs[n].duty_km is not none)
       and day.arrival == if n == 0 { start } else { result[n - 1].evening }
   }
 
