@@ -1,6 +1,6 @@
 import test_tabs { BrowserTab, css, open_tab, wait }
-import ./pages { open_with, row }
-import ./rules/fixtures { february, train }
+import ./pages { cell, open_with, row, type_codes }
+import ./rules/fixtures { february, pair, train }
 import ./rules/plan { Train }
 
 with test_tabs
@@ -77,4 +77,31 @@ test "a yes to carrying on from one month doesn't carry on from the next" {
 
   expect other.is_visible("March 2027 · Hub depot")
   expect tab.is_visible("Another tab has moved to March 2027, so nothing was carried on.")
+}
+
+test "a stay from last month survives a reload, an edit of its train, a file and a cleared roster" {
+  var march = pair(km: 0)
+  march.trains[1].bookings[30] = :c
+  tab = open_with(march)
+  choose(tab, "Carry on into next month…")
+  tab.click("Carry on")
+  tab.reload()
+  expect tab.texts(css(".problem")) == ["2 trains need the depot's 1 road the night before Fri 2."]
+  tab.click("Fleet")
+  tab.click("Edit T2")
+  tab.type("Name", "T9")
+  tab.click("Save")
+  tab.click("Roster")
+  choose(tab, "Save to a file")
+  saved = tab.downloads()[0]
+  choose(tab, "Load the example…")
+  tab.click("Load it")
+  choose(tab, "Open a file…")
+  tab.add_file(saved.name, "application/json", saved.body)
+  tab.drop_files(css(".drop-zone"), [saved.name])
+  wait(1s)
+  choose(tab, "Clear the roster")
+  tab.click(cell(1, 0))
+  type_codes(tab, "l1")
+  expect tab.texts(css(".problem"))[0] == "T9 is given L1 on Thu 1, but is held for its C."
 }

@@ -71,11 +71,18 @@ pub fn track(train: Train, duties: Duties, depot: Place, limits: Limits) -> Trac
     legs(train, result.nights, duties, depot),
     limits,
     onward: result.onward,
+    carried: train.stay,
   )
 
   nights = train.nights(duties)
   onward = way_home(nights[train.codes.size], duties, depot)
-  days = schedule(train.wear, legs(train, nights, duties, depot), limits, onward: onward)
+  days = schedule(
+    train.wear,
+    legs(train, nights, duties, depot),
+    limits,
+    onward: onward,
+    carried: train.stay,
+  )
   Track { nights, days, onward, ends_at_depot: nights[train.codes.size] == depot }
 }
 

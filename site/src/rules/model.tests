@@ -2,6 +2,7 @@
 import random
 import ./fixtures { february, train }
 import ./plan { Code, Plan, Train }
+import ./stay { Stay }
 import ./wear { DaysOut, Level, Limits, Usage, Wear }
 
 // Four trains are at Hub and two at Bay each night, and they draw lots for the duties from there.
@@ -41,6 +42,8 @@ pub fn drawn_plan(seed: u32, has_stays: Bool = false) -> Plan {
   if has_stays {
     days = List.filled_by(3, _ => rng.below(if rng.below(6) == 0 { 15 } else { 4 })).sorted()
     plan.limits.days_out = DaysOut { a: days[0], b: days[1], c: days[2] }
+    nights = List.filled_by(3, _ => rng.below(5)).sorted()
+    plan.trains[rng.below(6)].stay = Stay { a: nights[2], b: nights[1], c: nights[0] }
   }
 
   var places = plan.trains.map(it => it.start)
@@ -154,7 +157,13 @@ fn plain_month_with(moved: [Level?], plan: Plan, index: Size) -> List<PlainDay> 
   way_home = plain_way_home(plan, place)
   limits = [plan.limits.a, plan.limits.b, plan.limits.c]
   days_out = [plan.limits.days_out.a, plan.limits.days_out.b, plan.limits.days_out.c]
-  var used = [it.wear.a, it.wear.b, it.wear.c], month = List<PlainDay>(), works = List<Work>()
+  var used = [it.wear.a, it.wear.b, it.wear.c], month = List<PlainDay>()
+  var works: List<Work> = [
+    Work { level: :a, last_night: it.stay.a - 1 },
+    Work { level: :b, last_night: it.stay.b - 1 },
+    Work { level: :c, last_night: it.stay.c - 1 },
+  ]
+
   for day, km in kms {
     var inspection: Level? = none
     if stands[day] == plan.depot {

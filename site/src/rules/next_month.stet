@@ -34,7 +34,8 @@ pub fn next_month(ending: Forecast) -> Plan? {
     track = ending.tracks[index]
     wear = track.days[plan.days() - 1].evening
     if not wear.c.is_within(max_wear) { return none }
-    trains.push(spare_train(train.name, track.nights[plan.days()], wear, days_in(month)))
+    stay = track.days[plan.days() - 1].stay.next_night()
+    trains.push(spare_train(train.name, track.nights[plan.days()], wear, stay, days_in(month)))
   }
 
   // A longer month runs out of rows, and then uses their beginnings again.
@@ -47,14 +48,15 @@ pub fn next_month(ending: Forecast) -> Plan? {
   Plan { ..plan, month, trains }
 }
 
-// Each train begins where it ended, with the counters that it had on the last evening, and with
-// nothing booked.
+// Each train begins where it ended, with the counters that it had on the last evening, with
+// what's left of its stay, and with nothing booked.
 spec fn carry_on(trains: [Train], ending: Forecast) -> Bool {
   was = ending.plan
   trains.size <= was.trains.size and every index, train in trains {
     train.name == was.trains[index].name
       and train.start == stands_at(was.trains[index], was.duties, was.days())
       and train.wear == ending.tracks[index].days[was.days() - 1].evening
+      and train.stay == ending.tracks[index].days[was.days() - 1].stay.next_night()
       and every booked in train.bookings { booked is none }
   }
 }

@@ -1,9 +1,9 @@
 import time { YearMonth }
-import ./fixtures { february, row_of, train }
+import ./fixtures { february, pair, row_of, train }
 import ./forecast { forecast }
 import ./problems { problems }
 import ./sample { sample }
-import ./wear { Usage, Wear }
+import ./wear { Level, Usage, Wear }
 
 test "a train begins the next month where it ended, with its counters" {
   march =
@@ -46,4 +46,39 @@ test "a train that's away as the month ends can still get home in the next" {
   march = forecast(next_month(forecast(plan)) else panic("March follows"))
   expect row_of(march.plan, 0, 1) == "IN"
   expect march.tracks[0].days[0].overrun(plan.limits) is none
+}
+
+// April for the pair, after T2 has begun a C on this night of March.
+fn april_after(night: Size) -> Plan {
+  var plan = pair(km: 0)
+  plan.trains[1].bookings[night] = :c
+  next_month(forecast(plan)) else panic("April follows")
+}
+
+test "an unfinished stay goes on into the next month, and isn't counted or wasted again" {
+  var plan = april_after(30)
+  april = forecast(plan)
+  days = april.tracks[1].days
+  expect days[..3].map(day => day.stay.held_for()) == [some(Level.c), none, none]
+  expect days[..3].map(day => day.stay.takes_road()) == [true, true, false]
+  expect days[..3].all(day => day.inspection is none and day.wasted_km(plan.limits) == 0)
+  expect april.tracks.all(track => track.days.all(day => day.inspection != :c))
+  expect problems(april) == [:overfull(1)] and april.tracks[0].days[1].inspection == :b
+  expect april.tracks[1].first_due(:a, plan.limits).day == 11
+  plan.trains[1].codes[0] = "L1"
+  expect problems(forecast(plan))[0] == :train(1, 0, :clash(:c))
+}
+
+test "a stay may have only its last night left" {
+  april = forecast(april_after(29))
+  days = april.tracks[1].days
+  expect days.all(day => day.stay.held_for() is none)
+  expect days[..2].map(day => day.stay.takes_road()) == [true, false]
+  expect problems(april).is_empty()
+}
+
+test "a stay that's carried on keeps its length when the limits change" {
+  var plan = april_after(30)
+  plan.limits.days_out.c = each(0, 14)
+  expect forecast(plan).tracks[1].days.count(day => day.stay.held_for() == :c) == 1
 }

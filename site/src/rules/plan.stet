@@ -4,6 +4,7 @@
 // the month, and a train can be inspected before its very first duty.
 import json { Json }
 import time { Date, YearMonth }
+import ./stay { Stay }
 import ./wear { Level, Limits, Usage, Wear }
 
 pub const first_year = 2000
@@ -26,10 +27,16 @@ pub data Duty { from: Place, to: Place, km: DutyKm }
 
 pub type Duties = Map<Code, Duty>
 
-// `start` and `wear` describe the train on the eve of the month. `codes` has its duty for each day,
-// or none where it stands spare. `bookings` has the inspections that were booked by hand.
-pub data Train { name: Text, start: Place, wear: Wear, codes: List<Code?>, bookings: List<Level?> }
-  where codes.size == bookings.size and wear.c.is_within(max_wear)
+// `start`, `wear` and `stay` describe the train on the eve of the month. `codes` has its duty for
+// each day, or none where it stands spare. `bookings` has the inspections that were booked by hand.
+pub data Train {
+  name: Text,
+  start: Place,
+  wear: Wear,
+  codes: List<Code?>,
+  bookings: List<Level?>,
+  stay: Stay = Stay {},
+} where codes.size == bookings.size and wear.c.is_within(max_wear)
 
 pub data Plan {
   month: YearMonth,
@@ -74,6 +81,7 @@ pub spec fn differs_only_in_codes(train: Train, other: Train) -> Bool {
   other.name == train.name
     and other.start == train.start
     and other.wear == train.wear
+    and other.stay == train.stay
     and other.bookings == train.bookings
 }
 

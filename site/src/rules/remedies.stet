@@ -80,6 +80,7 @@ spec fn Early.is_made(self, plan: Plan, after: Plan) -> Bool {
       changed.name == train.name
         and changed.start == train.start
         and changed.wear == train.wear
+        and changed.stay == train.stay
         and changed.codes == train.codes
         and every night, booked in train.bookings {
           if index == @train and night == @night {

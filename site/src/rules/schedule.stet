@@ -203,7 +203,8 @@ fn is_due(
 }
 
 // `onward` is what the train still has to run after the last leg, to get back to the depot.
-pub fn schedule(start: Wear, legs: [Leg], limits: Limits, onward: Usage = Usage {}) -> List<Day> {
+// `carried` is what's left of a stay that began before the first.
+pub fn schedule(start: Wear, legs: [Leg], limits: Limits, onward: Usage = Usage {}, carried: Stay = Stay {}) -> List<Day> {
   claim result.size == legs.size
 
   // The counters carry over from each day to the next, and each duty is added to them.
@@ -247,7 +248,7 @@ pub fn schedule(start: Wear, legs: [Leg], limits: Limits, onward: Usage = Usage 
     }
   }
 
-  var days = List<Day>(), arrival = start, under_way = Stay {}
+  var days = List<Day>(), arrival = start, under_way = carried
   for night, leg in legs {
     invariant days.size == night
       and arrival == if night == 0 { start } else { days[night - 1].evening }

@@ -1,6 +1,7 @@
 // Adding, changing and removing a plan's duties and trains.
 import unicode
 import ./plan { Code, Duties, Duty, Place, Plan, Train, differs_only_in_codes }
+import ./stay { Stay }
 import ./wear { Level, Wear }
 
 pub type Refusal = code_taken | name_taken | outdated
@@ -86,22 +87,25 @@ spec fn is_recoded_until(
   }
 }
 
-pub fn spare_train(name: Str, start: Place, wear: Wear, days: Size) -> Train {
+pub fn spare_train(name: Str, start: Place, wear: Wear, stay: Stay, days: Size) -> Train {
   Train {
     name,
     start,
     wear,
     codes: List<Code?>.filled(days, none),
     bookings: List<Level?>.filled(days, none),
+    stay,
   }
 }
 
+// A stay from last month is under way already, so it goes on.
 pub fn clear_roster(edit plan: Plan) {
   days = plan.days()
-  plan.trains = plan.trains.map(train => spare_train(train.name, train.start, train.wear, days))
+  plan.trains = plan.trains.map(train => spare_train(train.name, train.start, train.wear, train.stay, days))
 }
 
-// Adds a train, or describes afresh the one that the planner was `shown`, which keeps its duties.
+// Adds a train, or describes afresh the one that the planner was `shown`, which keeps its duties
+// and its stay.
 pub fn put_train(edit plan: Plan, shown: Train?, name: Str, start: Place, wear: Wear) {
   claim if fails { identical(plan, old plan) }
 
@@ -125,7 +129,7 @@ pub fn put_train(edit plan: Plan, shown: Train?, name: Str, start: Place, wear: 
     if is_alike and index != position { fail Refusal.name_taken }
   }
 
-  index = position else return plan.trains.push(spare_train(name, start, wear, plan.days()))
+  index = position else return plan.trains.push(spare_train(name, start, wear, Stay {}, plan.days()))
   edit train = plan.trains[index]
   (train.name, train.start, train.wear) = (name, start, wear)
 }
