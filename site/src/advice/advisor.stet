@@ -25,6 +25,7 @@ fn trouble_in(problem: Problem) -> Trouble? {
   match problem {
     :overfull(night) => :overfull(night)
     :train(index, day, :overrun(_, _)) => :overrun(index, day)
+    :train(index, day, :clash(_)) => :clash(index, day)
     else => none
   }
 }

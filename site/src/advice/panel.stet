@@ -55,7 +55,7 @@ fn hint(problem: Problem) -> Text {
   match problem {
     :overfull(_) => "No swap or early inspection was found in the week before that relieves this night. Try mending other nights first, or give the depot another road under Limits."
     :train(_, _, :overrun(_, _)) => "No swap was found that keeps this train within its limit. Give it a duty that brings it back to {store.plan.depot} sooner."
-    :train(_, _, :clash(_)) => "Give this duty to another train, and leave this one spare at {store.plan.depot} while it's held."
+    :train(_, _, :clash(_)) => "No swap or early inspection was found that clears this clash. Give the duty to another train, and leave this one spare at {store.plan.depot} while it's held."
     :train(_, 0, :misplaced) =>
       "Give it a duty that starts where it stands, or change where it begins the month under Fleet."
     :train(_, _, :misplaced) =>

@@ -9,7 +9,7 @@ const swaps_suggested = 2
 
 // What a planner wants less of, from the most important to the least. `excess` counts the trains
 // that the depot has no road for, over all its nights.
-pub data Cost { overrun_days: Int, excess: Int, wasted_km: Int }
+pub data Cost { overrun_days: Int, clashes: Int, excess: Int, wasted_km: Int }
 
 // `forecast` and its plan are as they would be with the remedy.
 pub data Suggestion { remedy: Remedy, forecast: Forecast }
@@ -38,6 +38,7 @@ pub fn cost(outlook: Forecast) -> Cost {
     overrun_days: outlook.tracks.sum(
       track => Int(track.days.count(day => day.overrun(plan.limits) is not none))
     ),
+    clashes: outlook.clashes(),
     excess: outlook.load.sum(load => max(0, load - plan.roads)),
     wasted_km: outlook.wasted_km(),
   }
@@ -65,7 +66,9 @@ pub fn suggestions(trouble: Trouble, outlook: Forecast) -> List<Suggestion> {
     rated.push((remedy, cost(tried.forecast)))
   }
 
-  rated.sort_by(((remedy, it)) => (it.overrun_days, it.excess, it.wasted_km, days_changed(remedy)))
+  rated.sort_by(
+    ((remedy, it)) => (it.overrun_days, it.clashes, it.excess, it.wasted_km, days_changed(remedy))
+  )
   var chosen = List<Remedy>()
   for at, (remedy, _) in rated {
     invariant if at == 0 { chosen.is_empty() } else { chosen.first() == rated[0].0 }
@@ -91,7 +94,29 @@ spec fn eases(trouble: Trouble, before: Forecast, after: Forecast) -> Bool {
     :overrun(train, day) => train < plan.trains.size and day < plan.days() and every level: Level {
       not after.tracks[train].days[day].is_past(level, plan.limits)
     }
+    :clash(train, day) => is_cleared(train, day, before, after)
     :overfull(night) => is_relieved(night, before.load, after.load, plan.roads)
+      and every train in 0..plan.trains.size { has_no_new_clash(train, before, after) }
+  }
+}
+
+// The clash is gone, its day has fewer, and neither an earlier day nor the month in all has more.
+spec fn is_cleared(train: Size, day: Size, before: Forecast, after: Forecast) -> Bool {
+  require keeps_setup(before.plan, after.plan)
+
+  train < before.plan.trains.size
+    and day < before.plan.days()
+    and after.tracks[train].days[day].clash() is none
+    and after.clashes_on(day) < before.clashes_on(day)
+    and (every earlier in 0..day { after.clashes_on(earlier) <= before.clashes_on(earlier) })
+    and after.clashes() <= before.clashes()
+}
+
+spec fn has_no_new_clash(train: Int, before: Forecast, after: Forecast) -> Bool {
+  require keeps_setup(before.plan, after.plan) and 0 <= train < before.plan.trains.size
+
+  every n, day in after.tracks[train].days {
+    day.clash() is none or before.tracks[train].days[n].clash() is not none
   }
 }
 
@@ -132,7 +157,10 @@ pub fn try_out(remedy: Remedy, trouble: Trouble, outlook: Forecast) -> Suggestio
 
   helps = match trouble {
     :overrun(train, day) => changed.tracks[train].days[day].overrun(plan.limits) is none
+      and outlook.tracks[train].days[day].overrun(plan.limits) is not none
+    :clash(train, day) => clears(train, day, outlook, changed)
     :overfull(night) => relieves(night, outlook.load, changed.load, plan.roads)
+      and not remedy.trains().any(train => gains_a_clash(train, outlook, changed))
   }
 
   if helps { Suggestion { remedy, forecast: changed } } else { none }
@@ -189,10 +217,43 @@ fn relieves(night: Size, before: [Int], after: [Int], roads: Int) -> Bool {
     and after.sum(load => max(0, load - roads)) <= before.sum(load => max(0, load - roads))
 }
 
-// Everything that there may be advice for: the days past a limit, and then the overfull nights.
+// As with the nights, a clash may move to a later day, but not to an earlier one.
+fn clears(train: Size, day: Size, before: Forecast, after: Forecast) -> Bool {
+  proved require keeps_setup(before.plan, after.plan)
+  claim result == is_cleared(train, day, before, after)
+
+  if after.tracks[train].days[day].clash() is not none { return false }
+  for earlier in 0..day {
+    if after.clashes_on(earlier) > before.clashes_on(earlier) { return false }
+  }
+
+  after.clashes_on(day) < before.clashes_on(day) and after.clashes() <= before.clashes()
+}
+
+fn gains_a_clash(train: Size, before: Forecast, after: Forecast) -> Bool {
+  proved require keeps_setup(before.plan, after.plan) and train < before.plan.trains.size
+  claim result == not has_no_new_clash(train, before, after)
+
+  for day in 0..before.plan.days() {
+    if after.tracks[train].has_clash(day) and not before.tracks[train].has_clash(day) {
+      return true
+    }
+  }
+
+  false
+}
+
+// Everything that there may be advice for: the days past a limit, then the clashes, and then the
+// overfull nights.
 pub fn troubles(outlook: Forecast) -> List<Trouble> {
   claim every day in 0..outlook.plan.days() {
     lists_overruns(result, day, outlook.tracks.size, outlook)
+  }
+
+  claim every day in 0..outlook.plan.days() {
+    every train, track in outlook.tracks {
+      if track.has_clash(day) { result.has(:clash(train, day)) }
+    }
   }
 
   claim every night, load in outlook.load {
@@ -207,6 +268,12 @@ pub fn troubles(outlook: Forecast) -> List<Trouble> {
       invariant lists_overruns(found, day, train, outlook)
 
       if track.days[day].overrun(plan.limits) is not none { found.push(:overrun(train, day)) }
+    }
+  }
+
+  for day in 0..plan.days() {
+    for train, track in outlook.tracks {
+      if track.has_clash(day) { found.push(:clash(train, day)) }
     }
   }
 

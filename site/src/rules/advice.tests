@@ -1,10 +1,12 @@
-import ./fixtures { february, row_of, train }
+import ./fixtures { february, pair, row_of, slow_example, train }
 import ./forecast { forecast }
 import ./model { PlainDay, drawn_plan, plain_fleet, plain_load, plain_month }
 import ./plan { Plan, Train }
+import ./problems { problems }
 import ./remedies { Early }
+import ./stay { Stay }
 import ./swap { Swap }
-import ./wear { Limits, Usage, Wear }
+import ./wear { DaysOut, Limits, Usage, Wear }
 
 // The day limits are out of the way, so that only distance brings a train to the depot.
 fn by_distance(trains: List<Train>) -> Plan {
@@ -18,7 +20,8 @@ fn advice_for(trouble: Trouble, plan: Plan) -> List<Suggestion> {
 
 test "a swap and an early inspection are offered for an overfull night, with what each wastes" {
   plan = by_distance([train("T1", "L L", km: 2500), train("T2", "S S", km: 4200)])
-  expect cost(forecast(plan)) == Cost { overrun_days: 0, excess: 1, wasted_km: 500 + 300 }
+  expect cost(forecast(plan))
+    == Cost { overrun_days: 0, clashes: 0, excess: 1, wasted_km: 500 + 300 }
   offered = advice_for(:overfull(1), plan)
   expect offered.map(it => it.remedy) == [
     :swap(Swap { first: 0, second: 1, from: 1, until: 2 }),
@@ -159,7 +162,7 @@ test "every suggestion keeps the roster sound, and shows its true forecast" (
     left = troubles(it.forecast)
     expect left.all(other => other is :overfull(_) or all.has(other))
     match trouble {
-      :overrun(_, _) => expect not left.has(trouble)
+      :overrun(_, _) | :clash(_, _) => expect not left.has(trouble)
       :overfull(night) => {
         expect it.forecast.load[night] < before.load[night]
         expect cost(it.forecast).excess <= cost(before).excess
@@ -237,16 +240,21 @@ test "settling a drawn plan comes to an end, and leaves it sound and no train wo
   seed: u32,
 ) {
   set_time_limit(120s)
-  plan = drawn_plan(seed)
+  plan = drawn_plan(seed, has_stays: each(false, true))
   var settling = Settling(forecast(plan)), steps = 0
+
+  // Each trouble takes a step every time that it's tried, and a plan may have a hundred clashes.
+  most_steps = 500 + 10 * settling.start.clashes()
   while settling.step() {
     steps += 1
-    expect steps < 500
+    expect steps < most_steps
   }
 
   settled = settling.outlook.plan
   expect_sound(settled)
   expect is_plainly_harmless(plain_fleet(plan), settled, plain_fleet(settled))
+  (was, now) = (plain_cost(plan), plain_cost(settled))
+  expect now.1 <= was.1 or now.0 < was.0
   expect troubles(settling.outlook).all(it => suggestions(it, settling.outlook).is_empty())
 }
 
@@ -272,7 +280,26 @@ fn plain_swaps(plan: Plan, fleet: [List<PlainDay>], index: Size, day: Size) -> L
   found
 }
 
-fn plain_earlier(plan: Plan, fleet: [List<PlainDay>], index: Size, night: Size) -> List<Plan> {
+// The early inspections for each of this train's that has begun by `night`, and lasts until `last`.
+fn plain_earlier(
+  plan: Plan,
+  fleet: [List<PlainDay>],
+  index: Size,
+  night: Size,
+  last: Size,
+) -> List<Plan> {
+  var found = List<Plan>()
+  for first in 0..=night {
+    level = fleet[index][first].inspection else continue
+    if first + plan.limits.days_out.at(level) >= last {
+      found.append(plain_moves(plan, fleet, index, first))
+    }
+  }
+
+  found
+}
+
+fn plain_moves(plan: Plan, fleet: [List<PlainDay>], index: Size, night: Size) -> List<Plan> {
   var found = List<Plan>()
   level = fleet[index][night].inspection else return found
   for earlier in max(0, night - 7)..night {
@@ -287,11 +314,23 @@ fn plain_earlier(plan: Plan, fleet: [List<PlainDay>], index: Size, night: Size) 
   found
 }
 
-// The days past a limit, the trains that have no road, and the wasted distance.
-fn plain_cost(plan: Plan) -> (Int, Int, Int) {
+// The trains that are held on each day, and yet have a duty.
+fn plain_clashes(plan: Plan, fleet: [List<PlainDay>]) -> List<List<Int>> {
+  indexes = List.filled_by(fleet.size, index => Int(index))
+  List.filled_by(
+    28,
+    n => indexes.filter(
+      it => fleet[it][n].held_for is not none and plan.trains[it].codes[n] is not none
+    ),
+  )
+}
+
+// The days past a limit, the clashes, the trains that have no road, and the wasted distance.
+fn plain_cost(plan: Plan) -> (Int, Int, Int, Int) {
   fleet = plain_fleet(plan)
   (
     fleet.sum(month => Int(month.count(day => not day.past.is_empty()))),
+    plain_clashes(plan, fleet).sum(trains => Int(trains.size)),
     plain_load(fleet).sum(load => max(0, load - plan.roads)),
     fleet.sum(month => month.sum(day => day.wasted_km)),
   )
@@ -300,10 +339,16 @@ fn plain_cost(plan: Plan) -> (Int, Int, Int) {
 fn plainly_helps(trouble: Trouble, plan: Plan, changed: Plan) -> Bool {
   (before, after) = (plain_fleet(plan), plain_fleet(changed))
   (was, now) = (plain_load(before), plain_load(after))
+  (had, has) = (plain_clashes(plan, before), plain_clashes(changed, after))
   is_plainly_harmless(before, changed, after) and match trouble {
     :overrun(index, day) => after[index][day].past.is_empty()
-    :overfull(night) => now[night] < was[night]
+    :clash(index, day) => not has[day].has(index)
+      and has[day].size < had[day].size
+      and List.filled_by(day, n => has[n].size <= had[n].size).all(it => it)
       and plain_cost(changed).1 <= plain_cost(plan).1
+    :overfull(night) => now[night] < was[night]
+      and List.filled_by(28, n => has[n].all(it => had[n].has(it))).all(it => it)
+      and plain_cost(changed).2 <= plain_cost(plan).2
       and List.filled_by(night, n => now[n] <= plan.roads or now[n] <= was[n]).all(it => it)
   }
 }
@@ -313,19 +358,22 @@ test "the best swap and the best early inspection that help are both offered, be
   pick: u8,
 ) {
   set_time_limit(120s)
-  plan = drawn_plan(seed)
+  plan = drawn_plan(seed, has_stays: each(false, true))
   fleet = plain_fleet(plan)
   all = troubles(forecast(plan))
-  expect all.size == plain_cost(plan).0 + plain_load(fleet).count(load => load > plan.roads)
+  expect all.size
+    == plain_cost(plan).0 + plain_cost(plan).1 + plain_load(fleet).count(load => load > plan.roads)
   if all.is_empty() { return }
   trouble = all[Int(pick) % all.size]
   var swaps = List<Plan>(), earlier = List<Plan>()
   match trouble {
     :overrun(index, day) => swaps = plain_swaps(plan, fleet, index, day)
+    :clash(index, day) => (swaps, earlier) =
+      (plain_swaps(plan, fleet, index, day), plain_earlier(plan, fleet, index, day, day + 1))
     :overfull(night) => for index, month in fleet {
-      if month[night].inspection is none { continue }
+      if not month[night].takes_road { continue }
       swaps.append(plain_swaps(plan, fleet, index, night))
-      earlier.append(plain_earlier(plan, fleet, index, night))
+      earlier.append(plain_earlier(plan, fleet, index, night, night))
     }
   }
 
@@ -365,4 +413,59 @@ test "inspections that a swap moves keep their order, and no two are said to bec
       }
     }
   }
+}
+
+fn settled(plan: Plan) -> Forecast {
+  var settling = Settling(forecast(plan))
+  while settling.step() {}
+
+  settling.outlook
+}
+
+test "settling releases the pair's train for its exam, and leaves no problems" {
+  expect troubles(forecast(pair())) == [:clash(0, 4), :clash(0, 5), :overfull(20)]
+  expect problems(settled(pair())).is_empty()
+}
+
+test "settling the example with a slow C leaves nothing worse than an overfull night" {
+  all = troubles(forecast(slow_example()))
+  expect all[0] is :overrun(_, _) and all[1..5].all(it => it is :clash(_, _))
+  expect problems(settled(slow_example())).all(problem => problem is :overfull(_))
+}
+
+test "a clash is cleared by an early inspection on spare days, even if that crowds the depot" {
+  var plan = pair(released: [1, 2], km: 126_000)
+  plan.trains[1].bookings[1] = :a
+  early = advice_for(:clash(0, 4), plan).first_where(it => it.remedy is :early(_))
+    else panic("it's offered")
+  expect early.remedy == :early(Early { train: 0, level: :c, night: 1, due: 4 })
+  expect early.forecast.clashes() == 0 and early.forecast.load[1] == 2
+}
+
+test "a clash isn't moved to an earlier day, or handed to another held train" {
+  expect advice_for(:clash(0, 5), pair()).all(it => it.remedy is :swap(_))
+  var plan = pair()
+  plan.trains[1].stay = Stay { a: 14, b: 14, c: 14 }
+  expect advice_for(:clash(0, 4), plan).is_empty()
+}
+
+test "a night is relieved by moving a stay that began before it, however long before" {
+  var plan = by_distance([train("T1", ""), train("T2", "")])
+  plan.limits.days_out = DaysOut { c: 10 }
+  (plan.trains[0].bookings[2], plan.trains[1].bookings[12]) = (:c, :c)
+  expect advice_for(:overfull(12), plan).map(it => it.remedy)
+    == [:early(Early { train: 0, level: :c, night: 0, due: 2 })]
+
+  // It isn't moved onto a duty.
+  plan.trains[0].codes[1] = "S"
+  expect advice_for(:overfull(12), plan).all(it => it.remedy is :swap(_))
+}
+
+test "an overrun is mended even at the price of a clash" {
+  plan = by_distance([
+    Train { ..train("T1", "FAR", km: 4000), start: "Bay" },
+    Train { ..train("T2", ""), start: "Bay", stay: Stay { a: 2 } },
+  ])
+  best = cost(advice_for(:overrun(0, 0), plan)[0].forecast)
+  expect cost(forecast(plan)).clashes == 0 and (best.overrun_days, best.clashes) == (0, 1)
 }

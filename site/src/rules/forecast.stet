@@ -144,6 +144,8 @@ pub fn Forecast.with_trains(self, changed: [Size], take plan: Plan) -> Forecast 
 
 pub fn Track.takes_road(self, night: Size) -> Bool { @days[night].stay.takes_road() }
 
+pub fn Track.has_clash(self, day: Size) -> Bool { @days.get(day)?.clash() is not none }
+
 pub fn Track.km(self) -> Int { @days.sum(day => Int(day.km)) }
 
 pub fn Track.wasted_km(self, limits: Limits) -> Int {
@@ -174,6 +176,16 @@ pub fn Forecast.wasted_km(self) -> Int {
   claim result == @tracks.sum(it => it.days.sum(day => unused_km(day, @plan.limits)))
 
   @tracks.sum(it => it.wasted_km(@plan.limits))
+}
+
+pub fn Forecast.clashes(self) -> Int {
+  @tracks.sum(it => Int(it.days.count(day => day.clash() is not none)))
+}
+
+pub fn Forecast.clashes_on(self, day: Size) -> Int {
+  require day < @plan.days()
+
+  @tracks.count(it => it.has_clash(day))
 }
 
 pub fn Forecast.overfull_nights(self) -> Int { @load.count(load => load > @plan.roads) }

@@ -10,6 +10,20 @@ pub spec fn is_harmless(before: Forecast, after: Forecast) -> Bool {
     and keeps_places(before.plan, after.plan)
     and keeps_bookings(before.plan, after.plan)
     and every index in 0..before.plan.trains.size { spares_train(index, before, after) }
+    and (after.clashes() <= before.clashes() or mends_an_overrun(before, after))
+}
+
+// Some train is within every limit on a day when it was past one.
+pub spec fn mends_an_overrun(before: Forecast, after: Forecast) -> Bool {
+  require keeps_setup(before.plan, after.plan)
+
+  limits = before.plan.limits
+  any index in 0..before.plan.trains.size {
+    any day in 0..before.plan.days() {
+      before.tracks[index].days[day].overrun(limits) is not none
+        and after.tracks[index].days[day].overrun(limits) is none
+    }
+  }
 }
 
 // The month, the depot, the limits and the duties are the same, and so is each train's description.

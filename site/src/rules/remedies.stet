@@ -1,18 +1,36 @@
-// The changes that might relieve a crowded night or a train that runs past a limit. This file only
-// proposes them, and advice.stet decides which are any good.
-import ./forecast { Forecast }
+// The changes that might relieve a crowded night, a clash or a train that runs past a limit. This file
+// only proposes them, and advice.stet decides which are any good.
+import ./forecast { Forecast, Track }
 import ./harm { keeps_bookings, keeps_cover, keeps_places, keeps_setup }
 import ./plan { Plan }
 import ./swap { Swap }
-import ./wear { Level, heavier, resets }
+import ./wear { DaysOut, Level, heavier, resets }
 
-// How many days before the trouble a remedy may begin.
+// How many days before the trouble a swap may begin, and by how many an inspection may be early.
 const reach = 7
 
 // How many of two trains' later meetings are tried as the end of a swap.
 const endings = 3
 
-pub type Trouble = overfull(night: Size) | overrun(train: Size, day: Size)
+pub type Trouble = overfull(night: Size) | overrun(train: Size, day: Size) | clash(train: Size, day: Size)
+
+// A train's inspections this month that take a road on the overfull night, or that hold it on the
+// day of the clash, each with its first night.
+pub fn Trouble.inspections(self, track: Track, days_out: DaysOut) -> List<(Size, Level)> {
+  var found = List<(Size, Level)>()
+  for first, day in track.days {
+    level = day.inspection else continue
+    is_cause = match self {
+      :overfull(night) => first <= night <= first + days_out.at(level)
+      :clash(_, held) => first <= held < first + days_out.at(level)
+      :overrun(_, _) => false
+    }
+
+    if is_cause { found.push((first, level)) }
+  }
+
+  found
+}
 
 // Books the inspection that a train would have had on night `due` for the earlier `night`.
 pub data Early { train: Size, level: Level, night: Size, due: Size } where night < due
@@ -110,20 +128,31 @@ pub fn Remedy.trains(self) -> List<Size> {
 pub fn remedies(trouble: Trouble, forecast: Forecast) -> List<Remedy> {
   match trouble {
     :overrun(train, day) => swaps_around(train, day, forecast)
+    :clash(train, day) => swaps_around(train, day, forecast) + early_inspections(train, trouble, forecast)
     :overfull(night) => {
       var found = List<Remedy>()
       for train, track in forecast.tracks {
-        level = track.days[night].inspection else continue
+        if not track.takes_road(night) { continue }
         found.append(swaps_around(train, night, forecast))
-        for earlier in max(0, night - reach)..night {
-          if track.nights[earlier] != forecast.plan.depot { continue }
-          found.push(:early(Early { train, level, night: earlier, due: night }))
-        }
+        found.append(early_inspections(train, trouble, forecast))
       }
 
       found
     }
   }
+}
+
+fn early_inspections(train: Size, trouble: Trouble, forecast: Forecast) -> List<Remedy> {
+  var found = List<Remedy>()
+  track = forecast.tracks[train]
+  for (due, level) in trouble.inspections(track, forecast.plan.limits.days_out) {
+    for night in max(0, due - reach)..due {
+      if track.nights[night] != forecast.plan.depot { continue }
+      found.push(:early(Early { train, level, night, due }))
+    }
+  }
+
+  found
 }
 
 // Swaps with every train that this one meets on `day`'s night, or in the week before.
@@ -141,8 +170,10 @@ fn swaps_around(train: Size, day: Size, forecast: Forecast) -> List<Remedy> {
     for at, from in meetings {
       if from > day { break }
 
-      // If both are spare that day, the same swap is found from the next night.
-      if plan.trains[train].codes[from] == plan.trains[other].codes[from] { continue }
+      // If both are spare that day, the same swap is found from the next night. But the search
+      // ends at `day`, and a stay that holds the train then may be there for a later duty's sake.
+      is_last_chance = from == day and ours.days[day].stay.held_for() is not none
+      if plan.trains[train].codes[from] == plan.trains[other].codes[from] and not is_last_chance { continue }
       ends = meetings[at + 1..min(at + 1 + endings, meetings.size)] + [ours.days.size]
       for until in ends {
         found.push(:swap(Swap { first: train, second: other, from, until }))
