@@ -1,8 +1,9 @@
 import test_tabs { css, open_tab, wait }
 import ../pages { cell, open_with, row }
-import ../rules/fixtures { february, train }
+import ../rules/fixtures { february, pair, slow_example, train }
 import ../rules/plan { Plan, Train }
-import ../rules/wear { Limits, Usage, Wear }
+import ../rules/stay { Stay }
+import ../rules/wear { DaysOut, Limits, Usage, Wear }
 
 with test_tabs
 
@@ -175,4 +176,67 @@ test "with 2 days for a C, the example has four clashes and another overfull nig
     "HS04 is given N1 on Wed 24, but is held for its C.",
     "3 trains need the depot's 2 roads the night before Tue 16.",
   ]
+}
+
+test "applying the best for each leaves the slow example with nothing wrong with any train" {
+  tab = open_with(slow_example())
+  tab.click("Apply the best for each")
+  wait(2s)
+  expect tab.has_text(css("body"), "Made ") and tab.count(css(".tile.fault, .mark.short")) == 0
+}
+
+test "a clash's card says how the train is released, and how many clashes are left" {
+  tab = open_with(pair())
+  expect tab.texts(css(".problem")) == [
+    "T1 is given L1 on Fri 5, but is held for its C.",
+    "T1 is given L1 on Sat 6, but is held for its C.",
+    "2 trains need the depot's 1 road the night before Sun 21.",
+  ]
+  expect tab.texts(css(".suggestion p")) == [
+    "They meet at Milan, and trade duties from Fri 5 to Sun 7.",
+    "T1 is then spare on Fri 5.",
+    "T1's C moves to the night before Sat 6, with 0 km unused in place of 0 km.",
+  ]
+
+  // T2's first A then comes after 3,000 km, and not after none.
+  expect tab.texts(css(".figures > *"))
+    == ["Wastes 3,000 km less this month", "Clashes: 2 → 0", "Overfull nights: 1 → 0"]
+  tab.click("Apply the best for each")
+  wait(1s)
+  expect tab.is_visible("No problems")
+}
+
+test "a clash's card says where an early inspection goes" {
+  tab = open_with(pair(released: [1, 2], km: 126_000))
+  expect tab.is_visible("Inspect T1 3 nights early")
+    and tab.is_visible("T1 is then in service on Fri 5.")
+  expect tab.is_visible(
+    "T1's C moves to the night before Tue 2, with 1,000 km unused in place of 0 km."
+  )
+}
+
+test "an overfull night's card names a stay that began before it, and choosing it finds that train" {
+  var plan = Plan { ..crowded(), trains: [train("T1", ""), train("T2", "")] }
+  plan.limits.days_out = DaysOut { c: 2 }
+  (plan.trains[0].bookings[1], plan.trains[1].bookings[3]) = (:c, :c)
+  tab = open_with(plan)
+  tab.click("Relieve the night before Thu 4")
+  expect tab.count(css("#cell-0-3.current")) == 1
+  expect tab.texts(css(".suggestion p"))
+    == ["T1's C moves to the night before Mon 1, with 90,000 km unused in place of 90,000 km."]
+}
+
+test "a card for an overrun shows the clash that it makes, which may have no remedy" {
+  tab = open_with(Plan {
+    ..crowded(),
+    trains: [
+      Train { ..train("T1", "FAR", km: 4000), start: "Bay" },
+      Train { ..train("T2", ""), start: "Bay", stay: Stay { a: 2 } },
+    ],
+  })
+
+  expect tab.is_visible("Clashes: 0 → 1")
+  tab.click("Apply: Swap T1 and T2")
+  expect tab.texts(css(".problem"))[0] == "T2 is given FAR on Mon 1, but is held for its A."
+  expect tab.has_text(css(".hint"), "No swap or early inspection was found that clears this clash.")
 }

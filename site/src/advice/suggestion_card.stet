@@ -3,7 +3,8 @@ import icons { Icon }
 import ../rules/advice { Suggestion }
 import ../rules/forecast { Forecast }
 import ../rules/plan { Plan }
-import ../rules/remedies { Remedy }
+import ../rules/remedies { Remedy, Trouble }
+import ../rules/wear { resets }
 import ../store
 import ../words
 import ./advisor
@@ -14,6 +15,7 @@ pub view SuggestionCard(suggestion: Suggestion) {
   extra_km = suggestion.forecast.wasted_km() - store.forecast.wasted_km()
   nights_before = store.forecast.overfull_nights()
   nights_after = suggestion.forecast.overfull_nights()
+  (clashes_before, clashes_after) = (store.forecast.clashes(), suggestion.forecast.clashes())
   is_previewed = advisor.preview?.remedy == remedy
 
   <li class="suggestion" class.previewed={is_previewed}>
@@ -29,6 +31,7 @@ pub view SuggestionCard(suggestion: Suggestion) {
           "Trains that night: {store.forecast.load[night]} → {suggestion.forecast.load[night]}"
         </small>
       }
+      if clashes_after != clashes_before { <small>"Clashes: {clashes_before} → {clashes_after}"</small> }
       <small>"Overfull nights: {nights_before} → {nights_after}"</small>
     </div>
     <div class="choices">
@@ -76,26 +79,41 @@ fn details(suggestion: Suggestion, plan: Plan, before: Forecast) -> List<Text> {
     sentences.push("{plan.trains[train].name} is then within its limits on {words.day(plan, day)}.")
   }
 
+  if advisor.trouble is some(:clash(train, day)) {
+    state = if suggestion.forecast.tracks[train].days[day].has_duty { "in service" } else { "spare" }
+    sentences.push("{plan.trains[train].name} is then {state} on {words.day(plan, day)}.")
+    sentences.append(moves(suggestion, train, :clash(train, day), before))
+  }
+
   if advisor.trouble is some(:overfull(night)) {
     for train in suggestion.remedy.trains() {
-      if moved(suggestion, train, night, before) is some(text) { sentences.push(text) }
+      if suggestion.forecast.tracks[train].takes_road(night) { continue }
+      sentences.append(moves(suggestion, train, :overfull(night), before))
     }
   }
 
   sentences
 }
 
-// Says where this train's inspection goes, if it leaves the overfull night.
-fn moved(suggestion: Suggestion, train: Size, night: Size, before: Forecast) -> Text? {
+// Says what becomes of each of this train's inspections that had a part in the trouble, if it no
+// longer begins on the same night.
+fn moves(suggestion: Suggestion, train: Size, trouble: Trouble, before: Forecast) -> List<Text> {
+  var sentences = List<Text>()
   (plan, was, now) = (before.plan, before.tracks[train], suggestion.forecast.tracks[train])
-  level = try was.days[night].inspection
-  if now.takes_road(night) { return none }
-  subject = "{plan.trains[train].name}'s {level.letter}"
-  new_night = suggestion.new_night(train, level, night, before)
-    else return "{subject} isn't needed that night."
+  for (night, level) in trouble.inspections(was, plan.limits.days_out) {
+    if resets(now.days[night].inspection, level) { continue }
+    if suggestion.remedy is :early(early) and early.due != night { continue }
+    subject = "{plan.trains[train].name}'s {level.letter}"
+    new_night = suggestion.new_night(train, level, night, before) else {
+      when = if trouble == :overfull(night) { "that night" } else { "the night before {words.day(plan, night)}" }
+      sentences.push("{subject} isn't needed {when}.")
+      continue
+    }
 
-  day = now.days[new_night]
-  unused = max(0, plan.limits.at(level).km - day.arrival.at(level).km)
-  before_km = words.km(was.days[night].wasted_km(plan.limits))
-  "{subject} moves to the night before {words.day(plan, new_night)}, with {words.km(unused)} unused in place of {before_km}."
+    unused = max(0, plan.limits.at(level).km - now.days[new_night].arrival.at(level).km)
+    before_km = words.km(was.days[night].wasted_km(plan.limits))
+    sentences.push("{subject} moves to the night before {words.day(plan, new_night)}, with {words.km(unused)} unused in place of {before_km}.")
+  }
+
+  sentences
 }
