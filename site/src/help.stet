@@ -31,6 +31,10 @@ pub view Help(on.close) {
           "A letter between two days is an inspection that night. It's round if the page placed it, and square if it's booked by hand. The bar under a duty fills as the limit nears, and a hatched duty would cross it."
         </li>
         <li>
+          <b>"Release the train. "</b>
+          "An inspection with days out of service holds its train, and a band in its level's color runs across those days. A duty on one of them is a clash, marked with a red “!”. Leave the train spare at the depot just before it falls due, and the inspection moves back into those days."
+        </li>
+        <li>
           <b>"Make room. "</b>
           "A red bar is a night with more trains than the depot has roads. Click it to compare swaps with inspecting early, and the distance that each wastes."
         </li>

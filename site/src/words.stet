@@ -80,6 +80,12 @@ pub fn work(index: Size, number: Size, plan: Plan, track: Track) -> Text {
   }
 }
 
+// What holds the train on a day, and until when.
+pub fn stay(number: Size, plan: Plan, track: Track) -> Text? {
+  level = try track.days[number].stay.held_for()
+  "Held for its {level.letter}, and back in service on {day(plan, track.back_in_service(number))}."
+}
+
 pub fn duty(code: Str, it: Duty) -> Text { "{code}, {it.from} to {it.to}, {km(it.km)}" }
 
 pub fn due(when: Due, plan: Plan) -> Text { "{due_date(when, plan)} by {when.cause.name}" }

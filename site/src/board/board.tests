@@ -1,6 +1,6 @@
 import test_tabs { css }
 import ../pages { cell, open_with, row }
-import ../rules/fixtures { february, slow_example, train }
+import ../rules/fixtures { february, pair, pair_with_slow_b, slow_example, train }
 import ../rules/wear { Level }
 
 with test_tabs
@@ -63,4 +63,24 @@ test "a day is tinted by where it ends, and its gauge goes by days when those ar
 
 test "the month's totals count an inspection once, however many nights it takes" {
   expect open_with(slow_example()).texts(css("header dd")) == ["310,620 km", "45", "48,050 km"]
+}
+
+test "a stay is a band across its held days, in the color of the heaviest level that holds it" {
+  tab = open_with(pair_with_slow_b(177))
+  expect tab.count(css(".band")) == 3
+  expect [2, 3, 4].map(day => tab.attribute(css("#cell-1-{day} .band"), "data-level") else "")
+    == ["b", "c", "c"]
+  expect tab.name_of(cell(1, 4))
+    == "T2, Fri 5: spare at Milan. Held for its C, and back in service on Sat 6."
+}
+
+test "a clash is marked on its day, and the legend and the help explain the marks" {
+  tab = open_with(pair(released: [4]))
+  expect tab.count(css(".band")) == 2 and tab.count(css(".clash")) == 1
+  expect tab.count(css("#cell-0-5 .clash, #cell-0-5 .fault")) == 2
+  expect tab.name_of(cell(0, 5)).ends_with("T1 is given L1 on Sat 6, but is held for its C.")
+  expect tab.has_text(css(".legend"), "Held in the depot") and tab.has_text(css(".legend"), "Clash")
+  tab.click("How it works")
+  expect tab.has_text(css("dialog"), "a band in its level's color")
+    and tab.has_text(css("dialog"), "is a clash")
 }

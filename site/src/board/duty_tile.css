@@ -44,6 +44,30 @@ small {
 
 .fault small { font-weight: 650; opacity: 1 }
 
+/* A stay runs along the top of its days, and across the gaps between them. */
+.band { position: absolute; inset: 2px 0 auto; height: 7px; background: var(--level); print-color-adjust: exact }
+.held { padding-top: 7px }
+
+.clash {
+  position: absolute;
+  z-index: 2;
+  top: -2px;
+  left: calc(50% - 6px);
+  width: 12px;
+  border-radius: 3px;
+  background: var(--trouble);
+  box-shadow: 0 0 0 1px var(--panel);
+  color: var(--panel);
+  font-size: 10px;
+  font-weight: 800;
+  line-height: 11px;
+  text-align: center;
+  print-color-adjust: exact;
+}
+
+/* On a band, the corner would be lost against its own color. */
+.band ~ .due { top: 10px; width: 6px; height: 6px; border-radius: 0 }
+
 .due {
   position: absolute;
   top: 2px;

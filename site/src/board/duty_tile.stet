@@ -7,6 +7,7 @@ pub view DutyTile(face: Face) {
     class="tile"
     class.spare={face.code is none}
     class.fault={face.has_fault}
+    class.held={face.held_for is not none}
     data-place={face.tint}
   >
     if face.overrun_from_percent is some(percent) { <i class="beyond" style.left="{percent}%"></i> }
@@ -14,6 +15,8 @@ pub view DutyTile(face: Face) {
     <small>{face.small_print}</small>
     <i class="gauge" style.width="{face.percent_used}%"></i>
   </div>
+  if face.held_for is some(level) { <i class="band" data-level={level}></i> }
+  if face.has_clash { <b class="clash" aria-hidden="true">"!"</b> }
   if face.falls_due is some(level) { <i class="due" data-level={level}></i> }
   if face.inspection is some(level) {
     <LevelBadge level={level} class="night" class.by-hand={face.booked == level}/>

@@ -16,6 +16,8 @@ pub data Face {
   small_print: Text,
   inspection: Level?,
   booked: Level?,
+  held_for: Level?,
+  has_clash: Bool,
   falls_due: Level?,  // The limit that this duty would have crossed, but for an inspection.
   percent_used: Int,
   overrun_from_percent: Int?,
@@ -44,6 +46,8 @@ pub fn faces(index: Size, plan: Plan, track: Track, lens: Lens) -> List<Face> {
       small_print: if lens is :night { initials(track.nights[n + 1]) } else { thousands(used.km) },
       inspection: day.inspection,
       booked: train.bookings[n],
+      held_for: day.stay.held_for(),
+      has_clash: day.clash() is not none,
       falls_due: none,
       percent_used: min(100, max(used.km * 100 / limit.km, used.days * 100 / limit.days)),
       overrun_from_percent: overrun_from_percent(found, day.km),
@@ -90,6 +94,7 @@ fn describe(index: Size, day: Size, found: [Fault], plan: Plan, track: Track) ->
   work = words.work(index, day, plan, track)
   var text = "{plan.trains[index].name}, {words.day(plan, day)}: {work}."
   if track.days[day].inspection is some(level) { text.add(" {level.title} the night before.") }
+  if words.stay(day, plan, track) is some(held) { text.add(" {held}") }
   for fault in found { text.add(" {words.fault(fault, index, day, plan, track)}") }
 
   text

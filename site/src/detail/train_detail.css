@@ -17,6 +17,8 @@ p { margin: 0; color: var(--muted-foreground); font-size: 12px; line-height: 1.3
 
 .night p { flex: 1 1 150px }
 
+.stay { padding: 6px 10px; border-left: 4px solid var(--level); border-radius: 4px 8px 8px 4px; background: var(--page); color: var(--foreground) }
+
 ul { display: grid; gap: 8px; margin: 0; padding: 0; list-style: none }
 li { display: grid; grid-template-columns: auto minmax(0, 215px) minmax(70px, 1fr); align-items: center; gap: 8px; min-height: 49px; margin: 0 }
 

@@ -21,6 +21,9 @@ pub view TrainDetail() {
       <p>{words.work(at.line, at.column, shown.plan, track)}</p>
     </header>
     <Night at={at} plan={shown.plan} track={track}/>
+    if words.stay(at.column, shown.plan, track) is some(text) {
+      <p class="stay" data-level={track.days[at.column].stay.held_for()}>{text}</p>
+    }
     <ul>
       for level in Level.all {
         <LevelRow level={level} day={at.column} plan={shown.plan} track={track}/>

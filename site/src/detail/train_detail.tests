@@ -1,6 +1,6 @@
 import test_tabs { css }
 import ../pages { cell, open_with }
-import ../rules/fixtures { february, train }
+import ../rules/fixtures { february, pair_with_slow_b, train }
 
 with test_tabs
 
@@ -56,4 +56,16 @@ test "an inspection that comes too late says by how much, and has no deadline le
     "The night before is spent at Hub, with its A done 1,500 km past the limit."
   )
   expect tab.count(css("#cell-0-5 .due")) == 0
+}
+
+test "a held day says when the train is back, once every stay is over, even if that's next month" {
+  var plan = pair_with_slow_b(177)
+  plan.trains[1].bookings[30] = :c
+  tab = open_with(plan)
+  tab.click(cell(1, 2))
+  expect tab.texts(css(".stay")) == ["Held for its B, and back in service on Sat 6."]
+  tab.click(cell(1, 5))
+  expect tab.count(css(".stay")) == 0
+  tab.click(cell(1, 30))
+  expect tab.texts(css(".stay")) == ["Held for its C, and back in service on Apr 2, 2027."]
 }

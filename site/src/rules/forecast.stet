@@ -146,6 +146,17 @@ pub fn Track.takes_road(self, night: Size) -> Bool { @days[night].stay.takes_roa
 
 pub fn Track.has_clash(self, day: Size) -> Bool { @days.get(day)?.clash() is not none }
 
+// The first day from this one on that the train isn't held. It may lie beyond the month.
+pub fn Track.back_in_service(self, day: Size) -> Int {
+  require day < @days.size
+
+  for later in day..@days.size {
+    if @days[later].stay.held_for() is none { return later }
+  }
+
+  @days.size - 1 + @days[@days.size - 1].stay.held_days(:a)
+}
+
 pub fn Track.km(self) -> Int { @days.sum(day => Int(day.km)) }
 
 pub fn Track.wasted_km(self, limits: Limits) -> Int {
