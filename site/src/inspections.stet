@@ -13,6 +13,7 @@ import ./store
 import ./words
 
 // `due_day` is the day on which the level would have fallen due, which `due` puts into words.
+// `back_day` is the first day after those on which this inspection holds the train.
 data Visit {
   night: Size,
   train_index: Size,
@@ -23,6 +24,7 @@ data Visit {
   wasted_km: Int,
   due_day: Int,
   due: Text,
+  back_day: Int,
   is_by_hand: Bool,
 }
 
@@ -45,6 +47,7 @@ fn visits(plan: Plan, forecast: Forecast) -> List<Visit> {
         wasted_km: day.wasted_km(plan.limits),
         due_day: due?.day else night,
         due: due.map(it => words.due(it, plan)) else "Overdue",
+        back_day: night + plan.limits.days_out.at(level),
         is_by_hand: plan.trains[index].bookings[night] == level,
       })
     }
@@ -55,7 +58,9 @@ fn visits(plan: Plan, forecast: Forecast) -> List<Visit> {
 
 fn download(rows: [Visit]) {
   var sheet = csv.Writer.for_people(',', [:general, :words])
-  sheet.write_row(["Night before", "Train", "Level", "Run, km", "Wasted, km", "Falls due"])
+  sheet.write_row([
+    "Night before", "Train", "Level", "Run, km", "Wasted, km", "Falls due", "Back in service",
+  ])
   for row in rows {
     sheet.write_row([
       "{row.date}",
@@ -64,6 +69,7 @@ fn download(rows: [Visit]) {
       "{row.run_km}",
       "{row.wasted_km}",
       row.due,
+      "{store.plan.date(row.back_day)}",
     ])
   }
 
@@ -74,12 +80,13 @@ fn download(rows: [Visit]) {
 pub view Inspections() {
   live rows = visits(store.plan, store.forecast)
   live columns = [
-    data_table.column("date", "Night before"),
+    data_table.column("date", "Night before", width: 120),
     data_table.column("train", "Train", filter: true),
-    data_table.column("level", "Level", filter: true, width: 260),
-    data_table.column("run_km", "Run, km"),
+    data_table.column("level", "Level", filter: true, width: 240),
+    data_table.column("run_km", "Run, km", width: 100),
     data_table.column("wasted_km", "Wasted, km"),
-    data_table.column("due_day", "Would fall due", width: 250),
+    data_table.column("due_day", "Would fall due", width: 230),
+    data_table.column("back_day", "Back in service", width: 140),
   ]
   live table =
     data_table.table(@rows, row => "{row.night} {row.train_index}", @columns, is_paged: false)
@@ -90,7 +97,7 @@ pub view Inspections() {
       <hgroup>
         <h2>"Inspections"</h2>
         <p>
-          "Each is put on the train's last night at {store.plan.depot} that's still in time, unless it's booked by hand. What's left of its level's distance is wasted."
+          "Each is put on the train's last night at {store.plan.depot} that's still in time, unless it's booked by hand, or moves back over spare days to be done before a duty. What's left of its level's distance is wasted."
         </p>
       </hgroup>
       <button disabled={@listed.is_empty()} on.click={download(@listed)}>
@@ -117,6 +124,7 @@ pub view Inspections() {
           "level" => <LevelName visit={row}/>
           "run_km" => "{row.run_km.with_commas()}"
           "wasted_km" => "{row.wasted_km.with_commas()}"
+          "back_day" => "{words.day(store.plan, row.back_day)}"
           else => "{row.due}"
         }
       }
