@@ -31,7 +31,9 @@ pub view SuggestionCard(suggestion: Suggestion) {
           "Trains that night: {store.forecast.load[night]} → {suggestion.forecast.load[night]}"
         </small>
       }
-      if clashes_after != clashes_before { <small>"Clashes: {clashes_before} → {clashes_after}"</small> }
+      if clashes_after != clashes_before {
+        <small>"Clashes: {clashes_before} → {clashes_after}"</small>
+      }
       <small>"Overfull nights: {nights_before} → {nights_after}"</small>
     </div>
     <div class="choices">
@@ -80,7 +82,12 @@ fn details(suggestion: Suggestion, plan: Plan, before: Forecast) -> List<Text> {
   }
 
   if advisor.trouble is some(:clash(train, day)) {
-    state = if suggestion.forecast.tracks[train].days[day].has_duty { "in service" } else { "spare" }
+    state = if suggestion.forecast.tracks[train].days[day].has_duty {
+      "in service"
+    } else {
+      "spare"
+    }
+
     sentences.push("{plan.trains[train].name} is then {state} on {words.day(plan, day)}.")
     sentences.append(moves(suggestion, train, :clash(train, day), before))
   }
@@ -105,14 +112,21 @@ fn moves(suggestion: Suggestion, train: Size, trouble: Trouble, before: Forecast
     if suggestion.remedy is :early(early) and early.due != night { continue }
     subject = "{plan.trains[train].name}'s {level.letter}"
     new_night = suggestion.new_night(train, level, night, before) else {
-      when = if trouble == :overfull(night) { "that night" } else { "the night before {words.day(plan, night)}" }
+      when = if trouble == :overfull(night) {
+        "that night"
+      } else {
+        "the night before {words.day(plan, night)}"
+      }
+
       sentences.push("{subject} isn't needed {when}.")
       continue
     }
 
     unused = max(0, plan.limits.at(level).km - now.days[new_night].arrival.at(level).km)
     before_km = words.km(was.days[night].wasted_km(plan.limits))
-    sentences.push("{subject} moves to the night before {words.day(plan, new_night)}, with {words.km(unused)} unused in place of {before_km}.")
+    sentences.push(
+      "{subject} moves to the night before {words.day(plan, new_night)}, with {words.km(unused)} unused in place of {before_km}."
+    )
   }
 
   sentences

@@ -33,7 +33,10 @@ pub spec fn keeps_setup(before: Plan, after: Plan) -> Bool {
     and after.trains.size == before.trains.size
     and every index, train in before.trains {
       changed = after.trains[index]
-      changed.name == train.name and changed.start == train.start and changed.wear == train.wear and changed.stay == train.stay
+      changed.name == train.name
+        and changed.start == train.start
+        and changed.wear == train.wear
+        and changed.stay == train.stay
     }
 }
 

@@ -1,5 +1,5 @@
-// The changes that might relieve a crowded night, a clash or a train that runs past a limit. This file
-// only proposes them, and advice.stet decides which are any good.
+// The changes that might relieve a crowded night, a clash or a train that runs past a limit. This
+// file only proposes them, and advice.stet decides which are any good.
 import ./forecast { Forecast, Track }
 import ./harm { keeps_bookings, keeps_cover, keeps_places, keeps_setup }
 import ./plan { Plan }
@@ -12,7 +12,10 @@ const reach = 7
 // How many of two trains' later meetings are tried as the end of a swap.
 const endings = 3
 
-pub type Trouble = overfull(night: Size) | overrun(train: Size, day: Size) | clash(train: Size, day: Size)
+pub type Trouble =
+  | overfull(night: Size)
+  | overrun(train: Size, day: Size)
+  | clash(train: Size, day: Size)
 
 // A train's inspections this month that take a road on the overfull night, or that hold it on the
 // day of the clash, each with its first night.
@@ -128,7 +131,8 @@ pub fn Remedy.trains(self) -> List<Size> {
 pub fn remedies(trouble: Trouble, forecast: Forecast) -> List<Remedy> {
   match trouble {
     :overrun(train, day) => swaps_around(train, day, forecast)
-    :clash(train, day) => swaps_around(train, day, forecast) + early_inspections(train, trouble, forecast)
+    :clash(train, day) =>
+      swaps_around(train, day, forecast) + early_inspections(train, trouble, forecast)
     :overfull(night) => {
       var found = List<Remedy>()
       for train, track in forecast.tracks {
@@ -173,7 +177,10 @@ fn swaps_around(train: Size, day: Size, forecast: Forecast) -> List<Remedy> {
       // If both are spare that day, the same swap is found from the next night. But the search
       // ends at `day`, and a stay that holds the train then may be there for a later duty's sake.
       is_last_chance = from == day and ours.days[day].stay.held_for() is not none
-      if plan.trains[train].codes[from] == plan.trains[other].codes[from] and not is_last_chance { continue }
+      if plan.trains[train].codes[from] == plan.trains[other].codes[from] and not is_last_chance {
+        continue
+      }
+
       ends = meetings[at + 1..min(at + 1 + endings, meetings.size)] + [ours.days.size]
       for until in ends {
         found.push(:swap(Swap { first: train, second: other, from, until }))

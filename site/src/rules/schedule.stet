@@ -56,7 +56,9 @@ fn Day.new(arrival: Wear, under_way: Stay, inspection: Level?, leg: Leg, days_ou
 
 // The heaviest level that holds the train, if it's given a duty all the same.
 pub fn Day.clash(self) -> Level? {
-  claim every level: Level { resets(result, level) == (@has_duty and @stay.nights(level) > 1) }
+  claim every level: Level {
+    resets(result, level) == (@has_duty and @stay.nights(level) > 1)
+  }
 
   if @has_duty { @stay.held_for() } else { none }
 }
@@ -204,7 +206,13 @@ fn is_due(
 
 // `onward` is what the train still has to run after the last leg, to get back to the depot.
 // `carried` is what's left of a stay that began before the first.
-pub fn schedule(start: Wear, legs: [Leg], limits: Limits, onward: Usage = Usage {}, carried: Stay = Stay {}) -> List<Day> {
+pub fn schedule(
+  start: Wear,
+  legs: [Leg],
+  limits: Limits,
+  onward: Usage = Usage {},
+  carried: Stay = Stay {},
+) -> List<Day> {
   claim result.size == legs.size
 
   // The counters carry over from each day to the next, and each duty is added to them.

@@ -101,7 +101,8 @@ pub fn spare_train(name: Str, start: Place, wear: Wear, stay: Stay, days: Size) 
 // A stay from last month is under way already, so it goes on.
 pub fn clear_roster(edit plan: Plan) {
   days = plan.days()
-  plan.trains = plan.trains.map(train => spare_train(train.name, train.start, train.wear, train.stay, days))
+  plan.trains =
+    plan.trains.map(train => spare_train(train.name, train.start, train.wear, train.stay, days))
 }
 
 // Adds a train, or describes afresh the one that the planner was `shown`, which keeps its duties
@@ -129,7 +130,8 @@ pub fn put_train(edit plan: Plan, shown: Train?, name: Str, start: Place, wear: 
     if is_alike and index != position { fail Refusal.name_taken }
   }
 
-  index = position else return plan.trains.push(spare_train(name, start, wear, Stay {}, plan.days()))
+  index =
+    position else return plan.trains.push(spare_train(name, start, wear, Stay {}, plan.days()))
   edit train = plan.trains[index]
   (train.name, train.start, train.wear) = (name, start, wear)
 }
