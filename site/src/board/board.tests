@@ -79,7 +79,7 @@ test "a clash is marked on its day, and the legend and the help explain the mark
   expect tab.count(css(".band")) == 2 and tab.count(css(".clash")) == 1
   expect tab.count(css("#cell-0-5 .clash, #cell-0-5 .fault")) == 2
   expect tab.name_of(cell(0, 5)).ends_with("T1 is given L1 on Sat 6, but is held for its C.")
-  expect tab.has_text(css(".legend"), "Held in the depot") and tab.has_text(css(".legend"), "Clash")
+  expect tab.has_text(css(".legend"), "Held") and tab.has_text(css(".legend"), "Clash")
   tab.click("How it works")
   expect tab.has_text(css("dialog"), "a band in its level's color")
     and tab.has_text(css("dialog"), "is a clash")

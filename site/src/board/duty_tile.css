@@ -51,7 +51,7 @@ small {
 .clash {
   position: absolute;
   z-index: 2;
-  top: -2px;
+  top: 0;
   left: calc(50% - 6px);
   width: 12px;
   border-radius: 3px;
@@ -60,7 +60,7 @@ small {
   color: var(--panel);
   font-size: 10px;
   font-weight: 800;
-  line-height: 11px;
+  line-height: 10px;
   text-align: center;
   print-color-adjust: exact;
 }

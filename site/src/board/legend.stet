@@ -23,8 +23,8 @@ pub view Legend() {
       <p>
         for level in Level.all { <span><LevelBadge level={level}/>{level.title}</span> }
         <span><i class="corner"></i>"Falls due"</span>
-        <span><i class="strip"></i>"Held in the depot"</span>
-        <span><b class="warning-mark" aria-hidden="true">"!"</b>"Clash: a duty while held"</span>
+        <span><i class="strip"></i>"Held"</span>
+        <span><b class="warning-mark" aria-hidden="true">"!"</b>"Clash: held, with a duty"</span>
       </p>
       <p>
         "Type codes, then drag"

@@ -78,14 +78,11 @@ view DaysOutFields(edit days: List<Text>) {
     for index, level in Level.all key index {
       <div class="level">
         <LevelBadge level={level} data-tip={level.title}/>
-        <div class="input">
-          <input
-            aria-label="{level.letter} days out of service"
-            inputmode="numeric"
-            value={edit @days[index]}
-          />
-          <span>"days"</span>
-        </div>
+        <input
+          aria-label="{level.letter} days out of service"
+          inputmode="numeric"
+          value={edit @days[index]}
+        />
       </div>
     }
   </fieldset>
