@@ -144,7 +144,17 @@ pub fn try_out(remedy: Remedy, trouble: Trouble, outlook: Forecast) -> Suggestio
 
   plan = outlook.plan
   changed = outlook.with_trains(remedy.trains(), try remedy.applied_to(plan))
-  if remedy.trains().any(train => does_harm(train, outlook, changed)) { return none }
+
+  // Most remedies fail here, which is the cheaper check.
+  helps = match trouble {
+    :overrun(train, day) => changed.tracks[train].days[day].overrun(plan.limits) is none
+      and outlook.tracks[train].days[day].overrun(plan.limits) is not none
+    :clash(train, day) => clears(train, day, outlook, changed)
+    :overfull(night) => relieves(night, outlook.load, changed.load, plan.roads)
+      and not remedy.trains().any(train => gains_a_clash(train, outlook, changed))
+  }
+
+  if not helps or remedy.trains().any(train => does_harm(train, outlook, changed)) { return none }
 
   // The other trains' months are just as they were.
   prove every index in 0..plan.trains.size {
@@ -155,15 +165,7 @@ pub fn try_out(remedy: Remedy, trouble: Trouble, outlook: Forecast) -> Suggestio
     cases remedy.changes(index)
   }
 
-  helps = match trouble {
-    :overrun(train, day) => changed.tracks[train].days[day].overrun(plan.limits) is none
-      and outlook.tracks[train].days[day].overrun(plan.limits) is not none
-    :clash(train, day) => clears(train, day, outlook, changed)
-    :overfull(night) => relieves(night, outlook.load, changed.load, plan.roads)
-      and not remedy.trains().any(train => gains_a_clash(train, outlook, changed))
-  }
-
-  if helps { Suggestion { remedy, forecast: changed } } else { none }
+  Suggestion { remedy, forecast: changed }
 }
 
 // Whether a train is now past some level's limit on a day when it was within it, runs further past

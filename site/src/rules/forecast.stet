@@ -144,7 +144,9 @@ pub fn Forecast.with_trains(self, changed: [Size], take plan: Plan) -> Forecast 
 
 pub fn Track.takes_road(self, night: Size) -> Bool { @days[night].stay.takes_road() }
 
-pub fn Track.has_clash(self, day: Size) -> Bool { @days.get(day)?.clash() is not none }
+pub fn Track.has_clash(self, day: Size) -> Bool {
+  day < @days.size and @days[day].clash() is not none
+}
 
 // The first day from this one on that the train isn't held. It may lie beyond the month.
 pub fn Track.back_in_service(self, day: Size) -> Int {

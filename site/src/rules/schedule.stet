@@ -204,6 +204,22 @@ fn is_due(
   not used.plus(Usage { km: trip.km, days: leaves - night + trip.days - paused }).is_within(limit)
 }
 
+fn heaviest_due(
+  arrival: Wear,
+  under_way: Stay,
+  legs: [Leg],
+  night: Size,
+  limits: Limits,
+  onward: Usage,
+) -> Level? {
+  // On most nights there's no stay to allow for, and every level has the same trip to last.
+  if not under_way.takes_road() and next_departure(legs, night, limits.days_out.c) == night {
+    return arrival.needed_before(run_until_depot(legs, night, onward), limits)
+  }
+
+  Level.all.last_where(level => is_due(level, arrival, under_way, legs, night, limits, onward))
+}
+
 // `onward` is what the train still has to run after the last leg, to get back to the depot.
 // `carried` is what's left of a stay that began before the first.
 pub fn schedule(
@@ -272,10 +288,7 @@ pub fn schedule(
     }
 
     inspection = if leg.is_at_depot {
-      due = Level.all.last_where(
-        level => is_due(level, arrival, under_way, legs, night, limits, onward)
-      )
-      heavier(leg.booked, due)
+      heavier(leg.booked, heaviest_due(arrival, under_way, legs, night, limits, onward))
     } else {
       none
     }

@@ -105,28 +105,6 @@ test "a day that passes several limits is flagged with the heaviest, and with ho
   expect day_of(Wear { c: Usage { km: 60_001 } }, :b, 0).overrun(limits) == (:c, :already_over)
 }
 
-const nearly_due = Wear {
-  a: Usage { km: 4000, days: 8 },
-  b: Usage { km: 18_000, days: 14 },
-  c: Usage { km: 30_000, days: 111 },
-}
-
-// What that train needs before a trip of this distance and these days.
-fn needed_before(km: DutyKm, days: Size) -> Level? {
-  schedule(nearly_due, [home(km)] + List.filled(days - 1, away(0)), limits)[0].inspection
-}
-
-test "a limit may be reached, but not passed" {
-  expect needed_before(1000, 2) is none
-  expect needed_before(1001, 1) == :a
-  expect needed_before(0, 3) == :a
-}
-
-test "the heaviest level that would be passed is the one that's needed" {
-  expect needed_before(2001, 1) == :b
-  expect needed_before(0, 10) == :c
-}
-
 const spare = Leg { is_at_depot: true, booked: none, duty_km: none }
 
 fn taking(a: DayCount, b: DayCount, c: DayCount) -> Limits {

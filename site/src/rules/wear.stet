@@ -130,6 +130,21 @@ pub proof fn levels_are_as_named(wear: Wear, limits: Limits) {
   }
 }
 
+// The lightest inspection that resets every level that `run` would take past its limit, or none if
+// the train can run it as it is.
+pub fn Wear.needed_before(self, run: Usage, limits: Limits) -> Level? {
+  claim every level: Level {
+    @at(level).plus(run).is_within(limits.at(level)) or resets(result, level)
+  }
+
+  claim if result is some(level) { not @at(level).plus(run).is_within(limits.at(level)) }
+
+  if not @c.plus(run).is_within(limits.c) { return :c }
+  if not @b.plus(run).is_within(limits.b) { return :b }
+  if not @a.plus(run).is_within(limits.a) { return :a }
+  none
+}
+
 // How a day takes a train past a limit.
 pub type Crossing =
   | partway(after_km: Int)  // The duty reaches the limit after this distance, and goes on.

@@ -26,6 +26,17 @@ test "a day adds nothing to the level that's paused, or to the lighter ones" {
   expect days == [(4, 15, 51), (3, 15, 51), (3, 14, 51), (3, 14, 50)]
 }
 
+test "a limit may be reached, but not passed" {
+  expect worn.needed_before(Usage { km: 1000, days: 2 }, limits) is none
+  expect worn.needed_before(Usage { km: 1001, days: 1 }, limits) == :a
+  expect worn.needed_before(Usage { km: 0, days: 3 }, limits) == :a
+}
+
+test "the heaviest level that would be passed is the one that's needed" {
+  expect worn.needed_before(Usage { km: 2001, days: 1 }, limits) == :b
+  expect worn.needed_before(Usage { km: 0, days: 11 }, limits) == :c
+}
+
 test "a crossing says how far into the duty it comes" {
   expect crossing(worn.a, 1000, limits.a) is none
   expect crossing(worn.a, 1400, limits.a) == :partway(1000)
