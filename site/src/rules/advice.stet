@@ -1,6 +1,8 @@
 // Tries out each remedy for a trouble, and suggests the best of those that help.
 import ./forecast { Forecast, Track }
-import ./harm { harmless_in_turn, is_harmless, keeps_setup, spares_level, spares_train }
+import ./harm {
+  harmless_in_turn, is_harmless, keeps_setup, mends_an_overrun, spares_level, spares_train,
+}
 import ./remedies { Remedy, Trouble, remedies }
 import ./schedule { Day }
 import ./wear { Level, Limits }
@@ -91,9 +93,12 @@ spec fn eases(trouble: Trouble, before: Forecast, after: Forecast) -> Bool {
 
   plan = before.plan
   match trouble {
-    :overrun(train, day) => train < plan.trains.size and day < plan.days() and every level: Level {
-      not after.tracks[train].days[day].is_past(level, plan.limits)
-    }
+    :overrun(train, day) => train < plan.trains.size
+      and day < plan.days()
+      and before.tracks[train].days[day].overrun(plan.limits) is not none
+      and every level: Level {
+        not after.tracks[train].days[day].is_past(level, plan.limits)
+      }
     :clash(train, day) => is_cleared(train, day, before, after)
     :overfull(night) => is_relieved(night, before.load, after.load, plan.roads)
       and every train in 0..plan.trains.size { has_no_new_clash(train, before, after) }
@@ -109,7 +114,7 @@ spec fn is_cleared(train: Size, day: Size, before: Forecast, after: Forecast) ->
     and after.tracks[train].days[day].clash() is none
     and after.clashes_on(day) < before.clashes_on(day)
     and (every earlier in 0..day { after.clashes_on(earlier) <= before.clashes_on(earlier) })
-    and after.clashes() <= before.clashes()
+    and after.held_duties() <= before.held_duties()
 }
 
 spec fn has_no_new_clash(train: Int, before: Forecast, after: Forecast) -> Bool {
@@ -126,6 +131,38 @@ spec fn is_relieved(night: Int, before: [Int], after: [Int], roads: Int) -> Bool
     and after[night] < before[night]
     and (every earlier in 0..night { after[earlier] <= roads or after[earlier] <= before[earlier] })
     and after.sum(load => max(0, load - roads)) <= before.sum(load => max(0, load - roads))
+}
+
+proof fn adds_clashes_only_to_mend(trouble: Trouble, before: Forecast, after: Forecast) {
+  require keeps_setup(before.plan, after.plan) and eases(trouble, before, after)
+  claim after.held_duties() <= before.held_duties() or mends_an_overrun(before, after)
+
+  if trouble is :overfull(_) {
+    prove every train in 0..before.tracks.size {
+      after.tracks[train].held_duties() <= before.tracks[train].held_duties()
+    } by {
+      days_have_no_more(before.tracks[train].days, after.tracks[train].days)
+    }
+
+    trains_have_no_more(before.tracks, after.tracks)
+  }
+}
+
+proof fn days_have_no_more(was: [Day], now: [Day]) {
+  require was.size == now.size
+    and every n, day in now { day.clash() is none or was[n].clash() is not none }
+  claim now.count(day => day.has_duty and day.stay.a > 1)
+    <= was.count(day => day.has_duty and day.stay.a > 1)
+
+  if now.size > 0 { days_have_no_more(was[1..], now[1..]) }
+}
+
+proof fn trains_have_no_more(was: [Frozen<Track>], now: [Frozen<Track>]) {
+  require was.size == now.size
+    and every index, track in now { track.held_duties() <= was[index].held_duties() }
+  claim now.sum(it => it.held_duties()) <= was.sum(it => it.held_duties())
+
+  if now.size > 0 { trains_have_no_more(was[1..], now[1..]) }
 }
 
 fn days_changed(remedy: Remedy) -> Int {
@@ -165,6 +202,8 @@ pub fn try_out(remedy: Remedy, trouble: Trouble, outlook: Forecast) -> Suggestio
     cases remedy.changes(index)
   }
 
+  prove eases(trouble, outlook, changed)
+  proof adds_clashes_only_to_mend(trouble, outlook, changed)
   Suggestion { remedy, forecast: changed }
 }
 
@@ -253,9 +292,7 @@ pub fn troubles(outlook: Forecast) -> List<Trouble> {
   }
 
   claim every day in 0..outlook.plan.days() {
-    every train, track in outlook.tracks {
-      if track.has_clash(day) { result.has(:clash(train, day)) }
-    }
+    lists_clashes(result, day, outlook.tracks.size, outlook)
   }
 
   claim every night, load in outlook.load {
@@ -275,6 +312,9 @@ pub fn troubles(outlook: Forecast) -> List<Trouble> {
 
   for day in 0..plan.days() {
     for train, track in outlook.tracks {
+      invariant every done in 0..day { lists_clashes(found, done, outlook.tracks.size, outlook) }
+      invariant lists_clashes(found, day, train, outlook)
+
       if track.has_clash(day) { found.push(:clash(train, day)) }
     }
   }
@@ -294,6 +334,12 @@ spec fn lists_overruns(listed: [Trouble], day: Size, trains: Int, outlook: Forec
         and track.days[day].overrun(outlook.plan.limits) is not none {
       listed.has(:overrun(train, day))
     }
+  }
+}
+
+spec fn lists_clashes(listed: [Trouble], day: Size, trains: Int, outlook: Forecast) -> Bool {
+  every train, track in outlook.tracks {
+    if train < trains and track.has_clash(day) { listed.has(:clash(train, day)) }
   }
 }
 

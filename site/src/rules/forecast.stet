@@ -1,6 +1,6 @@
 // What follows from a plan: each train's nights and inspections, and how full the depot is.
 import ./plan { Duties, Place, Plan, Train, duty_of, stands_at }
-import ./schedule { Day, Leg, km_beyond, schedule, unused_km }
+import ./schedule { Day, Leg, is_one_stay, km_beyond, schedule, unused_km }
 import ./way_home { way_home }
 import ./wear { Level, Limits, Usage, resets }
 
@@ -37,13 +37,19 @@ pub fn track(train: Train, duties: Duties, depot: Place, limits: Limits) -> Trac
     day.arrival == if n == 0 { train.wear } else { result.days[n - 1].evening }
   }
 
+  claim every n, day in result.days {
+    day.has_duty == (duty_of(train.codes[n], duties) is not none)
+      and day.is_idle == (not day.has_duty and stands_at(train, duties, n) == depot)
+  }
+
+  claim is_one_stay(result.days, train.stay, limits.days_out)
   claim every night, place in result.nights { place == stands_at(train, duties, night) }
 
   // No train leaves the depot on a duty that crosses a limit, without having had that inspection.
   claim every n, day in result.days {
     if stands_at(train, duties, n) == depot {
       every level: Level {
-        day.evening.at(level).is_within(limits.at(level)) or resets(day.inspection, level)
+        day.evening.at(level).is_within(limits.at(level)) or day.is_fresh(level)
       }
     }
   }
@@ -54,10 +60,12 @@ pub fn track(train: Train, duties: Duties, depot: Place, limits: Limits) -> Trac
   }
 
   // A train that's back at the depot tomorrow is inspected tonight only if that was booked, or if
-  // tomorrow would take it past that very limit.
+  // tomorrow would take it past that very limit. One that takes days may also have moved back onto
+  // a spare day, and the schedule's claims say when.
   claim every n, day in result.days {
     if day.inspection is some(level) and stands_at(train, duties, n + 1) == depot {
       train.bookings[n] == level
+        or (limits.days_out.at(level) > 0 and duty_of(train.codes[n], duties) is none)
         or day.arrival.at(level).km + day.km > limits.at(level).km
         or day.arrival.at(level).days + 1 > limits.at(level).days
     }
@@ -144,6 +152,14 @@ pub fn Forecast.with_trains(self, changed: [Size], take plan: Plan) -> Forecast 
 
 pub fn Track.takes_road(self, night: Size) -> Bool { @days[night].stay.takes_road() }
 
+pub spec fn Track.held_duties(self) -> Int { @days.count(day => day.has_duty and day.stay.a > 1) }
+
+fn Track.clashes(self) -> Int {
+  claim result == @held_duties()
+
+  @days.count(day => day.clash() is not none)
+}
+
 pub fn Track.has_clash(self, day: Size) -> Bool {
   day < @days.size and @days[day].clash() is not none
 }
@@ -151,6 +167,12 @@ pub fn Track.has_clash(self, day: Size) -> Bool {
 // The first day from this one on that the train isn't held. It may lie beyond the month.
 pub fn Track.back_in_service(self, day: Size) -> Int {
   require day < @days.size
+  claim day <= result and every held in day..min(result, @days.size) { @days[held].stay.a > 1 }
+  claim if result < @days.size {
+    @days[result].stay.a <= 1
+  } else {
+    result == @days.size - 2 + @days[@days.size - 1].stay.a
+  }
 
   for later in day..@days.size {
     if @days[later].stay.held_for() is none { return later }
@@ -191,8 +213,12 @@ pub fn Forecast.wasted_km(self) -> Int {
   @tracks.sum(it => it.wasted_km(@plan.limits))
 }
 
+pub spec fn Forecast.held_duties(self) -> Int { @tracks.sum(it => it.held_duties()) }
+
 pub fn Forecast.clashes(self) -> Int {
-  @tracks.sum(it => Int(it.days.count(day => day.clash() is not none)))
+  claim result == @held_duties()
+
+  @tracks.sum(it => it.clashes())
 }
 
 pub fn Forecast.clashes_on(self, day: Size) -> Int {

@@ -166,12 +166,26 @@ fn run_until_depot(legs: [Leg], night: Size, onward: Usage) -> Usage {
 // The day of the train's next duty, if it stands spare at the depot until then, and that's at most
 // `days` days on. Otherwise it's the day after this night.
 fn next_departure(legs: [Leg], night: Size, days: Size) -> Size {
+  require night < legs.size
+  claim result == night or (leaves_on(legs, night, result) and result <= night + days)
+  claim every day in night..=night + days {
+    if leaves_on(legs, night, day) { result == day }
+  }
+
   for day in night..min(legs.size, night + days + 1) {
     if not legs[day].is_at_depot { break }
     if legs[day].duty_km is not none { return day }
   }
 
   night
+}
+
+// Whether the train stands spare at the depot from this night on, until it has a duty on `day`.
+spec fn leaves_on(legs: [Leg], night: Int, day: Int) -> Bool {
+  0 <= night <= day < legs.size
+    and legs[day].is_at_depot
+    and legs[day].duty_km is not none
+    and every spare in night..day { legs[spare].is_idle() }
 }
 
 // Whether a level has to be begun on this night at the depot. Begun any later, it would hold the
@@ -212,12 +226,23 @@ fn heaviest_due(
   limits: Limits,
   onward: Usage,
 ) -> Level? {
+  require night < legs.size
+  claim every level: Level {
+    if is_due(level, arrival, under_way, legs, night, limits, onward) { resets(result, level) }
+  }
+
+  claim if result is some(level) {
+    is_due(level, arrival, under_way, legs, night, limits, onward)
+  }
+
   // On most nights there's no stay to allow for, and every level has the same trip to last.
   if not under_way.takes_road() and next_departure(legs, night, limits.days_out.c) == night {
     return arrival.needed_before(run_until_depot(legs, night, onward), limits)
   }
 
-  Level.all.last_where(level => is_due(level, arrival, under_way, legs, night, limits, onward))
+  if is_due(:c, arrival, under_way, legs, night, limits, onward) { return :c }
+  if is_due(:b, arrival, under_way, legs, night, limits, onward) { return :b }
+  if is_due(:a, arrival, under_way, legs, night, limits, onward) { :a } else { none }
 }
 
 // `onward` is what the train still has to run after the last leg, to get back to the depot.
@@ -239,18 +264,21 @@ pub fn schedule(
       and day.arrival == if n == 0 { start } else { result[n - 1].evening }
   }
 
+  // So does the stay, which each inspection may lengthen.
+  claim is_one_stay(result, carried, limits.days_out)
+
   // A train is only inspected at the depot, and there it gets all that was booked.
   claim every n, day in result { legs[n].is_at_depot or day.inspection is none }
   claim every n, day in result {
     if legs[n].is_at_depot and legs[n].booked is some(level) { resets(day.inspection, level) }
   }
 
-  // A train only passes a limit if nothing more could be done: it had that very inspection on its
-  // last night at the depot, or it hasn't been there yet.
+  // A train only passes a limit if nothing more could be done: it left the depot fresh from that
+  // very inspection, or it hasn't been there yet.
   claim every n, day in result {
     if last_depot_night(legs, n) is some(night) {
       every level: Level {
-        day.evening.at(level).is_within(limits.at(level)) or resets(result[night].inspection, level)
+        day.evening.at(level).is_within(limits.at(level)) or result[night].is_fresh(level)
       }
     }
   }
@@ -259,29 +287,44 @@ pub fn schedule(
   claim if result.last() is some(day) and last_depot_night(legs, legs.size - 1) is some(night) {
     every level: Level {
       gets_home(day.evening.at(level), legs, legs.size, onward, limits.at(level))
-        or resets(result[night].inspection, level)
+        or result[night].is_fresh(level)
     }
   }
 
   // No inspection comes sooner, or is heavier, than it has to be: it was booked, or its own level
-  // wouldn't have lasted until the train's next night at the depot.
+  // wouldn't have lasted until the train's next night at the depot. If the train is spare until a
+  // duty on which any later start would hold it, that's its next night after that duty.
   claim every n, day in result {
     if day.inspection is some(level) {
-      legs[n].booked == level
-        or not lasts_the_trip(day.arrival.at(level), legs, n, onward, limits.at(level))
+      legs[n].booked == level or not lasts_the_trip(day, level, legs, n, limits, onward)
     }
+  }
+
+  // One that the page placed never holds the train on a duty while it could have begun sooner.
+  claim every n, day in result {
+    not could_move_back(day.inspection, legs, n, limits.days_out)
   }
 
   var days = List<Day>(), arrival = start, under_way = carried
   for night, leg in legs {
     invariant days.size == night
       and arrival == if night == 0 { start } else { days[night - 1].evening }
+      and under_way == if night == 0 { carried } else { days[night - 1].stay.next_night() }
+
+    // Whatever was due last night was begun.
+    invariant if night > 0 and legs[night - 1].is_at_depot {
+      last = days[night - 1]
+      every level: Level {
+        resets(last.inspection, level)
+          or not is_due(level, last.arrival, last.under_way, legs, night - 1, limits, onward)
+      }
+    }
 
     // A level that wasn't done on the last depot night has enough left to get the train back.
     invariant every n, day in days {
       if last_depot_night(legs, n) is some(left) {
         every level: Level {
-          resets(days[left].inspection, level)
+          days[left].is_fresh(level)
             or gets_home(day.evening.at(level), legs, n + 1, onward, limits.at(level))
         }
       }
@@ -293,12 +336,57 @@ pub fn schedule(
       none
     }
 
+    prove not could_move_back(inspection, legs, night, limits.days_out) by {
+      if inspection is some(level) and could_move_back(inspection, legs, night, limits.days_out) {
+        was_due_already(level, days[night - 1], legs, night, limits, onward)
+      }
+    }
+
     day = Day(arrival, under_way, inspection, leg, limits.days_out)
     (arrival, under_way) = (day.evening, day.stay.next_night())
     days.push(day)
   }
 
   days
+}
+
+pub spec fn is_one_stay(days: [Day], carried: Stay, days_out: DaysOut) -> Bool {
+  every n, day in days {
+    day.stay == day.under_way.beginning(day.inspection, days_out)
+      and day.under_way == if n == 0 { carried } else { days[n - 1].stay.next_night() }
+  }
+}
+
+// Whether the day begins with nothing on this level's counters, after a night of its inspection.
+pub spec fn Day.is_fresh(self, level: Level) -> Bool {
+  @stay.nights(level) > 0 and @morning.at(level) == Usage {}
+}
+
+// Whether an inspection that wasn't booked holds the train on a day with a duty, though the train
+// stood spare at the depot the day before it began.
+spec fn could_move_back(inspection: Level?, legs: [Leg], night: Int, days_out: DaysOut) -> Bool {
+  level = inspection else return false
+  0 < night < legs.size
+    and legs[night].booked != level
+    and legs[night - 1].is_idle()
+    and any day in night..night + days_out.at(level) { leaves_on(legs, night, day) }
+}
+
+proof fn was_due_already(
+  level: Level,
+  last: Day,
+  legs: [Leg],
+  night: Size,
+  limits: Limits,
+  onward: Usage,
+) {
+  require could_move_back(level, legs, night, limits.days_out)
+    and not resets(legs[night].booked, level)
+  require last.is_idle and last.km == 0
+  require last.stay == last.under_way.beginning(last.inspection, limits.days_out)
+  require is_due(level, last.evening, last.stay.next_night(), legs, night, limits, onward)
+  claim not resets(last.inspection, level)
+  claim is_due(level, last.arrival, last.under_way, legs, night - 1, limits, onward)
 }
 
 spec fn last_depot_night(legs: [Leg], day: Int) -> Int? {
@@ -329,12 +417,24 @@ spec fn days_away(legs: [Leg], night: Int, onward: Usage) -> Int {
   if legs[night].is_at_depot { 0 } else { 1 + days_away(legs, night + 1, onward) }
 }
 
-// Whether a train that leaves after this night gets back within the limit.
-spec fn lasts_the_trip(used: Usage, legs: [Leg], night: Int, onward: Usage, limit: Usage) -> Bool {
-  require 0 <= night < legs.size
+// Whether a train that isn't inspected on this night gets back from its next departure within the
+// level's limit.
+spec fn lasts_the_trip(
+  day: Day,
+  level: Level,
+  legs: [Leg],
+  night: Size,
+  limits: Limits,
+  onward: Usage,
+) -> Bool {
+  require night < legs.size
 
-  used.km + legs[night].km() + km_away(legs, night + 1, onward) <= limit.km
-    and used.days + 1 + days_away(legs, night + 1, onward) <= limit.days
+  (used, limit) = (day.arrival.at(level), limits.at(level))
+  leaves = next_departure(legs, night, limits.days_out.at(level))
+  idle_days = leaves - night + Int(legs[leaves].is_idle())
+  paused = min(idle_days, day.under_way.held_days(level))
+  used.km + legs[leaves].km() + km_away(legs, leaves + 1, onward) <= limit.km
+    and used.days + leaves + 1 - night - paused + days_away(legs, leaves + 1, onward) <= limit.days
 }
 
 spec fn gets_home(used: Usage, legs: [Leg], night: Int, onward: Usage, limit: Usage) -> Bool {

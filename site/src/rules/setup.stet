@@ -100,6 +100,8 @@ pub fn spare_train(name: Str, start: Place, wear: Wear, stay: Stay, days: Size) 
 
 // A stay from last month is under way already, so it goes on.
 pub fn clear_roster(edit plan: Plan) {
+  claim every index, train in old plan.trains { plan.trains[index].stay == train.stay }
+
   days = plan.days()
   plan.trains =
     plan.trains.map(train => spare_train(train.name, train.start, train.wear, train.stay, days))
