@@ -143,8 +143,6 @@ proof fn adds_clashes_only_to_mend(trouble: Trouble, before: Forecast, after: Fo
     } by {
       days_have_no_more(before.tracks[train].days, after.tracks[train].days)
     }
-
-    trains_have_no_more(before.tracks, after.tracks)
   }
 }
 
@@ -155,14 +153,6 @@ proof fn days_have_no_more(was: [Day], now: [Day]) {
     <= was.count(day => day.has_duty and day.stay.a > 1)
 
   if now.size > 0 { days_have_no_more(was[1..], now[1..]) }
-}
-
-proof fn trains_have_no_more(was: [Frozen<Track>], now: [Frozen<Track>]) {
-  require was.size == now.size
-    and every index, track in now { track.held_duties() <= was[index].held_duties() }
-  claim now.sum(it => it.held_duties()) <= was.sum(it => it.held_duties())
-
-  if now.size > 0 { trains_have_no_more(was[1..], now[1..]) }
 }
 
 fn days_changed(remedy: Remedy) -> Int {
