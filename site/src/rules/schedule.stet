@@ -92,6 +92,13 @@ pub fn Day.overrun(self, limits: Limits) -> (Level, Crossing)? {
     is_crossed_so(how, @morning.at(level), @evening.at(level), limits.at(level))
   }
 
+  // Ranking asks this of every day of every remedy, and nearly all are within their limits.
+  if @evening.a.is_within(limits.a)
+      and @evening.b.is_within(limits.b)
+      and @evening.c.is_within(limits.c) {
+    return none
+  }
+
   if @crossing(:c, limits) is some(how) { return (:c, how) }
   if @crossing(:b, limits) is some(how) { return (:b, how) }
   if @crossing(:a, limits) is some(how) { return (:a, how) }
