@@ -78,6 +78,7 @@ test "a clash is marked on its day, and the legend and the help explain the mark
   tab = open_with(pair(released: [4]))
   expect tab.count(css(".band")) == 2 and tab.count(css(".clash")) == 1
   expect tab.count(css("#cell-0-5 .clash, #cell-0-5 .fault")) == 2
+  expect tab.name_of(cell(0, 4)).ends_with("back in service on Sun 7.")
   expect tab.name_of(cell(0, 5)).ends_with("T1 is given L1 on Sat 6, but is held for its C.")
   expect tab.has_text(css(".legend"), "Held") and tab.has_text(css(".legend"), "Clash")
   tab.click("How it works")
