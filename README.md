@@ -1,6 +1,6 @@
 # Train Mileage and Inspections
 
-A month's planning board for a high-speed fleet. You give each train a duty for each day. The page adds up the distance, follows where each train spends the night, and puts each of three nested inspections on the last depot night that's still in time. When too many fall on one night, it suggests swapping duties or inspecting early, and shows the distance that each choice wastes.
+A month's planning board for a high-speed fleet. You give each train a duty for each day. The page adds up the distance, follows where each train spends the night, and puts each of three nested inspections on the last depot night that's still in time. An inspection may hold its train for days. When a held train has a duty, or too many need the depot on one night, it suggests swapping duties or inspecting early, and shows the distance that each choice wastes.
 
 It's a web page with no server, written in Stet. Stet's pages are experimental, and this one has been tried only in Chromium.
 
@@ -15,8 +15,8 @@ It opens on a made-up fleet with five problems to mend.
 
 - **Type** duty codes into the grid with a space after each, or press the duties' buttons. A dash is a spare day. Blocks can be copied to and pasted from a spreadsheet.
 - **Drag** the square at the selection's corner to repeat a pattern across the month. Drag down too, and each train runs it one day further on than the train above, which makes a rotation.
-- **Read** a letter between two days as an inspection that night. A corner marks the day on which it would have fallen due, and a hatched duty would cross a limit.
-- **Choose** a problem or a red depot bar, and preview or apply its suggestions. Select any day to see that train's counters and due dates, or to book an inspection by hand.
+- **Read** a letter between two days as an inspection that night. A corner marks the day on which it would have fallen due, and a hatched duty would cross a limit. A band runs across the days on which an inspection holds the train, and a red “!” marks a duty on one of them.
+- **Choose** a problem or a red depot bar, and preview or apply its suggestions. Select any day to see that train's counters, its due dates and when it's back from a stay, or to book an inspection by hand.
 - **Fleet, Duties and Limits** hold your own trains, duties and depot. The Plan menu carries the month on into the next, and saves or opens a file.
 
 The browser keeps one plan, which its tabs share. The last 200 changes can be undone until the page is reloaded, or another tab changes the plan. A change is refused, with a notice, if its tab has missed another's work, or if its form shows a train or a duty that has changed since.
@@ -30,7 +30,14 @@ Each level has its days out of service, from 0 to 14, and a heavier level never 
 - **When it begins.** A booked inspection begins on its booked night. One that the page places begins on the last depot night that's in time, unless it would then hold the train on a day with a duty, and the train stands spare at the depot just before. Then it moves back just far enough to finish before that duty, or else to the night before the first of those spare days.
 - **Clashes.** Each duty on a held day is a problem, which names the heaviest level that holds the train. The duty's distance, day, night stop and cover still count as typed.
 - **Advice.** A suggestion for a clash clears it, leaves that day with fewer, and leaves no earlier day, nor the month, with more. It may crowd the depot. One for an overfull night considers every train on a road that night, and makes no new clash. One that mends an overrun may make clashes. In ranking, and in "Apply the best for each", clashes come after overruns and before overfull nights.
-- **Carrying on.** An unfinished stay goes on into the next month with its remaining days and nights, and isn't counted or wasted again.
+- **Carrying on.** An unfinished stay goes on into the next month with its remaining days and nights, and isn't counted or wasted again. It outlasts editing the train, changing the limits and clearing the roster.
+
+The ticket left these open:
+
+- An inspection that moves back does the work of any lighter one that the page would have placed on those nights. A lighter one that's booked keeps its own night.
+- A level isn't begun again if the train will leave its stay with that level at zero, even for a trip that's too long in any case.
+- A due date takes a train that ends the month at the depot to stay spare there for the rest of its stay.
+- "Back in service" on the Inspections screen is for that inspection alone, and is the day after its night if it takes no days. A selected day gives the first day on which the train isn't held at all.
 
 ## The rules that it keeps
 
@@ -40,19 +47,20 @@ The rules are in site/src/rules, which has no vars or views.
 
 These hold for every plan, for calls that return.
 
-- **Inspections are nested.** One resets its own level's distance and days and those of the lighter levels, and leaves the heavier ones as they were. Each day then adds its duty's distance, and one day, to every level.
+- **Inspections are nested.** One resets its own level's distance and days and those of the lighter levels, and leaves the heavier ones as they were. Each day then adds its duty's distance, and one day, to every level, except that a held day spent spare at the depot adds no day to the levels being done.
 - **Every day past a limit is flagged, and no other is.** The flag names the heaviest level that's passed, and says truly whether that limit was passed already, runs out of days that morning, or is crossed partway through the duty, and how far in.
-- **No train leaves the depot on a trip that crosses a limit without having had that inspection,** and none is inspected anywhere else. A booking for a night at the depot is always done. A trip that's unfinished at the month's end is taken to go on by the shortest way home. Finding that way is only tested.
-- **No inspection is sooner or heavier than it has to be.** It was booked by hand, or its own level wouldn't have lasted to the end of that trip.
+- **No train leaves the depot on a trip that crosses a limit without having had that inspection,** with nothing run since, and no inspection begins anywhere else. A booking for a night at the depot is always begun that night. A trip that's unfinished at the month's end is taken to go on by the shortest way home. Finding that way is only tested.
+- **No inspection is sooner or heavier than it has to be.** It was booked by hand, or its own level wouldn't have lasted to the end of that trip. For a train that's spare at the depot, that's the trip on which any later start would hold it. One that the page placed never holds the train on its next duty if the train stood spare at the depot the day before it began.
+- **Every duty on a held day is listed as a clash,** under the heaviest level that holds the train, also in a stay that began last month. No other day has a clash. site/src/rules/held.stet has the exact terms.
 - **A train spends the night where its last duty ended,** and a duty is flagged as out of place exactly when it starts somewhere else. A duty is marked as uncovered or doubled exactly when it is.
-- **A forecast is always that of its own plan,** whether it's made afresh or updated for a suggestion. So these rules hold of each of its trains, and a night's load is the number of trains inspected.
-- **The list of problems is empty exactly when nothing is wrong within the month:** no train is past a limit, out of place, given an unknown code or away for a booking, no night is overfull, and every duty has one train each day. Each overfull night is listed, and so is each flag for a limit that's crossed partway or runs out of days.
-- **A due date within the month is exact,** and so is its cause. A train's first is worked out from its readings on the eve of the month.
+- **A forecast is always that of its own plan,** whether it's made afresh or updated for a suggestion. So these rules hold of each of its trains, and a night's load is the number of trains with an inspection under way, each counted once.
+- **The list of problems is empty exactly when nothing is wrong within the month:** no train is past a limit, given a duty while it's held, out of place, given an unknown code or away for a booking, no night is overfull, and every duty has one train each day. Each overfull night is listed, and so is each flag for a limit that's crossed partway or runs out of days.
+- **A due date within the month is exact,** and so is its cause. A train's first is worked out from its readings and its stay on the eve of the month.
 - **The month's waste** is the sum of what each inspection leaves of its own level's distance.
 - **A swap trades two trains' duties on its days, and changes nothing else.** No duty gains or loses a train, and each that changes hands has exactly one, and starts where its new train stands. No other duty is put out of place. A swap that meets those conditions, between trains that meet at both its ends, is never refused. An early inspection changes only one train's bookings, on two nights.
-- **The next month begins where this one ends.** Each train has its last place and its last evening's counters, and the depot, limits and duties are the same. It's refused only after the year 2999, or for a train with over 1,000,000,000 km or 1,000,000 days since its C.
+- **The next month begins where this one ends.** Each train has its last place, its last evening's counters and what's left of its stay, and the depot, limits and duties are the same. It's refused only after the year 2999, or for a train with over 1,000,000,000 km or 1,000,000 days since its C.
 - **Filling or repeating changes only the codes in its block,** and filling gives each the chosen code. The roster follows a duty that's renamed or removed, and no train changes in any other way.
-- **Changing a train overwrites no readings but those that were shown,** and it keeps its duties and bookings. Changing a duty overwrites no duty but the one that was shown, and only if that's still the same.
+- **Changing a train overwrites no readings but those that were shown,** and it keeps its duties, its bookings and its stay. Changing a duty overwrites no duty but the one that was shown, and only if that's still the same.
 
 ### Advice
 
@@ -61,16 +69,17 @@ Every suggestion is proved to be just the swap or early inspection that it names
 The rest is **checked on every call**, and a suggestion that fails is dropped. It's proved that none escapes the check, and that those which pass keep these rules:
 
 - No train is past a level's limit on a day when it was within it, or runs further past one over the month. None is taken away from a booking, or newly left with too little to get home after the month's end.
-- The problem is eased. A day that was past a limit is within them all. An overfull night has fewer trains, and neither an earlier night nor the month in all is more overfull.
+- The month has no more clashes than it had, unless an overrun is mended.
+- The problem is eased. A day that was past a limit is within them all. A clash is gone, its day has fewer, and neither an earlier day nor the month in all has more. An overfull night has fewer trains, neither an earlier night nor the month in all is more overfull, and there's no new clash.
 
-"Apply" and "Apply the best for each" are proved to save only a plan that keeps the cover, the places, the bookings and the first of those two rules, however many suggestions went into it. site/src/rules/harm.stet has the exact terms. That the plan hasn't changed since the advice was worked out is checked as it's saved. This proof rests on Stet's experimental model of a page.
+"Apply" and "Apply the best for each" are proved to save only a plan that keeps the cover, the places, the bookings and the first two of those rules, however many suggestions went into it. site/src/rules/harm.stet has the exact terms. That the plan hasn't changed since the advice was worked out is checked as it's saved. This proof rests on Stet's experimental model of a page.
 
-If any remedy that's proposed passes the check, something is suggested. The search behind "Apply the best for each" stops only when no overrun or overfull night that's left has a suggestion. Proposing and ranking remedies, and that the check passes the good ones, are only tested.
+If any remedy that's proposed passes the check, something is suggested. The search behind "Apply the best for each" stops only when no overrun, clash or overfull night that's left has a suggestion. Proposing and ranking remedies, and that the check passes the good ones, are only tested.
 
 ### Only tested
 
 - **Against a plain model, on drawn plans:** that the best swap and early inspection are found and ranked, that "Apply the best for each" comes to an end, the shortest way home, where a swap moves an inspection to, and the order and the other lines of the list of problems. The model also goes over the forecast again, in case a claim is mistaken.
-- **By examples, and some drawn cases:** which codes a repeated or pasted pattern writes, the rows of duties that the next month is given, a due date beyond the month, the planned distance, a month's length, and when a train or a duty is accepted.
+- **By examples, and some drawn cases:** which codes a repeated or pasted pattern writes, the rows of duties that the next month is given, a due date beyond the month, the planned distance, the number of inspections, when a train is back in service, a month's length, that an older file opens, and when a train, a duty or the days out of service are accepted.
 - **In a browser:** all that the page draws, including the figures on a suggestion's card, and what its other controls do. That includes giving the rules the saved plan, and saving, files, undo and keeping tabs from saving over each other.
 
 ## Where the brief was silent
@@ -81,7 +90,7 @@ If any remedy that's proposed passes the check, something is suggested. The sear
 - An inspection's waste is what's left of its own level's distance, even if the days were what brought it due. A suggestion's figure is the change in the month's total, since moving one inspection moves those after it.
 - Advice may move a booking that was made by hand to an earlier night, and "Apply the best for each" doesn't ask first.
 - No inspection is planned beyond the month's last day. Dates beyond the month assume that the train keeps up its daily average.
-- A suggestion is one swap or one early inspection, which begins up to a week before its problem. "Apply the best for each" takes them one at a time, so it may miss a better plan, or leave some problems.
+- A suggestion is one swap, which begins up to a week before its problem, or one inspection that's begun up to a week early. "Apply the best for each" takes them one at a time, so it may miss a better plan, or leave some problems.
 - A suggestion may bring an overdue train home sooner, but never adds to its distance past the limit, so any other way home is the planner's to choose. One that mends an overrun may crowd the depot, which its card shows.
 - A code that no duty has is kept and flagged, and the train counts as spare that day.
 
@@ -90,7 +99,8 @@ If any remedy that's proposed passes the check, something is suggested. The sear
 - **It doesn't forecast next month's roster.** A train that ends the month away is inspected in time for the shortest way home. It can still pass a limit next month, if it's given a longer way or if even a fresh inspection won't last. That's flagged only once the plan is carried on, and so are clashes and crowding in the next month's first days.
 - **Waste counts only an inspection's own level, and only within the month.** So a C that comes three days after a B isn't charged for that B, and pushing an inspection into next month looks like a saving.
 - **The search for swaps is bounded.** A swap begins up to a week before its problem, and lasts until one of the two trains' next three meetings or the month's end. On drawn plans, a full search found one for 8 of 155 overfull nights that were offered none.
-- **Advice is worked out after every edit.** In a test build that takes about 0.3 s with 40 trains and 4 s with 130.
+- **Advice is worked out after every edit.** In a test build that takes about 0.3 s with 40 trains and 4 s with 130. It grows with the number of trains on a road that night, to about 25 s if nearly all 130 are.
+- **One suggestion may not be enough to release a train for a long stay,** and advice never moves a stay that began last month.
 - **The Limits screen keeps only what's saved.** Leaving it without pressing Save drops what was typed.
 
 ## Stet's parts
