@@ -9,6 +9,10 @@ It's a web page with no server, written in Stet. Stet's pages are experimental, 
     stet prove          # proves the claims
     stet release        # writes the site to site/dist
 
+## An open question
+
+Should a swap that the planner chooses be offered even if it takes a train past a limit, away from its booking or into more clashes? The ticket allows more waste and a crowded depot, and doesn't name these. So the rules for all advice stand, and the panel says why there's no card. Such a swap can still be typed by hand.
+
 ## Using it
 
 It opens on a made-up fleet with five problems to mend.
@@ -17,6 +21,7 @@ It opens on a made-up fleet with five problems to mend.
 - **Drag** the square at the selection's corner to repeat a pattern across the month. Drag down too, and each train runs it one day further on than the train above, which makes a rotation.
 - **Read** a letter between two days as an inspection that night. A corner marks the day on which it would have fallen due, and a hatched duty would cross a limit. A band runs across the days on which an inspection holds the train, and a red “!” marks a duty on one of them.
 - **Choose** a problem or a red depot bar, and preview or apply its suggestions. Select any day to see that train's counters, its due dates and when it's back from a stay, or to book an inspection by hand.
+- **Swap** by selecting some days of one train and choosing another under "Swap with". The swap's card appears under Suggestions, to preview or apply. By keyboard, select with Shift and the arrows, go back to the control with Shift+Tab, and choose with Enter and the arrows.
 - **Fleet, Duties and Limits** hold your own trains, duties and depot. The Plan menu carries the month on into the next, and saves or opens a file.
 
 The browser keeps one plan, which its tabs share. The last 200 changes can be undone until the page is reloaded, or another tab changes the plan. A change is refused, with a notice, if its tab has missed another's work, or if its form shows a train or a duty that has changed since.
@@ -27,17 +32,27 @@ Each level has its days out of service, from 0 to 14, and a heavier level never 
 
 - **The stay.** An inspection of N days holds its train for the N days after its first night. It takes a road on N + 1 nights, wherever the roster has the train. It's counted once, and resets and wastes on its first night. Another may begin during a stay. The train still takes one road, and is held until both are over.
 - **The counters.** A held day spent spare at the depot adds no day to the levels that the inspection resets. Heavier levels go on counting, and due dates follow the counters.
+- **Due dates.** A due date takes a train that ends the month at the depot to stay spare there for the rest of its stay.
 - **When it begins.** A booked inspection begins on its booked night. One that the page places begins on the last depot night that's in time, unless it would then hold the train on a day with a duty, and the train stands spare at the depot just before. Then it moves back just far enough to finish before that duty, or else to the night before the first of those spare days.
+- **Moving back.** An inspection that moves back does the work of any lighter one that the page would have placed on those nights. A lighter one that's booked keeps its own night.
+- **Beginning again.** A level isn't begun again if the train will leave its stay with that level at zero, even for a trip that's too long in any case.
+- **Back in service.** "Back in service" on the Inspections screen is for that inspection alone, and is the day after its night if it takes no days. A selected day gives the first day on which the train isn't held at all.
 - **Clashes.** Each duty on a held day is a problem, which names the heaviest level that holds the train. The duty's distance, day, night stop and cover still count as typed.
 - **Advice.** A suggestion for a clash clears it, leaves that day with fewer, and leaves no earlier day, nor the month, with more. It may crowd the depot. One for an overfull night considers every train on a road that night, and makes no new clash. One that mends an overrun may make clashes. In ranking, and in "Apply the best for each", clashes come after overruns and before overfull nights.
 - **Carrying on.** An unfinished stay goes on into the next month with its remaining days and nights, and isn't counted or wasted again. It outlasts editing the train, changing the limits and clearing the roster.
 
-The ticket left these open:
+## Swapping with a train that you choose
 
-- An inspection that moves back does the work of any lighter one that the page would have placed on those nights. A lighter one that's booked keeps its own night.
-- A level isn't begun again if the train will leave its stay with that level at zero, even for a trip that's too long in any case.
-- A due date takes a train that ends the month at the depot to stay spare there for the rest of its stay.
-- "Back in service" on the Inspections screen is for that inspection alone, and is the day after its night if it takes no days. A selected day gives the first day on which the train isn't held at all.
+While days of a single train are selected, "Swap with" lists the other trains in the fleet's order. It's disabled if the selection covers several trains, or there's no other train.
+
+- **The suggestion.** Choosing a train suggests that the two trade their duties on the selected days, spare days included. Bookings stay with their own trains. Its card is an ordinary swap's, and stands above the page's own suggestions, which stay as they are.
+- **It needn't ease a problem.** It's shown when the plan has none, and even if it wastes more or crowds the depot. The trains needn't meet, so long as each can start its duties.
+- **Applying it.** The card's figures are what the page shows once it's applied. Nothing is saved until Apply, which changes only those two trains' duties on the selected days. One Undo takes it back.
+- **When there's no card,** the panel gives the first reason that it finds. The two have the same codes on those days, or the swap would break a rule that all advice keeps:
+  - A duty that would change hands has a second train, or a duty would be put out of place, on the selected days or after them.
+  - A train would be past a limit on a day when it's within it, run further past one, be left with too little to get home after the month's end, or be away for its booking.
+  - The month would have more clashes, and no overrun would be mended.
+- **The card or the reason goes** when the selection or the plan changes, or a problem is chosen.
 
 ## The rules that it keeps
 
