@@ -93,3 +93,15 @@ test "a form can still be saved after another tab has given its train other duti
   tab.click("Roster")
   expect row(tab, 0, 2) == "S S" and tab.is_visible("T9 on Mon 1")
 }
+
+test "a train's form shows six digits of distance and four of days in full, on a phone too" {
+  tab = open_tab("/")
+  tab.resize(each(390, 1200), 800)
+  tab.click("Fleet")
+  tab.click("Edit HS07")
+  expect tab.value("C km") == "88100" and tab.value("C days") == "114"
+  expect not tab.overflows_horizontally(css("dialog input"))
+  tab.type("C km", "888888")
+  tab.type("C days", "8888")
+  expect not tab.overflows_horizontally(css("dialog input, dialog, html"))
+}

@@ -48,3 +48,14 @@ test "a heavier level can't have fewer days out of service than a lighter one" {
   expect ["A", "B", "C"].map(letter => tab.value("{letter} days out of service"))
     == ["0", "3", "14"]
 }
+
+test "on a phone, the limits show six digits of distance and four of days in full" {
+  tab = open_tab("/")
+  tab.resize(390, 800)
+  tab.click("Limits")
+  expect tab.value("C km") == "128000" and tab.value("C days") == "180"
+  expect not tab.overflows_horizontally(css("input"))
+  tab.type("C km", "888888")
+  tab.type("C days", "8888")
+  expect not tab.overflows_horizontally(css("input, html"))
+}
