@@ -181,7 +181,9 @@ pub fn try_out(remedy: Remedy, trouble: Trouble, outlook: Forecast) -> Suggestio
       and not remedy.trains().any(train => gains_a_clash(train, outlook, changed))
   }
 
-  if not helps or remedy.trains().any(train => does_harm(train, outlook, changed)) { return none }
+  if not helps or remedy.trains().any(train => harm_to(train, outlook, changed) is not none) {
+    return none
+  }
 
   // The other trains' months are just as they were.
   prove every index in 0..plan.trains.size {
@@ -197,37 +199,49 @@ pub fn try_out(remedy: Remedy, trouble: Trouble, outlook: Forecast) -> Suggestio
   Suggestion { remedy, forecast: changed }
 }
 
-// Whether a train is now past some level's limit on a day when it was within it, runs further past
-// one, is stranded at the month's end, or misses a booking.
-fn does_harm(train: Size, before: Forecast, after: Forecast) -> Bool {
+// A way in which a change leaves one train worse off.
+pub type Harm =
+  | past_limit(day: Size, level: Level)  // It was within this limit on that day.
+  | booked_away(night: Size)
+  | further_past(level: Level)
+  | stranded(level: Level)  // It ends the month with too little left to get home.
+
+// The first harm that's found, if there's any.
+pub fn harm_to(train: Size, before: Forecast, after: Forecast) -> Harm? {
   proved require keeps_setup(before.plan, after.plan) and train < before.plan.trains.size
-  claim result == not spares_train(train, before, after)
+  claim (result is none) == spares_train(train, before, after)
 
   limits = before.plan.limits
   for n, day in after.tracks[train].days {
     was = before.tracks[train].days[n]
-    if passes_another_limit(was, day, limits) { return true }
-    if is_booked_away(train, n, after) and not is_booked_away(train, n, before) { return true }
+    if newly_passed(was, day, limits) is some(level) { return :past_limit(n, level) }
+    if is_booked_away(train, n, after) and not is_booked_away(train, n, before) {
+      return :booked_away(n)
+    }
   }
 
-  is_worn_further(before.tracks[train], after.tracks[train], limits)
+  further_wear(before.tracks[train], after.tracks[train], limits)
 }
 
-fn is_worn_further(was: Track, now: Track, limits: Limits) -> Bool {
-  claim result == any level: Level { not spares_level(was, now, level, limits) }
+fn further_wear(was: Track, now: Track, limits: Limits) -> Harm? {
+  claim (result is none) == every level: Level { spares_level(was, now, level, limits) }
 
-  Level.all.any(
-    level => now.km_past(level, limits) > was.km_past(level, limits)
-      or (now.is_stranded(level, limits) and not was.is_stranded(level, limits))
-  )
+  for level in Level.all {
+    if now.km_past(level, limits) > was.km_past(level, limits) { return :further_past(level) }
+    if now.is_stranded(level, limits) and not was.is_stranded(level, limits) {
+      return :stranded(level)
+    }
+  }
+
+  none
 }
 
-fn passes_another_limit(was: Day, now: Day, limits: Limits) -> Bool {
-  claim result == any level: Level {
+fn newly_passed(was: Day, now: Day, limits: Limits) -> Level? {
+  claim (result is not none) == any level: Level {
     now.is_past(level, limits) and not was.is_past(level, limits)
   }
 
-  Level.all.any(level => now.is_past(level, limits) and not was.is_past(level, limits))
+  Level.all.last_where(level => now.is_past(level, limits) and not was.is_past(level, limits))
 }
 
 fn is_booked_away(train: Size, night: Size, outlook: Forecast) -> Bool {

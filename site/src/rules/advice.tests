@@ -469,3 +469,21 @@ test "an overrun is mended even at the price of a clash" {
   best = cost(advice_for(:overrun(0, 0), plan)[0].forecast)
   expect cost(forecast(plan)).clashes == 0 and (best.overrun_days, best.clashes) == (0, 1)
 }
+
+// What it does to a train to be given `row` in place of its own first days.
+fn harm_of(row: Str, it: Train) -> Harm? {
+  changed = Train { ..it, codes: train("T1", row).codes }
+  harm_to(0, forecast(by_distance([it])), forecast(by_distance([changed])))
+}
+
+fn at_bay(row: Str, km: Size) -> Train { Train { ..train("T1", row, km: km), start: "Bay" } }
+
+test "each harm to a train is named" {
+  expect harm_of("FAR IN", at_bay("IN", 2500)) is none
+  expect harm_of("FAR IN", at_bay("IN", 2501)) == :past_limit(1, :a)
+  expect harm_of("FAR", at_bay("IN", 2501)) == :stranded(:a)
+  expect harm_of("FAR", at_bay("", 5001)) == :further_past(:a)
+  var booked = train("T1", "")
+  booked.bookings[1] = :b
+  expect harm_of("OUT IN", booked) == :booked_away(1)
+}
