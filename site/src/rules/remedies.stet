@@ -40,7 +40,7 @@ pub data Early { train: Size, level: Level, night: Size, due: Size } where night
 
 pub type Remedy = swap(Swap) | early(Early)
 
-// A swap is only ever made through `Swap.applied_to`, so it keeps that function's promises.
+// A proposed swap is made through `Swap.applied_to`, so it keeps that function's promises.
 pub fn Remedy.applied_to(self, plan: Plan) -> Plan? {
   claim if result is some(after) { @is_made(plan, after) }
   claim if result is some(after) {

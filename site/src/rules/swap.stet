@@ -22,6 +22,35 @@ pub fn Swap.hand_over(self, train: Train, other: Train) -> Train {
   changed
 }
 
+// The plan with the swap made, wherever that leaves the two trains.
+pub fn Swap.traded(self, plan: Plan) -> Plan {
+  require @fits(plan)
+  claim @is_made(plan, result)
+  claim every day in 0..plan.days() {
+    every code: Code { result.cover(code, day) == plan.cover(code, day) }
+  }
+
+  (first, second) = (plan.trains[@first], plan.trains[@second])
+  var after = copy plan
+  after.trains[@first] = @hand_over(first, second)
+  after.trains[@second] = @hand_over(second, first)
+  prove every day in 0..plan.days() {
+    every code: Code { after.cover(code, day) == plan.cover(code, day) }
+  } by {
+    keeps_count(
+      plan.trains,
+      @first,
+      @second,
+      after.trains[@first],
+      after.trains[@second],
+      code,
+      day,
+    )
+  }
+
+  after
+}
+
 // Returns the plan with the swap made, or none if the trains don't meet at both its ends. It's also
 // refused if a duty that would change hands is out of place already, or has a second train.
 pub fn Swap.applied_to(self, plan: Plan) -> Plan? {
@@ -76,23 +105,7 @@ pub fn Swap.applied_to(self, plan: Plan) -> Plan? {
     if not is_only_train(plan, @first, day) or not is_only_train(plan, @second, day) { return none }
   }
 
-  var after = copy plan
-  after.trains[@first] = @hand_over(first, second)
-  after.trains[@second] = @hand_over(second, first)
-  prove every day in 0..plan.days() {
-    every code: Code { after.cover(code, day) == plan.cover(code, day) }
-  } by {
-    keeps_count(
-      plan.trains,
-      @first,
-      @second,
-      after.trains[@first],
-      after.trains[@second],
-      code,
-      day,
-    )
-  }
-
+  after = @traded(plan)
   proof follows_other(self, first, second, after.trains[@first], plan.duties)
   proof follows_other(self, second, first, after.trains[@second], plan.duties)
   after
@@ -116,7 +129,7 @@ pub spec fn Swap.is_made(self, plan: Plan, after: Plan) -> Bool {
     }
 }
 
-fn Swap.fits(self, plan: Plan) -> Bool {
+pub fn Swap.fits(self, plan: Plan) -> Bool {
   @first < plan.trains.size and @second < plan.trains.size and @until <= plan.days()
 }
 

@@ -1,0 +1,140 @@
+// A swap that the planner chooses. It needn't ease any trouble, but it may do no harm.
+import ./advice { Harm, Suggestion, harm_to }
+import ./forecast { Forecast }
+import ./harm { is_harmless, keeps_places, keeps_setup, mends_an_overrun }
+import ./plan { Code, Place, Plan, can_start }
+import ./swap { Swap }
+
+// Why there's nothing to suggest.
+pub type Refusal =
+  | same_duties
+  | shared_duty(code: Code, day: Size)
+  | out_of_place(train: Size, day: Size, code: Code, stands: Place)
+  | harms(train: Size, harm: Harm)
+  | adds_clash(train: Size, day: Size)
+
+pub type Verdict = suggested(Suggestion) | refused(Refusal)
+
+pub fn consider(swap: Swap, before: Forecast) -> Verdict {
+  require swap.fits(before.plan)
+  claim if result is :suggested(it) {
+    it.remedy == :swap(swap)
+      and swap.is_made(before.plan, it.forecast.plan)
+      and is_harmless(before, it.forecast)
+  }
+
+  // It's refused for no other reason, whatever it wastes and however it crowds the depot.
+  claim (result is :suggested(_))
+    == (changes_a_duty(swap, before.plan)
+      and hands_over_no_shared_duty(swap, before.plan)
+      and is_harmless(before, forecast_with(swap, before)))
+
+  (first, second) = (before.plan.trains[swap.first], before.plan.trains[swap.second])
+  if first.codes[swap.from..swap.until] == second.codes[swap.from..swap.until] {
+    return :refused(:same_duties)
+  }
+
+  if shared_duty(swap, before.plan) is some(refusal) { return :refused(refusal) }
+  after = forecast_with(swap, before)
+  if out_of_place(before, after) is some(refusal) { return :refused(refusal) }
+  for train in [swap.first, swap.second] {
+    if harm_to(train, before, after) is some(harm) { return :refused(:harms(train, harm)) }
+  }
+
+  if after.clashes() > before.clashes() and not has_mended_overrun(before, after) {
+    return :refused(new_clash(before, after))
+  }
+
+  :suggested(Suggestion { remedy: :swap(swap), forecast: after })
+}
+
+fn forecast_with(swap: Swap, before: Forecast) -> Forecast {
+  require swap.fits(before.plan)
+  claim swap.is_made(before.plan, result.plan)
+
+  before.with_trains([swap.first, swap.second], swap.traded(before.plan))
+}
+
+spec fn changes_a_duty(swap: Swap, plan: Plan) -> Bool {
+  require swap.fits(plan)
+
+  any day in swap.from..swap.until {
+    plan.trains[swap.first].codes[day] != plan.trains[swap.second].codes[day]
+  }
+}
+
+// Each duty that changes hands has exactly one train.
+spec fn hands_over_no_shared_duty(swap: Swap, plan: Plan) -> Bool {
+  require swap.fits(plan)
+
+  every day in swap.from..swap.until {
+    (ours, theirs) = (plan.trains[swap.first].codes[day], plan.trains[swap.second].codes[day])
+    if ours != theirs {
+      (if ours is some(code) { plan.cover(code, day) == 1 })
+        and if theirs is some(code) { plan.cover(code, day) == 1 }
+    }
+  }
+}
+
+fn shared_duty(swap: Swap, plan: Plan) -> Refusal? {
+  require swap.fits(plan)
+  claim (result is none) == hands_over_no_shared_duty(swap, plan)
+
+  for day in swap.from..swap.until {
+    (ours, theirs) = (plan.trains[swap.first].codes[day], plan.trains[swap.second].codes[day])
+    if ours == theirs { continue }
+    if ours is some(code) and plan.cover(code, day) != 1 { return :shared_duty(code, day) }
+    if theirs is some(code) and plan.cover(code, day) != 1 { return :shared_duty(code, day) }
+  }
+
+  none
+}
+
+// The earliest duty that its train can't start, apart from those that it couldn't start before.
+fn out_of_place(before: Forecast, after: Forecast) -> Refusal? {
+  proved require keeps_setup(before.plan, after.plan)
+  claim (result is none) == keeps_places(before.plan, after.plan)
+
+  duties = before.plan.duties
+  for day in 0..before.plan.days() {
+    for index, train in after.plan.trains {
+      code = train.codes[day] else continue
+      stands = after.tracks[index].nights[day]
+      was_out_of_place = before.plan.trains[index].codes[day] == code
+        and not can_start(code, before.tracks[index].nights[day], duties)
+      if not can_start(code, stands, duties) and not was_out_of_place {
+        return :out_of_place(index, day, code, stands)
+      }
+    }
+  }
+
+  none
+}
+
+fn has_mended_overrun(before: Forecast, after: Forecast) -> Bool {
+  proved require keeps_setup(before.plan, after.plan)
+  claim result == mends_an_overrun(before, after)
+
+  limits = before.plan.limits
+  for index, track in before.tracks {
+    for n, day in track.days {
+      if day.overrun(limits) is not none and after.tracks[index].days[n].overrun(limits) is none {
+        return true
+      }
+    }
+  }
+
+  false
+}
+
+fn new_clash(before: Forecast, after: Forecast) -> Refusal {
+  for day in 0..before.plan.days() {
+    for train, track in after.tracks {
+      if track.has_clash(day) and not before.tracks[train].has_clash(day) {
+        return :adds_clash(train, day)
+      }
+    }
+  }
+
+  panic("a month with more clashes has one that's new")
+}
