@@ -1,6 +1,7 @@
 // The main screen: the board with its tools, and under it the advice and the selected train.
 import icons { Icon }
 import ./advice/advisor
+import ./advice/chosen_swap { SwapWith }
 import ./advice/panel { AdvicePanel }
 import ./board/board { Board }
 import ./board/cursor
@@ -25,6 +26,7 @@ pub view Roster() {
     <section class="panel sheet" aria-label="Roster">
       <div class="tools">
         <DutyPalette/>
+        <SwapWith/>
         <LensPicker/>
       </div>
       <Board lens={@lens}/>

@@ -1,12 +1,21 @@
-// The plan's problems, the one that's being looked at, and the suggestions for it.
+// The plan's problems, the one that's being looked at, the suggestions for it, and any swap that the
+// planner has asked for.
 import widgets/toasts
+import ../board/cursor
 import ../rules/advice { Settling, Suggestion }
+import ../rules/chosen_swap { consider }
+import ../rules/plan { Plan }
 import ../rules/problems as finding { Problem }
 import ../rules/remedies { Remedy, Trouble }
+import ../rules/swap { Swap }
 import ../store
 import ../words
 
+// A swap names its trains by their places in the fleet, so it's only good for its own plan.
+data Request { swap: Swap, plan: Plan }
+
 var chosen: Problem? = none
+var request: Request? = none
 var previewed: Remedy? = none
 
 pub live problems = finding.problems(store.forecast)
@@ -19,7 +28,14 @@ pub live suggestions = match @trouble {
   none => List<Suggestion>()
 }
 
-pub live preview = @suggestions.first_where(it => it.remedy == @previewed)
+pub live asked = if @request is some(it) and it.plan == store.plan { some(it.swap) } else { none }
+pub live verdict = @asked.map(swap => consider(swap, store.forecast))
+
+pub live preview = if @verdict is some(:suggested(it)) and it.remedy == @previewed {
+  some(it)
+} else {
+  @suggestions.first_where(it => it.remedy == @previewed)
+}
 
 fn trouble_in(problem: Problem) -> Trouble? {
   match problem {
@@ -30,7 +46,20 @@ fn trouble_in(problem: Problem) -> Trouble? {
   }
 }
 
-pub fn choose(problem: Problem) { (@chosen, @previewed) = (problem, none) }
+pub fn choose(problem: Problem) { (@chosen, @request, @previewed) = (problem, none, none) }
+
+// Asks for the selected train and `other` to trade their duties on the selected days.
+pub fn ask_for_swap(other: Size) {
+  days = cursor.block else return
+  swap = Swap { first: days.top, second: other, from: days.left, until: days.right + 1 }
+  (@request, @previewed) = (Request { swap, plan: store.plan }, none)
+}
+
+task drop_request_at_change {
+  restart on store.plan, cursor.block
+
+  @request = none
+}
 
 pub fn toggle_preview(remedy: Remedy) {
   @previewed = if @previewed == remedy { none } else { remedy }
@@ -50,8 +79,13 @@ pub fn apply(remedy: Remedy) {
   claim never uses store.replace_plan except [store.take_advice]
   claim before store.take_advice(start, end) { remedy.is_made(start.plan, end.plan) }
 
-  if not @suggestions.any(it => it.remedy == remedy) { return }
   start = copy store.forecast
+  if remedy is :swap(swap) and @asked == swap {
+    if consider(swap, start) is :suggested(it) { _ = store.take_advice(start, it.forecast) }
+    return
+  }
+
+  if not @suggestions.any(it => it.remedy == remedy) { return }
   tried = advice.try_out(remedy, @trouble else return, start) else return
   _ = store.take_advice(start, tried.forecast)
 }

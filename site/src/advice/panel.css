@@ -6,6 +6,7 @@ header { display: flex; align-items: center; justify-content: space-between; gap
 h2 { margin: 0; font-size: 14px }
 ul { display: grid; gap: 6px; margin: 0; padding: 0; list-style: none }
 
+.advice :global(.caption) { margin: 8px 0 4px; color: var(--muted-foreground); font-size: 12px }
 .hint { margin: 0; padding: 16px; border-radius: 8px; background: var(--page); color: var(--muted-foreground) }
 
 .all-clear { display: grid; place-content: center; justify-items: center; gap: 6px; padding: 24px; text-align: center }

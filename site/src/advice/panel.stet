@@ -3,6 +3,7 @@ import icons { Icon }
 import ../rules/problems { Problem }
 import ../store
 import ./advisor
+import ./chosen_swap { ChosenSwap }
 import ./problem_list { ProblemList }
 import ./suggestion_card { SuggestionCard }
 
@@ -13,7 +14,6 @@ pub view AdvicePanel() {
         <header><h2>{advisor.problems.size.with_noun("problem", "problems")}</h2></header>
         <ProblemList/>
       </div>
-      <div><Suggestions problem={problem}/></div>
     } else {
       <div class="all-clear">
         <Icon name={icons.circle_check_big}/>
@@ -23,10 +23,11 @@ pub view AdvicePanel() {
         </p>
       </div>
     }
+    if advisor.current is not none or advisor.verdict is not none { <div><Suggestions/></div> }
   </section>
 }
 
-view Suggestions(problem: Problem) {
+view Suggestions() {
   <header>
     <h2>"Suggestions"</h2>
     if advisor.has_troubles {
@@ -40,12 +41,15 @@ view Suggestions(problem: Problem) {
       </button>
     }
   </header>
+  <ChosenSwap/>
+  problem = advisor.current else return
+  if advisor.verdict is not none { <p class="caption">"For the highlighted problem"</p> }
   if advisor.suggestions.is_empty() {
     <p class="hint">{hint(problem)}</p>
   } else {
     <ul>
       for rank, suggestion in advisor.suggestions key rank {
-        <SuggestionCard suggestion={suggestion}/>
+        <SuggestionCard suggestion={suggestion} trouble={advisor.trouble}/>
       }
     </ul>
   }

@@ -9,7 +9,8 @@ import ../store
 import ../words
 import ./advisor
 
-pub view SuggestionCard(suggestion: Suggestion) {
+// `trouble` is what it eases. A swap that the planner chose has none.
+pub view SuggestionCard(suggestion: Suggestion, trouble: Trouble?) {
   remedy = suggestion.remedy
   name = title(remedy, store.plan)
   extra_km = suggestion.forecast.wasted_km() - store.forecast.wasted_km()
@@ -22,11 +23,11 @@ pub view SuggestionCard(suggestion: Suggestion) {
     <Icon name={if remedy is :swap(_) { icons.arrow_up_down } else { icons.clock_arrow_up }}/>
     <div>
       <h3>{name}</h3>
-      for sentence in details(suggestion, store.plan, store.forecast) { <p>{sentence}</p> }
+      for sentence in details(suggestion, trouble, store.plan, store.forecast) { <p>{sentence}</p> }
     </div>
     <div class="figures">
       <b class.costs={extra_km > 0}>{words.waste(extra_km)}</b>
-      if advisor.trouble is some(:overfull(night)) {
+      if trouble is some(:overfull(night)) {
         <small>
           "Trains that night: {store.forecast.load[night]} → {suggestion.forecast.load[night]}"
         </small>
@@ -67,21 +68,21 @@ fn title(remedy: Remedy, plan: Plan) -> Text {
   }
 }
 
-fn details(suggestion: Suggestion, plan: Plan, before: Forecast) -> List<Text> {
+fn details(suggestion: Suggestion, trouble: Trouble?, plan: Plan, before: Forecast) -> List<Text> {
   var sentences = List<Text>()
   if suggestion.remedy is :swap(swap) {
     (first, last) = (words.day(plan, swap.from), words.day(plan, swap.until - 1))
     days = if first == last { "on {first}" } else { "from {first} to {last}" }
-    sentences.push(
-      "They meet at {before.tracks[swap.first].nights[swap.from]}, and trade duties {days}."
-    )
+    place = before.tracks[swap.first].nights[swap.from]
+    meeting = if place == before.tracks[swap.second].nights[swap.from] { " meet at {place}, and" } else { "" }
+    sentences.push("They{meeting} trade duties {days}.")
   }
 
-  if advisor.trouble is some(:overrun(train, day)) {
+  if trouble is some(:overrun(train, day)) {
     sentences.push("{plan.trains[train].name} is then within its limits on {words.day(plan, day)}.")
   }
 
-  if advisor.trouble is some(:clash(train, day)) {
+  if trouble is some(:clash(train, day)) {
     state = if suggestion.forecast.tracks[train].days[day].has_duty {
       "in service"
     } else {
@@ -92,7 +93,7 @@ fn details(suggestion: Suggestion, plan: Plan, before: Forecast) -> List<Text> {
     sentences.append(moves(suggestion, train, :clash(train, day), before))
   }
 
-  if advisor.trouble is some(:overfull(night)) {
+  if trouble is some(:overfull(night)) {
     for train in suggestion.remedy.trains() {
       if suggestion.forecast.tracks[train].takes_road(night) { continue }
       sentences.append(moves(suggestion, train, :overfull(night), before))

@@ -1,0 +1,131 @@
+import json
+import test_tabs { BrowserTab, css, open_tab, role }
+import ../pages { cell, open_with, row }
+import ../rules/fixtures { february, pair, train }
+import ../rules/plan { Train }
+
+with test_tabs
+
+// Selects a train's days from `first` to `last`, which are dates.
+fn select(tab: BrowserTab, index: Int, first: Int, last: Int) {
+  tab.click(cell(index, first - 1))
+  for _ in first..last { tab.press("shift+right") }
+}
+
+fn swap_with(tab: BrowserTab, name: Str) {
+  tab.click("Swap with")
+  tab.click(role(:menuitem, name))
+}
+
+// The page's own suggestion may have the same name.
+fn press_on_card(tab: BrowserTab, button: Str) {
+  tab.click(css("#chosen-swap button", text: button))
+}
+
+fn card(tab: BrowserTab) -> List<Text> {
+  tab.texts(css("#chosen-swap .suggestion :is(h3, p, b, small)"))
+}
+
+fn refusal(tab: BrowserTab) -> Text { tab.texts(css(".refusal")).join(" ") }
+
+// The number of inspections, and the waste.
+fn totals(tab: BrowserTab) -> List<Text> { tab.texts(css("header dd"))[1..] }
+
+fn saved(tab: BrowserTab) -> Plan? { json.try_decode<Plan>(try tab.stored(:local, "plan")) }
+
+test "in the example, a chosen swap's figures are the page's once it's applied, until one Undo" {
+  tab = open_tab("/")
+  select(tab, 0, 1, 5)
+  swap_with(tab, "HS06")
+  expect card(tab) == [
+    "Swap HS01 and HS06",
+    "They meet at Milan, and trade duties from Mon 1 to Fri 5.",
+    "Wastes 4,380 km more this month",
+    "Overfull nights: 4 → 3",
+  ]
+  expect tab.is_disabled("Undo")
+  press_on_card(tab, "Apply")
+  expect row(tab, 0, 6) == "V1 M3 T1 M4 · R1" and row(tab, 5, 6) == "R1 N1 M1 R2 M2 V1"
+  expect totals(tab) == ["46", "52,430 km"] and tab.count(css(".bar.over")) == 3
+  expect card(tab).is_empty() and refusal(tab) == ""
+  tab.click("Undo")
+  expect totals(tab) == ["45", "48,050 km"] and tab.is_disabled("Undo") and card(tab).is_empty()
+}
+
+test "a train is released from either side, and a preview saves nothing" {
+  (index, other) = each((0, "T2"), (1, "T1"))
+  tab = open_with(pair())
+  select(tab, index, 5, 6)
+  swap_with(tab, other)
+  expect card(tab)[2..]
+    == ["Wastes 2,000 km less this month", "Clashes: 2 → 0", "Overfull nights: 1 → 1"]
+  press_on_card(tab, "Preview")
+  expect row(tab, 1, 7) == "· · · · L1 L1 ·" and tab.count(css(".changed")) == 4
+  tab.reload()
+  expect row(tab, 1, 7) == "· · · · · · ·" and saved(tab) == pair()
+  select(tab, index, 5, 6)
+  swap_with(tab, other)
+  press_on_card(tab, "Apply")
+  expect saved(tab) == pair(released: [4, 5])
+  expect tab.texts(css(".problem")) == ["2 trains need the depot's 1 road the night before Wed 31."]
+}
+
+test "a swap is shown with no problem to ease, and goes when another day is selected" {
+  tab = open_with(pair(released: [4, 5, 6]))
+  select(tab, 0, 7, 7)
+  swap_with(tab, "T2")
+  expect tab.is_visible("No problems") and tab.is_visible("Suggestions")
+  expect card(tab)[1..] == [
+    "They meet at Milan, and trade duties on Sun 7.",
+    "Wastes 1,000 km more this month",
+    "Overfull nights: 0 → 1",
+  ]
+  tab.click(cell(0, 7))
+  expect card(tab).is_empty() and not tab.is_visible("Suggestions")
+  tab.click(cell(0, 6))
+  expect card(tab).is_empty()
+}
+
+test "a swap may last to the month's end" {
+  tab = open_with(pair(released: [4, 5, 6]))
+  select(tab, 0, 25, 31)
+  swap_with(tab, "T2")
+  expect card(tab).has("Wastes 6,000 km less this month")
+  press_on_card(tab, "Apply")
+  expect totals(tab) == ["6", "15,000 km"] and tab.is_visible("No problems")
+}
+
+test "a booking stays with its own train" {
+  var plan = pair(), swapped = pair(released: [4, 5, 6])
+  (plan.trains[1].bookings[6], swapped.trains[1].bookings[6]) = (:a, :a)
+  tab = open_with(plan)
+  select(tab, 0, 5, 7)
+  swap_with(tab, "T2")
+  expect card(tab).has("Wastes 3,000 km less this month")
+  press_on_card(tab, "Apply")
+  expect saved(tab) == swapped and tab.texts(css("#cell-1-6 .by-hand")) == ["A"]
+  expect tab.texts(css("#cell-0-5 .level-badge")) == ["C"]
+  expect tab.texts(css(".problem")) == ["2 trains need the depot's 1 road the night before Sun 7."]
+}
+
+test "the other trains are listed, and one with the same duties gets no card" {
+  var plan = pair()
+  plan.trains.push(Train { ..plan.trains[1], name: "T3" })
+  tab = open_with(plan)
+  select(tab, 1, 1, 1)
+  tab.click("Swap with")
+  expect tab.texts(role(:menuitem)) == ["T1", "T3"]
+  tab.click(role(:menuitem, "T3"))
+  expect card(tab).is_empty() and refusal(tab) == "T2 and T3 have the same duties on that day."
+  select(tab, 1, 1, 2)
+  expect refusal(tab) == ""
+  swap_with(tab, "T3")
+  expect refusal(tab) == "T2 and T3 have the same duties on those days."
+  select(tab, 1, 1, 1)
+  tab.press("shift+up")
+  expect tab.is_disabled("Swap with")
+}
+
+test "a lone train has none to swap with" {
+  expect open_with(february([train("T1", "L")])).is_disabled("Swap with")
+}
