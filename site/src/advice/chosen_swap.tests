@@ -1,8 +1,9 @@
 import json
-import test_tabs { BrowserTab, css, open_tab, role }
+import test_tabs { BrowserTab, css, open_tab, role, wait }
 import ../pages { cell, open_with, row }
-import ../rules/fixtures { february, pair, train }
+import ../rules/fixtures { at_bay, february, pair, train }
 import ../rules/plan { Train }
+import ../rules/stay { Stay }
 
 with test_tabs
 
@@ -128,4 +129,134 @@ test "the other trains are listed, and one with the same duties gets no card" {
 
 test "a lone train has none to swap with" {
   expect open_with(february([train("T1", "L")])).is_disabled("Swap with")
+}
+
+test "the page's own suggestions stay as they are, and the chosen card takes nothing from them" {
+  tab = open_tab("/")
+  tab.click("Relieve the night before Thu 4")
+  select(tab, 0, 1, 5)
+  own = tab.texts(css(".suggestion"))
+  swap_with(tab, "HS06")
+  expect own.size == 3 and tab.texts(css(".suggestion"))[1..] == own
+  expect card(tab).size == 4
+  tab.click("Apply the best for each")
+  wait(1s)
+  expect tab.is_visible("Made 4 changes. Wastes 790 km less this month.") and card(tab).is_empty()
+}
+
+test "the card or the reason goes, with its preview, at a change or when a problem is chosen" {
+  tab = open_with(pair())
+  select(tab, 0, 5, 5)
+  swap_with(tab, "T2")
+  if each(true, false) {
+    press_on_card(tab, "Preview")
+    expect row(tab, 1, 5) == "· · · · L1"
+  } else {
+    tab.click(css(".palette button", text: "Spare"))
+    select(tab, 0, 5, 5)
+    swap_with(tab, "T2")
+    expect refusal(tab) != ""
+  }
+
+  // With the card, that problem is on the selected day, so the selection stays as it is.
+  tab.click(each(css(".problem[aria-current=true]"), "Book A"))
+  expect tab.count(css("#chosen-swap")) == 0 and row(tab, 1, 5) == "· · · · ·"
+}
+
+test "choosing another train replaces the card and its preview" {
+  tab = open_with(february([train("T1", "L"), train("T2", "S"), train("T3", "")]))
+  swap_with(tab, "T2")
+  press_on_card(tab, "Preview")
+  swap_with(tab, "T3")
+  expect card(tab)[0] == "Swap T1 and T3" and row(tab, 0, 1) == "L"
+  swap_with(tab, "T2")
+  expect card(tab)[0] == "Swap T1 and T2" and row(tab, 0, 1) == "L"
+}
+
+test "another tab's change takes the card away, even if it removes the chosen train" {
+  tab = open_with(pair())
+  swap_with(tab, "T2")
+  press_on_card(tab, "Preview")
+  tab.store(:local, "plan", json.encode(february([train("T1", "S")])))
+  expect card(tab).is_empty() and row(tab, 0, 1) == "S" and tab.is_visible("Suggestions")
+}
+
+test "a card in a tab that slept through another tab's work doesn't save over it" {
+  tab = open_with(pair())
+  swap_with(tab, "T2")
+  tab.store(:local, "plan", json.encode(pair(km: 0)), is_heard: false)
+  press_on_card(tab, "Apply")
+  expect tab.is_visible("Another tab had changed the plan, so this change wasn't made.")
+  expect saved(tab) == pair(km: 0) and card(tab).is_empty()
+}
+
+test "a double click applies the chosen swap, and not the suggestion that takes its place" {
+  tab = open_tab("/")
+  select(tab, 0, 1, 5)
+  swap_with(tab, "HS06")
+  tab.double_click(css("#chosen-swap button", text: "Apply"))
+  expect totals(tab) == ["46", "52,430 km"]
+}
+
+// What the panel says when the first two trains are to swap Mon 1 and Tue 2.
+fn refusal_for(trains: List<Train>) -> Text {
+  tab = open_with(february(trains))
+  select(tab, 0, 1, 2)
+  swap_with(tab, "T2")
+  expect card(tab).is_empty() and tab.is_disabled("Undo")
+  refusal(tab).strip_prefix("No swap is suggested for T1 and T2. ") else refusal(tab)
+}
+
+test "the panel says which duty would be shared or out of place" {
+  expect refusal_for([train("T1", "- L"), train("T2", ""), train("T3", "- L")])
+    == "More than one train runs L on Tue 2."
+  expect refusal_for([train("T1", "- OUT IN"), train("T2", "")])
+    == "T1 would stand at Hub on Wed 3, but IN starts from Bay."
+}
+
+test "the panel says what harm a swap would do" {
+  expect refusal_for([at_bay("T1", "FAR IN"), at_bay("T2", "IN", km: 2501)])
+    == "T2 would be past its A limit on Tue 2."
+  expect refusal_for([at_bay("T1", "FAR IN"), at_bay("T2", "- IN", km: 5001)])
+    == "T2 would run further past its A limit."
+  expect refusal_for([train("T1", "L"), Train { ..train("T2", ""), stay: Stay { a: 2 } }])
+    == "T2 would have a duty on Mon 1 while it's held, and the month would have more clashes."
+  var booked = train("T2", "")
+  booked.bookings[1] = :a
+  expect refusal_for([train("T1", "OUT IN"), booked])
+    == "T2 would be away from Hub for the inspection that's booked the night before Tue 2."
+  expect suffer(:stranded(:b), february([]))
+    == "end the month too near its B limit to get back to Hub"
+}
+
+test "a card doesn't say that two trains meet, if they don't" {
+  tab = open_with(february([train("T1", "IN"), at_bay("T2", "")]))
+  swap_with(tab, "T2")
+  expect card(tab)[1] == "They trade duties on Mon 1."
+}
+
+test "a swap can be chosen and applied by keyboard alone" {
+  tab = open_with(pair())
+  tab.focus(css("#board"))
+  for key in ["right", "right", "right", "right", "shift+right"] { tab.press(key) }
+
+  for _ in 0..5 { tab.press("shift+tab") }
+
+  expect tab.is_focused("Swap with")
+  tab.press("enter")
+  tab.press("enter")
+  expect tab.is_focused(css("#chosen-swap"))
+  for key in ["tab", "tab", "enter"] { tab.press(key) }
+
+  expect saved(tab) == pair(released: [4, 5])
+}
+
+test "on a phone, the control is in reach and its answer is brought into view" {
+  tab = open_tab("/")
+  tab.resize(390, 700)
+  select(tab, 0, 1, 5)
+  swap_with(tab, each("HS06", "HS02"))
+  answer = tab.bounding_box(css("#chosen-swap"))
+  expect answer.y >= 0.0 and answer.y + answer.height <= 700.0
+  expect not tab.overflows_horizontally(css("html"))
 }

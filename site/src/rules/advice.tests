@@ -1,4 +1,4 @@
-import ./fixtures { february, pair, row_of, slow_example, train }
+import ./fixtures { at_bay, february, pair, row_of, slow_example, train }
 import ./forecast { forecast }
 import ./model { PlainDay, drawn_plan, plain_fleet, plain_load, plain_month }
 import ./plan { Plan, Train }
@@ -476,13 +476,11 @@ fn harm_of(row: Str, it: Train) -> Harm? {
   harm_to(0, forecast(by_distance([it])), forecast(by_distance([changed])))
 }
 
-fn at_bay(row: Str, km: Size) -> Train { Train { ..train("T1", row, km: km), start: "Bay" } }
-
 test "each harm to a train is named" {
-  expect harm_of("FAR IN", at_bay("IN", 2500)) is none
-  expect harm_of("FAR IN", at_bay("IN", 2501)) == :past_limit(1, :a)
-  expect harm_of("FAR", at_bay("IN", 2501)) == :stranded(:a)
-  expect harm_of("FAR", at_bay("", 5001)) == :further_past(:a)
+  expect harm_of("FAR IN", at_bay("T1", "IN", km: 2500)) is none
+  expect harm_of("FAR IN", at_bay("T1", "IN", km: 2501)) == :past_limit(1, :a)
+  expect harm_of("FAR", at_bay("T1", "IN", km: 2501)) == :stranded(:a)
+  expect harm_of("FAR", at_bay("T1", "", km: 5001)) == :further_past(:a)
   var booked = train("T1", "")
   booked.bookings[1] = :b
   expect harm_of("OUT IN", booked) == :booked_away(1)

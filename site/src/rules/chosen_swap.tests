@@ -1,5 +1,5 @@
 import random
-import ./fixtures { february, pair, row_of, train }
+import ./fixtures { at_bay, february, pair, row_of, train }
 import ./forecast { forecast }
 import ./model { PlainDay, drawn_plans, plain_fleet }
 import ./plan { Train }
@@ -17,10 +17,6 @@ fn rows_after(plan: Plan, from: Size, until: Size) -> (Text, Text)? {
 }
 
 fn two(ours: Str, theirs: Str) -> Plan { february([train("T1", ours), train("T2", theirs)]) }
-
-fn at_bay(name: Str, row: Str, km: Size = 0) -> Train {
-  Train { ..train(name, row, km: km), start: "Bay" }
-}
 
 test "two trains trade the selected days, spare ones included" {
   expect rows_after(two("L OUT IN", "S - S"), 1, 3) == ("L - S", "S OUT IN")

@@ -38,6 +38,10 @@ pub fn train(name: Str, row: Str, km: Size = 0) -> Train {
   }
 }
 
+pub fn at_bay(name: Str, row: Str, km: Size = 0) -> Train {
+  Train { ..train(name, row, km: km), start: "Bay" }
+}
+
 // February 2027 has 28 days, and begins on a Monday. The depot has one road.
 pub fn february(trains: List<Train>) -> Plan {
   Plan {
