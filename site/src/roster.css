@@ -9,13 +9,13 @@
   display: flex;
   flex-wrap: wrap;
   align-items: center;
+  justify-content: space-between;
   gap: 6px 16px;
   margin-bottom: 4px;
   padding: 7px 12px;
   border-bottom: 1px solid var(--border);
 }
 
-.tools > :last-child { margin-left: auto }
 .palette { display: flex; flex-wrap: wrap; align-items: center; gap: 4px }
 
 .duty {

@@ -26,7 +26,6 @@ pub view Roster() {
     <section class="panel sheet" aria-label="Roster">
       <div class="tools">
         <DutyPalette/>
-        <SwapWith/>
         <LensPicker/>
       </div>
       <Board lens={@lens}/>
@@ -88,6 +87,7 @@ view DutyPalette() {
       <Icon name={icons.arrow_right_to_line}/>
       "Repeat to month's end"
     </button>
+    <SwapWith/>
   </div>
 }
 

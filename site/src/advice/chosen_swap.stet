@@ -21,7 +21,7 @@ pub view SwapWith() {
   }
 
   <Menu class="small ghost" disabled={days.top != days.bottom or store.plan.trains.size < 2}>
-    view label() { <Icon name={icons.arrow_up_down}/> "Swap with" }
+    view label() { "Swap with" <Icon name={icons.chevron_down}/> }
     for index, train in store.plan.trains key index {
       if index != days.top { <MenuItem on.click={ask(index)}>{train.name}</MenuItem> }
     }
