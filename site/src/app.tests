@@ -10,6 +10,7 @@ test "the help opens by its button or its key" {
   tab = open_tab("/")
   tab.click("How it works")
   expect tab.is_visible("Repeat the selection to the month's end")
+  expect tab.has_text(css("dialog"), "choose another under “Swap with”")
   tab.click("Close")
   tab.press("?")
   expect tab.count(css("dialog[open]")) == 1

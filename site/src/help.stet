@@ -38,6 +38,10 @@ pub view Help(on.close) {
           <b>"Make room. "</b>
           "A red bar is a night with more trains than the depot has roads. Click it to compare swaps with inspecting early, and the distance that each wastes."
         </li>
+        <li>
+          <b>"Try your own swap. "</b>
+          "Select some days of one train, and choose another under “Swap with”. A card under Suggestions shows what trading their duties on those days would change, and nothing is saved until you apply it. If the swap would put a duty out of place, pass a limit, miss a booking or add clashes, the panel says so instead."
+        </li>
       </ol>
       <shortcuts.Sheet commands={keys}/>
       <button class="primary" on.click={on.close()}>"Close"</button>
