@@ -1,5 +1,5 @@
-// The plan's problems, the one that's being looked at, the suggestions for it, and any swap that the
-// planner has asked for.
+// The plan's problems, the one that's being looked at, the suggestions for it, and any swap that
+// the planner has asked for.
 import widgets/toasts
 import ../board/cursor
 import ../rules/advice { Settling, Suggestion }

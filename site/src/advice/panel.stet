@@ -9,7 +9,7 @@ import ./suggestion_card { SuggestionCard }
 
 pub view AdvicePanel() {
   <section id="advice" class="panel advice" aria-label="Problems and suggestions" tabindex="-1">
-    if advisor.current is some(problem) {
+    if advisor.current is not none {
       <div>
         <header><h2>{advisor.problems.size.with_noun("problem", "problems")}</h2></header>
         <ProblemList/>
@@ -42,7 +42,9 @@ view Suggestions() {
     }
   </header>
   <ChosenSwap/>
+
   problem = advisor.current else return
+
   if advisor.verdict is not none { <p class="caption">"For the highlighted problem"</p> }
   if advisor.suggestions.is_empty() {
     <p class="hint">{hint(problem)}</p>

@@ -74,7 +74,12 @@ fn details(suggestion: Suggestion, trouble: Trouble?, plan: Plan, before: Foreca
     (first, last) = (words.day(plan, swap.from), words.day(plan, swap.until - 1))
     days = if first == last { "on {first}" } else { "from {first} to {last}" }
     place = before.tracks[swap.first].nights[swap.from]
-    meeting = if place == before.tracks[swap.second].nights[swap.from] { " meet at {place}, and" } else { "" }
+    meeting = if place == before.tracks[swap.second].nights[swap.from] {
+      " meet at {place}, and"
+    } else {
+      ""
+    }
+
     sentences.push("They{meeting} trade duties {days}.")
   }
 

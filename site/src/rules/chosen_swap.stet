@@ -1,8 +1,8 @@
 // A swap that the planner chooses. It needn't ease any trouble, but it may do no harm.
 import ./advice { Harm, Suggestion, harm_to }
 import ./forecast { Forecast }
-import ./harm { is_harmless, keeps_places, keeps_setup, mends_an_overrun }
-import ./plan { Code, Place, Plan, can_start }
+import ./harm { is_harmless, keeps_places, keeps_setup, mends_an_overrun, spares_train }
+import ./plan { Code, Place, Plan, can_start, starts_in_place }
 import ./swap { Swap }
 
 // Why there's nothing to suggest.
@@ -39,6 +39,17 @@ pub fn consider(swap: Swap, before: Forecast) -> Verdict {
   if out_of_place(before, after) is some(refusal) { return :refused(refusal) }
   for train in [swap.first, swap.second] {
     if harm_to(train, before, after) is some(harm) { return :refused(:harms(train, harm)) }
+  }
+
+  // The other trains' months are just as they were.
+  prove every index in 0..before.plan.trains.size {
+    index == swap.first
+      or index == swap.second
+      or after.tracks[index].value == before.tracks[index].value
+  }
+
+  prove every index in 0..before.plan.trains.size { spares_train(index, before, after) } by {
+    cases index == swap.first or index == swap.second
   }
 
   if after.clashes() > before.clashes() and not has_mended_overrun(before, after) {
@@ -98,6 +109,12 @@ fn out_of_place(before: Forecast, after: Forecast) -> Refusal? {
   duties = before.plan.duties
   for day in 0..before.plan.days() {
     for index, train in after.plan.trains {
+      invariant every done in 0..day {
+        keeps_places_on(done, after.plan.trains.size, before.plan, after.plan)
+      }
+
+      invariant keeps_places_on(day, index, before.plan, after.plan)
+
       code = train.codes[day] else continue
       stands = after.tracks[index].nights[day]
       was_out_of_place = before.plan.trains[index].codes[day] == code
@@ -109,6 +126,19 @@ fn out_of_place(before: Forecast, after: Forecast) -> Refusal? {
   }
 
   none
+}
+
+// What `keeps_places` says of one day, for the first `trains` trains.
+spec fn keeps_places_on(day: Int, trains: Int, before: Plan, after: Plan) -> Bool {
+  require keeps_setup(before, after) and 0 <= day < before.days()
+
+  every index, train in before.trains {
+    if index < trains
+        and (after.trains[index].codes[day] != train.codes[day]
+          or starts_in_place(train, day, before.duties)) {
+      starts_in_place(after.trains[index], day, before.duties)
+    }
+  }
 }
 
 fn has_mended_overrun(before: Forecast, after: Forecast) -> Bool {
