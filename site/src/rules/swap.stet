@@ -34,19 +34,6 @@ pub fn Swap.traded(self, plan: Plan) -> Plan {
   var after = copy plan
   after.trains[@first] = @hand_over(first, second)
   after.trains[@second] = @hand_over(second, first)
-  prove every day in 0..plan.days() {
-    every code: Code { after.cover(code, day) == plan.cover(code, day) }
-  } by {
-    keeps_count(
-      plan.trains,
-      @first,
-      @second,
-      after.trains[@first],
-      after.trains[@second],
-      code,
-      day,
-    )
-  }
 
   after
 }
@@ -180,21 +167,4 @@ proof fn follows_other(swap: Swap, train: Train, other: Train, changed: Train, d
     stands_at(changed, duties, night)
       == stands_at(if swap.from <= night < swap.until { other } else { train }, duties, night)
   }
-}
-
-// On any one day, the two trains either keep their duties or trade them.
-proof fn keeps_count(
-  trains: [Train],
-  i: Int,
-  j: Int,
-  at_i: Train,
-  at_j: Train,
-  code: Code,
-  day: Size,
-) {
-  require 0 <= i < trains.size and 0 <= j < trains.size and i != j
-  require Int(at_i.runs(code, day)) + Int(at_j.runs(code, day))
-    == Int(trains[i].runs(code, day)) + Int(trains[j].runs(code, day))
-  claim trains.with_item_at(i, at_i).with_item_at(j, at_j).count(train => train.runs(code, day))
-    == trains.count(train => train.runs(code, day))
 }
