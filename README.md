@@ -52,7 +52,7 @@ While days of a single train are selected, "Swap with" lists the other trains in
   - A duty that would change hands has a second train, or a duty would be put out of place, on the selected days or after them.
   - A train would be past a limit on a day when it's within it, run further past one, be left with too little to get home after the month's end, or be away for its booking.
   - The month would have more clashes, and no overrun would be mended.
-- **The card or the reason goes** when the selection or the plan changes, or a problem is chosen.
+- **The card or the reason takes the focus,** which brings it into view. It goes when the selection or the plan changes, or a problem is chosen.
 
 ## The rules that it keeps
 
@@ -72,7 +72,7 @@ These hold for every plan, for calls that return.
 - **The list of problems is empty exactly when nothing is wrong within the month:** no train is past a limit, given a duty while it's held, out of place, given an unknown code or away for a booking, no night is overfull, and every duty has one train each day. Each overfull night is listed, and so is each flag for a limit that's crossed partway or runs out of days.
 - **A due date within the month is exact,** and so is its cause. A train's first is worked out from its readings and its stay on the eve of the month.
 - **The month's waste** is the sum of what each inspection leaves of its own level's distance.
-- **A swap trades two trains' duties on its days, and changes nothing else.** No duty gains or loses a train, and each that changes hands has exactly one, and starts where its new train stands. No other duty is put out of place. A swap that meets those conditions, between trains that meet at both its ends, is never refused. An early inspection changes only one train's bookings, on two nights.
+- **A swap trades two trains' duties on its days, and changes nothing else.** No duty gains or loses a train, and each that changes hands has exactly one, and starts where its new train stands. No other duty is put out of place. The page's own search also asks that the trains meet at both its ends, and then passes every such swap on to the check under Advice. An early inspection changes only one train's bookings, on two nights.
 - **The next month begins where this one ends.** Each train has its last place, its last evening's counters and what's left of its stay, and the depot, limits and duties are the same. It's refused only after the year 2999, or for a train with over 1,000,000,000 km or 1,000,000 days since its C.
 - **Filling or repeating changes only the codes in its block,** and filling gives each the chosen code. The roster follows a duty that's renamed or removed, and no train changes in any other way.
 - **Changing a train overwrites no readings but those that were shown,** and it keeps its duties, its bookings and its stay. Changing a duty overwrites no duty but the one that was shown, and only if that's still the same.
@@ -85,17 +85,19 @@ The rest is **checked on every call**, and a suggestion that fails is dropped. I
 
 - No train is past a level's limit on a day when it was within it, or runs further past one over the month. None is taken away from a booking, or newly left with too little to get home after the month's end.
 - The month has no more clashes than it had, unless an overrun is mended.
-- The problem is eased. A day that was past a limit is within them all. A clash is gone, its day has fewer, and neither an earlier day nor the month in all has more. An overfull night has fewer trains, neither an earlier night nor the month in all is more overfull, and there's no new clash.
+- Unless it's a swap that you chose, the problem is eased. A day that was past a limit is within them all. A clash is gone, its day has fewer, and neither an earlier day nor the month in all has more. An overfull night has fewer trains, neither an earlier night nor the month in all is more overfull, and there's no new clash.
 
-"Apply" and "Apply the best for each" are proved to save only a plan that keeps the cover, the places, the bookings and the first two of those rules, however many suggestions went into it. site/src/rules/harm.stet has the exact terms. That the plan hasn't changed since the advice was worked out is checked as it's saved. This proof rests on Stet's experimental model of a page.
+A swap that you choose is proved to be suggested exactly when it changes some code, hands on no duty that has a second train, puts none out of place, and keeps the first two of those rules. Its figures come from the forecast of the plan with just that swap made. Turning the selection into that swap, and the reason that's given when there's no card, are only tested.
+
+"Apply" and "Apply the best for each" are proved to save only a plan that keeps the cover, the places, the bookings and the first two of those rules, however many suggestions went into it. site/src/rules/harm.stet has the exact terms. "Apply" saves just the swap or early inspection that it's given. That the plan hasn't changed since the advice was worked out is checked as it's saved. This proof rests on Stet's experimental model of a page.
 
 If any remedy that's proposed passes the check, something is suggested. The search behind "Apply the best for each" stops only when no overrun, clash or overfull night that's left has a suggestion. Proposing and ranking remedies, and that the check passes the good ones, are only tested.
 
 ### Only tested
 
-- **Against a plain model, on drawn plans:** that the best swap and early inspection are found and ranked, that "Apply the best for each" comes to an end, the shortest way home, where a swap moves an inspection to, and the order and the other lines of the list of problems. The model also goes over the forecast again, in case a claim is mistaken.
+- **Against a plain model, on drawn plans:** that the best swap and early inspection are found and ranked, that "Apply the best for each" comes to an end, the shortest way home, where a swap moves an inspection to, that the reason against a chosen swap is a true one, and the order and the other lines of the list of problems. The model also goes over the forecast again, in case a claim is mistaken.
 - **By examples, and some drawn cases:** which codes a repeated or pasted pattern writes, the rows of duties that the next month is given, a due date beyond the month, the planned distance, the number of inspections, when a train is back in service, a month's length, that an older file opens, and when a train, a duty or the days out of service are accepted.
-- **In a browser:** all that the page draws, including the figures on a suggestion's card, and what its other controls do. That includes giving the rules the saved plan, and saving, files, undo and keeping tabs from saving over each other.
+- **In a browser:** all that the page draws, including the figures on a suggestion's card, and what its other controls do. That includes when a chosen swap's card goes, that nothing is saved until it's applied, giving the rules the saved plan, and saving, files, undo and keeping tabs from saving over each other.
 
 ## Where the brief was silent
 
@@ -105,7 +107,7 @@ If any remedy that's proposed passes the check, something is suggested. The sear
 - An inspection's waste is what's left of its own level's distance, even if the days were what brought it due. A suggestion's figure is the change in the month's total, since moving one inspection moves those after it.
 - Advice may move a booking that was made by hand to an earlier night, and "Apply the best for each" doesn't ask first.
 - No inspection is planned beyond the month's last day. Dates beyond the month assume that the train keeps up its daily average.
-- A suggestion is one swap, which begins up to a week before its problem, or one inspection that's begun up to a week early. "Apply the best for each" takes them one at a time, so it may miss a better plan, or leave some problems.
+- A suggestion that the page finds is one swap, which begins up to a week before its problem, or one inspection that's begun up to a week early. "Apply the best for each" takes them one at a time, so it may miss a better plan, or leave some problems.
 - A suggestion may bring an overdue train home sooner, but never adds to its distance past the limit, so any other way home is the planner's to choose. One that mends an overrun may crowd the depot, which its card shows.
 - A code that no duty has is kept and flagged, and the train counts as spare that day.
 
