@@ -60,38 +60,47 @@ The rules are in site/src/rules, which has no vars or views.
 
 ### Proved
 
-These hold for every plan, for calls that return.
+These hold of what the page works out, for every plan. That it always reaches an answer, and draws it correctly, is only tested.
+
+A trip runs from one night at the depot to the next. One that's unfinished at the month's end is taken to go on by the shortest way home. Finding that way is only tested, here and under Advice.
 
 - **Inspections are nested.** One resets its own level's distance and days and those of the lighter levels, and leaves the heavier ones as they were. Each day then adds its duty's distance, and one day, to every level, except that a held day spent spare at the depot adds no day to the levels being done.
-- **Every day past a limit is flagged, and no other is.** The flag names the heaviest level that's passed, and says truly whether that limit was passed already, runs out of days that morning, or is crossed partway through the duty, and how far in.
-- **No train leaves the depot on a trip that crosses a limit without having had that inspection,** with nothing run since, and no inspection begins anywhere else. A booking for a night at the depot is always begun that night. A trip that's unfinished at the month's end is taken to go on by the shortest way home. Finding that way is only tested.
-- **No inspection is sooner or heavier than it has to be.** It was booked by hand, or its own level wouldn't have lasted to the end of that trip. For a train that's spare at the depot, that's the trip on which any later start would hold it. One that the page placed never holds the train on its next duty if the train stood spare at the depot the day before it began.
+- **Every day past a limit is flagged, and no other is.** The flag names the heaviest level that's passed, and says truly whether that limit was passed already, runs out of days that morning, or is crossed partway through the duty, and how far in. A lighter limit may be crossed earlier in the duty.
+- **A train is inspected before any trip that would cross a limit.** So it passes one only if the trip is too long even straight after that inspection, or if it hasn't yet been at the depot this month.
+- **Inspections begin only at the depot.** One that's booked for a night there begins that night, alone or as part of a heavier one.
+- **The page places an inspection only if that very level wouldn't last the coming trip.** For a train that's spare at the depot, that may be a trip a few days on, if a later start would still hold the train when it has to leave. This doesn't promise the fewest inspections, or the least waste.
+- **Spare days are used first.** If one that the page placed holds the train on its next duty, the train wasn't spare at the depot on the day before it began.
 - **Every duty on a held day is listed as a clash,** under the heaviest level that holds the train, also in a stay that began last month. No other day has a clash. site/src/rules/held.stet has the exact terms.
 - **A train spends the night where its last duty ended,** and a duty is flagged as out of place exactly when it starts somewhere else. A duty is marked as uncovered or doubled exactly when it is.
-- **A forecast is always that of its own plan,** whether it's made afresh or updated for a suggestion. So these rules hold of each of its trains, and a night's load is the number of trains with an inspection under way, each counted once.
+- **A night's load on the depot** is the number of trains with an inspection under way, each counted once.
+- **A suggestion's month is worked out just as a saved plan's is,** so all these rules hold of it too.
 - **The list of problems is empty exactly when nothing is wrong within the month:** no train is past a limit, given a duty while it's held, out of place, given an unknown code or away for a booking, no night is overfull, and every duty has one train each day. Each overfull night is listed, and so is each flag for a limit that's crossed partway or runs out of days.
-- **A due date within the month is exact,** and so is its cause. A train's first is worked out from its readings and its stay on the eve of the month.
+- **A due date within the month is exact,** and so is its cause. It's the first day that the train couldn't finish if it had no more inspections. A train's first due date is worked out from its readings and its stay on the eve of the month.
 - **The month's waste** is the sum of what each inspection leaves of its own level's distance.
-- **A swap trades two trains' duties on its days, and changes nothing else.** No duty gains or loses a train, and each that changes hands has exactly one, and starts where its new train stands. No other duty is put out of place. The page's own search also asks that the trains meet at both its ends, and then passes every such swap on to the check under Advice. An early inspection changes only one train's bookings, on two nights.
+- **A swap trades two trains' duties on its days, and changes nothing else.** No duty gains or loses a train, and each that changes hands has exactly one, and starts where its new train stands. No other duty is put out of place. An early inspection changes only one train's bookings, on two nights.
 - **The next month begins where this one ends.** Each train has its last place, its last evening's counters and what's left of its stay, and the depot, limits and duties are the same. It's refused only after the year 2999, or for a train with over 1,000,000,000 km or 1,000,000 days since its C.
-- **Filling or repeating changes only the codes in its block,** and filling gives each the chosen code. The roster follows a duty that's renamed or removed, and no train changes in any other way.
+- **Filling or repeating changes only the codes in its block,** and filling gives each the chosen code. Which block a selection or a drag picks is only tested, and so is pasting.
+- **The roster follows a duty that's renamed or removed,** and no train changes in any other way.
 - **Changing a train overwrites no readings but those that were shown,** and it keeps its duties, its bookings and its stay. Changing a duty overwrites no duty but the one that was shown, and only if that's still the same.
 
 ### Advice
 
-Every suggestion is proved to be just the swap or early inspection that it names, so it keeps the cover, starts each train where it stands, and loses no booking, even by making two into one.
+Every suggestion is proved to be just the swap or early inspection that it names, so it keeps the cover, starts each train where it stands, and loses no booking, even by making two into one. It may move a booking to an earlier night.
 
 The rest is **checked on every call**, and a suggestion that fails is dropped. It's proved that none escapes the check, and that those which pass keep these rules:
 
 - No train is past a level's limit on a day when it was within it, or runs further past one over the month. None is taken away from a booking, or newly left with too little to get home after the month's end.
-- The month has no more clashes than it had, unless an overrun is mended.
-- Unless it's a swap that you chose, the problem is eased. A day that was past a limit is within them all. A clash is gone, its day has fewer, and neither an earlier day nor the month in all has more. An overfull night has fewer trains, neither an earlier night nor the month in all is more overfull, and there's no new clash.
+- The month has no more clashes than it had, unless an overrun is mended on at least one day.
+- Unless it's a swap that you chose, the problem is eased:
+  - **An overrun.** The train is within every limit on that day. It may still be past one on another.
+  - **A clash.** It's gone, its day has fewer, and neither an earlier day nor the month in all has more.
+  - **An overfull night.** It has fewer trains, though perhaps still too many, and there's no new clash. Neither an earlier night nor the month in all has more trains without a road. A later night may fill up, so the number of overfull nights can rise.
 
 A swap that you choose is proved to be suggested exactly when it changes some code, hands on no duty that has a second train, puts none out of place, and keeps the first two of those rules. Its figures come from the forecast of the plan with just that swap made. Turning the selection into that swap, and the reason that's given when there's no card, are only tested.
 
 "Apply" and "Apply the best for each" are proved to save only a plan that keeps the cover, the places, the bookings and the first two of those rules, however many suggestions went into it. site/src/rules/harm.stet has the exact terms. "Apply" saves just the swap or early inspection that it's given. That the plan hasn't changed since the advice was worked out is checked as it's saved. This proof rests on Stet's experimental model of a page.
 
-If any remedy that's proposed passes the check, something is suggested. The search behind "Apply the best for each" stops only when no overrun, clash or overfull night that's left has a suggestion. Proposing and ranking remedies, and that the check passes the good ones, are only tested.
+The page tries only some swaps and early inspections, as "Its limits" says. It's proved that something is suggested if any of those passes the check, and that the search behind "Apply the best for each" stops only when no overrun, clash or overfull night that's left has a suggestion. Which ones are tried, how they're ranked, and that the check passes the good ones, are only tested.
 
 ### Only tested
 
