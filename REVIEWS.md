@@ -54,3 +54,78 @@ README.md or a claim allows each of these, but they could hurt a planner. Each w
 - **"Apply the best for each" moves bookings that were made by hand, and doesn't say which.** With one road, and a B and a C booked for two trains the night before Fri 5, the C went to the night before Tue 2. The notice was "Made 1 change. Wastes no more this month."
 - **"Apply the best for each" takes minutes on a large fleet, with no sign of how far it has got.** In the release build, 130 trains on 24 roads, with B out for 1 day and C for 3, took 196 s for 299 changes. Forty trains took 4 s. README.md gives only the time for one edit.
 - **Limits drops what was typed** if you go to another screen without pressing Save, and doesn't warn.
+
+## 9 January 2027, a second look, at 0f66c4e
+
+Eight more bugs were seen, all in what's only tested. No proved rule failed. The code is as the first review found it, so that review's bugs stand too, and these are numbered on from them.
+
+### What was tried
+
+The release build was driven in Chromium, by mouse and keyboard, in windows from 1,024 to 1,920 pixels wide. Dates are in March 2027 unless they say otherwise.
+
+- Forty drawn plans with stays of up to 14 days, bookings and a reserve train, in months of 28 to 31 days, each carried on once. Given the nights that the page chose, a separate count agreed with its flags, clashes, depot bars, totals and carried counters, and with the distances, waste and days back in service in 5,276 lines of CSV.
+- Boards that scroll, with 30 to 130 trains or a narrow window, and rotations of 15 to 20 days.
+- Pressing a button while a code is half typed, Caps Lock, pasting ragged and blank rows, and Undo behind a dialog or after removing a train.
+- Long and odd names, codes that are numbers, sorting and filtering the tables, printing, and five time zones and languages.
+- About 3,000 random clicks, drags and keys across two tabs, with no error.
+
+### Bugs, worst first
+
+**5. On a board that scrolls, a level drag near its edge runs away, and overwrites other trains.**
+
+- **Input.** Take the example's ten trains three times over, as HS01 to HS30, in a window of 1,366 by 768 pixels. HS13 is then the last row that's wholly in view, just above the depot's. Click its Mon 1, and Shift-click its Fri 5. Press the square 4 pixels above its middle, which avoids bug 2, and drag it to Wed 31 in 30 small moves, never up or down.
+- **Right answer.** Only HS13's row is repeated, which here changes nothing.
+- **What it did.** The board scrolled down under the pointer, and the drag ran on to the last train. The months of HS16 to HS20 and HS26 to HS30 were replaced and saved. The rows between had that rotation already. Undo takes it back until the page is reloaded. It didn't happen when the row ended 13 pixels or more above the depot's.
+- **Selecting does the same.** With 40 trains at 1,440 by 900, a level drag over five days of the lowest row, which was partly hidden, selected 15 trains. In the example at 1,024 by 700, a click on HS04's Fri 26 that trembled by one pixel selected Fri 26 to Mon 29, and "Spare" then cleared all four.
+
+**6. Apply can save a swap that the planner was never shown.**
+
+- **Input.** In the example, choose the overfull night before Sun 14. Click HS01's Wed 31, and type R2 with no space or Enter after it. Click Apply on the first card, "Swap HS01 and HS07", from Sun 14 to Tue 23.
+- **Right answer.** The code is kept, and either that swap is made or none is.
+- **What it did.** It swapped HS03 and HS05 from Fri 12 to Wed 17, and saved that, with no notice. HS07 was unchanged. The card was replaced while the mouse button was down, for 80 ms.
+
+**7. With Caps Lock on, Ctrl+C copies nothing, so Ctrl+V pastes older duties.**
+
+- **Input.** In the example, copy HS06 from Mon 1 to Fri 5. Turn Caps Lock on, as someone who types these codes well might. Select HS01 from Mon 1 to Fri 5, press Ctrl+C, select its Sat 6, and press Ctrl+V. Caps Lock was emulated, by sending the keys as capitals without Shift.
+- **Right answer.** R1 N1 M1 R2 M2 is pasted. Ctrl+V and Ctrl+Z both work in capitals.
+- **What it did.** It said nothing at the copy, and then pasted and saved HS06's V1 M3 T1 M4 and a spare day.
+
+**8. A rotation of 16 days or more comes out wrong, even when it's typed from Mon 1.** This is a second way to bug 4's result, in the case that the first review found to be right.
+
+- **Input.** Take 16 spare trains at Milan, and duties D1 to D16, each from Milan to Milan. Type D1 to D16 for the first train from Mon 1, select them, and press "Repeat to month's end". Then drag the square down to the last train.
+- **Right answer.** Each train runs the pattern one day further on than the train above, so every duty has one train each day. With 15 trains and 15 duties, it does.
+- **What it did.** The second train ends D15 D1, where it should end D15 D16. Every day from Wed 17 has duties doubled and uncovered, which makes 15 problems. With 20 trains, they begin on Sat 13.
+
+**9. The printed board loses the month's last days.**
+
+- **Input.** Print the example's Roster on A4, with the usual margins.
+- **Right answer.** The whole month is printed, since paper can't be scrolled. The page has styles of its own for printing, and the Inspections screen runs on over four sheets.
+- **What it did.** Upright, the last whole day is Sun 28. Sideways, it's Tue 30. The later days and each train's total are on no sheet, and a scroll bar is printed under the board.
+
+**10. Trains with ordinary names can't be told apart on the board.**
+
+- **Input.** Name the example's first five trains "ETR 1000-01" to "ETR 1000-05", and the rest "Frecciarossa 6" to "Frecciarossa 10".
+- **Right answer.** Each row says which train it is, as the problems and the cards do.
+- **What it did.** At 1,440 pixels wide, five rows read "ETR 1000…" and five read "Frecciaro…". The column is no wider at 1,920, and has no tooltip. A row's name shows only once one of its days is selected, in the panel under the board.
+
+**11. A red bar in a preview brings up another problem's suggestions.**
+
+- **Input.** In the example, choose the night before Sun 14, and preview "Swap HS01 and HS07". Click the red bar that appears for the night before Tue 16, which is labelled "Relieve the night before Tue 16".
+- **Right answer.** It gives advice for that night, or else leaves the preview and the chosen problem alone.
+- **What it did.** The selection went to Tue 16, but the panel went to HS02's overrun on Tue 2, and offered "Swap HS02 and HS05".
+
+**12. Correcting a place's capitals says that it's saved, and isn't.**
+
+- **Input.** Start an empty plan with the depot at "milan". Under Limits, change it to "Milan", and save.
+- **Right answer.** The depot is Milan, or the page says why not.
+- **What it did.** It said "Saved the limits.", and the heading still read "milan depot".
+
+### For the owner to decide
+
+README.md allows each of these, or is silent, but they could hurt a planner. Each was seen.
+
+- **One changed day at the month's end spoils all of the next month.** In the example, make HS01 spare on Wed 31, and carry on. HS10, which had no part in it, is left spare for all of April, and every day has a duty uncovered. The list shows that, but not why, and the dialog had said that each train "takes a row of duties".
+- **Carrying on gives duties to a train that's still held.** With 7 days for a C, T1 has one booked the night before Tue 30, and T2 takes over its L1, so March has no problems. April gives L1 back to T1, with five clashes, and leaves T2 spare. April's Inspections screen doesn't list that C. A reserve that had stood spare all month was also given another train's row, in 8 of the 40 drawn plans.
+- **Waste counts against saving a heavy inspection.** In the example, HS01 has a B the night before Thu 11, and a C three nights later. Booking the C for the B's night does away with the B, yet "Wasted" rises from 48,050 to 54,710 km.
+- **"Clear the roster" also erases every booking, without asking.** README.md doesn't say that bookings go. Chosen from the Fleet screen, it gives no notice, and after a reload it can't be undone.
+- **A new fleet of 130 trains freezes the page at an edit.** With all readings at 0 and like duties, 129 trains fall due on one night. In the release build, the page took 10 s to open, and 13 s to clear one day. With 40 such trains, that took 0.5 s.
