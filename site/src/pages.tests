@@ -10,6 +10,14 @@ pub fn open_with(plan: Plan) -> BrowserTab {
   tab
 }
 
+pub fn open_sized(plan: Plan, width: Int = 1440, height: Int = 900) -> BrowserTab {
+  tab = open_with(plan)
+  tab.resize(width, height)
+  tab
+}
+
+pub fn saved(tab: BrowserTab) -> Plan? { json.try_decode<Plan>(try tab.stored(:local, "plan")) }
+
 // A table's rows, with a bar between the cells that have text.
 pub fn table_rows(tab: BrowserTab) -> List<Text> {
   columns = tab.count(css("thead th"))
@@ -18,6 +26,12 @@ pub fn table_rows(tab: BrowserTab) -> List<Text> {
 }
 
 pub fn cell(train: Int, day: Int) -> Text { css("#cell-{train}-{day}") }
+
+// Selects a train's days from `first` to `last`, which are dates.
+pub fn select(tab: BrowserTab, index: Int, first: Int, last: Int) {
+  tab.click(cell(index, first - 1))
+  for _ in first..last { tab.press("shift+right") }
+}
 
 // The codes that a train's first days show, with a dot for a spare day.
 pub fn row(tab: BrowserTab, train: Int, days: Int) -> Text {
@@ -31,4 +45,35 @@ pub fn type_codes(tab: BrowserTab, codes: Str) {
 
     tab.press("space")
   }
+}
+
+// In pixels, from the window's top left corner.
+pub data Point { x: F64, y: F64 }
+
+pub fn Point.plus(self, x: F64, y: F64) -> Point { Point { x: @x + x, y: @y + y } }
+
+pub fn middle(tab: BrowserTab, target: Str) -> Point {
+  box = tab.bounding_box(target)
+  Point { x: box.x + box.width / 2.0, y: box.y + box.height / 2.0 }
+}
+
+pub fn move_to(tab: BrowserTab, point: Point) {
+  page = tab.bounding_box(css("body"))
+  tab.point_at(css("body"), point.x - page.x, point.y - page.y)
+}
+
+pub fn press_at(tab: BrowserTab, point: Point) {
+  move_to(tab, point)
+  tab.pointer_down()
+}
+
+// Drags in a straight line, in this many moves.
+pub fn drag(tab: BrowserTab, from: Point, to: Point, moves: Int = 2) {
+  press_at(tab, from)
+  for done in 1..=moves {
+    part = F64(done) / F64(moves)
+    move_to(tab, from.plus((to.x - from.x) * part, (to.y - from.y) * part))
+  }
+
+  tab.pointer_up()
 }

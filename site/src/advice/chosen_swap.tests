@@ -1,17 +1,11 @@
 import json
 import test_tabs { BrowserTab, css, open_tab, role, wait }
-import ../pages { cell, open_with, row }
+import ../pages { cell, open_with, row, saved, select }
 import ../rules/fixtures { at_bay, february, pair, train }
 import ../rules/plan { Train }
 import ../rules/stay { Stay }
 
 with test_tabs
-
-// Selects a train's days from `first` to `last`, which are dates.
-fn select(tab: BrowserTab, index: Int, first: Int, last: Int) {
-  tab.click(cell(index, first - 1))
-  for _ in first..last { tab.press("shift+right") }
-}
 
 fn swap_with(tab: BrowserTab, name: Str) {
   tab.click("Swap with")
@@ -31,8 +25,6 @@ fn refusal(tab: BrowserTab) -> Text { tab.texts(css(".refusal")).join(" ") }
 
 // The number of inspections, and the waste.
 fn totals(tab: BrowserTab) -> List<Text> { tab.texts(css("header dd"))[1..] }
-
-fn saved(tab: BrowserTab) -> Plan? { json.try_decode<Plan>(try tab.stored(:local, "plan")) }
 
 test "in the example, a chosen swap's figures are the page's once it's applied, until one Undo" {
   tab = open_tab("/")

@@ -1,6 +1,6 @@
 import test_tabs { BrowserTab, css }
-import ../pages { cell, open_with, row }
-import ../rules/fixtures { february, train }
+import ../pages { Point, cell, drag, middle, open_sized, open_with, row, saved, select }
+import ../rules/fixtures { example, february, train }
 
 with test_tabs
 
@@ -40,4 +40,27 @@ test "a finger can drag the handle, and a touch that's interrupted changes nothi
   expect row(tab, 0, 5) == "S S S S ·"
   tab.cancel_touch()
   expect row(tab, 0, 5) == "S · · · ·" and tab.is_disabled("Undo")
+}
+
+fn handle(tab: BrowserTab) -> Point { middle(tab, css(".handle")) }
+
+test "a level drag changes no other train, wherever the handle is pressed" {
+  tab = open_sized(example())
+  select(tab, 4, 1, 5)
+  from = handle(tab).plus(0.0, each(0.0, -8.0, 8.0))
+  drag(tab, from, Point { ..from, x: middle(tab, cell(4, 30)).x })
+  expect tab.is_visible("5 problems") and saved(tab) == example()
+  expect tab.count(css(".day[aria-selected=true]")) == 31
+}
+
+test "a click on the handle that slips changes nothing, and an upright drag no other day" {
+  tab = open_sized(example())
+  select(tab, 2, 3, 3)
+  from = handle(tab).plus(2.0, 2.0)
+  drag(tab, from, from.plus(1.0, 0.0), moves: 1)
+  expect tab.is_disabled("Undo")
+  drag(tab, from, Point { ..from, y: middle(tab, cell(3, 2)).y })
+  var expected = example()
+  expected.trains[3].codes[2] = "M2"
+  expect saved(tab) == expected
 }

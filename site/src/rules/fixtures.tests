@@ -59,9 +59,12 @@ pub fn row_of(plan: Plan, index: Size, days: Size) -> Text {
   plan.trains[index].codes[..days].map(code => "{code else "-"}").join(" ")
 }
 
-// March 2027 has 31 days, and begins on a Monday. This is the example, with a C that takes 2 days.
+// March 2027 has 31 days, and begins on a Monday.
+pub fn example() -> Plan { sample(YearMonth { year: 2027, month: 3 }) }
+
+// The example, with a C that takes 2 days.
 pub fn slow_example() -> Plan {
-  var plan = sample(YearMonth { year: 2027, month: 3 })
+  var plan = example()
   plan.limits.days_out = DaysOut { c: 2 }
   plan
 }
