@@ -1,6 +1,10 @@
-import test_tabs { BrowserTab, css }
-import ../pages { Point, cell, drag, middle, open_sized, open_with, row, saved, select }
+import random
+import test_tabs { BrowserTab, css, role }
+import ../pages {
+  Point, cell, drag, middle, move_to, open_sized, open_with, press_at, row, saved, select,
+}
 import ../rules/fixtures { example, february, train }
+import ../rules/plan { Plan }
 
 with test_tabs
 
@@ -63,4 +67,73 @@ test "a click on the handle that slips changes nothing, and an upright drag no o
   var expected = example()
   expected.trains[3].codes[2] = "M2"
   expect saved(tab) == expected
+}
+
+// No two days have the same code, so any day that's written over shows it.
+fn all_different(trains: Size) -> Plan {
+  february(List.filled_by(trains, line => {
+    train("T{line}", List.filled_by(28, day => "{line * 100 + day}").join(" "))
+  }))
+}
+
+fn changed_cells(before: Plan, after: Plan) -> List<Cell> {
+  var changed = List<Cell>()
+  for line, it in after.trains {
+    for column, code in it.codes {
+      if code != before.trains[line].codes[column] { changed.push(Cell { line, column }) }
+    }
+  }
+
+  changed
+}
+
+test "a drag of the handle changes just the trains and days that it's taken to" {
+  set_time_limit(120s)
+  plan = all_different(6)
+  var rng = random.new(each(0..4))
+
+  // The days are at their narrowest.
+  tab = open_sized(plan, width: 1136)
+  for _ in 0..12 {
+    corner = Cell { line: 2 + rng.below(2), column: 2 + rng.below(20) }
+    select(tab, corner.line, corner.column + 1, corner.column + 1)
+    from = handle(tab).plus(F64(rng.below(19) - 9), F64(rng.below(19) - 9))
+
+    // Each way, it ends either within 6 pixels of the press, or over the middle of a day.
+    var reached = copy corner, to = from.plus(F64(rng.below(5) * 3 - 6), F64(rng.below(5) * 3 - 6))
+    if rng.below(2) == 0 {
+      reached.line = corner.line + rng.below(5) - 2
+      to.y = middle(tab, cell(reached.line, 0)).y
+    }
+
+    if rng.below(2) == 0 {
+      reached.column = corner.column + rng.below(5) - 2
+      to.x = middle(tab, cell(0, reached.column)).x
+    }
+
+    press_at(tab, from)
+    if rng.below(2) == 0 { move_to(tab, from.plus(50.0, 50.0)) }
+    move_to(tab, to)
+    tab.pointer_up()
+    block = Block.between(corner, reached)
+    changed = changed_cells(plan, saved(tab) else panic("it's stored"))
+    expect changed.all(it => block.has(it))
+    expect changed.size == (block.bottom + 1 - block.top) * (block.right + 1 - block.left) - 1
+    tab.press("ctrl+z")
+  }
+}
+
+test "a trembling click selects one day, even if the page shifts under it" {
+  tab = open_sized(example(), width: 1000, height: 1000)
+  tab.click("Relieve the night before Thu 4")
+  select(tab, 0, 1, 5)
+  tab.click("Swap with")
+  tab.click(role(:menuitem, "HS06"))
+  tab.scroll_by(css("#chosen-swap"), 0.0, 2000.0)
+
+  // The press takes the card away, which shortens the page.
+  from = middle(tab, cell(9, 10))
+  drag(tab, from, from.plus(1.0, 1.0))
+  expect middle(tab, cell(9, 10)).y > from.y + 38.0
+  expect tab.count(css(".day[aria-selected=true]")) == 1
 }
