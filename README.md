@@ -26,6 +26,10 @@ It opens on a made-up fleet with five problems to mend.
 
 The browser keeps one plan, which its tabs share. The last 200 changes can be undone until the page is reloaded, or another tab changes the plan. A change is refused, with a notice, if its tab has missed another's work, or if its form shows a train or a duty that has changed since.
 
+## Dragging and clicking
+
+- **A drag changes only the trains and days that it's taken to.** Wherever the square is pressed, a drag that stays within 6 pixels of level changes no other train, and one within 6 pixels of upright changes no other day. Letting go over the middle of a day reaches that day. Selecting allows the same 6 pixels.
+
 ## Days out of service
 
 Each level has its days out of service, from 0 to 14, and a heavier level never has fewer than a lighter one. The example has 0 throughout, and so has a plan that was saved without them.

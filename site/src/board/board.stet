@@ -88,7 +88,7 @@ view DayCell(at: Cell, face: Face) {
   >
     <DutyTile face={face}/>
     if @has_handle {
-      <i class="handle" on.pointerdown={dragging.begin_repeating(event)}></i>
+      <i class="handle" on.pointerdown={dragging.begin_repeating(at, event)}></i>
     }
     if cursor.entry is some(entry) and entry.cell == at {
       <input

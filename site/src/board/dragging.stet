@@ -1,20 +1,30 @@
 // Dragging on the board: across cells to select them, or by the selection's handle to repeat it.
 import page
 import extra/data_table/cells { Block, Cell }
+import ../rules/drag_axis { Axis, Spot }
 import ../rules/pattern
 import ../rules/plan { Plan }
 import ../store
 import ./cursor
 
-type Drag = selecting | repeating(towards: Cell?)
+type Purpose = selecting | repeating
+
+data Drag { purpose: Purpose, pointer: Int, down: Axis, across: Axis }
+
+fn Drag.reached(self) -> Cell { Cell { line: @down.reached(), column: @across.reached() } }
 
 var drag: Drag? = none
-var pointer = 0
 
 pub live is_active = @drag is not none
 
+live towards = if @drag is some(it) and it.purpose is :repeating {
+  some(it.reached())
+} else {
+  none
+}
+
 // The block that the selection would be repeated over, if the handle were let go now.
-pub live target = if @drag is some(:repeating(some(towards))) { stretched(towards) } else { none }
+pub live target = if @towards is some(towards) { stretched(towards) } else { none }
 
 pub live preview = @target.map(block => repeated_over(block))
 
@@ -35,29 +45,45 @@ fn repeated_over(block: Block) -> Plan {
 }
 
 pub fn begin_selecting(at: Cell, event: PointerEvent) {
-  is_second_finger = @is_active and event.id != @pointer
+  is_second_finger = @drag is some(it) and it.pointer != event.id
   if event.button != 0 or is_second_finger or not event.target_is_self or cursor.entry?.cell == at {
     return
   }
 
+  begin(:selecting, at, event)
   cursor.leave_entry()
   cursor.go_to(at, extend: event.shift)
-  (@drag, @pointer) = (:selecting, event.id)
 }
 
-pub fn begin_repeating(event: PointerEvent) {
-  if event.button == 0 { (@drag, @pointer) = (:repeating(none), event.id) }
+// `at` is the day that has the handle.
+pub fn begin_repeating(at: Cell, event: PointerEvent) {
+  if event.button == 0 { begin(:repeating, at, event) }
+}
+
+fn begin(purpose: Purpose, at: Cell, event: PointerEvent) {
+  (down, across) = spots(event) else return
+  @drag = Drag {
+    purpose,
+    pointer: event.id,
+    down: Axis(Spot { ..down, index: at.line }),
+    across: Axis(Spot { ..across, index: at.column }),
+  }
 }
 
 pub fn move(event: PointerEvent) {
-  if not @is_active or event.id != @pointer { return }
-  at = cell_under(event) else return
-  if @drag is some(:selecting) { cursor.go_to(at, extend: true) } else { @drag = :repeating(at) }
+  var moved = copy (@drag else return)
+  if event.id != moved.pointer { return }
+  (down, across) = spots(event) else return
+  moved.down.move_to(down)
+  moved.across.move_to(across)
+  at = moved.reached()
+  if moved.purpose is :selecting { cursor.go_to(at, extend: true) }
+  @drag = moved
   Window.scroll_into_view(cursor.id_of(at))
 }
 
 pub fn finish(event: PointerEvent) {
-  if event.id != @pointer { return }
+  if event.id != @drag?.pointer { return }
   (block, plan) = (copy @target, copy @preview)
   cancel()
   store.replace_plan(plan else return)
@@ -72,15 +98,20 @@ pub fn press(key: KeyEvent) {
   if key.key == "Escape" { cancel() }
 }
 
-// The cells are all of one size. A pointer that has left the board is over the nearest of them.
-fn cell_under(event: PointerEvent) -> Cell? {
+// Where the pointer is, down the trains and across the days. The cells are all of one size. A
+// pointer that has left the board is over the nearest of them.
+fn spots(event: PointerEvent) -> (Spot, Spot)? {
   corner = try cursor.last
+  (box, board) = (try page.rect("#days"), try page.rect("#board"))
   first = try page.rect("#{cursor.id_of(Cell { line: 0, column: 0 })}")
   last = try page.rect("#{cursor.id_of(corner)}")
-  down = (event.client_y - first.y) / (last.y + last.height - first.y) * F64(corner.line + 1)
-  across = (event.client_x - first.x) / (last.x + last.width - first.x) * F64(corner.column + 1)
-  Cell {
-    line: down.to_int_clamped(0, corner.line),
-    column: across.to_int_clamped(0, corner.column),
-  }
+  (x, y) = (event.client_x - first.x, event.client_y - first.y)
+  line =
+    (y / (last.y + last.height - first.y) * F64(corner.line + 1)).to_int_clamped(0, corner.line)
+  column =
+    (x / (last.x + last.width - first.x) * F64(corner.column + 1)).to_int_clamped(0, corner.column)
+  (
+    Spot { in_window: event.client_y, on_board: y, scrolled: box.y - board.y, index: line },
+    Spot { in_window: event.client_x, on_board: x, scrolled: box.x - board.x, index: column },
+  )
 }
