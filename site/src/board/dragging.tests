@@ -4,7 +4,7 @@ import ../pages {
   Point, cell, drag, middle, move_to, open_sized, open_with, press_at, row, saved, select,
 }
 import ../rules/fixtures { example, february, train }
-import ../rules/plan { Plan }
+import ../rules/plan { Plan, Train }
 
 with test_tabs
 
@@ -136,4 +136,58 @@ test "a trembling click selects one day, even if the page shifts under it" {
   drag(tab, from, from.plus(1.0, 1.0))
   expect middle(tab, cell(9, 10)).y > from.y + 38.0
   expect tab.count(css(".day[aria-selected=true]")) == 1
+}
+
+fn thirty_trains() -> Plan {
+  ten = example().trains
+  Plan {
+    ..example(),
+    trains: List.filled_by(30, n => Train { ..ten[n % 10], name: "HS{(n + 1).zero_pad(2)}" }),
+  }
+}
+
+// Selects HS13's first five days, just above the depot's row, without scrolling the board.
+fn select_lowest_row() -> BrowserTab {
+  tab = open_sized(thirty_trains(), width: 1366, height: 768)
+  drag(tab, middle(tab, cell(12, 0)), middle(tab, cell(12, 0)), moves: 0)
+  tab.key_down("shift")
+  drag(tab, middle(tab, cell(12, 4)), middle(tab, cell(12, 4)), moves: 0)
+  tab.key_up("shift")
+  tab
+}
+
+// Where the board is in the window, which changes if either it or the page is scrolled.
+fn board_corner(tab: BrowserTab) -> Point {
+  box = tab.bounding_box(css("#board"))
+  Point { x: box.x, y: box.y }
+}
+
+test "a level drag along the lowest row in view doesn't scroll the board down" {
+  set_time_limit(120s)
+  tab = select_lowest_row()
+  (from, corner) = (handle(tab).plus(0.0, -4.0), board_corner(tab))
+  drag(tab, from, Point { ..from, x: middle(tab, cell(12, 30)).x }, moves: 30)
+  expect board_corner(tab) == corner and saved(tab) == thirty_trains()
+  expect tab.count(css(".day[aria-selected=true]")) == 31
+}
+
+test "a drag that's taken down past the board's edge reaches the last train" {
+  set_time_limit(120s)
+  tab = select_lowest_row()
+  drag(tab, handle(tab), Point { ..handle(tab), y: 760.0 }, moves: 12)
+  expect row(tab, 29, 6) == "M2 R1 N1 M1 R2 ·"
+}
+
+test "a trembling click near the board's edge selects only its own day" {
+  tab = open_sized(example(), width: 1024, height: 700)
+  from = middle(tab, cell(3, 25)).plus(15.0, 0.0)
+  press_at(tab, from)
+  for _ in 0..6 {
+    move_to(tab, from.plus(1.0, 0.0))
+    move_to(tab, from)
+  }
+
+  tab.pointer_up()
+  expect tab.count(css(".day[aria-selected=true]")) == 1
+  expect tab.attribute(cell(3, 25), "aria-selected") == "true"
 }
