@@ -67,6 +67,12 @@ pub fn press_at(tab: BrowserTab, point: Point) {
   tab.pointer_down()
 }
 
+// Unlike `tab.click`, this scrolls nothing into view.
+pub fn click_at(tab: BrowserTab, point: Point) {
+  press_at(tab, point)
+  tab.pointer_up()
+}
+
 // Drags in a straight line, in this many moves.
 pub fn drag(tab: BrowserTab, from: Point, to: Point, moves: Int = 2) {
   press_at(tab, from)

@@ -1,7 +1,7 @@
 import random
 import test_tabs { BrowserTab, css, role }
 import ../pages {
-  Point, cell, drag, middle, move_to, open_sized, open_with, press_at, row, saved, select,
+  Point, cell, click_at, drag, middle, move_to, open_sized, open_with, press_at, row, saved, select,
 }
 import ../rules/fixtures { example, february, train }
 import ../rules/plan { Plan, Train }
@@ -149,9 +149,9 @@ fn thirty_trains() -> Plan {
 // Selects HS13's first five days, just above the depot's row, without scrolling the board.
 fn select_lowest_row() -> BrowserTab {
   tab = open_sized(thirty_trains(), width: 1366, height: 768)
-  drag(tab, middle(tab, cell(12, 0)), middle(tab, cell(12, 0)), moves: 0)
+  click_at(tab, middle(tab, cell(12, 0)))
   tab.key_down("shift")
-  drag(tab, middle(tab, cell(12, 4)), middle(tab, cell(12, 4)), moves: 0)
+  click_at(tab, middle(tab, cell(12, 4)))
   tab.key_up("shift")
   tab
 }
@@ -190,4 +190,70 @@ test "a trembling click near the board's edge selects only its own day" {
   tab.pointer_up()
   expect tab.count(css(".day[aria-selected=true]")) == 1
   expect tab.attribute(cell(3, 25), "aria-selected") == "true"
+}
+
+// Whether a pointer that's this far from its press may have shifted the board by `shift`.
+fn may_shift(distance: F64, shift: F64) -> Bool {
+  shift == 0.0 or (shift < 0.0 and distance > 6.0) or (shift > 0.0 and distance < -6.0)
+}
+
+test "the board scrolls only the ways in which the pointer has moved more than 6 pixels" {
+  set_time_limit(120s)
+  (is_repeating, seed) = (each(false, true), each(0..2))
+  var rng = random.new(seed)
+  tab = open_sized(all_different(20), width: 800, height: 760)
+  distances = [-30.0, -7.0, -6.0, 0.0, 6.0, 7.0, 30.0]
+  tab.scroll_by(css("#days"), 100.0, 100.0)
+  box = tab.bounding_box(css("#days"))
+
+  // These are just inside the names, the dates, the scroll bar and the depot's row. A day's handle
+  // is up to a day further on.
+  inset = if is_repeating { 34.0 } else { 0.0 }
+  for x in [box.x + 90.0, box.x + box.width - 18.0 - inset] {
+    for y in [box.y + 32.0, box.y + box.height - 90.0 - inset] {
+      var from = Point { x, y }
+      if is_repeating {
+        click_at(tab, from)
+        from = handle(tab)
+      }
+
+      press_at(tab, from)
+      for _ in 0..5 {
+        (across, down) = (distances[rng.below(7)], distances[rng.below(7)])
+        before = board_corner(tab)
+        move_to(tab, from.plus(across, down))
+        after = board_corner(tab)
+        expect may_shift(across, after.x - before.x) and may_shift(down, after.y - before.y)
+      }
+
+      tab.press("escape")
+      tab.pointer_up()
+    }
+  }
+}
+
+test "a drag to the window's corner scrolls to the last day and train, and one back to the first" {
+  set_time_limit(120s)
+
+  // The shorter window can't hold the board, so the page has to scroll too.
+  height = each(760, 480)
+  tab = open_sized(all_different(20), width: 800, height: height)
+  press_at(tab, middle(tab, cell(1, 1)))
+  for (x, y, line, column) in [(797.0, F64(height) - 3.0, 19, 27), (3.0, 3.0, 0, 0)] {
+    for n in 0..24 { move_to(tab, Point { x: x + F64(n % 2), y }) }
+
+    expect tab.attribute(cell(line, column), "aria-selected") == "true"
+    seen = middle(tab, cell(line, column))
+    expect 100.0 < seen.x < 800.0 and 0.0 < seen.y < F64(height)
+  }
+}
+
+test "the wheel takes a drag of the handle on to other trains" {
+  tab = open_sized(all_different(30))
+  from = handle(tab)
+  press_at(tab, from)
+  tab.scroll_by(css(".handle"), 0.0, 9.5 * 38.0)
+  move_to(tab, from.plus(1.0, 0.0))
+  tab.pointer_up()
+  expect row(tab, 10, 2) == "0 1001" and row(tab, 11, 1) == "1100"
 }
