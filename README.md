@@ -29,6 +29,7 @@ The browser keeps one plan, which its tabs share. The last 200 changes can be un
 ## Dragging and clicking
 
 - **A drag changes only the trains and days that it's taken to.** Wherever the square is pressed, a drag that stays within 6 pixels of level changes no other train, and one within 6 pixels of upright changes no other day. Letting go over the middle of a day reaches that day. Selecting allows the same 6 pixels.
+- **Scrolling.** When repeating or selecting, the board scrolls only in a direction in which the pointer is more than 6 pixels from where it was pressed. Dragging to an edge scrolls as far as the last train or day.
 
 ## Days out of service
 

@@ -7,6 +7,8 @@ import ../rules/plan { Plan }
 import ../store
 import ./cursor
 
+const scroll_bar_width = 15.0
+
 type Purpose = selecting | repeating
 
 data Drag { purpose: Purpose, pointer: Int, down: Axis, across: Axis }
@@ -76,10 +78,33 @@ pub fn move(event: PointerEvent) {
   (down, across) = spots(event) else return
   moved.down.move_to(down)
   moved.across.move_to(across)
-  at = moved.reached()
-  if moved.purpose is :selecting { cursor.go_to(at, extend: true) }
+  if moved.purpose is :selecting { cursor.go_to(moved.reached(), extend: true) }
+  follow(moved)
   @drag = moved
-  Window.scroll_into_view(cursor.id_of(at))
+}
+
+// Scrolls the day that's been reached clear of the board's edges, and then of the window's.
+fn follow(moved: Drag) {
+  day = page.rect("#{cursor.id_of(moved.reached())}") else return
+  box = page.rect("#days") else return
+  board = page.rect("#board") else return
+  whole = page.rect("html") else return
+  heading = page.rect("#board thead .name") else return
+  depot = page.rect("#board tfoot") else return
+
+  (left, right) = (heading.x + heading.width, box.x + box.width - scroll_bar_width)
+  across = moved.across.scroll(day.x, day.width, left, right)
+  down = moved.down.scroll(day.y, day.height, heading.y + heading.height, depot.y)
+  if across != 0.0 or down != 0.0 {
+    scroll("days", box.x - board.x + across, box.y - board.y + down)
+  }
+
+  further = moved.down.scroll(day.y - down, day.height, 0.0, F64(Window.size().1))
+  if further != 0.0 { scroll("html", -whole.x, further - whole.y) }
+}
+
+fn scroll(id: Str, left: F64, top: F64) {
+  Window.scroll(id, left.round().to_int_clamped(), top.round().to_int_clamped())
 }
 
 pub fn finish(event: PointerEvent) {

@@ -4,7 +4,7 @@ import ../pages {
   Point, cell, click_at, drag, middle, move_to, open_sized, open_with, press_at, row, saved, select,
 }
 import ../rules/fixtures { example, february, train }
-import ../rules/plan { Plan, Train }
+import ../rules/plan { Duties, Plan, Train }
 
 with test_tabs
 
@@ -192,6 +192,10 @@ test "a trembling click near the board's edge selects only its own day" {
   expect tab.attribute(cell(3, 25), "aria-selected") == "true"
 }
 
+fn twenty_spare() -> Plan {
+  Plan { ..february(List.filled_by(20, n => train("T{n}", ""))), roads: 20, duties: Duties() }
+}
+
 // Whether a pointer that's this far from its press may have shifted the board by `shift`.
 fn may_shift(distance: F64, shift: F64) -> Bool {
   shift == 0.0 or (shift < 0.0 and distance > 6.0) or (shift > 0.0 and distance < -6.0)
@@ -201,7 +205,7 @@ test "the board scrolls only the ways in which the pointer has moved more than 6
   set_time_limit(120s)
   (is_repeating, seed) = (each(false, true), each(0..2))
   var rng = random.new(seed)
-  tab = open_sized(all_different(20), width: 800, height: 760)
+  tab = open_sized(twenty_spare(), width: 800, height: 760)
   distances = [-30.0, -7.0, -6.0, 0.0, 6.0, 7.0, 30.0]
   tab.scroll_by(css("#days"), 100.0, 100.0)
   box = tab.bounding_box(css("#days"))
@@ -237,7 +241,7 @@ test "a drag to the window's corner scrolls to the last day and train, and one b
 
   // The shorter window can't hold the board, so the page has to scroll too.
   height = each(760, 480)
-  tab = open_sized(all_different(20), width: 800, height: height)
+  tab = open_sized(twenty_spare(), width: 800, height: height)
   press_at(tab, middle(tab, cell(1, 1)))
   for (x, y, line, column) in [(797.0, F64(height) - 3.0, 19, 27), (3.0, 3.0, 0, 0)] {
     for n in 0..24 { move_to(tab, Point { x: x + F64(n % 2), y }) }
