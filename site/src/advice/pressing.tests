@@ -1,6 +1,9 @@
+import json
+import random
 import test_tabs { BrowserTab, css, wait }
-import ../pages { cell, middle, open_sized, press_at, row, saved }
+import ../pages { cell, click_at, middle, open_sized, press_at, saved }
 import ../rules/fixtures { example }
+import ../rules/plan { Code, Plan }
 
 with test_tabs
 
@@ -35,4 +38,96 @@ test "a half-typed code that changes nothing doesn't stop Apply" {
   }
 
   expect saved(tab) == expected and not tab.is_visible(notice)
+}
+
+type Device = mouse | finger | space_bar
+
+// `plan` is the example, with `code` on the selected day.
+data Change { selected: Text, code: Code, plan: Plan }
+
+// Goes back to the example, chooses one of its overfull nights, and selects a day to change.
+fn draw_change(tab: BrowserTab, seed: Int) -> Change {
+  var rng = random.new(seed), plan = example()
+  tab.store(:local, "plan", json.encode(plan))
+  wait(10s)
+  tab.click(css("li:nth-child({2 + rng.below(3)}) > .problem"))
+  (line, day) = (rng.below(10), rng.below(31))
+  tab.click(cell(line, day))
+  code: Code = if plan.trains[line].codes[day] == "R2" { "V1" } else { "R2" }
+  plan.trains[line].codes[day] = code
+  Change { selected: cell(line, day), code, plan }
+}
+
+// A mouse or a finger makes the change by leaving a half-typed code. While the space bar is held,
+// it's another tab that does.
+fn click_during(change: Change, tab: BrowserTab, target: Str, device: Device) {
+  if device is not :space_bar {
+    for letter in change.code.chars { tab.press("{letter}") }
+  }
+
+  match device {
+    :mouse => click_at(tab, middle(tab, target))
+    :finger => tab.tap(target)
+    :space_bar => {
+      tab.focus(target)
+      tab.key_down("space")
+      tab.store(:local, "plan", json.encode(change.plan))
+      tab.key_repeat("space")
+      tab.key_up("space")
+    }
+  }
+
+  expect saved(tab) == change.plan
+}
+
+fn some_card(tab: BrowserTab, seed: Int) -> Text {
+  ".suggestion:nth-child({1 + seed % tab.count(css(".suggestion"))})"
+}
+
+test "whatever becomes of its card when the plan changes under Apply, the planner is told" {
+  set_time_limit(120s)
+  (tab, device) = (open_sized(example(), height: 1200), Device.all[each(0..3)])
+  for seed in 0..6 {
+    change = draw_change(tab, seed)
+    expect not tab.is_visible(notice)
+    click_during(change, tab, css("{some_card(tab, seed)} button", text: "Apply"), device)
+    expect tab.is_visible(notice)
+  }
+}
+
+test "if the plan changes under Preview, no other card is previewed" {
+  set_time_limit(120s)
+  (tab, device) = (open_sized(example(), height: 1200), Device.all[each(0..3)])
+  for seed in 0..6 {
+    change = draw_change(tab, seed)
+    card = some_card(tab, seed)
+    pressed = tab.texts(css("{card} h3"))
+    click_during(change, tab, css("{card} button", text: "Preview"), device)
+    expect tab.texts(css(".previewed h3")).all(title => title == pressed[0])
+  }
+}
+
+test "if the plan changes under a problem, no other is chosen" {
+  set_time_limit(120s)
+  (tab, device) = (open_sized(example(), height: 1200), Device.all[each(0..3)])
+  for seed in 0..6 {
+    change = draw_change(tab, seed)
+    target = css("li:nth-child({1 + seed % 4}) > .problem")
+    pressed = tab.texts(target)
+    click_during(change, tab, target, device)
+
+    // Choosing a problem would have selected its day.
+    expect tab.texts(css(".problem[aria-current=true]")) == pressed
+      or tab.attribute(change.selected, "aria-selected") == "true"
+  }
+}
+
+test "a bar that's red only in a preview doesn't choose another problem" {
+  tab = open_sized(example())
+  tab.click("Relieve the night before Sun 14")
+  tab.click("Preview: Swap HS01 and HS07")
+  tab.click("Relieve the night before Tue 16")
+  expect tab.texts(css(".problem[aria-current=true]"))
+    == ["3 trains need the depot's 2 roads the night before Sun 14."]
+  expect tab.texts(css(".previewed h3")) == ["Swap HS01 and HS07"]
 }
