@@ -30,6 +30,8 @@ The browser keeps one plan, which its tabs share. The last 200 changes can be un
 
 - **A drag changes only the trains and days that it's taken to.** Wherever the square is pressed, a drag that stays within 6 pixels of level changes no other train, and one within 6 pixels of upright changes no other day. Letting go over the middle of a day reaches that day. Selecting allows the same 6 pixels.
 - **Scrolling.** When repeating or selecting, the board scrolls only in a direction in which the pointer is more than 6 pixels from where it was pressed. Dragging to an edge scrolls as far as the last train or day.
+- **Apply saves the suggestion whose card was pressed, or nothing.** If the plan changes between pressing it and letting go, nothing is applied, and a notice says so. That happens if the press keeps a half-typed code, which stays kept.
+- **A click never previews a card or chooses a problem other than the one that was pressed.** If another has taken its place, the click does nothing. A bar that's red only in a preview says so, and leaves the preview as it is.
 
 ## Days out of service
 

@@ -4,11 +4,18 @@ import ../rules/problems { Problem }
 import ../store
 import ./advisor
 import ./chosen_swap { ChosenSwap }
+import ./pressing
 import ./problem_list { ProblemList }
 import ./suggestion_card { SuggestionCard }
 
 pub view AdvicePanel() {
-  <section id="advice" class="panel advice" aria-label="Problems and suggestions" tabindex="-1">
+  <section
+    id="advice"
+    class="panel advice"
+    aria-label="Problems and suggestions"
+    tabindex="-1"
+    on.keyup={if event.key == " " { pressing.let_go() }}
+  >
     if advisor.current is not none {
       <div>
         <header><h2>{advisor.problems.size.with_noun("problem", "problems")}</h2></header>

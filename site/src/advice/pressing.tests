@@ -1,8 +1,8 @@
 import json
 import random
-import test_tabs { BrowserTab, css, wait }
+import test_tabs { BrowserTab, css, role, wait }
 import ../pages { cell, click_at, middle, open_sized, press_at, saved }
-import ../rules/fixtures { example }
+import ../rules/fixtures { example, pair }
 import ../rules/plan { Code, Plan }
 
 with test_tabs
@@ -38,6 +38,29 @@ test "a half-typed code that changes nothing doesn't stop Apply" {
   }
 
   expect saved(tab) == expected and not tab.is_visible(notice)
+}
+
+test "a chosen swap's card that goes as it's pressed applies nothing, and the next press works" {
+  tab = open_sized(pair())
+  tab.click(cell(0, 4))
+  tab.click("Swap with")
+  tab.click(role(:menuitem, "T2"))
+  tab.click(cell(0, 4))
+  tab.press("z")
+  click_at(tab, middle(tab, css("#chosen-swap button", text: "Apply")))
+  var expected = pair()
+  expected.trains[0].codes[4] = "Z"
+  expect saved(tab) == expected and tab.is_visible(notice)
+  tab.click("Undo")
+  tab.press_in("Apply: Swap T1 and T2", "enter")
+  expect saved(tab) == pair(released: [4, 5, 6])
+}
+
+test "with no change under it, a tap or the space bar applies the card, with no notice" {
+  tab = open_sized(pair())
+  target = "Apply: Swap T1 and T2"
+  if each(true, false) { tab.tap(target) } else { tab.press_in(target, "space") }
+  expect saved(tab) == pair(released: [4, 5, 6]) and not tab.is_visible(notice)
 }
 
 type Device = mouse | finger | space_bar
@@ -130,4 +153,5 @@ test "a bar that's red only in a preview doesn't choose another problem" {
   expect tab.texts(css(".problem[aria-current=true]"))
     == ["3 trains need the depot's 2 roads the night before Sun 14."]
   expect tab.texts(css(".previewed h3")) == ["Swap HS01 and HS07"]
+  expect tab.is_visible("That night is overfull only in the preview.")
 }

@@ -6,12 +6,14 @@ import ../rules/problems { Problem }
 import ../store
 import ../words
 import ./advisor
+import ./pressing { AdviceButton }
 
 pub view ProblemList() {
   <ul tabindex="-1">
     for position, problem in advisor.problems key position {
       <li>
-        <button
+        <AdviceButton
+          purpose={:choose(problem)}
           class="plain problem"
           aria-current={advisor.current == problem}
           on.click={show(problem)}
@@ -25,7 +27,7 @@ pub view ProblemList() {
             :cover(_, _) => <Icon name={icons.calendar_x}/>
           }
           <span>{words.problem(problem, store.plan, store.forecast)}</span>
-        </button>
+        </AdviceButton>
       </li>
     }
   </ul>

@@ -8,6 +8,7 @@ import ../rules/wear { resets }
 import ../store
 import ../words
 import ./advisor
+import ./pressing { AdviceButton }
 
 // `trouble` is what it eases. A swap that the planner chose has none.
 pub view SuggestionCard(suggestion: Suggestion, trouble: Trouble?) {
@@ -38,22 +39,24 @@ pub view SuggestionCard(suggestion: Suggestion, trouble: Trouble?) {
       <small>"Overfull nights: {nights_before} → {nights_after}"</small>
     </div>
     <div class="choices">
-      <button
+      <AdviceButton
+        purpose={:preview(remedy)}
         class="small ghost"
         aria-label="Preview: {name}"
         aria-pressed={is_previewed}
         on.click={advisor.toggle_preview(remedy)}
       >
         "Preview"
-      </button>
+      </AdviceButton>
       // A double click would otherwise apply whatever is suggested for the next problem too.
-      <button
+      <AdviceButton
+        purpose={:apply(remedy)}
         class="small"
         aria-label="Apply: {name}"
-        on.click={if event.click_count < 2 { advisor.apply(remedy) }}
+        on.click={if value.click_count < 2 { advisor.apply(remedy) }}
       >
         "Apply"
-      </button>
+      </AdviceButton>
     </div>
   </li>
 }

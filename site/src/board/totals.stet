@@ -1,6 +1,8 @@
 // The board's last two rows.
+import widgets/toasts
 import ../rules/plan { Plan }
 import ../rules/problems { Gaps, gaps }
+import ../advice/advisor
 import ../advice/problem_list
 import ../words
 
@@ -20,10 +22,7 @@ pub view DepotRow(plan: Plan, load: [Int]) {
             style.height="{count * 100 / tallest}%"
             tabindex="-1"
             aria-label="Relieve the night before {words.day(plan, night)}"
-            on.click={
-              problem_list.show(:overfull(night))
-              Window.scroll_into_view("advice")
-            }
+            on.click={relieve(night)}
           >
             "{count}"
           </button>
@@ -34,6 +33,15 @@ pub view DepotRow(plan: Plan, load: [Int]) {
     }
     <td></td>
   </tr>
+}
+
+fn relieve(night: Size) {
+  if not advisor.problems.has(:overfull(night)) {
+    return toasts.show("That night is overfull only in the preview.")
+  }
+
+  problem_list.show(:overfull(night))
+  Window.scroll_into_view("advice")
 }
 
 pub view CoverRow(plan: Plan) {
