@@ -1,10 +1,12 @@
+import messages { English, Intl }
 import test_tabs { BrowserTab, css, role }
 import ../pages { open_with, table_rows }
+import ../rules/advice { suggestions, troubles }
+import ../rules/forecast { forecast }
+import ../rules/model { PlainDay, drawn_plan, plain_month }
 import ../rules/fixtures { example, pair }
 import ../rules/plan { Code, Duty, Train }
-import ../rules/wear { DaysOut, Usage, Wear }
-
-with test_tabs
+import ../rules/wear { DaysOut, Level, Usage, Wear }
 
 fn sentences_on(tab: BrowserTab, name: Str) -> List<Text> {
   tab.texts(css(".suggestion:has([aria-label='Apply: {name}']) p"))
@@ -22,7 +24,7 @@ fn listed_after(tab: BrowserTab, name: Str, night: Str, train: Str) -> List<Text
   ["{cells[2]}", "{cells[4]}"]
 }
 
-test "a card names the inspection that's nearest the old night" {
+test "a card names the inspection that's nearest the old night" with test_tabs {
   var plan = example()
   plan.limits.a.km = 6000
   tab = open_with(plan)
@@ -34,7 +36,7 @@ test "a card names the inspection that's nearest the old night" {
   expect listed_after(tab, "Swap HS04 and HS02", "Wed 10", "HS04") == ["A Running check", "1,660"]
 }
 
-test "a card may name a night on which the train had an inspection already" {
+test "a card may name a night on which the train had an inspection already" with test_tabs {
   var plan = pair()
   plan.limits.days_out = DaysOut {}
   plan.duties["L1"].km = 2000
@@ -53,7 +55,8 @@ test "a card may name a night on which the train had an inspection already" {
   expect listed_after(tab, "Swap T1 and T2", "Sat 6", "T1") == ["A Running check", "0"]
 }
 
-test "a card says when an inspection becomes part of a heavier one, and what that one wastes" {
+test "a card says when an inspection becomes part of a heavier one, and what that one wastes"
+    with test_tabs {
   tab = open_with(example())
   tab.click("Relieve the night before Sat 27")
   expect sentences_on(tab, "Swap HS05 and HS07")
@@ -62,4 +65,65 @@ test "a card says when an inspection becomes part of a heavier one, and what tha
     "HS07's A becomes part of a B the night before Thu 25, with 3,400 km unused in place of 80 km."
   )
   expect listed_after(tab, "Swap HS07 and HS02", "Thu 25", "HS07") == ["B Service exam", "3,400"]
+}
+
+// The nearest night with this level or a heavier one, after the last such that the train had.
+fn plain_new_night(was: [PlainDay], now: [PlainDay], level: Level, night: Size) -> Size? {
+  (had, has) = (has_at_least(was, level), has_at_least(now, level))
+  previous = had[..night].find_last_where(it => it) else -1
+  for distance in 0..now.size {
+    for other in [Int(night) - distance, night + distance] {
+      if previous < other < now.size and has[other] { return other }
+    }
+  }
+
+  none
+}
+
+fn has_at_least(month: [PlainDay], level: Level) -> List<Bool> {
+  month.map(day => day.inspection is some(it) and Int(it) >= Int(level))
+}
+
+// What there is to say of the inspection that this train has on `night`, by the plain model.
+fn plain_sentence(it: Suggestion, plan: Plan, index: Size, night: Size) -> Text {
+  (was, now) = (plain_month(plan, index), plain_month(it.forecast.plan, index))
+  level = was[night].inspection else panic("it has one")
+  subject = "T{index}'s {level.letter}"
+  found = match it.remedy {
+    :early(early) => some(early.night)
+    :swap(_) => plain_new_night(was, now, level, night)
+  }
+
+  new_night = found else return "{subject} isn't needed"
+  listed = now[new_night].inspection else panic("the night that's named has an inspection")
+  expect Int(listed) >= Int(level)
+  verb = if listed == level { "moves to" } else { "becomes part of a {listed.letter}" }
+  (unused, in_place_of) = (words.km(now[new_night].wasted_km), words.km(was[night].wasted_km))
+  "{subject} {verb} the night before {words.day(plan, new_night)}, with {unused} unused in place of {in_place_of}."
+}
+
+test "every card tells of an inspection just what the plain model has once it's applied" (
+  seed: u32,
+  pick: u8,
+) with Intl = English {} {
+  set_time_limit(120s)
+  plan = drawn_plan(seed, has_stays: each(false, true))
+  before = forecast(plan)
+  all = troubles(before).filter(it => it is not :overrun(_, _))
+  if all.is_empty() { return }
+  trouble = all[Int(pick) % all.size]
+  for it in suggestions(trouble, before) {
+    for index in it.remedy.trains() {
+      now = plain_month(it.forecast.plan, index)
+      moved = trouble.inspections(before.tracks[index], plan.limits.days_out).filter(
+        ((night, level)) => not has_at_least(now, level)[night]
+          and (it.remedy is not :early(early) or early.due == night)
+      )
+      said = moves(it, index, trouble, before)
+      expect said.size == moved.size
+      for at, (night, _) in moved {
+        expect said[at].starts_with(plain_sentence(it, plan, index, night))
+      }
+    }
+  }
 }

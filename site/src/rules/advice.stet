@@ -5,7 +5,7 @@ import ./harm {
 }
 import ./remedies { Remedy, Trouble, remedies }
 import ./schedule { Day }
-import ./wear { Level, Limits }
+import ./wear { Level, Limits, resets }
 
 const swaps_suggested = 2
 
@@ -25,6 +25,9 @@ pub fn Suggestion.new_night(
   before: Forecast,
 ) -> Size? {
   claim if @remedy is :early(early) { result == early.night }
+  claim if @remedy is :swap(_) {
+    is_nearest(result, before.tracks[train].days, @forecast.tracks[train].days, level, night)
+  }
 
   if @remedy is :early(early) { return early.night }
 
@@ -32,6 +35,26 @@ pub fn Suggestion.new_night(
   (was, now) = (before.tracks[train], @forecast.tracks[train])
   place = was.nights_not_in(now, level).count(lost => lost < night)
   now.nights_not_in(was, level).get(place)
+}
+
+// Whether no night that could take the old one's place is nearer to it, or as near and earlier.
+spec fn is_nearest(found: Size?, was: [Day], now: [Day], level: Level, night: Int) -> Bool {
+  match found {
+    none => every other in 0..now.size { not could_replace(other, was, now, level, night) }
+    some(named) => could_replace(named, was, now, level, night) and every other in 0..now.size {
+      if could_replace(other, was, now, level, night) {
+        (named - night).abs() < (other - night).abs()
+          or ((named - night).abs() == (other - night).abs() and named <= other)
+      }
+    }
+  }
+}
+
+// Whether the level is now done on the `other` night, and that's after it was last done before.
+spec fn could_replace(other: Int, was: [Day], now: [Day], level: Level, night: Int) -> Bool {
+  0 <= other < now.size
+    and resets(now[other].inspection, level)
+    and every n, day in was { not (other <= n < night and resets(day.inspection, level)) }
 }
 
 pub fn cost(outlook: Forecast) -> Cost {
