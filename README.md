@@ -48,6 +48,13 @@ Each level has its days out of service, from 0 to 14, and a heavier level never 
 - **Advice.** A suggestion for a clash clears it, leaves that day with fewer, and leaves no earlier day, nor the month, with more. It may crowd the depot. One for an overfull night considers every train on a road that night, and makes no new clash. One that mends an overrun may make clashes. In ranking, and in "Apply the best for each", clashes come after overruns and before overfull nights.
 - **Carrying on.** An unfinished stay goes on into the next month with its remaining days and nights, and isn't counted or wasted again. It outlasts editing the train, changing the limits and clearing the roster.
 
+## What a card says of an inspection
+
+A card for an overfull night or a clash tells what becomes of the inspections that had a part in it. Other inspections may move unmentioned.
+
+- **Which one has moved** can be a guess, after a swap. The card takes the train's inspections of that level or heavier, once the swap is applied. It leaves out any on or before the night of the previous such inspection that the train had without the swap. It names the one that begins nearest the old night, or the earlier on a tie. If there's none, it says that the inspection isn't needed.
+- **The level and the unused distance** are those that Inspections will list for the night that's named, for an early inspection too. If that level is heavier, the card says that the inspection "becomes part of" it.
+
 ## Swapping with a train that you choose
 
 While days of a single train are selected, "Swap with" lists the other trains in the fleet's order. It's disabled if the selection covers several trains, or there's no other train.

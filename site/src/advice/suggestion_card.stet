@@ -131,10 +131,12 @@ fn moves(suggestion: Suggestion, train: Size, trouble: Trouble, before: Forecast
       continue
     }
 
-    unused = max(0, plan.limits.at(level).km - now.days[new_night].arrival.at(level).km)
+    listed = now.days[new_night].inspection else panic("the night that's named has an inspection")
+    change = if listed == level { "moves to" } else { "becomes part of a {listed.letter}" }
+    unused = words.km(now.days[new_night].wasted_km(plan.limits))
     before_km = words.km(was.days[night].wasted_km(plan.limits))
     sentences.push(
-      "{subject} moves to the night before {words.day(plan, new_night)}, with {words.km(unused)} unused in place of {before_km}."
+      "{subject} {change} the night before {words.day(plan, new_night)}, with {unused} unused in place of {before_km}."
     )
   }
 

@@ -4,20 +4,20 @@ import ../pages { open_with, table_rows }
 import ../rules/advice { suggestions, troubles }
 import ../rules/forecast { forecast }
 import ../rules/model { PlainDay, drawn_plan, plain_month }
-import ../rules/fixtures { example, pair }
+import ../rules/fixtures { example, february, pair, train }
 import ../rules/plan { Code, Duty, Train }
-import ../rules/wear { DaysOut, Level, Usage, Wear }
+import ../rules/wear { DaysOut, Level, Limits, Usage, Wear }
 
 fn sentences_on(tab: BrowserTab, name: Str) -> List<Text> {
   tab.texts(css(".suggestion:has([aria-label='Apply: {name}']) p"))
 }
 
 // Applies a card, and gives the level and the waste that Inspections then lists for this night.
-fn listed_after(tab: BrowserTab, name: Str, night: Str, train: Str) -> List<Text> {
+fn listed_after(tab: BrowserTab, name: Str, night: Str, whose: Str) -> List<Text> {
   tab.click("Apply: {name}")
   tab.click(role(:tab, "Inspections"))
   tab.click("Filter by Train")
-  tab.click(role(:checkbox, train))
+  tab.click(role(:checkbox, whose))
   tab.press("escape")
   listed = table_rows(tab).first_where(it => it.starts_with("{night} | ")) else return []
   cells = listed.split_text(" | ").list()
@@ -65,6 +65,20 @@ test "a card says when an inspection becomes part of a heavier one, and what tha
     "HS07's A becomes part of a B the night before Thu 25, with 3,400 km unused in place of 80 km."
   )
   expect listed_after(tab, "Swap HS07 and HS02", "Thu 25", "HS07") == ["B Service exam", "3,400"]
+}
+
+test "an early inspection's card gives the heavier one that its night has" with test_tabs {
+  var plan = february([train("T1", "S L"), train("T2", "")])
+  plan.limits = Limits { ..plan.limits, a: Usage { km: 5000, days: 40 } }
+  plan.trains[0].wear = Wear { b: Usage { km: 18_000 }, c: Usage { km: 18_000 } }
+  for index in 0..2 { plan.trains[index].bookings[3] = :a }
+
+  tab = open_with(plan)
+  expect sentences_on(tab, "Inspect T1 2 nights early") == [
+    "T1's A becomes part of a B the night before Tue 2, with 1,500 km unused in place of 3,000 km.",
+  ]
+  expect listed_after(tab, "Inspect T1 2 nights early", "Tue 2", "T1")
+    == ["B Service exam", "1,500"]
 }
 
 // The nearest night with this level or a heavier one, after the last such that the train had.

@@ -31,11 +31,25 @@ pub fn Suggestion.new_night(
 
   if @remedy is :early(early) { return early.night }
 
-  // A swap may move several inspections, which keep their order.
-  (was, now) = (before.tracks[train], @forecast.tracks[train])
-  place = was.nights_not_in(now, level).count(lost => lost < night)
-  now.nights_not_in(was, level).get(place)
+  // A swap may move several inspections, so which became which is a guess.
+  nearest_night(before.tracks[train].days, @forecast.tracks[train].days, level, night)
 }
+
+fn nearest_night(was: [Day], now: [Day], level: Level, night: Size) -> Size? {
+  claim is_nearest(result, was, now, level, night)
+
+  previous = was[..night].find_last_where(day => resets(day.inspection, level)) else -1
+  var nearest: Size? = none
+  for other, day in now {
+    if other <= previous or not resets(day.inspection, level) { continue }
+    if nearest is some(best) and distance(best, night) <= distance(other, night) { continue }
+    nearest = other
+  }
+
+  nearest
+}
+
+fn distance(first: Int, second: Int) -> Int { (first - second).abs() }
 
 // Whether no night that could take the old one's place is nearer to it, or as near and earlier.
 spec fn is_nearest(found: Size?, was: [Day], now: [Day], level: Level, night: Int) -> Bool {

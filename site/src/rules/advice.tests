@@ -389,30 +389,22 @@ test "the best swap and the best early inspection that help are both offered, be
   expect pairs.size <= 2 and offered.size <= pairs.size + 1 and Set.of(pairs).size == pairs.size
 }
 
-test "inspections that a swap moves keep their order, and no two are said to become one" (
-  seed: u32,
-  pick: u8,
-) {
-  set_time_limit(120s)
-  before = forecast(drawn_plan(seed))
-  all = troubles(before)
-  if all.is_empty() { return }
-  for it in suggestions(all[Int(pick) % all.size], before) {
-    if it.remedy is :early(_) { continue }
-    for index in it.remedy.trains() {
-      (was, now) = (plain_month(before.plan, index), plain_month(it.forecast.plan, index))
-
-      // Every inspection includes an A.
-      (had, has) =
-        (was.map(day => day.inspection is not none), now.map(day => day.inspection is not none))
-      nights = List.filled_by(28, night => Size(night))
-      (lost, gained) =
-        (nights.filter(n => had[n] and not has[n]), nights.filter(n => has[n] and not had[n]))
-      for place, night in lost {
-        expect it.new_night(index, :a, night, before) == gained.get(place)
-      }
-    }
+// A month with these inspections, as in "A - B", which are booked for a train that never falls due.
+fn inspected(letters: Str) -> List<Day> {
+  var plan = by_distance([train("T1", "")])
+  for night, letter in letters.split(' ').list() {
+    plan.trains[0].bookings[night] = Level.all.first_where(level => level.letter == letter)
   }
+
+  forecast(plan).tracks[0].days
+}
+
+test "a moved inspection is the nearest that's as heavy, or the earlier of two, after the last" {
+  was = inspected("- B A - B")
+  expect nearest_night(was, inspected("- B - C - B"), :b, 4) == 3
+  expect nearest_night(was, inspected("- B B A - C"), :b, 4) == 5
+  expect nearest_night(was, inspected("- B - - - - - - - B"), :b, 4) == 9
+  expect nearest_night(was, inspected("C B A - A"), :b, 4) is none
 }
 
 fn settled(plan: Plan) -> Forecast {

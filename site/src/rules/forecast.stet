@@ -378,15 +378,3 @@ pub fn Track.next_inspection(self, level: Level, day: Size) -> Size? {
 
   none
 }
-
-// The nights on which this level is done here, but isn't in `other`.
-pub fn Track.nights_not_in(self, other: Track, level: Level) -> List<Size> {
-  var nights = List<Size>()
-  for n, day in @days {
-    if resets(day.inspection, level) and not resets(other.days[n].inspection, level) {
-      nights.push(n)
-    }
-  }
-
-  nights
-}
