@@ -57,6 +57,8 @@ pub fn middle(tab: BrowserTab, target: Str) -> Point {
   Point { x: box.x + box.width / 2.0, y: box.y + box.height / 2.0 }
 }
 
+pub fn handle(tab: BrowserTab) -> Point { middle(tab, css(".handle")) }
+
 pub fn move_to(tab: BrowserTab, point: Point) {
   page = tab.bounding_box(css("body"))
   tab.point_at(css("body"), point.x - page.x, point.y - page.y)

@@ -1,7 +1,8 @@
 import random
 import test_tabs { BrowserTab, css, role }
 import ../pages {
-  Point, cell, click_at, drag, middle, move_to, open_sized, open_with, press_at, row, saved, select,
+  Point, cell, click_at, drag, handle, middle, move_to, open_sized, open_with, press_at, row, saved,
+  select,
 }
 import ../rules/fixtures { example, february, train }
 import ../rules/plan { Duties, Plan, Train }
@@ -45,8 +46,6 @@ test "a finger can drag the handle, and a touch that's interrupted changes nothi
   tab.cancel_touch()
   expect row(tab, 0, 5) == "S · · · ·" and tab.is_disabled("Undo")
 }
-
-fn handle(tab: BrowserTab) -> Point { middle(tab, css(".handle")) }
 
 test "a level drag changes no other train, wherever the handle is pressed" {
   tab = open_sized(example())
