@@ -4,7 +4,7 @@ import ../pages {
   Point, cell, click_at, drag, handle, middle, move_to, open_sized, open_with, press_at, row, saved,
   select,
 }
-import ../rules/fixtures { example, february, train }
+import ../rules/fixtures { all_different, example, february, train }
 import ../rules/plan { Duties, Plan, Train }
 
 with test_tabs
@@ -66,13 +66,6 @@ test "a click on the handle that slips changes nothing, and an upright drag no o
   var expected = example()
   expected.trains[3].codes[2] = "M2"
   expect saved(tab) == expected
-}
-
-// No two days have the same code, so any day that's written over shows it.
-fn all_different(trains: Size) -> Plan {
-  february(List.filled_by(trains, line => {
-    train("T{line}", List.filled_by(28, day => "{line * 100 + day}").join(" "))
-  }))
 }
 
 fn changed_cells(before: Plan, after: Plan) -> List<Cell> {

@@ -1,6 +1,9 @@
-import test_tabs { BrowserTab }
+import random
+import test_tabs { BrowserTab, role }
+import extra/data_table/cells { Block }
 import ../pages { cell, drag, handle, middle, open_sized, row, saved, select, type_codes }
-import ../rules/fixtures { example, pair }
+import ../rules/fixtures { all_different, example, february, pair, train }
+import ../rules/pattern
 import ../rules/plan { Code, Duties, Duty, Plan, Train }
 
 with test_tabs
@@ -67,4 +70,61 @@ test "a pattern of more than half the month is dragged down in step" {
   tab.click("Repeat to month's end")
   drag_handle_to(tab, 15, 30)
   expect row(tab, 1, 31).ends_with(" D15 D16") and tab.is_visible("No problems")
+}
+
+test "repeating in several steps gives what one drag would" {
+  set_time_limit(120s)
+  var rng = random.new(each(0..8))
+  plan = all_different(6)
+  tab = open_sized(plan)
+  (top, left) = (rng.below(4), rng.below(8))
+  source = Block { top, left, bottom: top + rng.below(2), right: left + rng.below(18) }
+  drag(tab, middle(tab, cell(top, left)), middle(tab, cell(source.bottom, source.right)))
+  var covered = copy source
+  for _ in 0..4 {
+    if rng.below(4) == 0 {
+      tab.click("Repeat to month's end")
+      covered.right = 27
+    } else {
+      (line, day) = (rng.below(6), rng.below(28))
+      drag_handle_to(tab, line, day)
+      covered = Block {
+        top: min(covered.top, line),
+        bottom: max(covered.bottom, line),
+        left: min(covered.left, day),
+        right: max(covered.right, day),
+      }
+    }
+
+    var expected = copy plan
+    pattern.repeat(edit expected, source, covered)
+    expect saved(tab) == expected
+  }
+}
+
+// Repeats three days over four, takes a step, and then gives what repeating to Sun 7 makes.
+fn repeated_after(step: fn(BrowserTab)) -> Text {
+  tab = open_sized(february([train("T1", "OUT IN L")]))
+  select(tab, 0, 1, 3)
+  drag_handle_to(tab, 0, 3)
+  step(tab)
+  tab.click("Repeat to month's end")
+  row(tab, 0, 7)
+}
+
+test "the pattern lasts while the selection and the plan stay as they are" {
+  expect repeated_after(tab => match each(0..3) {
+    0 => drag(tab, handle(tab), handle(tab).plus(1.0, 1.0))
+    1 => for screen in ["Fleet", "Roster"] { tab.click(role(:tab, screen)) }
+    else => tab.click("Night stop")
+  }) == "OUT IN L OUT IN L OUT"
+}
+
+test "any other change to the selection or the plan ends the pattern, even one that's taken back" {
+  expect repeated_after(tab => match each(0..4) {
+    0 => select(tab, 0, 1, 4)
+    1 => for key in ["shift+right", "shift+left"] { tab.press(key) }
+    2 => for button in ["Undo", "Redo"] { tab.click(button) }
+    else => tab.click("Book A")
+  }) == "OUT IN L OUT OUT IN L"
 }

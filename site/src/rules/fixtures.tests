@@ -54,6 +54,13 @@ pub fn february(trains: List<Train>) -> Plan {
   }
 }
 
+// No two days have the same code, so any day that's written over shows it.
+pub fn all_different(trains: Size) -> Plan {
+  february(List.filled_by(trains, line => {
+    train("T{line}", List.filled_by(28, day => "{line * 100 + day}").join(" "))
+  }))
+}
+
 // A train's first days, written as `train` reads them.
 pub fn row_of(plan: Plan, index: Size, days: Size) -> Text {
   plan.trains[index].codes[..days].map(code => "{code else "-"}").join(" ")
