@@ -30,6 +30,7 @@ The browser keeps one plan, which its tabs share. The last 200 changes can be un
 
 - **A drag changes only the trains and days that it's taken to.** Wherever the square is pressed, a drag that stays within 6 pixels of level changes no other train, and one within 6 pixels of upright changes no other day. Letting go over the middle of a day reaches that day. Selecting allows the same 6 pixels.
 - **Scrolling.** When repeating or selecting, the board scrolls only in a direction in which the pointer is more than 6 pixels from where it was pressed. Dragging to an edge scrolls as far as the last train or day.
+- **Repeating in several steps gives what one drag would.** After a drag of the square or "Repeat to month's end", the next one goes on with the same pattern, whatever its length or first day. That lasts until the selection or the plan changes in any other way, as at an Undo.
 - **Apply saves the suggestion whose card was pressed, or nothing.** If the plan changes between pressing it and letting go, nothing is applied, and a notice says so. That happens if the press keeps a half-typed code, which stays kept.
 - **A click never previews a card or chooses a problem other than the one that was pressed.** If another has taken its place, the click does nothing. A bar that's red only in a preview says so, and leaves the preview as it is.
 
@@ -141,6 +142,7 @@ The page tries only some swaps and early inspections, as "Its limits" says. It's
 - **The search for swaps is bounded.** A swap begins up to a week before its problem, and lasts until one of the two trains' next three meetings or the month's end. On drawn plans, a full search found one for 8 of 155 overfull nights that were offered none.
 - **Advice is worked out after every edit.** In a test build that takes about 0.3 s with 40 trains and 4 s with 130. It grows with the number of trains on a road that night, to about 25 s if nearly all 130 are.
 - **One suggestion may not be enough to release a train for a long stay,** and advice never moves a stay that began last month.
+- **Days that are selected afresh are the pattern, whole.** If they end partway through a shorter one, it isn't found: R1 N1 R1 repeats as R1 N1 R1 R1 N1 R1. Only a selection of the whole month is searched for a shorter pattern, which has to come at least twice.
 - **The Limits screen keeps only what's saved.** Leaving it without pressing Save drops what was typed.
 
 ## Stet's parts

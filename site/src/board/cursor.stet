@@ -3,7 +3,7 @@ import extra/data_table/cells { Block, Cell }
 import extra/data_table/clipboard_text
 import widgets/toasts
 import ../rules/pattern { DoesNotFit, NotACode, read_code }
-import ../rules/plan { Code, max_code_size }
+import ../rules/plan { Code, Plan, max_code_size }
 import ../store
 
 const page_lines = 10
@@ -19,6 +19,11 @@ var anchor = Cell { line: 0, column: 0 }
 var head = Cell { line: 0, column: 0 }
 
 pub var entry: Entry? = none
+
+// `source` is the pattern that was repeated, and the rest is what that left.
+data Repeat { source: Block, selected: Block, plan: Plan }
+
+var last_repeat: Repeat? = none
 
 pub live last = if store.plan.trains.is_empty() {
   none
@@ -41,7 +46,7 @@ pub fn go_to(target: Cell, extend: Bool = false) {
   @head = target
 }
 
-pub fn select(selected: Block) {
+fn select(selected: Block) {
   @anchor = Cell { line: selected.top, column: selected.left }
   @head = Cell { line: selected.bottom, column: selected.right }
 }
@@ -70,12 +75,33 @@ pub fn fill(code: Code?) {
   store.change(plan => pattern.fill(edit plan, selected, code))
 }
 
-// Repeats the selection to the end of the month.
-pub fn repeat_to_end() {
-  source = copy (@block else return)
-  target = Block { ..source, right: store.plan.days() - 1 }
-  store.change(plan => pattern.repeat(edit plan, source, target))
+// A selection that a repeat has left may end partway through its pattern, so that's remembered.
+live is_repeat_current = @last_repeat?.selected == @block and @last_repeat?.plan == store.plan
+live source = if @is_repeat_current { @last_repeat?.source } else { @block }
+
+// Otherwise selecting the same days afresh, or a Redo, would bring the pattern back.
+task forget_pattern_at_change {
+  restart on @is_repeat_current
+
+  if not @is_repeat_current { @last_repeat = none }
+}
+
+// The plan, with the selection's pattern repeated over a block round it.
+pub fn repeated_over(target: Block) -> Plan {
+  var plan = copy store.plan
+  if @source is some(source) { pattern.repeat(edit plan, source, target) }
+  plan
+}
+
+pub fn repeat_over(target: Block) {
+  done = Repeat { source: @source else return, selected: target, plan: repeated_over(target) }
+  store.replace_plan(done.plan)
   select(target)
+  @last_repeat = done
+}
+
+pub fn repeat_to_end() {
+  repeat_over(Block { ..@block else return, right: store.plan.days() - 1 })
 }
 
 action copy_block() {

@@ -2,9 +2,6 @@
 import page
 import extra/data_table/cells { Block, Cell }
 import ../rules/drag_axis { Axis, Spot }
-import ../rules/pattern
-import ../rules/plan { Plan }
-import ../store
 import ./cursor
 
 const scroll_bar_width = 15.0
@@ -28,7 +25,7 @@ live towards = if @drag is some(it) and it.purpose is :repeating {
 // The block that the selection would be repeated over, if the handle were let go now.
 pub live target = if @towards is some(towards) { stretched(towards) } else { none }
 
-pub live preview = @target.map(block => repeated_over(block))
+pub live preview = @target.map(block => cursor.repeated_over(block))
 
 fn stretched(towards: Cell) -> Block? {
   (source, corner) = (try cursor.block, try cursor.last)
@@ -38,12 +35,6 @@ fn stretched(towards: Cell) -> Block? {
     left: min(source.left, towards.column),
     right: max(source.right, min(towards.column, corner.column)),
   }
-}
-
-fn repeated_over(block: Block) -> Plan {
-  var plan = copy store.plan
-  if cursor.block is some(source) { pattern.repeat(edit plan, source, block) }
-  plan
 }
 
 pub fn begin_selecting(at: Cell, event: PointerEvent) {
@@ -109,10 +100,9 @@ fn scroll(id: Str, left: F64, top: F64) {
 
 pub fn finish(event: PointerEvent) {
   if event.id != @drag?.pointer { return }
-  (block, plan) = (copy @target, copy @preview)
+  block = copy @target
   cancel()
-  store.replace_plan(plan else return)
-  cursor.select(block else return)
+  if block is some(it) and it != cursor.block { cursor.repeat_over(it) }
 }
 
 pub fn cancel() { @drag = none }
