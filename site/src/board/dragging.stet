@@ -4,7 +4,8 @@ import extra/data_table/cells { Block, Cell }
 import ../rules/drag_axis { Axis, Spot }
 import ./cursor
 
-const scroll_bar_width = 15.0
+// With an axis's own margin, this keeps a day out from under a scroll bar.
+const right_inset = 4.0
 
 type Purpose = selecting | repeating
 
@@ -83,7 +84,7 @@ fn follow(moved: Drag) {
   heading = page.rect("#board thead .name") else return
   depot = page.rect("#board tfoot") else return
 
-  (left, right) = (heading.x + heading.width, box.x + box.width - scroll_bar_width)
+  (left, right) = (heading.x + heading.width, box.x + box.width - right_inset)
   across = moved.across.scroll(day.x, day.width, left, right)
   down = moved.down.scroll(day.y, day.height, heading.y + heading.height, depot.y)
   if across != 0.0 or down != 0.0 {

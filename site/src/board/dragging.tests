@@ -253,3 +253,15 @@ test "the wheel takes a drag of the handle on to other trains" {
   tab.pointer_up()
   expect row(tab, 10, 2) == "0 1001" and row(tab, 11, 1) == "1100"
 }
+
+test "a drag that lingers over the middle of the last day in view stops at that day" {
+  set_time_limit(120s)
+  tab = open_sized(twenty_spare(), width: each(775, 790), height: 760)
+  (box, to) = (tab.bounding_box(css("#days")), middle(tab, cell(1, 18)))
+  expect 17.0 <= box.x + box.width - to.x < 17.0 + 34.0
+  press_at(tab, middle(tab, cell(1, 15)))
+  for n in 0..4 { move_to(tab, to.plus(0.0, F64(n))) }
+
+  tab.pointer_up()
+  expect tab.count(css(".day[aria-selected=true]")) == 4
+}

@@ -3,7 +3,8 @@
 // A hand that's held still, or moved along the other axis, may wander by this many pixels.
 const slack = 6.0
 
-// A drag scrolls its day this many pixels clear of an edge, which leaves room for the handle.
+// A drag scrolls its day this many pixels clear of an edge, which leaves room for the handle. It's
+// under half a day, so a pointer over the middle of one that's in view doesn't scroll on past it.
 const margin = 12.0
 
 // The pointer's place on the axis, in pixels, and how far the board had been scrolled by then.
