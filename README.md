@@ -9,10 +9,6 @@ It's a web page with no server, written in Stet. Stet's pages are experimental, 
     stet prove          # proves the claims
     stet release        # writes the site to site/dist
 
-## An open question
-
-Should a swap that the planner chooses be offered even if it takes a train past a limit, away from its booking or into more clashes? The ticket allows more waste and a crowded depot, and doesn't name these. So the rules for all advice stand, and the panel says why there's no card. Such a swap can still be typed by hand.
-
 ## Using it
 
 It opens on a made-up fleet with five problems to mend.
@@ -93,8 +89,9 @@ A trip runs from one night at the depot to the next. One that's unfinished at th
 - **A due date within the month is exact,** and so is its cause. It's the first day that the train couldn't finish if it had no more inspections. A train's first due date is worked out from its readings and its stay on the eve of the month.
 - **The month's waste** is the sum of what each inspection leaves of its own level's distance.
 - **A swap trades two trains' duties on its days, and changes nothing else.** No duty gains or loses a train, and each that changes hands has exactly one, and starts where its new train stands. No other duty is put out of place. An early inspection changes only one train's bookings, on two nights.
+- **The night that a card names for an inspection** is the one that "What a card says of an inspection" gives, after a swap, and there's none exactly when no night qualifies. For an early inspection, it's the night that's booked. Which inspections a card mentions, and the level and distances that it gives, are only tested.
 - **The next month begins where this one ends.** Each train has its last place, its last evening's counters and what's left of its stay, and the depot, limits and duties are the same. It's refused only after the year 2999, or for a train with over 1,000,000,000 km or 1,000,000 days since its C.
-- **Filling or repeating changes only the codes in its block,** and filling gives each the chosen code. Which block a selection or a drag picks is only tested, and so is pasting.
+- **Filling or repeating changes only the codes in its block,** and filling gives each the chosen code. Which block a selection or a drag picks is only tested, and so are remembering its pattern and pasting.
 - **The roster follows a duty that's renamed or removed,** and no train changes in any other way.
 - **Changing a train overwrites no readings but those that were shown,** and it keeps its duties, its bookings and its stay. Changing a duty overwrites no duty but the one that was shown, and only if that's still the same.
 
@@ -113,15 +110,15 @@ The rest is **checked on every call**, and a suggestion that fails is dropped. I
 
 A swap that you choose is proved to be suggested exactly when it changes some code, hands on no duty that has a second train, puts none out of place, and keeps the first two of those rules. Its figures come from the forecast of the plan with just that swap made. Turning the selection into that swap, and the reason that's given when there's no card, are only tested.
 
-"Apply" and "Apply the best for each" are proved to save only a plan that keeps the cover, the places, the bookings and the first two of those rules, however many suggestions went into it. site/src/rules/harm.stet has the exact terms. "Apply" saves just the swap or early inspection that it's given. That the plan hasn't changed since the advice was worked out is checked as it's saved. This proof rests on Stet's experimental model of a page.
+"Apply" and "Apply the best for each" are proved to save only a plan that keeps the cover, the places, the bookings and the first two of those rules, however many suggestions went into it. site/src/rules/harm.stet has the exact terms. "Apply" saves just the swap or early inspection that it's given. That this is the one whose card was pressed is only tested. That the plan hasn't changed since the advice was worked out is checked as it's saved. This proof rests on Stet's experimental model of a page.
 
 The page tries only some swaps and early inspections, as "Its limits" says. It's proved that something is suggested if any of those passes the check, and that the search behind "Apply the best for each" stops only when no overrun, clash or overfull night that's left has a suggestion. Which ones are tried, how they're ranked, and that the check passes the good ones, are only tested.
 
 ### Only tested
 
-- **Against a plain model, on drawn plans:** that the best swap and early inspection are found and ranked, that "Apply the best for each" comes to an end, the shortest way home, where a swap moves an inspection to, that the reason against a chosen swap is a true one, and the order and the other lines of the list of problems. The model also goes over the forecast again, in case a claim is mistaken.
+- **Against a plain model, on drawn plans:** that the best swap and early inspection are found and ranked, that "Apply the best for each" comes to an end, the shortest way home, that what a card says of an inspection is so once it's applied, that the reason against a chosen swap is a true one, and the order and the other lines of the list of problems. The model also goes over the forecast again, in case a claim is mistaken.
 - **By examples, and some drawn cases:** which codes a repeated or pasted pattern writes, the rows of duties that the next month is given, a due date beyond the month, the planned distance, the number of inspections, when a train is back in service, a month's length, that an older file opens, and when a train, a duty or the days out of service are accepted.
-- **In a browser:** all that the page draws, including the figures on a suggestion's card, and what its other controls do. That includes when a chosen swap's card goes, that nothing is saved until it's applied, giving the rules the saved plan, and saving, files, undo and keeping tabs from saving over each other.
+- **In a browser:** all that the page draws, including the figures on a suggestion's card, and what its other controls do. That includes drawn drags and how far they reach and scroll, repeating in several steps, a plan that changes under a press, when a chosen swap's card goes, that nothing is saved until it's applied, giving the rules the saved plan, and saving, files, undo and keeping tabs from saving over each other.
 
 ## Where the brief was silent
 
