@@ -56,10 +56,16 @@ test "a chosen swap's card that goes as it's pressed applies nothing, and the ne
   expect saved(tab) == pair(released: [4, 5, 6])
 }
 
+// Unlike `tab.tap`, this doesn't mind if the target moves or goes meanwhile.
+fn touch(tab: BrowserTab, target: Str) {
+  tab.finger_down(target, 20.0, 12.0)
+  tab.finger_up()
+}
+
 test "with no change under it, a tap or the space bar applies the card, with no notice" {
   tab = open_sized(pair())
   target = "Apply: Swap T1 and T2"
-  if each(true, false) { tab.tap(target) } else { tab.press_in(target, "space") }
+  if each(true, false) { touch(tab, target) } else { tab.press_in(target, "space") }
   expect saved(tab) == pair(released: [4, 5, 6]) and not tab.is_visible(notice)
 }
 
@@ -90,7 +96,7 @@ fn click_during(change: Change, tab: BrowserTab, target: Str, device: Device) {
 
   match device {
     :mouse => click_at(tab, middle(tab, target))
-    :finger => tab.tap(target)
+    :finger => touch(tab, target)
     :space_bar => {
       tab.focus(target)
       tab.key_down("space")
