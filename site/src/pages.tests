@@ -1,6 +1,6 @@
-// Helpers for the page tests.
+// Helpers for the page tests. Like the rules, they count trains and days from 0, so Mon 1 is day 0.
 import json
-import test_tabs { BrowserTab, css, open_blank_tab }
+import test_tabs { BrowserTab, css, open_blank_tab, role }
 import ./rules/plan { Plan }
 
 pub fn open_with(plan: Plan) -> BrowserTab {
@@ -27,10 +27,20 @@ pub fn table_rows(tab: BrowserTab) -> List<Text> {
 
 pub fn cell(train: Int, day: Int) -> Text { css("#cell-{train}-{day}") }
 
-// Selects a train's days from `first` to `last`, which are dates.
-pub fn select(tab: BrowserTab, index: Int, first: Int, last: Int) {
-  tab.click(cell(index, first - 1))
+// Selects a train's days from `first` to `last`, both included.
+pub fn select(tab: BrowserTab, train: Int, first: Int, last: Int) {
+  tab.click(cell(train, first))
   for _ in first..last { tab.press("shift+right") }
+}
+
+pub fn swap_with(tab: BrowserTab, name: Str) {
+  tab.click("Swap with")
+  tab.click(role(:menuitem, name))
+}
+
+pub fn choose_in_plan_menu(tab: BrowserTab, item: Str) {
+  tab.click("Plan")
+  tab.click(item)
 }
 
 // The codes that a train's first days show, with a dot for a spare day.

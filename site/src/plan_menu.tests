@@ -1,21 +1,16 @@
-import test_tabs { BrowserTab, css, open_tab, wait }
-import ./pages { cell, open_with, row, type_codes }
+import test_tabs { css, open_tab, wait }
+import ./pages { cell, choose_in_plan_menu, open_with, row, type_codes }
 import ./rules/fixtures { february, pair, train }
 import ./rules/plan { Train }
 
 with test_tabs
 
-fn choose(tab: BrowserTab, item: Str) {
-  tab.click("Plan")
-  tab.click(item)
-}
-
 test "carrying on asks first, and then keeps the counters and the pattern" {
   tab = open_with(february([train("T1", "S ".repeat(28), km: 1000)]))
-  choose(tab, "Carry on into next month…")
+  choose_in_plan_menu(tab, "Carry on into next month…")
   tab.click("Cancel")
   expect tab.is_visible("February 2027 · Hub depot")
-  choose(tab, "Carry on into next month…")
+  choose_in_plan_menu(tab, "Carry on into next month…")
   tab.click("Carry on")
   expect tab.is_visible("March 2027 · Hub depot") and row(tab, 0, 31) == "S ".repeat(30) + "S"
   expect tab.texts(css(".used"))[2] == "15,500 of 60,000 km, 29 of 120 days"
@@ -23,10 +18,10 @@ test "carrying on asks first, and then keeps the counters and the pattern" {
 
 test "a plan that's saved to a file opens again, and any other file is refused" {
   tab = open_with(february([train("T1", "L OUT IN")]))
-  choose(tab, "Save to a file")
+  choose_in_plan_menu(tab, "Save to a file")
   saved = tab.downloads()[0]
-  choose(tab, "Clear the roster")
-  choose(tab, "Open a file…")
+  choose_in_plan_menu(tab, "Clear the roster")
+  choose_in_plan_menu(tab, "Open a file…")
   tab.add_file("bad.json", "application/json", saved.text().replace("2000", "-2000").bytes)
   tab.drop_files(css(".drop-zone"), ["bad.json"])
   wait(1s)
@@ -40,7 +35,7 @@ test "a plan that's saved to a file opens again, and any other file is refused" 
 
 test "a plan can be built from nothing, and the example brought back" {
   tab = open_tab("/")
-  choose(tab, "Start an empty plan…")
+  choose_in_plan_menu(tab, "Start an empty plan…")
   tab.type("Month", "April")
   tab.click("Save")
   expect tab.is_visible("Say where the depot is.")
@@ -54,14 +49,14 @@ test "a plan can be built from nothing, and the example brought back" {
   tab.click("Save")
   tab.click("Roster")
   expect tab.count(css(".day")) == 30 and tab.is_visible("No problems")
-  choose(tab, "Load the example…")
+  choose_in_plan_menu(tab, "Load the example…")
   tab.click("Load it")
   expect tab.is_visible("5 problems")
 }
 
 test "a plan that can't be carried on is left as it is, and the planner is told why" {
   tab = open_with(february([Train { ..train("T1", "FAR", km: 1_000_000_000), start: "Bay" }]))
-  choose(tab, "Carry on into next month…")
+  choose_in_plan_menu(tab, "Carry on into next month…")
   tab.click("Carry on")
   expect tab.is_visible(
     "A plan can't go past 2999, or a train past 1,000,000,000 km or 1,000,000 days since its C."
@@ -71,7 +66,7 @@ test "a plan that can't be carried on is left as it is, and the planner is told 
 
 test "a yes to carrying on from one month doesn't carry on from the next" {
   (tab, other) = (open_with(february([train("T1", "L")])), open_tab("/"))
-  for it in [tab, other] { choose(it, "Carry on into next month…") }
+  for it in [tab, other] { choose_in_plan_menu(it, "Carry on into next month…") }
 
   for it in [other, tab] { it.click("Carry on") }
 
@@ -83,7 +78,7 @@ test "a stay from last month survives a reload, an edit of its train, a file and
   var march = pair(km: 0)
   march.trains[1].bookings[30] = :c
   tab = open_with(march)
-  choose(tab, "Carry on into next month…")
+  choose_in_plan_menu(tab, "Carry on into next month…")
   tab.click("Carry on")
   tab.reload()
   expect tab.texts(css(".problem")) == ["2 trains need the depot's 1 road the night before Fri 2."]
@@ -92,15 +87,15 @@ test "a stay from last month survives a reload, an edit of its train, a file and
   tab.type("Name", "T9")
   tab.click("Save")
   tab.click("Roster")
-  choose(tab, "Save to a file")
+  choose_in_plan_menu(tab, "Save to a file")
   saved = tab.downloads()[0]
-  choose(tab, "Load the example…")
+  choose_in_plan_menu(tab, "Load the example…")
   tab.click("Load it")
-  choose(tab, "Open a file…")
+  choose_in_plan_menu(tab, "Open a file…")
   tab.add_file(saved.name, "application/json", saved.body)
   tab.drop_files(css(".drop-zone"), [saved.name])
   wait(1s)
-  choose(tab, "Clear the roster")
+  choose_in_plan_menu(tab, "Clear the roster")
   tab.click(cell(1, 0))
   type_codes(tab, "l1")
   expect tab.texts(css(".problem"))[0] == "T9 is given L1 on Thu 1, but is held for its C."

@@ -1,16 +1,11 @@
 import json
 import test_tabs { BrowserTab, css, open_tab, role, wait }
-import ../pages { cell, open_with, row, saved, select }
+import ../pages { cell, open_with, row, saved, select, swap_with }
 import ../rules/fixtures { at_bay, february, pair, train }
 import ../rules/plan { Train }
 import ../rules/stay { Stay }
 
 with test_tabs
-
-fn swap_with(tab: BrowserTab, name: Str) {
-  tab.click("Swap with")
-  tab.click(role(:menuitem, name))
-}
 
 // The page's own suggestion may have the same name.
 fn press_on_card(tab: BrowserTab, button: Str) {
@@ -28,7 +23,7 @@ fn totals(tab: BrowserTab) -> List<Text> { tab.texts(css("header dd"))[1..] }
 
 test "in the example, a chosen swap's figures are the page's once it's applied, until one Undo" {
   tab = open_tab("/")
-  select(tab, 0, 1, 5)
+  select(tab, 0, 0, 4)
   swap_with(tab, "HS06")
   expect card(tab) == [
     "Swap HS01 and HS06",
@@ -48,7 +43,7 @@ test "in the example, a chosen swap's figures are the page's once it's applied, 
 test "a train is released from either side, and a preview saves nothing" {
   (index, other) = each((0, "T2"), (1, "T1"))
   tab = open_with(pair())
-  select(tab, index, 5, 6)
+  select(tab, index, 4, 5)
   swap_with(tab, other)
   expect card(tab)[2..]
     == ["Wastes 2,000 km less this month", "Clashes: 2 → 0", "Overfull nights: 1 → 1"]
@@ -56,7 +51,7 @@ test "a train is released from either side, and a preview saves nothing" {
   expect row(tab, 1, 7) == "· · · · L1 L1 ·" and tab.count(css(".changed")) == 4
   tab.reload()
   expect row(tab, 1, 7) == "· · · · · · ·" and saved(tab) == pair()
-  select(tab, index, 5, 6)
+  select(tab, index, 4, 5)
   swap_with(tab, other)
   press_on_card(tab, "Apply")
   expect saved(tab) == pair(released: [4, 5])
@@ -65,7 +60,7 @@ test "a train is released from either side, and a preview saves nothing" {
 
 test "a swap is shown with no problem to ease, and goes when another day is selected" {
   tab = open_with(pair(released: [4, 5, 6]))
-  select(tab, 0, 7, 7)
+  select(tab, 0, 6, 6)
   swap_with(tab, "T2")
   expect tab.is_visible("No problems") and tab.is_visible("Suggestions")
   expect card(tab)[1..] == [
@@ -81,7 +76,7 @@ test "a swap is shown with no problem to ease, and goes when another day is sele
 
 test "a swap may last to the month's end" {
   tab = open_with(pair(released: [4, 5, 6]))
-  select(tab, 0, 25, 31)
+  select(tab, 0, 24, 30)
   swap_with(tab, "T2")
   expect card(tab).has("Wastes 6,000 km less this month")
   press_on_card(tab, "Apply")
@@ -92,7 +87,7 @@ test "a booking stays with its own train" {
   var plan = pair(), swapped = pair(released: [4, 5, 6])
   (plan.trains[1].bookings[6], swapped.trains[1].bookings[6]) = (:a, :a)
   tab = open_with(plan)
-  select(tab, 0, 5, 7)
+  select(tab, 0, 4, 6)
   swap_with(tab, "T2")
   expect card(tab).has("Wastes 3,000 km less this month")
   press_on_card(tab, "Apply")
@@ -105,16 +100,16 @@ test "the other trains are listed, and one with the same duties gets no card" {
   var plan = pair()
   plan.trains.push(Train { ..plan.trains[1], name: "T3" })
   tab = open_with(plan)
-  select(tab, 1, 1, 1)
+  select(tab, 1, 0, 0)
   tab.click("Swap with")
   expect tab.texts(role(:menuitem)) == ["T1", "T3"]
   tab.click(role(:menuitem, "T3"))
   expect card(tab).is_empty() and refusal(tab) == "T2 and T3 have the same duties on that day."
-  select(tab, 1, 1, 2)
+  select(tab, 1, 0, 1)
   expect refusal(tab) == ""
   swap_with(tab, "T3")
   expect refusal(tab) == "T2 and T3 have the same duties on those days."
-  select(tab, 1, 1, 1)
+  select(tab, 1, 0, 0)
   tab.press("shift+up")
   expect tab.is_disabled("Swap with")
 }
@@ -126,7 +121,7 @@ test "a lone train has none to swap with" {
 test "the page's own suggestions stay as they are, and the chosen card takes nothing from them" {
   tab = open_tab("/")
   tab.click("Relieve the night before Thu 4")
-  select(tab, 0, 1, 5)
+  select(tab, 0, 0, 4)
   own = tab.texts(css(".suggestion"))
   swap_with(tab, "HS06")
   expect own.size == 3 and tab.texts(css(".suggestion"))[1..] == own
@@ -138,14 +133,14 @@ test "the page's own suggestions stay as they are, and the chosen card takes not
 
 test "the card or the reason goes, with its preview, at a change or when a problem is chosen" {
   tab = open_with(pair())
-  select(tab, 0, 5, 5)
+  select(tab, 0, 4, 4)
   swap_with(tab, "T2")
   if each(true, false) {
     press_on_card(tab, "Preview")
     expect row(tab, 1, 5) == "· · · · L1"
   } else {
     tab.click(css(".palette button", text: "Spare"))
-    select(tab, 0, 5, 5)
+    select(tab, 0, 4, 4)
     swap_with(tab, "T2")
     expect refusal(tab) != ""
   }
@@ -184,7 +179,7 @@ test "a card in a tab that slept through another tab's work doesn't save over it
 
 test "a double click applies the chosen swap, and not the suggestion that takes its place" {
   tab = open_tab("/")
-  select(tab, 0, 1, 5)
+  select(tab, 0, 0, 4)
   swap_with(tab, "HS06")
   tab.double_click(css("#chosen-swap button", text: "Apply"))
   expect totals(tab) == ["46", "52,430 km"]
@@ -193,7 +188,7 @@ test "a double click applies the chosen swap, and not the suggestion that takes 
 // What the panel says when the first two trains are to swap Mon 1 and Tue 2.
 fn refusal_for(trains: List<Train>) -> Text {
   tab = open_with(february(trains))
-  select(tab, 0, 1, 2)
+  select(tab, 0, 0, 1)
   swap_with(tab, "T2")
   expect card(tab).is_empty() and tab.is_disabled("Undo")
   refusal(tab).strip_prefix("No swap is suggested for T1 and T2. ") else refusal(tab)
@@ -246,7 +241,7 @@ test "a swap can be chosen and applied by keyboard alone" {
 test "on a phone, the control is in reach and its answer is brought into view" {
   tab = open_tab("/")
   tab.resize(390, 700)
-  select(tab, 0, 1, 5)
+  select(tab, 0, 0, 4)
   swap_with(tab, each("HS06", "HS02"))
   answer = tab.bounding_box(css("#chosen-swap"))
   expect answer.y >= 0.0 and answer.y + answer.height <= 700.0

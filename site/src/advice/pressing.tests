@@ -1,7 +1,7 @@
 import json
 import random
-import test_tabs { BrowserTab, css, role, wait }
-import ../pages { cell, click_at, middle, open_sized, press_at, saved }
+import test_tabs { BrowserTab, css, wait }
+import ../pages { cell, click_at, middle, open_sized, press_at, saved, swap_with }
 import ../rules/fixtures { example, pair }
 import ../rules/plan { Code, Plan }
 
@@ -43,8 +43,7 @@ test "a half-typed code that changes nothing doesn't stop Apply" {
 test "a chosen swap's card that goes as it's pressed applies nothing, and the next press works" {
   tab = open_sized(pair())
   tab.click(cell(0, 4))
-  tab.click("Swap with")
-  tab.click(role(:menuitem, "T2"))
+  swap_with(tab, "T2")
   tab.click(cell(0, 4))
   tab.press("z")
   click_at(tab, middle(tab, css("#chosen-swap button", text: "Apply")))

@@ -1,8 +1,8 @@
 import random
-import test_tabs { BrowserTab, css, role }
+import test_tabs { BrowserTab, css }
 import ../pages {
   Point, cell, click_at, drag, handle, middle, move_to, open_sized, open_with, press_at, row, saved,
-  select,
+  select, swap_with,
 }
 import ../rules/fixtures { all_different, example, february, train }
 import ../rules/plan { Duties, Plan, Train }
@@ -49,7 +49,7 @@ test "a finger can drag the handle, and a touch that's interrupted changes nothi
 
 test "a level drag changes no other train, wherever the handle is pressed" {
   tab = open_sized(example())
-  select(tab, 4, 1, 5)
+  select(tab, 4, 0, 4)
   from = handle(tab).plus(0.0, each(0.0, -8.0, 8.0))
   drag(tab, from, Point { ..from, x: middle(tab, cell(4, 30)).x })
   expect tab.is_visible("5 problems") and saved(tab) == example()
@@ -58,7 +58,7 @@ test "a level drag changes no other train, wherever the handle is pressed" {
 
 test "a click on the handle that slips changes nothing, and an upright drag no other day" {
   tab = open_sized(example())
-  select(tab, 2, 3, 3)
+  select(tab, 2, 2, 2)
   from = handle(tab).plus(2.0, 2.0)
   drag(tab, from, from.plus(1.0, 0.0), moves: 1)
   expect tab.is_disabled("Undo")
@@ -88,7 +88,7 @@ test "a drag of the handle changes just the trains and days that it's taken to" 
   tab = open_sized(plan, width: 1136)
   for _ in 0..12 {
     corner = Cell { line: 2 + rng.below(2), column: 2 + rng.below(20) }
-    select(tab, corner.line, corner.column + 1, corner.column + 1)
+    select(tab, corner.line, corner.column, corner.column)
     from = handle(tab).plus(F64(rng.below(19) - 9), F64(rng.below(19) - 9))
 
     // Each way, it ends either within 6 pixels of the press, or over the middle of a day.
@@ -118,9 +118,8 @@ test "a drag of the handle changes just the trains and days that it's taken to" 
 test "a trembling click selects one day, even if the page shifts under it" {
   tab = open_sized(example(), width: 1000, height: 1000)
   tab.click("Relieve the night before Thu 4")
-  select(tab, 0, 1, 5)
-  tab.click("Swap with")
-  tab.click(role(:menuitem, "HS06"))
+  select(tab, 0, 0, 4)
+  swap_with(tab, "HS06")
   tab.scroll_by(css("#chosen-swap"), 0.0, 2000.0)
 
   // The press takes the card away, which shortens the page.

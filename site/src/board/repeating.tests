@@ -1,7 +1,9 @@
 import random
 import test_tabs { BrowserTab, role }
 import extra/data_table/cells { Block }
-import ../pages { cell, drag, handle, middle, open_sized, row, saved, select, type_codes }
+import ../pages {
+  cell, choose_in_plan_menu, drag, handle, middle, open_sized, row, saved, select, type_codes,
+}
 import ../rules/fixtures { all_different, example, february, pair, train }
 import ../rules/pattern
 import ../rules/plan { Code, Duties, Duty, Plan, Train }
@@ -12,24 +14,23 @@ fn drag_handle_to(tab: BrowserTab, line: Int, day: Int) {
   drag(tab, handle(tab), middle(tab, cell(line, day)))
 }
 
-// Types codes for the first train from this date on, and selects them.
+// Types codes for the first train from this day on, and selects them.
 fn type_pattern(tab: BrowserTab, first: Int, codes: Str) {
-  tab.click(cell(0, first - 1))
+  tab.click(cell(0, first))
   type_codes(tab, codes)
   select(tab, 0, first, first + codes.bytes.count(it => it == ' '))
 }
 
 fn open_cleared() -> BrowserTab {
   tab = open_sized(example())
-  tab.click("Plan")
-  tab.click("Clear the roster")
+  choose_in_plan_menu(tab, "Clear the roster")
   tab
 }
 
 test "a pattern that's dragged across, down and across makes the example's rotation" {
   set_time_limit(120s)
   tab = open_cleared()
-  type_pattern(tab, 1, "R1 N1 M1 R2 M2")
+  type_pattern(tab, 0, "R1 N1 M1 R2 M2")
   for (line, day) in [(0, 13), (4, 13), (4, 30)] { drag_handle_to(tab, line, day) }
 
   expect saved(tab)?.trains[..5] == example().trains[..5]
@@ -38,7 +39,7 @@ test "a pattern that's dragged across, down and across makes the example's rotat
 test "a pattern from Wed 3 that's repeated to the month's end is dragged down in step" {
   set_time_limit(120s)
   tab = open_cleared()
-  type_pattern(tab, 3, "R1 N1 M1 R2 M2")
+  type_pattern(tab, 2, "R1 N1 M1 R2 M2")
   tab.click("Repeat to month's end")
   drag_handle_to(tab, 4, 30)
   expect row(tab, 1, 31) == "· · " + "N1 M1 R2 M2 R1 ".repeat(5) + "N1 M1 R2 M2"
@@ -47,7 +48,7 @@ test "a pattern from Wed 3 that's repeated to the month's end is dragged down in
 test "days that are selected afresh are the pattern, even if they end partway through a shorter one" {
   set_time_limit(120s)
   tab = open_cleared()
-  type_pattern(tab, 1, "R1 N1 R1")
+  type_pattern(tab, 0, "R1 N1 R1")
   drag_handle_to(tab, 0, 5)
   expect row(tab, 0, 7) == "R1 N1 R1 R1 N1 R1 ·"
 }
@@ -66,7 +67,7 @@ test "a pattern of more than half the month is dragged down in step" {
   }
 
   tab = open_sized(plan)
-  type_pattern(tab, 1, plan.duties.keys().join(" "))
+  type_pattern(tab, 0, plan.duties.keys().join(" "))
   tab.click("Repeat to month's end")
   drag_handle_to(tab, 15, 30)
   expect row(tab, 1, 31).ends_with(" D15 D16") and tab.is_visible("No problems")
@@ -105,7 +106,7 @@ test "repeating in several steps gives what one drag would" {
 // Repeats three days over four, takes a step, and then gives what repeating to Sun 7 makes.
 fn repeated_after(step: fn(BrowserTab)) -> Text {
   tab = open_sized(february([train("T1", "OUT IN L")]))
-  select(tab, 0, 1, 3)
+  select(tab, 0, 0, 2)
   drag_handle_to(tab, 0, 3)
   step(tab)
   tab.click("Repeat to month's end")
@@ -122,7 +123,7 @@ test "the pattern lasts while the selection and the plan stay as they are" {
 
 test "any other change to the selection or the plan ends the pattern, even one that's taken back" {
   expect repeated_after(tab => match each(0..4) {
-    0 => select(tab, 0, 1, 4)
+    0 => select(tab, 0, 0, 3)
     1 => for key in ["shift+right", "shift+left"] { tab.press(key) }
     2 => for button in ["Undo", "Redo"] { tab.click(button) }
     else => tab.click("Book A")

@@ -1,5 +1,5 @@
 import test_tabs { BrowserTab, css, in_row, open_tab }
-import ../pages { cell, open_with, row, table_rows }
+import ../pages { cell, choose_in_plan_menu, open_with, row, table_rows }
 import ../rules/fixtures { february, train }
 
 with test_tabs
@@ -65,8 +65,8 @@ test "a form that was opened before the month was carried on doesn't put the cou
   tab = open_fleet()
   tab.click("Edit T2")
   other = open_tab("/")
-  for button in ["Plan", "Carry on into next month…", "Carry on"] { other.click(button) }
-
+  choose_in_plan_menu(other, "Carry on into next month…")
+  other.click("Carry on")
   tab.type("Name", "T9")
   tab.click("Save")
   other.click(cell(1, 0))
