@@ -1,7 +1,6 @@
 import test_tabs { css, open_tab, wait }
 import ./pages { cell, choose_in_plan_menu, open_with, row, type_codes }
-import ./rules/fixtures { february, pair, train }
-import ./rules/plan { Train }
+import ./rules/fixtures { at_bay, february, pair, train }
 
 with test_tabs
 
@@ -55,7 +54,7 @@ test "a plan can be built from nothing, and the example brought back" {
 }
 
 test "a plan that can't be carried on is left as it is, and the planner is told why" {
-  tab = open_with(february([Train { ..train("T1", "FAR", km: 1_000_000_000), start: "Bay" }]))
+  tab = open_with(february([at_bay("T1", "FAR", km: 1_000_000_000)]))
   choose_in_plan_menu(tab, "Carry on into next month…")
   tab.click("Carry on")
   expect tab.is_visible(

@@ -1,20 +1,11 @@
 import test_tabs { css, open_tab, wait }
 import ../pages { cell, open_with, row }
-import ../rules/fixtures { february, pair, slow_example, train }
-import ../rules/plan { Plan, Train }
+import ../rules/fixtures { at_bay, by_distance, crowded, february, pair, slow_example, train }
+import ../rules/plan { Train }
 import ../rules/stay { Stay }
-import ../rules/wear { DaysOut, Limits, Usage, Wear }
+import ../rules/wear { DaysOut, Usage, Wear }
 
 with test_tabs
-
-// Both trains fall due on the night before Tuesday, with 500 km and 300 km unused.
-fn crowded() -> Plan {
-  far = Usage { km: 90_000, days: 99 }
-  Plan {
-    ..february([train("T1", "L L", km: 2500), train("T2", "S S", km: 4200)]),
-    limits: Limits { a: Usage { km: 5000, days: 99 }, b: far, c: far },
-  }
-}
 
 test "an overfull night gets a swap and an early inspection, each with its waste" {
   tab = open_with(crowded())
@@ -127,7 +118,7 @@ test "nor is a change that another tab makes meanwhile" {
 }
 
 test "when nothing helps, applying the best for each says so and leaves the plan alone" {
-  tab = open_with(february([Train { ..train("T1", "IN", km: 4900), start: "Bay" }]))
+  tab = open_with(february([at_bay("T1", "IN", km: 4900)]))
   tab.click("Apply the best for each")
   wait(1s)
   expect tab.is_visible("No swap or early inspection helps with these.")
@@ -136,7 +127,7 @@ test "when nothing helps, applying the best for each says so and leaves the plan
 
 test "when only some problems can be mended, the planner is told that some are left" {
   var plan = crowded()
-  plan.trains.push(Train { ..train("T3", "IN", km: 4900), start: "Bay" })
+  plan.trains.push(at_bay("T3", "IN", km: 4900))
   tab = open_with(plan)
   expect tab.has_text(css(".hint"), "No swap was found that keeps this train within its limit.")
   tab.click("Apply the best for each")
@@ -148,7 +139,7 @@ test "when only some problems can be mended, the planner is told that some are l
 
 test "a flag names the level that's passed, and whether by distance or by days" {
   (near_b, at_c) = (Usage { km: 19_600 }, Usage { days: 120 })
-  away = Train { ..train("T1", "IN"), start: "Bay" }
+  away = at_bay("T1", "IN")
   tab = open_with(february([
     Train { ..away, wear: Wear { b: near_b, c: near_b } },
     Train { ..away, name: "T2", wear: Wear { c: at_c } },
@@ -216,7 +207,7 @@ test "a clash's card says where an early inspection goes" {
 }
 
 test "an overfull night's card names a stay that began before it, and choosing it finds that train" {
-  var plan = Plan { ..crowded(), trains: [train("T1", ""), train("T2", "")] }
+  var plan = by_distance([train("T1", ""), train("T2", "")])
   plan.limits.days_out = DaysOut { c: 2 }
   (plan.trains[0].bookings[1], plan.trains[1].bookings[3]) = (:c, :c)
   tab = open_with(plan)
@@ -227,14 +218,10 @@ test "an overfull night's card names a stay that began before it, and choosing i
 }
 
 test "a card for an overrun shows the clash that it makes, which may have no remedy" {
-  tab = open_with(Plan {
-    ..crowded(),
-    trains: [
-      Train { ..train("T1", "FAR", km: 4000), start: "Bay" },
-      Train { ..train("T2", ""), start: "Bay", stay: Stay { a: 2 } },
-    ],
-  })
-
+  tab = open_with(by_distance([
+    at_bay("T1", "FAR", km: 4000),
+    Train { ..at_bay("T2", ""), stay: Stay { a: 2 } },
+  ]))
   expect tab.is_visible("Clashes: 0 → 1")
   tab.click("Apply: Swap T1 and T2")
   expect tab.texts(css(".problem"))[0] == "T2 is given FAR on Mon 1, but is held for its A."

@@ -1,4 +1,4 @@
-import ./fixtures { at_bay, february, pair, row_of, slow_example, train }
+import ./fixtures { at_bay, by_distance, crowded, february, pair, row_of, slow_example, train }
 import ./forecast { forecast }
 import ./model { PlainDay, drawn_plan, plain_fleet, plain_load, plain_month }
 import ./plan { Plan, Train }
@@ -6,20 +6,14 @@ import ./problems { problems }
 import ./remedies { Early }
 import ./stay { Stay }
 import ./swap { Swap }
-import ./wear { DaysOut, Limits, Usage, Wear }
-
-// The day limits are out of the way, so that only distance brings a train to the depot.
-fn by_distance(trains: List<Train>) -> Plan {
-  far = Usage { km: 90_000, days: 99 }
-  Plan { ..february(trains), limits: Limits { a: Usage { km: 5000, days: 99 }, b: far, c: far } }
-}
+import ./wear { DaysOut, Usage, Wear }
 
 fn advice_for(trouble: Trouble, plan: Plan) -> List<Suggestion> {
   suggestions(trouble, forecast(plan))
 }
 
 test "a swap and an early inspection are offered for an overfull night, with what each wastes" {
-  plan = by_distance([train("T1", "L L", km: 2500), train("T2", "S S", km: 4200)])
+  plan = crowded()
   expect cost(forecast(plan))
     == Cost { overrun_days: 0, clashes: 0, excess: 1, wasted_km: 500 + 300 }
   offered = advice_for(:overfull(1), plan)
@@ -31,8 +25,8 @@ test "a swap and an early inspection are offered for an overfull night, with wha
 }
 
 test "an overrun is mended by giving the long trip to a train with room for it" {
-  worn = Train { ..train("T1", "FAR IN", km: 4000), start: "Bay" }
-  plan = by_distance([worn, Train { ..train("T2", "IN S"), start: "Bay" }])
+  worn = at_bay("T1", "FAR IN", km: 4000)
+  plan = by_distance([worn, at_bay("T2", "IN S")])
   best = advice_for(:overrun(0, 0), plan)[0]
   expect row_of(best.forecast.plan, 0, 2) == "IN S" and row_of(best.forecast.plan, 1, 2) == "FAR IN"
 }
@@ -50,10 +44,8 @@ test "a swap that would take a train away from its booking isn't suggested" {
 
 test "a train that's past its A limit isn't sent past its B limit too, to spare another" {
   overdue = Wear { a: Usage { km: 5001 }, b: Usage { km: 18_600 }, c: Usage { km: 18_600 } }
-  var plan = february([
-    Train { ..train("T1", "- IN"), start: "Bay", wear: overdue },
-    Train { ..train("T2", "FAR IN", km: 3000), start: "Bay" },
-  ])
+  var plan =
+    february([Train { ..at_bay("T1", "- IN"), wear: overdue }, at_bay("T2", "FAR IN", km: 3000)])
 
   // FAR would take T1 to 20,100 km of its B's 20,000.
   expect advice_for(:overrun(1, 1), plan).is_empty()
@@ -65,28 +57,19 @@ test "a train that's past its A limit isn't sent past its B limit too, to spare 
 
 test "an overdue train may be brought home sooner, unless it would pass another limit sooner" {
   overdue = Wear { a: Usage { km: 5001 }, b: Usage { km: 19_000 }, c: Usage { km: 30_000 } }
-  var plan = february([
-    Train { ..train("T1", "- IN"), start: "Bay", wear: overdue },
-    Train { ..train("T2", "IN"), start: "Bay" },
-  ])
+  var plan = february([Train { ..at_bay("T1", "- IN"), wear: overdue }, at_bay("T2", "IN")])
   expect row_of(advice_for(:overrun(0, 1), plan)[0].forecast.plan, 0, 2) == "IN -"
   plan.trains[0].wear.b.km = 19_001
   expect advice_for(:overrun(0, 1), plan).is_empty()
 }
 
 test "a train that's standing past its limit isn't sent out, to spare another" {
-  plan = by_distance([
-    Train { ..train("T1", "- IN", km: 5001), start: "Bay" },
-    Train { ..train("T2", "FAR IN", km: 3000), start: "Bay" },
-  ])
+  plan = by_distance([at_bay("T1", "- IN", km: 5001), at_bay("T2", "FAR IN", km: 3000)])
   expect advice_for(:overrun(1, 1), plan).is_empty()
 }
 
 test "an overrun isn't handed to a train that would then have too little left to get home" {
-  var plan = by_distance([
-    Train { ..train("T1", "FAR", km: 4000), start: "Bay" },
-    Train { ..train("T2", "", km: 2501), start: "Bay" },
-  ])
+  var plan = by_distance([at_bay("T1", "FAR", km: 4000), at_bay("T2", "", km: 2501)])
   expect advice_for(:overrun(0, 0), plan).is_empty()
 
   // FAR and IN are 2,500 km together.
@@ -454,10 +437,8 @@ test "a night is relieved by moving a stay that began before it, however long be
 }
 
 test "an overrun is mended even at the price of a clash" {
-  plan = by_distance([
-    Train { ..train("T1", "FAR", km: 4000), start: "Bay" },
-    Train { ..train("T2", ""), start: "Bay", stay: Stay { a: 2 } },
-  ])
+  plan =
+    by_distance([at_bay("T1", "FAR", km: 4000), Train { ..at_bay("T2", ""), stay: Stay { a: 2 } }])
   best = cost(advice_for(:overrun(0, 0), plan)[0].forecast)
   expect cost(forecast(plan)).clashes == 0 and (best.overrun_days, best.clashes) == (0, 1)
 }

@@ -54,6 +54,17 @@ pub fn february(trains: List<Train>) -> Plan {
   }
 }
 
+// The day limits are out of the way, so that only distance brings a train to the depot.
+pub fn by_distance(trains: List<Train>) -> Plan {
+  far = Usage { km: 90_000, days: 99 }
+  Plan { ..february(trains), limits: Limits { a: Usage { km: 5000, days: 99 }, b: far, c: far } }
+}
+
+// Both trains fall due on the night before Tue 2, with 500 km and 300 km unused.
+pub fn crowded() -> Plan {
+  by_distance([train("T1", "L L", km: 2500), train("T2", "S S", km: 4200)])
+}
+
 // No two days have the same code, so any day that's written over shows it.
 pub fn all_different(trains: Size) -> Plan {
   february(List.filled_by(trains, line => {

@@ -1,5 +1,5 @@
 import time { YearMonth }
-import ./fixtures { february, pair, row_of, train }
+import ./fixtures { at_bay, february, pair, row_of, train }
 import ./forecast { forecast }
 import ./problems { problems }
 import ./sample { sample }
@@ -30,7 +30,7 @@ expect next_month(forecast(sample(YearMonth { year: last_year, month: 12 }))) is
 test "a file's train whose counters can go no higher isn't carried on" {
   (most_km, most_days) = (Usage { km: 1_000_000_000 - 1000 }, Usage { days: 1_000_000 - 28 })
   full = each(most_km, most_days)
-  stranded = Train { ..train("T1", "FAR"), start: "Bay", wear: Wear { c: full } }
+  stranded = Train { ..at_bay("T1", "FAR"), wear: Wear { c: full } }
   var plan = february([stranded])
   plan.duties["FAR"].km = 1000
   expect next_month(forecast(plan)) is not none
@@ -40,8 +40,7 @@ test "a file's train whose counters can go no higher isn't carried on" {
 
 test "a train that's away as the month ends can still get home in the next" {
   // T1 leaves for Bay on the 28th. That's 4,500 km since its A, and IN would make it 5,500.
-  var plan =
-    february([train("T1", "- ".repeat(26) + "L OUT"), Train { ..train("T2", "IN"), start: "Bay" }])
+  var plan = february([train("T1", "- ".repeat(26) + "L OUT"), at_bay("T2", "IN")])
   plan.duties["L"].km = 3500
   march = forecast(next_month(forecast(plan)) else panic("March follows"))
   expect row_of(march.plan, 0, 1) == "IN"

@@ -1,4 +1,4 @@
-import ./fixtures { february, pair, pair_with_slow_b, train }
+import ./fixtures { at_bay, february, pair, pair_with_slow_b, train }
 import ./forecast { forecast }
 import ./model { drawn_plans, plain_fleet, plain_load }
 import ./wear { Usage, Wear }
@@ -20,13 +20,13 @@ test "an overrun is listed once, on the day that it begins" {
 test "a train that's past one limit is listed again when it crosses a heavier one" {
   worn = Usage { km: 18_000 }
   wear = Wear { a: Usage { km: 5001 }, b: worn, c: worn }
-  plan = february([Train { ..train("T1", "FAR FAR IN"), start: "Bay", wear }])
+  plan = february([Train { ..at_bay("T1", "FAR FAR IN"), wear }])
   expect besides_cover(plan)
     == [:train(0, 0, :overrun(:a, :already_over)), :train(0, 1, :overrun(:b, :partway(500)))]
 }
 
 test "a train that begins the month away and past a limit is listed" {
-  plan = february([Train { ..train("T1", "IN", km: 5001), start: "Bay" }])
+  plan = february([at_bay("T1", "IN", km: 5001)])
   expect besides_cover(plan) == [:train(0, 0, :overrun(:a, :already_over))]
 }
 
