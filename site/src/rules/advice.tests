@@ -1,6 +1,6 @@
 import ./fixtures { at_bay, by_distance, crowded, february, pair, row_of, slow_example, train }
 import ./forecast { forecast }
-import ./model { PlainDay, drawn_plan, plain_fleet, plain_load, plain_month }
+import ./model { PlainDay, drawn_plan, plain_clashes, plain_fleet, plain_harms, plain_load }
 import ./plan { Plan, Train }
 import ./problems { problems }
 import ./remedies { Early }
@@ -199,26 +199,6 @@ test "a booking isn't moved onto another, which would cancel one of them" {
   expect not offered.is_empty() and offered.all(it => it.forecast.load.sum() == 3)
 }
 
-// By the plain model: no day is past a level that it wasn't, no train runs further past one or is
-// newly stranded, and no booking is missed.
-fn is_plainly_harmless(before: [List<PlainDay>], plan: Plan, after: [List<PlainDay>]) -> Bool {
-  for index, month in after {
-    for rank in 0..3 {
-      if month.sum(day => day.km_past[rank]) > before[index].sum(day => day.km_past[rank]) {
-        return false
-      }
-    }
-
-    for n, day in month {
-      if day.stranded.any(level => not before[index][n].stranded.has(level)) { return false }
-      if day.past.any(level => not before[index][n].past.has(level)) { return false }
-      if plan.trains[index].bookings[n] is not none and day.stands != "Hub" { return false }
-    }
-  }
-
-  true
-}
-
 test "settling a drawn plan comes to an end, and leaves it sound and no train worse off" (
   seed: u32,
 ) {
@@ -235,7 +215,7 @@ test "settling a drawn plan comes to an end, and leaves it sound and no train wo
 
   settled = settling.outlook.plan
   expect_sound(settled)
-  expect is_plainly_harmless(plain_fleet(plan), settled, plain_fleet(settled))
+  expect plain_harms(plain_fleet(plan), plain_fleet(settled)).is_empty()
   (was, now) = (plain_cost(plan), plain_cost(settled))
   expect now.1 <= was.1 or now.0 < was.0
   expect troubles(settling.outlook).all(it => suggestions(it, settling.outlook).is_empty())
@@ -297,40 +277,31 @@ fn plain_moves(plan: Plan, fleet: [List<PlainDay>], index: Size, night: Size) ->
   found
 }
 
-// The trains that are held on each day, and yet have a duty.
-fn plain_clashes(plan: Plan, fleet: [List<PlainDay>]) -> List<List<Int>> {
-  indexes = List.filled_by(fleet.size, index => Int(index))
-  List.filled_by(
-    28,
-    n => indexes.filter(
-      it => fleet[it][n].held_for is not none and plan.trains[it].codes[n] is not none
-    ),
-  )
-}
-
 // The days past a limit, the clashes, the trains that have no road, and the wasted distance.
 fn plain_cost(plan: Plan) -> (Int, Int, Int, Int) {
   fleet = plain_fleet(plan)
   (
     fleet.sum(month => Int(month.count(day => not day.past.is_empty()))),
-    plain_clashes(plan, fleet).sum(trains => Int(trains.size)),
+    plain_clashes(fleet).size,
     plain_load(fleet).sum(load => max(0, load - plan.roads)),
     fleet.sum(month => month.sum(day => day.wasted_km)),
   )
 }
 
+fn count_on(day: Size, clashes: [(Size, Size)]) -> Int { clashes.count(it => it.1 == day) }
+
 fn plainly_helps(trouble: Trouble, plan: Plan, changed: Plan) -> Bool {
   (before, after) = (plain_fleet(plan), plain_fleet(changed))
   (was, now) = (plain_load(before), plain_load(after))
-  (had, has) = (plain_clashes(plan, before), plain_clashes(changed, after))
-  is_plainly_harmless(before, changed, after) and match trouble {
+  (had, has) = (plain_clashes(before), plain_clashes(after))
+  plain_harms(before, after).is_empty() and match trouble {
     :overrun(index, day) => after[index][day].past.is_empty()
-    :clash(index, day) => not has[day].has(index)
-      and has[day].size < had[day].size
-      and List.filled_by(day, n => has[n].size <= had[n].size).all(it => it)
-      and plain_cost(changed).1 <= plain_cost(plan).1
+    :clash(index, day) => not has.has((index, day))
+      and count_on(day, has) < count_on(day, had)
+      and List.filled_by(day, n => count_on(n, has) <= count_on(n, had)).all(it => it)
+      and has.size <= had.size
     :overfull(night) => now[night] < was[night]
-      and List.filled_by(28, n => has[n].all(it => had[n].has(it))).all(it => it)
+      and has.all(it => had.has(it))
       and plain_cost(changed).2 <= plain_cost(plan).2
       and List.filled_by(night, n => now[n] <= plan.roads or now[n] <= was[n]).all(it => it)
   }

@@ -1,7 +1,7 @@
 import random
 import ./fixtures { at_bay, february, pair, row_of, train }
 import ./forecast { forecast }
-import ./model { PlainDay, drawn_plans, plain_fleet }
+import ./model { PlainDay, drawn_plans, plain_clashes, plain_fleet, plain_harms }
 import ./plan { Train }
 import ./stay { Stay }
 import ./wear { Level }
@@ -68,18 +68,6 @@ test "the month gets more clashes only if an overrun is mended" {
   expect rows_after(february([at_bay("T1", "FAR", km: 4000), held]), 0, 1) == ("- - -", "FAR - -")
 }
 
-fn plain_clashes(plan: Plan, fleet: [List<PlainDay>]) -> List<(Size, Size)> {
-  var found = List<(Size, Size)>()
-  for index, month in fleet {
-    for n, day in month {
-      code = plan.trains[index].codes[n] else continue
-      if plan.duties.has(code) and day.held_for is not none { found.push((index, n)) }
-    }
-  }
-
-  found
-}
-
 fn is_astray(code: Code?, day: PlainDay, plan: Plan) -> Bool {
   code is some(typed) and plan.duties.get(typed) is some(duty) and duty.from != day.stands
 }
@@ -87,15 +75,10 @@ fn is_astray(code: Code?, day: PlainDay, plan: Plan) -> Bool {
 // Every reason that the plain model has against changing `plan` into `changed`.
 fn plain_refusals(plan: Plan, changed: Plan) -> List<Refusal> {
   if changed == plan { return [:same_duties] }
-  var found = List<Refusal>(), is_mended = false
   (before, after) = (plain_fleet(plan), plain_fleet(changed))
+  var found = plain_harms(before, after).map(((index, harm)) => Refusal.harms(index, harm))
+  var is_mended = false
   for index, month in after {
-    for rank, level in Level.all {
-      if month.sum(day => day.km_past[rank]) > before[index].sum(day => day.km_past[rank]) {
-        found.push(:harms(index, :further_past(level)))
-      }
-    }
-
     for n, day in month {
       (was, had) = (before[index][n], plan.trains[index].codes[n])
       if changed.trains[index].codes[n] is some(code) {
@@ -108,25 +91,11 @@ fn plain_refusals(plan: Plan, changed: Plan) -> List<Refusal> {
         }
       }
 
-      if plan.trains[index].bookings[n] is not none
-          and was.stands == "Hub"
-          and day.stands != "Hub" {
-        found.push(:harms(index, :booked_away(n)))
-      }
-
-      for level in day.past {
-        if not was.past.has(level) { found.push(:harms(index, :past_limit(n, level))) }
-      }
-
-      for level in day.stranded {
-        if not was.stranded.has(level) { found.push(:harms(index, :stranded(level))) }
-      }
-
       if day.past.is_empty() and not was.past.is_empty() { is_mended = true }
     }
   }
 
-  (earlier, clashes) = (plain_clashes(plan, before), plain_clashes(changed, after))
+  (earlier, clashes) = (plain_clashes(before), plain_clashes(after))
   if clashes.size > earlier.size and not is_mended {
     for (index, n) in clashes {
       if not earlier.has((index, n)) { found.push(:adds_clash(index, n)) }

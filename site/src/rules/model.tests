@@ -1,5 +1,6 @@
 // Drawn plans, and a slow, plain model of a train's month that shares no code with the rules.
 import random
+import ./advice { Harm }
 import ./fixtures { february, train }
 import ./plan { Code, Plan, Train }
 import ./stay { Stay }
@@ -114,12 +115,15 @@ pub fn plain_way_home(plan: Plan, place: Str) -> Usage {
 }
 
 // `stands` is where the night before is spent, and `past` has the levels that the day ends beyond.
-// On the last day, `stranded` has the levels that won't last the way home.
+// On the last day, `stranded` has the levels that won't last the way home. A code that no duty has
+// isn't a duty, so it makes no clash.
 pub data PlainDay {
   stands: Text,
   inspection: Level?,
   takes_road: Bool,
   held_for: Level?,
+  has_clash: Bool,
+  misses_booking: Bool,
   evening: [Usage; 3],
   wasted_km: Int,
   past: List<Level>,
@@ -225,6 +229,8 @@ fn plain_month_with(moved: [Level?], plan: Plan, index: Size) -> List<PlainDay> 
         .filter(work => work.last_night > day)
         .map(work => work.level)
         .max_by(level => Int(level)),
+      has_clash: has_duty[day] and works.any(work => work.last_night > day),
+      misses_booking: it.bookings[day] is not none and stands[day] != plan.depot,
       evening: used,
       wasted_km,
       past,
@@ -242,4 +248,42 @@ pub fn plain_fleet(plan: Plan) -> List<List<PlainDay>> {
 
 pub fn plain_load(fleet: [List<PlainDay>]) -> List<Int> {
   List.filled_by(28, night => Int(fleet.count(month => month[night].takes_road)))
+}
+
+// Each train and day that has a clash.
+pub fn plain_clashes(fleet: [List<PlainDay>]) -> List<(Size, Size)> {
+  var found = List<(Size, Size)>()
+  for index, month in fleet {
+    for n, day in month {
+      if day.has_clash { found.push((index, n)) }
+    }
+  }
+
+  found
+}
+
+// Every way in which each train is worse off.
+pub fn plain_harms(before: [List<PlainDay>], after: [List<PlainDay>]) -> List<(Size, Harm)> {
+  var found = List<(Size, Harm)>()
+  for index, month in after {
+    for rank, level in Level.all {
+      if month.sum(day => day.km_past[rank]) > before[index].sum(day => day.km_past[rank]) {
+        found.push((index, :further_past(level)))
+      }
+    }
+
+    for n, day in month {
+      was = before[index][n]
+      if day.misses_booking and not was.misses_booking { found.push((index, :booked_away(n))) }
+      for level in day.past {
+        if not was.past.has(level) { found.push((index, :past_limit(n, level))) }
+      }
+
+      for level in day.stranded {
+        if not was.stranded.has(level) { found.push((index, :stranded(level))) }
+      }
+    }
+  }
+
+  found
 }
