@@ -1,6 +1,6 @@
 import test_tabs { css, open_tab, wait }
 import ./pages { cell, choose_in_plan_menu, open_with, row, type_codes }
-import ./rules/fixtures { at_bay, february, pair, train }
+import ./rules/fixtures { at_bay, example, february, pair, train }
 
 with test_tabs
 
@@ -98,4 +98,21 @@ test "a stay from last month survives a reload, an edit of its train, a file and
   tab.click(cell(1, 0))
   type_codes(tab, "l1")
   expect tab.texts(css(".problem"))[0] == "T9 is given L1 on Thu 1, but is held for its C."
+}
+
+test "clearing the roster erases the bookings too, and one Undo brings both back" {
+  tab = open_with(example())
+  tab.click(cell(0, 10))
+  tab.click("Book C")
+  choose_in_plan_menu(tab, "Clear the roster")
+  cleared = pages.saved(tab) else panic("it's stored")
+  expect cleared.trains.size == 10
+  for it in cleared.trains {
+    expect it.codes.all(code => code is none) and it.bookings.all(booked => booked is none)
+  }
+
+  tab.click("Undo")
+  var booked = example()
+  booked.trains[0].bookings[10] = :c
+  expect pages.saved(tab) == booked
 }

@@ -1,9 +1,10 @@
 import json
 import test_tabs { BrowserTab, css, open_tab, role, wait }
 import ../pages { cell, open_with, row, saved, select, swap_with }
-import ../rules/fixtures { at_bay, february, pair, train }
-import ../rules/plan { Train }
+import ../rules/fixtures { at_bay, february, march, pair, train }
+import ../rules/plan { Plan, Train }
 import ../rules/stay { Stay }
+import ../rules/wear { Usage, Wear }
 
 with test_tabs
 
@@ -185,14 +186,16 @@ test "a double click applies the chosen swap, and not the suggestion that takes 
   expect totals(tab) == ["46", "52,430 km"]
 }
 
-// What the panel says when the first two trains are to swap Mon 1 and Tue 2.
-fn refusal_for(trains: List<Train>) -> Text {
-  tab = open_with(february(trains))
-  select(tab, 0, 0, 1)
+// What the panel says when T1 and T2 are to swap these days.
+fn refusal_in(plan: Plan, first: Int, last: Int) -> Text {
+  tab = open_with(plan)
+  select(tab, 0, first, last)
   swap_with(tab, "T2")
   expect card(tab).is_empty() and tab.is_disabled("Undo")
   refusal(tab).strip_prefix("No swap is suggested for T1 and T2. ") else refusal(tab)
 }
+
+fn refusal_for(trains: List<Train>) -> Text { refusal_in(february(trains), 0, 1) }
 
 test "the panel says which duty would be shared or out of place" {
   expect refusal_for([train("T1", "- L"), train("T2", ""), train("T3", "- L")])
@@ -214,6 +217,50 @@ test "the panel says what harm a swap would do" {
     == "T2 would be away from Hub for the inspection that's booked the night before Tue 2."
   expect suffer(:stranded(:b), february([]))
     == "end the month too near its B limit to get back to Hub"
+}
+
+// Each has an A booked for a night that the other spends at Rome.
+fn crossed_bookings() -> Plan {
+  var plan = march("Milan", ["R1 M1", "- - R1 M1"])
+  (plan.trains[0].bookings[3], plan.trains[1].bookings[1]) = (:a, :a)
+  plan
+}
+
+test "if both trains would be harmed, the reason is about the selected one" {
+  tab = open_with(crossed_bookings())
+  select(tab, 0, 0, 3)
+  swap_with(tab, "T2")
+  expect refusal(tab)
+    == "No swap is suggested for T1 and T2. T1 would be away from Milan for the inspection that's booked the night before Thu 4."
+  select(tab, 1, 0, 3)
+  swap_with(tab, "T1")
+  expect refusal(tab)
+    == "No swap is suggested for T2 and T1. T2 would be away from Milan for the inspection that's booked the night before Tue 2."
+}
+
+test "a shared duty is given as the reason before one that's out of place, and that before a harm" {
+  var plan = crossed_bookings()
+  expect refusal_in(plan, 0, 2) == "T2 would stand at Milan on Thu 4, but M1 starts from Rome."
+  plan.trains.push(Train { ..march("Milan", ["R1 M1"]).trains[0], name: "T3" })
+  expect refusal_in(plan, 0, 2) == "More than one train runs R1 on Mon 1."
+}
+
+// T1 goes home on Wed 31, and T2 doesn't. T1 has run `km` at every level.
+fn waiting_at_rome(km: Size) -> Plan {
+  var plan = march("Rome", ["- ".repeat(30) + "M1", "- ".repeat(30) + "R2"])
+  plan.limits.a.days = 45
+  run = Usage { km }
+  plan.trains[0].wear = Wear { a: run, b: run, c: run }
+  plan
+}
+
+test "a train may be left with just enough to get home, and no less" {
+  tab = open_with(waiting_at_rome(6000))
+  select(tab, 0, 30, 30)
+  swap_with(tab, "T2")
+  expect card(tab).has("Wastes no more this month")
+  expect refusal_in(waiting_at_rome(6001), 30, 30)
+    == "T1 would end the month too near its A limit to get back to Milan."
 }
 
 test "a card doesn't say that two trains meet, if they don't" {

@@ -1,6 +1,8 @@
 import test_tabs { css, open_tab, wait }
-import ../pages { cell, open_with, row }
-import ../rules/fixtures { at_bay, by_distance, crowded, february, pair, slow_example, train }
+import ../pages { cell, open_sized, open_with, row, select, swap_with }
+import ../rules/fixtures {
+  at_bay, by_distance, crowded, february, pair, slow_example, thirty_trains, train,
+}
 import ../rules/plan { Train }
 import ../rules/stay { Stay }
 import ../rules/wear { DaysOut, Usage, Wear }
@@ -197,6 +199,22 @@ test "a clash's card says how the train is released, and how many clashes are le
   expect tab.is_visible("No problems")
 }
 
+test "of swaps that waste the same, the card has the shortest, and says what isn't needed" {
+  tab = open_with(pair(km: 100_000))
+  tab.click("T1 is given L1 on Mon 29, but is held for its C.")
+  expect tab.texts(css(".suggestion :is(p, b)")) == [
+    "They meet at Milan, and trade duties from Thu 25 to Wed 31.",
+    "T1 is then spare on Mon 29.",
+    "T1's C isn't needed the night before Mon 29.",
+    "Wastes 6,000 km less this month",
+  ]
+  for first in [22, 23] {
+    select(tab, 0, first, 30)
+    swap_with(tab, "T2")
+    expect tab.texts(css("#chosen-swap b")) == ["Wastes 6,000 km less this month"]
+  }
+}
+
 test "a clash's card says where an early inspection goes" {
   tab = open_with(pair(released: [1, 2], km: 126_000))
   expect tab.is_visible("Inspect T1 3 nights early")
@@ -226,4 +244,16 @@ test "a card for an overrun shows the clash that it makes, which may have no rem
   tab.click("Apply: Swap T1 and T2")
   expect tab.texts(css(".problem"))[0] == "T2 is given FAR on Mon 1, but is held for its A."
   expect tab.has_text(css(".hint"), "No swap or early inspection was found that clears this clash.")
+}
+
+test "choosing a problem scrolls its day clear of the names, the dates and the depot's row" {
+  var plan = thirty_trains()
+  plan.trains[24].codes[27] = "ZZ"
+  tab = open_sized(plan, width: 1024, height: 700)
+  tab.click("HS25 is given ZZ on Sun 28, but no duty has that code.")
+  (day, box) = (tab.bounding_box(cell(24, 27)), tab.bounding_box(css("#days")))
+  (corner, depot) = (tab.bounding_box(css("thead .name")), tab.bounding_box(css("tfoot")))
+  expect corner.x + corner.width <= day.x and day.x + day.width <= box.x + box.width
+  expect corner.y + corner.height <= day.y and day.y + day.height <= depot.y
+  expect tab.texts(css(".detail h2")) == ["HS25 on Sun 28"]
 }

@@ -40,6 +40,21 @@ test "a half-typed code that changes nothing doesn't stop Apply" {
   expect saved(tab) == expected and not tab.is_visible(notice)
 }
 
+test "applying the best for each keeps a half-typed code, and works on the plan that has it" {
+  tab = open_sized(example())
+  tab.click(cell(0, 30))
+  tab.press("z")
+  click_at(tab, middle(tab, "Apply the best for each"))
+  wait(1s)
+  expect tab.is_visible("Made 4 changes. Wastes 790 km less this month.")
+  expect tab.texts(css(".problem"))
+    == ["HS01 is given Z on Wed 31, but no duty has that code.", "On Wed 31, no train runs R1."]
+  tab.click("Undo")
+  var expected = example()
+  expected.trains[0].codes[30] = "Z"
+  expect saved(tab) == expected and tab.is_visible("7 problems")
+}
+
 test "a chosen swap's card that goes as it's pressed applies nothing, and the next press works" {
   tab = open_sized(pair())
   tab.click(cell(0, 4))

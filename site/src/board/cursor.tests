@@ -1,6 +1,6 @@
 import test_tabs { css, open_tab }
-import ../pages { cell, open_with, row, type_codes }
-import ../rules/fixtures { february, train }
+import ../pages { cell, open_with, row, saved, type_codes }
+import ../rules/fixtures { example, february, train }
 
 with test_tabs
 
@@ -93,4 +93,19 @@ test "a block is copied and pasted as a spreadsheet has it, whole or not at all"
   tab.paste(css("#board"), "L\nL\nL")
   expect tab.is_visible("That doesn't fit on the board from here, so nothing was pasted.")
   expect row(tab, 0, 3) == "OUT IN S"
+}
+
+test "one pasted code fills the selection, as one step" {
+  tab = open_with(example())
+  pages.select(tab, 0, 0, 2)
+  tab.press("shift+down")
+  tab.paste(css("#board"), "v1")
+  var expected = example()
+  for line in 0..2 {
+    for day in 0..3 { expected.trains[line].codes[day] = "V1" }
+  }
+
+  expect saved(tab) == expected
+  tab.click("Undo")
+  expect saved(tab) == example()
 }

@@ -4,8 +4,8 @@ import ../pages {
   Point, cell, click_at, drag, handle, middle, move_to, open_sized, open_with, press_at, row, saved,
   select, swap_with,
 }
-import ../rules/fixtures { all_different, example, february, train }
-import ../rules/plan { Duties, Plan, Train }
+import ../rules/fixtures { all_different, example, february, thirty_trains, train }
+import ../rules/plan { Duties, Plan }
 
 with test_tabs
 
@@ -127,14 +127,6 @@ test "a trembling click selects one day, even if the page shifts under it" {
   drag(tab, from, from.plus(1.0, 1.0))
   expect middle(tab, cell(9, 10)).y > from.y + 38.0
   expect tab.count(css(".day[aria-selected=true]")) == 1
-}
-
-fn thirty_trains() -> Plan {
-  ten = example().trains
-  Plan {
-    ..example(),
-    trains: List.filled_by(30, n => Train { ..ten[n % 10], name: "HS{(n + 1).zero_pad(2)}" }),
-  }
 }
 
 // Selects HS13's first five days, just above the depot's row, without scrolling the board.

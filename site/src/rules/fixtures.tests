@@ -1,6 +1,6 @@
 // Small plans with round numbers, for tests whose answers are worked out by hand.
 import time { YearMonth }
-import ./plan { Code, Duties, Duty, Plan, Train }
+import ./plan { Code, Duties, Duty, Place, Plan, Train }
 import ./sample { sample }
 import ./wear { DaysOut, Level, Limits, Usage, Wear }
 
@@ -23,18 +23,18 @@ pub fn duties() -> Duties {
 
 // A train at Hub that has run `km` since a major exam. `row` is its first days, as in "L - OUT IN",
 // where a dash is a spare day.
-pub fn train(name: Str, row: Str, km: Size = 0) -> Train {
+pub fn train(name: Str, row: Str, km: Size = 0, days: Size = 28) -> Train {
   var codes = List<Code?>()
   for word in row.words() { codes.push(Code.of(word.utf8_lossy())) }
 
-  codes.grow_by(28 - codes.size, none)
+  codes.grow_by(days - codes.size, none)
   run = Usage { km }
   Train {
     name,
     start: "Hub",
     wear: Wear { a: run, b: run, c: run },
     codes,
-    bookings: List<Level?>.filled(28, none),
+    bookings: List<Level?>.filled(days, none),
   }
 }
 
@@ -79,6 +79,29 @@ pub fn row_of(plan: Plan, index: Size, days: Size) -> Text {
 
 // March 2027 has 31 days, and begins on a Monday.
 pub fn example() -> Plan { sample(YearMonth { year: 2027, month: 3 }) }
+
+// The example's trains three times over, as HS01 to HS30.
+pub fn thirty_trains() -> Plan {
+  ten = example().trains
+  Plan {
+    ..example(),
+    trains: List.filled_by(30, n => Train { ..ten[n % 10], name: "HS{(n + 1).zero_pad(2)}" }),
+  }
+}
+
+// The example's depot and limits, with three duties of 1,000 km. T1, T2 and so on have these rows,
+// and begin at `start` with readings of 0.
+pub fn march(start: Place, rows: List<Text>) -> Plan {
+  var plan = Plan { ..example(), duties: Duties(), trains: [] }
+  plan.duties["R1"] = Duty { from: "Milan", to: "Rome", km: 1000 }
+  plan.duties["M1"] = Duty { from: "Rome", to: "Milan", km: 1000 }
+  plan.duties["R2"] = Duty { from: "Rome", to: "Rome", km: 1000 }
+  for index, row in rows {
+    plan.trains.push(Train { ..train("T{index + 1}", row, days: 31), start })
+  }
+
+  plan
+}
 
 // The example, with a C that takes 2 days.
 pub fn slow_example() -> Plan {
