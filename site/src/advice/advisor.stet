@@ -2,12 +2,14 @@
 // the planner has asked for.
 import widgets/toasts
 import ../board/cursor
-import ../rules/advice { Settling, Suggestion }
+import ../rules/advice { Suggestion }
 import ../rules/chosen_swap { consider }
 import ../rules/plan { Plan }
 import ../rules/problems as finding { Problem }
-import ../rules/remedies { Remedy, Trouble }
+import ../rules/remedies { Remedy }
+import ../rules/settling { Settling }
 import ../rules/swap { Swap }
+import ../rules/troubles { trouble_in }
 import ../store
 import ../words
 
@@ -35,15 +37,6 @@ pub live preview = if @verdict is some(:suggested(it)) and it.remedy == @preview
   some(it)
 } else {
   @suggestions.first_where(it => it.remedy == @previewed)
-}
-
-fn trouble_in(problem: Problem) -> Trouble? {
-  match problem {
-    :overfull(night) => :overfull(night)
-    :train(index, day, :overrun(_, _)) => :overrun(index, day)
-    :train(index, day, :clash(_)) => :clash(index, day)
-    else => none
-  }
 }
 
 pub fn choose(problem: Problem) { (@chosen, @request, @previewed) = (problem, none, none) }

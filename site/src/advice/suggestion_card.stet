@@ -3,7 +3,8 @@ import icons { Icon }
 import ../rules/advice { Suggestion }
 import ../rules/forecast { Forecast }
 import ../rules/plan { Plan }
-import ../rules/remedies { Remedy, Trouble }
+import ../rules/remedies { Remedy }
+import ../rules/troubles { Trouble }
 import ../rules/wear { resets }
 import ../store
 import ../words

@@ -1,11 +1,12 @@
 import messages { English, Intl }
 import test_tabs { BrowserTab, css, role }
 import ../pages { open_with, table_rows }
-import ../rules/advice { suggestions, troubles }
+import ../rules/advice { suggestions }
 import ../rules/forecast { forecast }
 import ../rules/model { PlainDay, drawn_plan, plain_month }
 import ../rules/fixtures { example, february, pair, train }
 import ../rules/plan { Code, Duty, Train }
+import ../rules/troubles { troubles }
 import ../rules/wear { DaysOut, Level, Limits, Usage, Wear }
 
 fn sentences_on(tab: BrowserTab, name: Str) -> List<Text> {

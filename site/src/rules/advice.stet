@@ -1,10 +1,9 @@
 // Tries out each remedy for a trouble, and suggests the best of those that help.
 import ./forecast { Forecast, Track }
-import ./harm {
-  harmless_in_turn, is_harmless, keeps_setup, mends_an_overrun, spares_level, spares_train,
-}
-import ./remedies { Remedy, Trouble, remedies }
+import ./harm { is_harmless, keeps_setup, mends_an_overrun, spares_level, spares_train }
+import ./remedies { Remedy, remedies }
 import ./schedule { Day }
+import ./troubles { Trouble }
 import ./wear { Level, Limits, resets }
 
 const swaps_suggested = 2
@@ -323,106 +322,4 @@ fn gains_a_clash(train: Size, before: Forecast, after: Forecast) -> Bool {
   }
 
   false
-}
-
-// Everything that there may be advice for: the days past a limit, then the clashes, and then the
-// overfull nights.
-pub fn troubles(outlook: Forecast) -> List<Trouble> {
-  claim every day in 0..outlook.plan.days() {
-    lists_overruns(result, day, outlook.tracks.size, outlook)
-  }
-
-  claim every day in 0..outlook.plan.days() {
-    lists_clashes(result, day, outlook.tracks.size, outlook)
-  }
-
-  claim every night, load in outlook.load {
-    if load > outlook.plan.roads { result.has(:overfull(night)) }
-  }
-
-  plan = outlook.plan
-  var found = List<Trouble>()
-  for day in 0..plan.days() {
-    for train, track in outlook.tracks {
-      invariant every done in 0..day { lists_overruns(found, done, outlook.tracks.size, outlook) }
-      invariant lists_overruns(found, day, train, outlook)
-
-      if track.days[day].overrun(plan.limits) is not none { found.push(:overrun(train, day)) }
-    }
-  }
-
-  for day in 0..plan.days() {
-    for train, track in outlook.tracks {
-      invariant every done in 0..day { lists_clashes(found, done, outlook.tracks.size, outlook) }
-      invariant lists_clashes(found, day, train, outlook)
-
-      if track.has_clash(day) { found.push(:clash(train, day)) }
-    }
-  }
-
-  for night, load in outlook.load {
-    if load > plan.roads { found.push(:overfull(night)) }
-  }
-
-  found
-}
-
-// Whether `listed` has each of the first `trains` trains that's past a limit on this day.
-spec fn lists_overruns(listed: [Trouble], day: Size, trains: Int, outlook: Forecast) -> Bool {
-  every train, track in outlook.tracks {
-    if train < trains
-        and day < track.days.size
-        and track.days[day].overrun(outlook.plan.limits) is not none {
-      listed.has(:overrun(train, day))
-    }
-  }
-}
-
-spec fn lists_clashes(listed: [Trouble], day: Size, trains: Int, outlook: Forecast) -> Bool {
-  every train, track in outlook.tracks {
-    if train < trains and track.has_clash(day) { listed.has(:clash(train, day)) }
-  }
-}
-
-// Takes the best suggestion for each trouble in turn. One that has none is `put_off` until the rest
-// have been tried, and is `hopeless` until the plan next changes.
-pub type Settling {
-  pub readonly start: Forecast,
-  pub readonly outlook: Forecast,
-  pub readonly changes: Int = 0,
-  put_off: List<Trouble> = [],
-  hopeless: List<Trouble> = [],
-}
-  // However many suggestions are taken, together they do no harm.
-  claim is_harmless(@start, @outlook)
-  claim @changes >= 0 and if @changes == 0 { @outlook == @start }
-  claim every it in @hopeless { suggestions(it, @outlook).is_empty() }
-
-pub fn Settling.new(start: Forecast) -> Settling {
-  claim identical(result.start, start) and result.changes == 0
-
-  Settling { start, outlook: start }
-}
-
-// Works on one trouble, so that the page can draw in between. Returns false when none is left.
-pub fn Settling.step(edit self) -> Bool {
-  claim identical(@start, old @start)
-
-  // It goes on until no trouble that's left has a suggestion.
-  claim result or every it in troubles(@outlook) { suggestions(it, @outlook).is_empty() }
-  claim result == any it in troubles(old @outlook) { not (old @hopeless).has(it) }
-
-  open = troubles(@outlook).filter(it => not @hopeless.has(it))
-  trouble = open.first_where(it => not @put_off.has(it)) else open.first() else return false
-  if suggestions(trouble, @outlook).first() is some(best) {
-    proof harmless_in_turn(@start, @outlook, best.forecast)
-    @outlook = best.forecast
-    @changes += 1
-    @hopeless.clear()
-  } else {
-    @put_off.push(trouble)
-    @hopeless.push(trouble)
-  }
-
-  true
 }

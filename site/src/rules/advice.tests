@@ -1,11 +1,14 @@
-import ./fixtures { at_bay, by_distance, crowded, february, pair, row_of, slow_example, train }
+import ./fixtures { at_bay, by_distance, crowded, february, pair, row_of, train }
 import ./forecast { forecast }
-import ./model { PlainDay, drawn_plan, plain_clashes, plain_fleet, plain_harms, plain_load }
+import ./model {
+  PlainDay, drawn_plan, expect_sound, plain_clashes, plain_cost, plain_fleet, plain_harms,
+  plain_load,
+}
 import ./plan { Plan, Train }
-import ./problems { problems }
 import ./remedies { Early }
 import ./stay { Stay }
 import ./swap { Swap }
+import ./troubles { troubles }
 import ./wear { DaysOut, Usage, Wear }
 
 fn advice_for(trouble: Trouble, plan: Plan) -> List<Suggestion> {
@@ -77,24 +80,6 @@ test "an overrun isn't handed to a train that would then have too little left to
   expect row_of(advice_for(:overrun(0, 0), plan)[0].forecast.plan, 1, 1) == "FAR"
 }
 
-test "settling spreads an idle fleet's inspections over the nights" {
-  var settling = Settling(forecast(february([train("T1", ""), train("T2", ""), train("T3", "")])))
-  while settling.step() {}
-
-  expect settling.changes == 2
-  expect settling.outlook.load.max() == 1
-}
-
-test "settling comes back to a trouble that a later change has made mendable" {
-  // Nothing helps T0 on the second day, until another has been mended.
-  start = forecast(drawn_plan(15))
-  expect troubles(start).has(:overrun(0, 1)) and suggestions(:overrun(0, 1), start).is_empty()
-  var settling = Settling(start)
-  while settling.step() {}
-
-  expect not troubles(settling.outlook).has(:overrun(0, 1))
-}
-
 type Start { km: Int where 0 <= it <= 5000, days: Int where 0 <= it <= 10 }
 type FarKm = Int where 0 <= it <= 4000
 
@@ -113,19 +98,6 @@ fn rotating(starts: [Start; 6], far_km: FarKm) -> Plan {
   }
 
   plan
-}
-
-// This follows the trains by itself, without the rules' own idea of cover or of whereabouts.
-fn expect_sound(plan: Plan) {
-  var places = plan.trains.map(it => it.start)
-  for day in 0..28 {
-    expect plan.trains.filter_map(it => it.codes[day]).sorted() == ["FAR", "IN", "L", "OUT", "S"]
-    for index, it in plan.trains {
-      duty = plan.duties[it.codes[day] else continue]
-      expect duty.from == places[index]
-      places[index] = duty.to
-    }
-  }
 }
 
 test "every suggestion keeps the roster sound, and shows its true forecast" (
@@ -199,28 +171,6 @@ test "a booking isn't moved onto another, which would cancel one of them" {
   expect not offered.is_empty() and offered.all(it => it.forecast.load.sum() == 3)
 }
 
-test "settling a drawn plan comes to an end, and leaves it sound and no train worse off" (
-  seed: u32,
-) {
-  set_time_limit(120s)
-  plan = drawn_plan(seed, has_stays: each(false, true))
-  var settling = Settling(forecast(plan)), steps = 0
-
-  // Each trouble takes a step every time that it's tried, and a plan may have a hundred clashes.
-  most_steps = 500 + 10 * settling.start.clashes()
-  while settling.step() {
-    steps += 1
-    expect steps < most_steps
-  }
-
-  settled = settling.outlook.plan
-  expect_sound(settled)
-  expect plain_harms(plain_fleet(plan), plain_fleet(settled)).is_empty()
-  (was, now) = (plain_cost(plan), plain_cost(settled))
-  expect now.1 <= was.1 or now.0 < was.0
-  expect troubles(settling.outlook).all(it => suggestions(it, settling.outlook).is_empty())
-}
-
 // This train's swaps that begin in the week up to `day`, and last until one of the two trains' next
 // three meetings or the month's end.
 fn plain_swaps(plan: Plan, fleet: [List<PlainDay>], index: Size, day: Size) -> List<Plan> {
@@ -275,17 +225,6 @@ fn plain_moves(plan: Plan, fleet: [List<PlainDay>], index: Size, night: Size) ->
   }
 
   found
-}
-
-// The days past a limit, the clashes, the trains that have no road, and the wasted distance.
-fn plain_cost(plan: Plan) -> (Int, Int, Int, Int) {
-  fleet = plain_fleet(plan)
-  (
-    fleet.sum(month => Int(month.count(day => not day.past.is_empty()))),
-    plain_clashes(fleet).size,
-    plain_load(fleet).sum(load => max(0, load - plan.roads)),
-    fleet.sum(month => month.sum(day => day.wasted_km)),
-  )
 }
 
 fn count_on(day: Size, clashes: [(Size, Size)]) -> Int { clashes.count(it => it.1 == day) }
@@ -359,24 +298,6 @@ test "a moved inspection is the nearest that's as heavy, or the earlier of two, 
   expect nearest_night(was, inspected("- B B A - C"), :b, 4) == 5
   expect nearest_night(was, inspected("- B - - - - - - - B"), :b, 4) == 9
   expect nearest_night(was, inspected("C B A - A"), :b, 4) is none
-}
-
-fn settled(plan: Plan) -> Forecast {
-  var settling = Settling(forecast(plan))
-  while settling.step() {}
-
-  settling.outlook
-}
-
-test "settling releases the pair's train for its exam, and leaves no problems" {
-  expect troubles(forecast(pair())) == [:clash(0, 4), :clash(0, 5), :overfull(20)]
-  expect problems(settled(pair())).is_empty()
-}
-
-test "settling the example with a slow C leaves nothing worse than an overfull night" {
-  all = troubles(forecast(slow_example()))
-  expect all[0] is :overrun(_, _) and all[1..5].all(it => it is :clash(_, _))
-  expect problems(settled(slow_example())).all(problem => problem is :overfull(_))
 }
 
 test "a clash is cleared by an early inspection on spare days, even if that crowds the depot" {

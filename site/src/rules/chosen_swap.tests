@@ -4,7 +4,6 @@ import ./forecast { forecast }
 import ./model { PlainDay, drawn_plans, plain_clashes, plain_fleet, plain_harms }
 import ./plan { Train }
 import ./stay { Stay }
-import ./wear { Level }
 
 // The verdict on a swap of the first two trains.
 fn verdict(plan: Plan, from: Size, until: Size) -> Verdict {

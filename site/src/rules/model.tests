@@ -287,3 +287,27 @@ pub fn plain_harms(before: [List<PlainDay>], after: [List<PlainDay>]) -> List<(S
 
   found
 }
+
+// The days past a limit, the clashes, the trains that have no road, and the wasted distance.
+pub fn plain_cost(plan: Plan) -> (Int, Int, Int, Int) {
+  fleet = plain_fleet(plan)
+  (
+    fleet.sum(month => Int(month.count(day => not day.past.is_empty()))),
+    plain_clashes(fleet).size,
+    plain_load(fleet).sum(load => max(0, load - plan.roads)),
+    fleet.sum(month => month.sum(day => day.wasted_km)),
+  )
+}
+
+// This follows the trains by itself, without the rules' own idea of cover or of whereabouts.
+pub fn expect_sound(plan: Plan) {
+  var places = plan.trains.map(it => it.start)
+  for day in 0..28 {
+    expect plan.trains.filter_map(it => it.codes[day]).sorted() == ["FAR", "IN", "L", "OUT", "S"]
+    for index, it in plan.trains {
+      duty = plan.duties[it.codes[day] else continue]
+      expect duty.from == places[index]
+      places[index] = duty.to
+    }
+  }
+}

@@ -11,7 +11,7 @@ pub type Fault =
   | unknown_code
   | booked_away  // An inspection is booked for a night that's spent away from the depot.
 
-// These are listed from the most urgent to the least.
+// These are listed from the most urgent to the least. troubles.stet says which can have advice.
 pub type Problem =
   | train(index: Size, day: Size, fault: Fault)
   | overfull(night: Size)

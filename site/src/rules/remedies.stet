@@ -1,39 +1,17 @@
 // The changes that might relieve a crowded night, a clash or a train that runs past a limit. This
 // file only proposes them, and advice.stet decides which are any good.
-import ./forecast { Forecast, Track }
+import ./forecast { Forecast }
 import ./harm { keeps_bookings, keeps_cover, keeps_places, keeps_setup }
 import ./plan { Plan }
 import ./swap { Swap }
-import ./wear { DaysOut, Level, heavier, resets }
+import ./troubles { Trouble }
+import ./wear { Level, heavier, resets }
 
 // How many days before the trouble a swap may begin, and by how many an inspection may be early.
 const reach = 7
 
 // How many of two trains' later meetings are tried as the end of a swap.
 const endings = 3
-
-pub type Trouble =
-  | overfull(night: Size)
-  | overrun(train: Size, day: Size)
-  | clash(train: Size, day: Size)
-
-// A train's inspections this month that take a road on the overfull night, or that hold it on the
-// day of the clash, each with its first night.
-pub fn Trouble.inspections(self, track: Track, days_out: DaysOut) -> List<(Size, Level)> {
-  var found = List<(Size, Level)>()
-  for first, day in track.days {
-    level = day.inspection else continue
-    is_cause = match self {
-      :overfull(night) => first <= night <= first + days_out.at(level)
-      :clash(_, held) => first <= held < first + days_out.at(level)
-      :overrun(_, _) => false
-    }
-
-    if is_cause { found.push((first, level)) }
-  }
-
-  found
-}
 
 // Books the inspection that a train would have had on night `due` for the earlier `night`.
 pub data Early { train: Size, level: Level, night: Size, due: Size } where night < due

@@ -1,7 +1,9 @@
 import json
-import ./advice { Settling, suggestions, troubles }
+import ./advice { suggestions }
 import ./forecast { forecast }
 import ./problems { problems }
+import ./settling { Settling }
+import ./troubles { troubles }
 
 test "in a month of any length, the example has troubles that the suggestions clear" {
   plan = sample(YearMonth { year: each(2027, 2028), month: each(1, 2, 4) })
