@@ -2,10 +2,10 @@
 import icons { Icon }
 import ../rules/advice { Suggestion }
 import ../rules/forecast { Forecast }
+import ../rules/moves { Move, moves, trains_told_of }
 import ../rules/plan { Plan }
 import ../rules/remedies { Remedy }
 import ../rules/troubles { Trouble }
-import ../rules/wear { resets }
 import ../store
 import ../words
 import ./advisor
@@ -99,47 +99,27 @@ fn details(suggestion: Suggestion, trouble: Trouble?, plan: Plan, before: Foreca
     }
 
     sentences.push("{plan.trains[train].name} is then {state} on {words.day(plan, day)}.")
-    sentences.append(moves(suggestion, train, :clash(train, day), before))
   }
 
-  if trouble is some(:overfull(night)) {
-    for train in suggestion.remedy.trains() {
-      if suggestion.forecast.tracks[train].takes_road(night) { continue }
-      sentences.append(moves(suggestion, train, :overfull(night), before))
+  eased = trouble else return sentences
+  for train in trains_told_of(suggestion, eased) {
+    for move in moves(suggestion, train, eased, before) {
+      sentences.push(describe(move, train, eased, plan))
     }
   }
 
   sentences
 }
 
-// Says what becomes of each of this train's inspections that had a part in the trouble, if it no
-// longer begins on the same night.
-fn moves(suggestion: Suggestion, train: Size, trouble: Trouble, before: Forecast) -> List<Text> {
-  var sentences = List<Text>()
-  (plan, was, now) = (before.plan, before.tracks[train], suggestion.forecast.tracks[train])
-  for (night, level) in trouble.inspections(was, plan.limits.days_out) {
-    if resets(now.days[night].inspection, level) { continue }
-    if suggestion.remedy is :early(early) and early.due != night { continue }
-    subject = "{plan.trains[train].name}'s {level.letter}"
-    new_night = suggestion.new_night(train, level, night, before) else {
-      when = if trouble == :overfull(night) {
-        "that night"
-      } else {
-        "the night before {words.day(plan, night)}"
-      }
-
-      sentences.push("{subject} isn't needed {when}.")
-      continue
-    }
-
-    listed = now.days[new_night].inspection else panic("the night that's named has an inspection")
-    change = if listed == level { "moves to" } else { "becomes part of a {listed.letter}" }
-    unused = words.km(now.days[new_night].wasted_km(plan.limits))
-    before_km = words.km(was.days[night].wasted_km(plan.limits))
-    sentences.push(
-      "{subject} {change} the night before {words.day(plan, new_night)}, with {unused} unused in place of {before_km}."
-    )
+fn describe(move: Move, train: Size, trouble: Trouble, plan: Plan) -> Text {
+  was = move.was
+  subject = "{plan.trains[train].name}'s {was.level.letter}"
+  now = move.now else {
+    if trouble == :overfull(was.night) { return "{subject} isn't needed that night." }
+    return "{subject} isn't needed the night before {words.day(plan, was.night)}."
   }
 
-  sentences
+  change = if now.level == was.level { "moves to" } else { "becomes part of a {now.level.letter}" }
+  (unused, in_place_of) = (words.km(now.wasted_km), words.km(was.wasted_km))
+  "{subject} {change} the night before {words.day(plan, now.night)}, with {unused} unused in place of {in_place_of}."
 }

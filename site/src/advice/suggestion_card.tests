@@ -134,7 +134,7 @@ test "every card tells of an inspection just what the plain model has once it's 
         ((night, level)) => not has_at_least(now, level)[night]
           and (it.remedy is not :early(early) or early.due == night)
       )
-      said = moves(it, index, trouble, before)
+      said = moves(it, index, trouble, before).map(move => describe(move, index, trouble, plan))
       expect said.size == moved.size
       for at, (night, _) in moved {
         expect said[at].starts_with(plain_sentence(it, plan, index, night))

@@ -4,7 +4,7 @@ import ./harm { is_harmless, keeps_setup, mends_an_overrun, spares_level, spares
 import ./remedies { Remedy, remedies }
 import ./schedule { Day }
 import ./troubles { Trouble }
-import ./wear { Level, Limits, resets }
+import ./wear { Level, Limits }
 
 const swaps_suggested = 2
 
@@ -14,61 +14,6 @@ pub data Cost { overrun_days: Int, clashes: Int, excess: Int, wasted_km: Int }
 
 // `forecast` and its plan are as they would be with the remedy.
 pub data Suggestion { remedy: Remedy, forecast: Forecast }
-
-// The night to which this moves the inspection that a train had on `night`, if it's still needed.
-pub fn Suggestion.new_night(
-  self,
-  train: Size,
-  level: Level,
-  night: Size,
-  before: Forecast,
-) -> Size? {
-  claim if @remedy is :early(early) { result == early.night }
-  claim if @remedy is :swap(_) {
-    is_nearest(result, before.tracks[train].days, @forecast.tracks[train].days, level, night)
-  }
-
-  if @remedy is :early(early) { return early.night }
-
-  // A swap may move several inspections, so which became which is a guess.
-  nearest_night(before.tracks[train].days, @forecast.tracks[train].days, level, night)
-}
-
-fn nearest_night(was: [Day], now: [Day], level: Level, night: Size) -> Size? {
-  claim is_nearest(result, was, now, level, night)
-
-  previous = was[..night].find_last_where(day => resets(day.inspection, level)) else -1
-  var nearest: Size? = none
-  for other, day in now {
-    if other <= previous or not resets(day.inspection, level) { continue }
-    if nearest is some(best) and distance(best, night) <= distance(other, night) { continue }
-    nearest = other
-  }
-
-  nearest
-}
-
-fn distance(first: Int, second: Int) -> Int { (first - second).abs() }
-
-// Whether no night that could take the old one's place is nearer to it, or as near and earlier.
-spec fn is_nearest(found: Size?, was: [Day], now: [Day], level: Level, night: Int) -> Bool {
-  match found {
-    none => every other in 0..now.size { not could_replace(other, was, now, level, night) }
-    some(named) => could_replace(named, was, now, level, night) and every other in 0..now.size {
-      if could_replace(other, was, now, level, night) {
-        (named - night).abs() < (other - night).abs()
-          or ((named - night).abs() == (other - night).abs() and named <= other)
-      }
-    }
-  }
-}
-
-// Whether the level is now done on the `other` night, and that's after it was last done before.
-spec fn could_replace(other: Int, was: [Day], now: [Day], level: Level, night: Int) -> Bool {
-  0 <= other < now.size
-    and resets(now[other].inspection, level)
-    and every n, day in was { not (other <= n < night and resets(day.inspection, level)) }
-}
 
 pub fn cost(outlook: Forecast) -> Cost {
   plan = outlook.plan
