@@ -2,13 +2,14 @@
 // the planner has asked for.
 import widgets/toasts
 import ../board/cursor
-import ../rules/advice { Suggestion }
+import ../rules/advice
 import ../rules/chosen_swap { consider }
 import ../rules/plan { Plan }
 import ../rules/problems as finding { Problem }
 import ../rules/remedies { Remedy }
 import ../rules/settling { Settling }
 import ../rules/swap { Swap }
+import ../rules/trial { Suggestion }
 import ../rules/troubles { trouble_in }
 import ../store
 import ../words
@@ -79,7 +80,7 @@ pub fn apply(remedy: Remedy) {
   }
 
   if not @suggestions.any(it => it.remedy == remedy) { return }
-  tried = advice.try_out(remedy, @trouble else return, start) else return
+  tried = trial.try_out(remedy, @trouble else return, start) else return
   _ = store.take_advice(start, tried.forecast)
 }
 

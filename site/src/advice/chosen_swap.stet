@@ -2,8 +2,8 @@
 import icons { Icon }
 import widgets/menus { Menu, MenuItem }
 import ../board/cursor
-import ../rules/advice { Harm }
 import ../rules/chosen_swap { Refusal }
+import ../rules/harm { Harm }
 import ../rules/plan { Plan }
 import ../rules/swap { Swap }
 import ../store

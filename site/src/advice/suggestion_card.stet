@@ -1,10 +1,10 @@
 // One suggestion: what it changes, and what that costs.
 import icons { Icon }
-import ../rules/advice { Suggestion }
 import ../rules/forecast { Forecast }
 import ../rules/moves { Move, moves, trains_told_of }
 import ../rules/plan { Plan }
 import ../rules/remedies { Remedy }
+import ../rules/trial { Suggestion }
 import ../rules/troubles { Trouble }
 import ../store
 import ../words

@@ -131,30 +131,6 @@ test "idle trains aren't tried against each other, since no swap would change an
   expect remedies(:overfull(10), forecast(plan)).all(remedy => remedy is :early(_))
 }
 
-test "a swap that helps is turned down once it would strand a booking" {
-  var plan =
-    by_distance([train("T1", "L L L", km: 500), train("T2", "OUT IN S - - OUT IN", km: 2800)])
-  remedy = Remedy.swap(Swap { first: 0, second: 1, from: 0, until: 28 })
-  expect try_out(remedy, :overfull(2), forecast(plan)) is not none
-  plan.trains[0].bookings[6] = :a
-  expect try_out(remedy, :overfull(2), forecast(plan)) is none
-}
-
-test "crowding may move to a later night, but not to an earlier one" {
-  expect relieves(1, [1, 2, 1], [1, 1, 2], 1)
-  expect not relieves(1, [1, 2, 1], [2, 1, 1], 1)
-}
-
-test "an inspection isn't brought forward to a night away, or made lighter than it was booked" {
-  var plan = by_distance([train("T1", "OUT IN"), train("T2", "S")])
-  for index in 0..2 { plan.trains[index].bookings[2] = :b }
-
-  away = Remedy.early(Early { train: 0, level: :b, night: 1, due: 2 })
-  expect try_out(away, :overfull(2), forecast(plan)) is none
-  lighter = Remedy.early(Early { train: 0, level: :a, night: 0, due: 2 })
-  expect lighter.applied_to(plan)?.trains[0].bookings[..3] == [some(Level.b), none, none]
-}
-
 test "an inspection that was booked by hand is moved, and not done twice" {
   var plan = by_distance([train("T1", "S"), train("T2", "S")])
   for index in 0..2 { plan.trains[index].bookings[3] = :a }
@@ -315,20 +291,4 @@ test "an overrun is mended even at the price of a clash" {
     by_distance([at_bay("T1", "FAR", km: 4000), Train { ..at_bay("T2", ""), stay: Stay { a: 2 } }])
   best = cost(advice_for(:overrun(0, 0), plan)[0].forecast)
   expect cost(forecast(plan)).clashes == 0 and (best.overrun_days, best.clashes) == (0, 1)
-}
-
-// What it does to a train to be given `row` in place of its own first days.
-fn harm_of(row: Str, it: Train) -> Harm? {
-  changed = Train { ..it, codes: train("T1", row).codes }
-  harm_to(0, forecast(by_distance([it])), forecast(by_distance([changed])))
-}
-
-test "each harm to a train is named" {
-  expect harm_of("FAR IN", at_bay("T1", "IN", km: 2500)) is none
-  expect harm_of("FAR IN", at_bay("T1", "IN", km: 2501)) == :past_limit(1, :a)
-  expect harm_of("FAR", at_bay("T1", "IN", km: 2501)) == :stranded(:a)
-  expect harm_of("FAR", at_bay("T1", "", km: 5001)) == :further_past(:a)
-  var booked = train("T1", "")
-  booked.bookings[1] = :b
-  expect harm_of("OUT IN", booked) == :booked_away(1)
 }

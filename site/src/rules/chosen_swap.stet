@@ -1,9 +1,11 @@
 // A swap that the planner chooses. It needn't ease any trouble, but it may do no harm.
-import ./advice { Harm, Suggestion, harm_to }
 import ./forecast { Forecast }
-import ./harm { is_harmless, keeps_places, keeps_setup, mends_an_overrun, spares_train }
+import ./harm {
+  Harm, harm_to, is_harmless, keeps_places, keeps_setup, mends_an_overrun, spares_train,
+}
 import ./plan { Code, Place, Plan, can_start, starts_in_place }
 import ./swap { Swap }
+import ./trial { Suggestion }
 
 // Why there's nothing to suggest.
 pub type Refusal =

@@ -1,7 +1,8 @@
-// What following the page's advice must never do to a plan, be it one suggestion or many.
+// What following the page's advice must never do to a plan, be it one suggestion or many. The spec
+// functions come first, and say what that is. The code after them finds it, and is proved to agree.
 import ./forecast { Forecast, Track }
 import ./plan { Code, Plan, Train, starts_in_place }
-import ./schedule { km_beyond }
+import ./schedule { Day, km_beyond }
 import ./wear { Level, Limits, resets }
 
 pub spec fn is_harmless(before: Forecast, after: Forecast) -> Bool {
@@ -125,4 +126,54 @@ spec fn misses_booking(index: Int, night: Int, forecast: Forecast) -> Bool {
 pub proof fn harmless_in_turn(first: Forecast, second: Forecast, third: Forecast) {
   require is_harmless(first, second) and is_harmless(second, third)
   claim is_harmless(first, third)
+}
+
+// A way in which a change leaves one train worse off.
+pub type Harm =
+  | past_limit(day: Size, level: Level)  // It was within this limit on that day.
+  | booked_away(night: Size)
+  | further_past(level: Level)
+  | stranded(level: Level)  // It ends the month with too little left to get home.
+
+// The first harm that's found, if there's any.
+pub fn harm_to(train: Size, before: Forecast, after: Forecast) -> Harm? {
+  proved require keeps_setup(before.plan, after.plan) and train < before.plan.trains.size
+  claim (result is none) == spares_train(train, before, after)
+
+  limits = before.plan.limits
+  for n, day in after.tracks[train].days {
+    was = before.tracks[train].days[n]
+    if newly_passed(was, day, limits) is some(level) { return :past_limit(n, level) }
+    if is_booked_away(train, n, after) and not is_booked_away(train, n, before) {
+      return :booked_away(n)
+    }
+  }
+
+  further_wear(before.tracks[train], after.tracks[train], limits)
+}
+
+fn further_wear(was: Track, now: Track, limits: Limits) -> Harm? {
+  claim (result is none) == every level: Level { spares_level(was, now, level, limits) }
+
+  for level in Level.all {
+    if now.km_past(level, limits) > was.km_past(level, limits) { return :further_past(level) }
+    if now.is_stranded(level, limits) and not was.is_stranded(level, limits) {
+      return :stranded(level)
+    }
+  }
+
+  none
+}
+
+fn newly_passed(was: Day, now: Day, limits: Limits) -> Level? {
+  claim (result is not none) == any level: Level {
+    now.is_past(level, limits) and not was.is_past(level, limits)
+  }
+
+  Level.all.last_where(level => now.is_past(level, limits) and not was.is_past(level, limits))
+}
+
+fn is_booked_away(train: Size, night: Size, outlook: Forecast) -> Bool {
+  outlook.plan.trains[train].bookings[night] is not none
+    and outlook.tracks[train].nights[night] != outlook.plan.depot
 }

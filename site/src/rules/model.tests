@@ -1,7 +1,7 @@
 // Drawn plans, and a slow, plain model of a train's month that shares no code with the rules.
 import random
-import ./advice { Harm }
 import ./fixtures { february, train }
+import ./harm { Harm }
 import ./plan { Code, Plan, Train }
 import ./stay { Stay }
 import ./wear { DaysOut, Level, Limits, Usage, Wear }

@@ -1,7 +1,7 @@
 // What a suggestion does to the inspections that had a part in a trouble, as its card tells it.
-import ./advice { Suggestion }
 import ./forecast { Forecast }
 import ./schedule { Day }
+import ./trial { Suggestion }
 import ./troubles { Trouble }
 import ./wear { Level, Limits, resets }
 

@@ -1,5 +1,5 @@
 // The changes that might relieve a crowded night, a clash or a train that runs past a limit. This
-// file only proposes them, and advice.stet decides which are any good.
+// file only proposes them, and trial.stet decides which are any good.
 import ./forecast { Forecast }
 import ./harm { keeps_bookings, keeps_cover, keeps_places, keeps_setup }
 import ./plan { Plan }
