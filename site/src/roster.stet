@@ -1,7 +1,7 @@
 // The main screen: the board with its tools, and under it the advice and the selected train.
 import icons { Icon }
 import ./advice/advisor
-import ./advice/chosen_swap { SwapWith }
+import ./advice/swap_with { SwapWith }
 import ./advice/panel { AdvicePanel }
 import ./board/board { Board }
 import ./board/cursor

@@ -3,7 +3,7 @@ import icons { Icon }
 import ../rules/problems { Problem }
 import ../store
 import ./advisor
-import ./chosen_swap { ChosenSwap }
+import ./swap_with { ChosenSwap }
 import ./pressing
 import ./problem_list { ProblemList }
 import ./suggestion_card { SuggestionCard }

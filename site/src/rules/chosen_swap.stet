@@ -8,14 +8,14 @@ import ./swap { Swap }
 import ./trial { Suggestion }
 
 // Why there's nothing to suggest.
-pub type Refusal =
+pub type Objection =
   | same_duties
   | shared_duty(code: Code, day: Size)
   | out_of_place(train: Size, day: Size, code: Code, stands: Place)
   | harms(train: Size, harm: Harm)
   | adds_clash(train: Size, day: Size)
 
-pub type Verdict = suggested(Suggestion) | refused(Refusal)
+pub type Verdict = suggested(Suggestion) | refused(Objection)
 
 pub fn consider(swap: Swap, before: Forecast) -> Verdict {
   require swap.fits(before.plan)
@@ -36,9 +36,9 @@ pub fn consider(swap: Swap, before: Forecast) -> Verdict {
     return :refused(:same_duties)
   }
 
-  if shared_duty(swap, before.plan) is some(refusal) { return :refused(refusal) }
+  if shared_duty(swap, before.plan) is some(objection) { return :refused(objection) }
   after = forecast_with(swap, before)
-  if out_of_place(before, after) is some(refusal) { return :refused(refusal) }
+  if out_of_place(before, after) is some(objection) { return :refused(objection) }
   for train in [swap.first, swap.second] {
     if harm_to(train, before, after) is some(harm) { return :refused(:harms(train, harm)) }
   }
@@ -89,7 +89,7 @@ spec fn hands_over_no_shared_duty(swap: Swap, plan: Plan) -> Bool {
   }
 }
 
-fn shared_duty(swap: Swap, plan: Plan) -> Refusal? {
+fn shared_duty(swap: Swap, plan: Plan) -> Objection? {
   require swap.fits(plan)
   claim (result is none) == hands_over_no_shared_duty(swap, plan)
 
@@ -104,7 +104,7 @@ fn shared_duty(swap: Swap, plan: Plan) -> Refusal? {
 }
 
 // The earliest duty that its train can't start, apart from those that it couldn't start before.
-fn out_of_place(before: Forecast, after: Forecast) -> Refusal? {
+fn out_of_place(before: Forecast, after: Forecast) -> Objection? {
   proved require keeps_setup(before.plan, after.plan)
   claim (result is none) == keeps_places(before.plan, after.plan)
 
@@ -159,7 +159,7 @@ fn has_mended_overrun(before: Forecast, after: Forecast) -> Bool {
   false
 }
 
-fn new_clash(before: Forecast, after: Forecast) -> Refusal {
+fn new_clash(before: Forecast, after: Forecast) -> Objection {
   for day in 0..before.plan.days() {
     for train, track in after.tracks {
       if track.has_clash(day) and not before.tracks[train].has_clash(day) {

@@ -72,10 +72,10 @@ fn is_astray(code: Code?, day: PlainDay, plan: Plan) -> Bool {
 }
 
 // Every reason that the plain model has against changing `plan` into `changed`.
-fn plain_refusals(plan: Plan, changed: Plan) -> List<Refusal> {
+fn plain_refusals(plan: Plan, changed: Plan) -> List<Objection> {
   if changed == plan { return [:same_duties] }
   (before, after) = (plain_fleet(plan), plain_fleet(changed))
-  var found = plain_harms(before, after).map(((index, harm)) => Refusal.harms(index, harm))
+  var found = plain_harms(before, after).map(((index, harm)) => Objection.harms(index, harm))
   var is_mended = false
   for index, month in after {
     for n, day in month {

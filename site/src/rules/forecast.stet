@@ -152,10 +152,13 @@ pub fn Forecast.with_trains(self, changed: [Size], take plan: Plan) -> Forecast 
 
 pub fn Track.takes_road(self, night: Size) -> Bool { @days[night].stay.takes_road() }
 
-pub spec fn Track.held_duties(self) -> Int { @days.count(day => day.has_duty and day.stay.a > 1) }
+// What `clashes` has to come to: the days on which the train has a duty, though it's held.
+pub spec fn Track.clash_count(self) -> Int {
+  @days.count(day => day.has_duty and day.stay.holds_train())
+}
 
 fn Track.clashes(self) -> Int {
-  claim result == @held_duties()
+  claim result == @clash_count()
 
   @days.count(day => day.clash() is not none)
 }
@@ -167,9 +170,10 @@ pub fn Track.has_clash(self, day: Size) -> Bool {
 // The first day from this one on that the train isn't held. It may lie beyond the month.
 pub fn Track.back_in_service(self, day: Size) -> Int {
   require day < @days.size
-  claim day <= result and every held in day..min(result, @days.size) { @days[held].stay.a > 1 }
+  claim day <= result
+    and every held in day..min(result, @days.size) { @days[held].stay.holds_train() }
   claim if result < @days.size {
-    @days[result].stay.a <= 1
+    not @days[result].stay.holds_train()
   } else {
     result == @days.size - 2 + @days[@days.size - 1].stay.a
   }
@@ -213,10 +217,10 @@ pub fn Forecast.wasted_km(self) -> Int {
   @tracks.sum(it => it.wasted_km(@plan.limits))
 }
 
-pub spec fn Forecast.held_duties(self) -> Int { @tracks.sum(it => it.held_duties()) }
+pub spec fn Forecast.clash_count(self) -> Int { @tracks.sum(it => it.clash_count()) }
 
 pub fn Forecast.clashes(self) -> Int {
-  claim result == @held_duties()
+  claim result == @clash_count()
 
   @tracks.sum(it => it.clashes())
 }
@@ -236,7 +240,7 @@ pub data Due { day: Int, cause: Cause }
 
 // When a level falls due if the train gets no more inspections after the morning of `day`.
 pub fn Track.falls_due(self, level: Level, day: Size, limits: Limits) -> Due {
-  claim @is_due(
+  claim @is_due_date(
     result,
     @days[day].morning.at(level),
     @days[day].stay.held_days(level),
@@ -249,7 +253,7 @@ pub fn Track.falls_due(self, level: Level, day: Size, limits: Limits) -> Due {
 
 // When a level first falls due, by the readings that the train has on the eve of the month.
 pub fn Track.first_due(self, level: Level, limits: Limits) -> Due {
-  claim @is_due(
+  claim @is_due_date(
     result,
     @days[0].arrival.at(level),
     @days[0].under_way.held_days(level),
@@ -265,7 +269,7 @@ pub fn Track.first_due(self, level: Level, limits: Limits) -> Due {
 pub fn Track.deadline(self, night: Size, limits: Limits) -> Due? {
   claim match @days[night].inspection {
     some(level) if @days[night].arrival.at(level).is_within(limits.at(level)) => result is some(due)
-      and @is_due(
+      and @is_due_date(
         due,
         @days[night].arrival.at(level),
         @days[night].under_way.held_days(level),
@@ -285,7 +289,7 @@ pub fn Track.deadline(self, night: Size, limits: Limits) -> Due? {
 // before the one that's due, and can't finish that one. By distance, a day beyond the month is only
 // an estimate, so all that's said of it is that the days don't run out sooner. The train is held
 // for this level on its first `held` days.
-spec fn Track.is_due(self, due: Due, used: Usage, held: Int, from: Int, limit: Usage) -> Bool {
+spec fn Track.is_due_date(self, due: Due, used: Usage, held: Int, from: Int, limit: Usage) -> Bool {
   0 <= from <= due.day
     and (every day in from..due.day { used.days + @days_through(from, day, held) <= limit.days })
     and (every day in from..min(due.day, @days.size) {
@@ -324,7 +328,7 @@ spec fn Track.idle_days(self, from: Int, until: Int) -> Int {
 // After the month, the train is taken to keep up its daily average.
 fn Track.due_from(self, used: Usage, held: Size, day: Size, limit: Usage) -> Due {
   require day < @days.size
-  claim @is_due(result, used, held, day, limit)
+  claim @is_due_date(result, used, held, day, limit)
 
   by_days = Due { day: @day_that_outlasts(limit.days - used.days, held, day), cause: :days }
   by_distance = @day_that_passes(limit.km - used.km, day) else return by_days

@@ -11,7 +11,7 @@ pub spec fn is_harmless(before: Forecast, after: Forecast) -> Bool {
     and keeps_places(before.plan, after.plan)
     and keeps_bookings(before.plan, after.plan)
     and every index in 0..before.plan.trains.size { spares_train(index, before, after) }
-    and (after.held_duties() <= before.held_duties() or mends_an_overrun(before, after))
+    and (after.clash_count() <= before.clash_count() or mends_an_overrun(before, after))
 }
 
 // Some train is within every limit on a day when it was past one.

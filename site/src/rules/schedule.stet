@@ -197,7 +197,7 @@ spec fn leaves_on(legs: [Leg], night: Int, day: Int) -> Bool {
 
 // Whether a level has to be begun on this night at the depot. Begun any later, it would hold the
 // train on the day that it `leaves`, so it has to last until that trip is over.
-fn is_due(
+fn must_begin(
   level: Level,
   arrival: Wear,
   under_way: Stay,
@@ -235,11 +235,11 @@ fn heaviest_due(
 ) -> Level? {
   require night < legs.size
   claim every level: Level {
-    if is_due(level, arrival, under_way, legs, night, limits, onward) { resets(result, level) }
+    if must_begin(level, arrival, under_way, legs, night, limits, onward) { resets(result, level) }
   }
 
   claim if result is some(level) {
-    is_due(level, arrival, under_way, legs, night, limits, onward)
+    must_begin(level, arrival, under_way, legs, night, limits, onward)
   }
 
   // On most nights there's no stay to allow for, and every level has the same trip to last.
@@ -247,9 +247,9 @@ fn heaviest_due(
     return arrival.needed_before(run_until_depot(legs, night, onward), limits)
   }
 
-  if is_due(:c, arrival, under_way, legs, night, limits, onward) { return :c }
-  if is_due(:b, arrival, under_way, legs, night, limits, onward) { return :b }
-  if is_due(:a, arrival, under_way, legs, night, limits, onward) { :a } else { none }
+  if must_begin(:c, arrival, under_way, legs, night, limits, onward) { return :c }
+  if must_begin(:b, arrival, under_way, legs, night, limits, onward) { return :b }
+  if must_begin(:a, arrival, under_way, legs, night, limits, onward) { :a } else { none }
 }
 
 // `onward` is what the train still has to run after the last leg, to get back to the depot.
@@ -323,7 +323,7 @@ pub fn schedule(
       last = days[night - 1]
       every level: Level {
         resets(last.inspection, level)
-          or not is_due(level, last.arrival, last.under_way, legs, night - 1, limits, onward)
+          or not must_begin(level, last.arrival, last.under_way, legs, night - 1, limits, onward)
       }
     }
 
@@ -391,9 +391,9 @@ proof fn was_due_already(
     and not resets(legs[night].booked, level)
   require last.is_idle and last.km == 0
   require last.stay == last.under_way.beginning(last.inspection, limits.days_out)
-  require is_due(level, last.evening, last.stay.next_night(), legs, night, limits, onward)
+  require must_begin(level, last.evening, last.stay.next_night(), legs, night, limits, onward)
   claim not resets(last.inspection, level)
-  claim is_due(level, last.arrival, last.under_way, legs, night - 1, limits, onward)
+  claim must_begin(level, last.arrival, last.under_way, legs, night - 1, limits, onward)
 }
 
 spec fn last_depot_night(legs: [Leg], day: Int) -> Int? {

@@ -43,6 +43,11 @@ pub fn Stay.next_night(self) -> Stay {
 
 pub fn Stay.takes_road(self) -> Bool { @a > 0 }
 
+// Whether the train is held on the day after tonight. A day is held if the work takes a road on the
+// nights before and after it, so more than one night has to be left. `a` stands for every level,
+// since each includes an A.
+pub spec fn Stay.holds_train(self) -> Bool { @a > 1 }
+
 // On how many days, from the one after tonight, the train is held for this level or a heavier one.
 pub fn Stay.held_days(self, level: Level) -> Size { max(0, @nights(level) - 1) }
 

@@ -114,7 +114,7 @@ spec fn is_cleared(train: Size, day: Size, before: Forecast, after: Forecast) ->
     and after.tracks[train].days[day].clash() is none
     and after.clashes_on(day) < before.clashes_on(day)
     and (every earlier in 0..day { after.clashes_on(earlier) <= before.clashes_on(earlier) })
-    and after.held_duties() <= before.held_duties()
+    and after.clash_count() <= before.clash_count()
 }
 
 spec fn has_no_new_clash(train: Int, before: Forecast, after: Forecast) -> Bool {
@@ -135,11 +135,11 @@ spec fn is_relieved(night: Int, before: [Int], after: [Int], roads: Int) -> Bool
 
 proof fn adds_clashes_only_to_mend(trouble: Trouble, before: Forecast, after: Forecast) {
   require keeps_setup(before.plan, after.plan) and eases(trouble, before, after)
-  claim after.held_duties() <= before.held_duties() or mends_an_overrun(before, after)
+  claim after.clash_count() <= before.clash_count() or mends_an_overrun(before, after)
 
   if trouble is :overfull(_) {
     prove every train in 0..before.tracks.size {
-      after.tracks[train].held_duties() <= before.tracks[train].held_duties()
+      after.tracks[train].clash_count() <= before.tracks[train].clash_count()
     } by {
       days_have_no_more(before.tracks[train].days, after.tracks[train].days)
     }
@@ -149,8 +149,8 @@ proof fn adds_clashes_only_to_mend(trouble: Trouble, before: Forecast, after: Fo
 proof fn days_have_no_more(was: [Day], now: [Day]) {
   require was.size == now.size
     and every n, day in now { day.clash() is none or was[n].clash() is not none }
-  claim now.count(day => day.has_duty and day.stay.a > 1)
-    <= was.count(day => day.has_duty and day.stay.a > 1)
+  claim now.count(day => day.has_duty and day.stay.holds_train())
+    <= was.count(day => day.has_duty and day.stay.holds_train())
 
   if now.size > 0 { days_have_no_more(was[1..], now[1..]) }
 }

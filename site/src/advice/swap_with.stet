@@ -2,7 +2,7 @@
 import icons { Icon }
 import widgets/menus { Menu, MenuItem }
 import ../board/cursor
-import ../rules/chosen_swap { Refusal }
+import ../rules/chosen_swap { Objection }
 import ../rules/harm { Harm }
 import ../rules/plan { Plan }
 import ../rules/swap { Swap }
@@ -41,7 +41,7 @@ pub view ChosenSwap() {
   </div>
 }
 
-fn explain(why: Refusal, swap: Swap, plan: Plan) -> Text {
+fn explain(why: Objection, swap: Swap, plan: Plan) -> Text {
   both = "{plan.trains[swap.first].name} and {plan.trains[swap.second].name}"
   reason = match why {
     :same_duties => {
