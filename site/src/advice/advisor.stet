@@ -34,10 +34,12 @@ pub live suggestions = match @trouble {
 pub live asked = if @request is some(it) and it.plan == store.plan { some(it.swap) } else { none }
 pub live verdict = @asked.map(swap => consider(swap, store.forecast))
 
-pub live preview = if @verdict is some(:suggested(it)) and it.remedy == @previewed {
-  some(it)
-} else {
-  @suggestions.first_where(it => it.remedy == @previewed)
+pub live preview = if @previewed is some(remedy) { offered(remedy) } else { none }
+
+// The suggestion that has a card for this remedy, whether it's the chosen swap or the page's own.
+fn offered(remedy: Remedy) -> Suggestion? {
+  if @verdict is some(:suggested(it)) and it.remedy == remedy { return it }
+  @suggestions.first_where(it => it.remedy == remedy)
 }
 
 pub fn choose(problem: Problem) { (@chosen, @request, @previewed) = (problem, none, none) }
@@ -68,20 +70,13 @@ task end_preview_at_change {
   end_preview()
 }
 
-// The suggestion is tried out again, since the plan may have changed after its button was drawn.
+// The suggestion is looked up again, since the plan may have changed after its button was drawn.
 pub fn apply(remedy: Remedy) {
   claim never uses store.replace_plan except [store.take_advice]
   claim before store.take_advice(start, end) { remedy.is_made(start.plan, end.plan) }
 
-  start = copy store.forecast
-  if remedy is :swap(swap) and @asked == swap {
-    if consider(swap, start) is :suggested(it) { _ = store.take_advice(start, it.forecast) }
-    return
-  }
-
-  if not @suggestions.any(it => it.remedy == remedy) { return }
-  tried = trial.try_out(remedy, @trouble else return, start) else return
-  _ = store.take_advice(start, tried.forecast)
+  it = offered(remedy) else return
+  _ = store.take_advice(copy store.forecast, it.forecast)
 }
 
 pub action apply_all() {

@@ -51,7 +51,6 @@ fn explain(why: Objection, swap: Swap, plan: Plan) -> Text {
     :shared_duty(code, day) => "More than one train runs {code} on {words.day(plan, day)}."
     :out_of_place(train, day, code, stands) => "{plan.trains[train].name} would stand at {stands} on {words.day(plan, day)}, but {code} starts from {plan.duties[code].from}."
     :harms(train, harm) => "{plan.trains[train].name} would {suffer(harm, plan)}."
-    :adds_clash(train, day) => "{plan.trains[train].name} would have a duty on {words.day(plan, day)} while it's held, and the month would have more clashes."
   }
 
   "No swap is suggested for {both}. {reason}"
@@ -64,5 +63,7 @@ fn suffer(harm: Harm, plan: Plan) -> Text {
     :further_past(level) => "run further past its {level.letter} limit"
     :stranded(level) =>
       "end the month too near its {level.letter} limit to get back to {plan.depot}"
+    :new_clash(day) =>
+      "have a duty on {words.day(plan, day)} while it's held, and the month would have more clashes"
   }
 }

@@ -1,8 +1,6 @@
 // A swap that the planner chooses. It needn't ease any trouble, but it may do no harm.
 import ./forecast { Forecast }
-import ./harm {
-  Harm, harm_to, is_harmless, keeps_places, keeps_setup, mends_an_overrun, spares_train,
-}
+import ./harm { Harm, find_harm, is_harmless, keeps_places, keeps_setup }
 import ./plan { Code, Place, Plan, can_start, starts_in_place }
 import ./swap { Swap }
 import ./trial { Suggestion }
@@ -13,7 +11,6 @@ pub type Objection =
   | shared_duty(code: Code, day: Size)
   | out_of_place(train: Size, day: Size, code: Code, stands: Place)
   | harms(train: Size, harm: Harm)
-  | adds_clash(train: Size, day: Size)
 
 pub type Verdict = suggested(Suggestion) | refused(Objection)
 
@@ -39,23 +36,8 @@ pub fn consider(swap: Swap, before: Forecast) -> Verdict {
   if shared_duty(swap, before.plan) is some(objection) { return :refused(objection) }
   after = forecast_with(swap, before)
   if out_of_place(before, after) is some(objection) { return :refused(objection) }
-  for train in [swap.first, swap.second] {
-    if harm_to(train, before, after) is some(harm) { return :refused(:harms(train, harm)) }
-  }
-
-  // The other trains' months are just as they were.
-  prove every index in 0..before.plan.trains.size {
-    index == swap.first
-      or index == swap.second
-      or after.tracks[index].value == before.tracks[index].value
-  }
-
-  prove every index in 0..before.plan.trains.size { spares_train(index, before, after) } by {
-    cases index == swap.first or index == swap.second
-  }
-
-  if after.clashes() > before.clashes() and not has_mended_overrun(before, after) {
-    return :refused(new_clash(before, after))
+  if find_harm([swap.first, swap.second], before, after) is some((train, harm)) {
+    return :refused(:harms(train, harm))
   }
 
   :suggested(Suggestion { remedy: :swap(swap), forecast: after })
@@ -141,32 +123,4 @@ spec fn keeps_places_on(day: Int, trains: Int, before: Plan, after: Plan) -> Boo
       starts_in_place(after.trains[index], day, before.duties)
     }
   }
-}
-
-fn has_mended_overrun(before: Forecast, after: Forecast) -> Bool {
-  proved require keeps_setup(before.plan, after.plan)
-  claim result == mends_an_overrun(before, after)
-
-  limits = before.plan.limits
-  for index, track in before.tracks {
-    for n, day in track.days {
-      if day.overrun(limits) is not none and after.tracks[index].days[n].overrun(limits) is none {
-        return true
-      }
-    }
-  }
-
-  false
-}
-
-fn new_clash(before: Forecast, after: Forecast) -> Objection {
-  for day in 0..before.plan.days() {
-    for train, track in after.tracks {
-      if track.has_clash(day) and not before.tracks[train].has_clash(day) {
-        return :adds_clash(train, day)
-      }
-    }
-  }
-
-  panic("a month with more clashes has one that's new")
 }

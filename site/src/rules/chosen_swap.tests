@@ -1,7 +1,7 @@
 import random
 import ./fixtures { at_bay, february, pair, row_of, train }
 import ./forecast { forecast }
-import ./model { PlainDay, drawn_plans, plain_clashes, plain_fleet, plain_harms }
+import ./model { PlainDay, drawn_plans, plain_fleet, plain_harms }
 import ./plan { Train }
 import ./stay { Stay }
 
@@ -61,9 +61,9 @@ test "neither train is sent past a limit, or away from its booking" {
 }
 
 test "the month gets more clashes only if an overrun is mended" {
-  expect verdict(pair(released: [4, 5]), 4, 6) == :refused(:adds_clash(0, 4))
+  expect verdict(pair(released: [4, 5]), 4, 6) == :refused(:harms(0, :new_clash(4)))
   held = Train { ..at_bay("T2", ""), stay: Stay { a: 2 } }
-  expect verdict(february([at_bay("T1", "FAR"), held]), 0, 1) == :refused(:adds_clash(1, 0))
+  expect verdict(february([at_bay("T1", "FAR"), held]), 0, 1) == :refused(:harms(1, :new_clash(0)))
   expect rows_after(february([at_bay("T1", "FAR", km: 4000), held]), 0, 1) == ("- - -", "FAR - -")
 }
 
@@ -76,7 +76,6 @@ fn plain_refusals(plan: Plan, changed: Plan) -> List<Objection> {
   if changed == plan { return [:same_duties] }
   (before, after) = (plain_fleet(plan), plain_fleet(changed))
   var found = plain_harms(before, after).map(((index, harm)) => Objection.harms(index, harm))
-  var is_mended = false
   for index, month in after {
     for n, day in month {
       (was, had) = (before[index][n], plan.trains[index].codes[n])
@@ -89,15 +88,6 @@ fn plain_refusals(plan: Plan, changed: Plan) -> List<Objection> {
           found.push(:out_of_place(index, n, code, day.stands))
         }
       }
-
-      if day.past.is_empty() and not was.past.is_empty() { is_mended = true }
-    }
-  }
-
-  (earlier, clashes) = (plain_clashes(before), plain_clashes(after))
-  if clashes.size > earlier.size and not is_mended {
-    for (index, n) in clashes {
-      if not earlier.has((index, n)) { found.push(:adds_clash(index, n)) }
     }
   }
 

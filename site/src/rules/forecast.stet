@@ -128,6 +128,11 @@ pub fn Forecast.with_trains(self, changed: [Size], take plan: Plan) -> Forecast 
 
   claim identical(result.plan, plan)
 
+  // The other trains' months are just as they were, so advice needn't look at them.
+  claim every index in 0..plan.trains.size {
+    changed.has(index) or result.tracks[index].value == @tracks[index].value
+  }
+
   var tracks = copy @tracks, load = copy @load
   for at, index in changed {
     invariant every other, train in plan.trains {

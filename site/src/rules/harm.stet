@@ -123,6 +123,25 @@ spec fn misses_booking(index: Int, night: Int, forecast: Forecast) -> Bool {
     and forecast.tracks[index].nights[night] != forecast.plan.depot
 }
 
+pub spec fn has_no_new_clash(train: Int, before: Forecast, after: Forecast) -> Bool {
+  require keeps_setup(before.plan, after.plan) and 0 <= train < before.plan.trains.size
+
+  every n, day in after.tracks[train].days {
+    day.clash() is none or before.tracks[train].days[n].clash() is not none
+  }
+}
+
+// Whether only these trains have another month, or other bookings.
+spec fn changes_only(trains: [Size], before: Forecast, after: Forecast) -> Bool {
+  keeps_setup(before.plan, after.plan)
+    and (every index in trains { index < before.plan.trains.size })
+    and every index, train in before.plan.trains {
+      trains.has(index)
+        or (after.tracks[index].value == before.tracks[index].value
+          and after.plan.trains[index].bookings == train.bookings)
+    }
+}
+
 pub proof fn harmless_in_turn(first: Forecast, second: Forecast, third: Forecast) {
   require is_harmless(first, second) and is_harmless(second, third)
   claim is_harmless(first, third)
@@ -134,9 +153,41 @@ pub type Harm =
   | booked_away(night: Size)
   | further_past(level: Level)
   | stranded(level: Level)  // It ends the month with too little left to get home.
+  | new_clash(day: Size)    // The month has more clashes too, and no overrun is mended.
 
-// The first harm that's found, if there's any.
-pub fn harm_to(train: Size, before: Forecast, after: Forecast) -> Harm? {
+// The check that all advice has to pass, whether the page found it or the planner chose it. Returns
+// the first harm that's found to the `changed` trains, in their order, and whose it is.
+pub fn find_harm(changed: [Size], before: Forecast, after: Forecast) -> (Size, Harm)? {
+  proved require changes_only(changed, before, after)
+  proved require keeps_cover(before.plan, after.plan)
+    and keeps_places(before.plan, after.plan)
+    and keeps_bookings(before.plan, after.plan)
+  claim (result is none) == is_harmless(before, after)
+
+  for train in changed {
+    if harm_to(train, before, after) is some(harm) { return (train, harm) }
+  }
+
+  prove every index in 0..before.plan.trains.size { spares_train(index, before, after) } by {
+    cases changed.has(index)
+  }
+
+  // Counting goes over the whole fleet, so it's left until last.
+  if new_clash(changed, before, after) is some((train, day)) {
+    is_allowed = has_mended_overrun(changed, before, after) or after.clashes() <= before.clashes()
+    return if is_allowed { none } else { (train, :new_clash(day)) }
+  }
+
+  prove every train in 0..before.tracks.size {
+    after.tracks[train].clash_count() <= before.tracks[train].clash_count()
+  } by {
+    days_have_no_more(before.tracks[train].days, after.tracks[train].days)
+  }
+
+  none
+}
+
+fn harm_to(train: Size, before: Forecast, after: Forecast) -> Harm? {
   proved require keeps_setup(before.plan, after.plan) and train < before.plan.trains.size
   claim (result is none) == spares_train(train, before, after)
 
@@ -176,4 +227,61 @@ fn newly_passed(was: Day, now: Day, limits: Limits) -> Level? {
 fn is_booked_away(train: Size, night: Size, outlook: Forecast) -> Bool {
   outlook.plan.trains[train].bookings[night] is not none
     and outlook.tracks[train].nights[night] != outlook.plan.depot
+}
+
+// The train and the day of the earliest clash that's new. On a tie, it's the first in the fleet.
+pub fn new_clash(changed: [Size], before: Forecast, after: Forecast) -> (Size, Size)? {
+  proved require changes_only(changed, before, after)
+  claim (result is none)
+    == every train in 0..before.plan.trains.size { has_no_new_clash(train, before, after) }
+
+  in_order = changed.sorted()
+  for day in 0..before.plan.days() {
+    for at, train in in_order {
+      invariant every done in 0..day {
+        every it in changed { not gains_a_clash(it, done, before, after) }
+      }
+
+      invariant every it in in_order[..at] { not gains_a_clash(it, day, before, after) }
+
+      if gains_a_clash(train, day, before, after) { return (train, day) }
+    }
+  }
+
+  none
+}
+
+fn gains_a_clash(train: Size, day: Size, before: Forecast, after: Forecast) -> Bool {
+  after.tracks[train].has_clash(day) and not before.tracks[train].has_clash(day)
+}
+
+fn has_mended_overrun(changed: [Size], before: Forecast, after: Forecast) -> Bool {
+  proved require changes_only(changed, before, after)
+  claim result == mends_an_overrun(before, after)
+
+  changed.any(
+    train => has_mended_day(before.tracks[train], after.tracks[train], before.plan.limits)
+  )
+}
+
+fn has_mended_day(was: Track, now: Track, limits: Limits) -> Bool {
+  require was.days.size == now.days.size
+  claim result == any n in 0..was.days.size {
+    was.days[n].overrun(limits) is not none and now.days[n].overrun(limits) is none
+  }
+
+  for n, day in was.days {
+    if day.overrun(limits) is not none and now.days[n].overrun(limits) is none { return true }
+  }
+
+  false
+}
+
+proof fn days_have_no_more(was: [Day], now: [Day]) {
+  require was.size == now.size
+    and every n, day in now { day.clash() is none or was[n].clash() is not none }
+  claim now.count(day => day.has_duty and day.stay.holds_train())
+    <= was.count(day => day.has_duty and day.stay.holds_train())
+
+  if now.size > 0 { days_have_no_more(was[1..], now[1..]) }
 }

@@ -264,7 +264,7 @@ pub fn plain_clashes(fleet: [List<PlainDay>]) -> List<(Size, Size)> {
 
 // Every way in which each train is worse off.
 pub fn plain_harms(before: [List<PlainDay>], after: [List<PlainDay>]) -> List<(Size, Harm)> {
-  var found = List<(Size, Harm)>()
+  var found = List<(Size, Harm)>(), is_mended = false
   for index, month in after {
     for rank, level in Level.all {
       if month.sum(day => day.km_past[rank]) > before[index].sum(day => day.km_past[rank]) {
@@ -282,6 +282,15 @@ pub fn plain_harms(before: [List<PlainDay>], after: [List<PlainDay>]) -> List<(S
       for level in day.stranded {
         if not was.stranded.has(level) { found.push((index, :stranded(level))) }
       }
+
+      if day.past.is_empty() and not was.past.is_empty() { is_mended = true }
+    }
+  }
+
+  (earlier, clashes) = (plain_clashes(before), plain_clashes(after))
+  if clashes.size > earlier.size and not is_mended {
+    for (index, n) in clashes {
+      if not earlier.has((index, n)) { found.push((index, :new_clash(n))) }
     }
   }
 

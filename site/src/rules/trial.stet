@@ -1,8 +1,7 @@
 // Tries out one remedy for a trouble. It passes if it eases the trouble, and does no harm.
 import ./forecast { Forecast }
-import ./harm { harm_to, is_harmless, keeps_setup, mends_an_overrun, spares_train }
+import ./harm { find_harm, has_no_new_clash, is_harmless, keeps_setup, new_clash }
 import ./remedies { Remedy }
-import ./schedule { Day }
 import ./troubles { Trouble }
 import ./wear { Level }
 
@@ -13,7 +12,8 @@ pub fn try_out(remedy: Remedy, trouble: Trouble, outlook: Forecast) -> Suggestio
   claim if result is some(it) { it.remedy == remedy and is_sound(it, trouble, outlook) }
 
   plan = outlook.plan
-  changed = outlook.with_trains(remedy.trains(), try remedy.applied_to(plan))
+  trains = remedy.trains()
+  changed = outlook.with_trains(trains, try remedy.applied_to(plan))
 
   // Most remedies fail here, which is the cheaper check.
   helps = match trouble {
@@ -21,24 +21,11 @@ pub fn try_out(remedy: Remedy, trouble: Trouble, outlook: Forecast) -> Suggestio
       and outlook.tracks[train].days[day].overrun(plan.limits) is not none
     :clash(train, day) => clears(train, day, outlook, changed)
     :overfull(night) => relieves(night, outlook.load, changed.load, plan.roads)
-      and not remedy.trains().any(train => gains_a_clash(train, outlook, changed))
+      and new_clash(trains, outlook, changed) is none
   }
 
-  if not helps or remedy.trains().any(train => harm_to(train, outlook, changed) is not none) {
-    return none
-  }
-
-  // The other trains' months are just as they were.
-  prove every index in 0..plan.trains.size {
-    remedy.changes(index) or changed.tracks[index].value == outlook.tracks[index].value
-  }
-
-  prove every index in 0..plan.trains.size { spares_train(index, outlook, changed) } by {
-    cases remedy.changes(index)
-  }
-
+  if not helps or find_harm(trains, outlook, changed) is not none { return none }
   prove eases(trouble, outlook, changed)
-  proof adds_clashes_only_to_mend(trouble, outlook, changed)
   Suggestion { remedy, forecast: changed }
 }
 
@@ -66,19 +53,6 @@ fn clears(train: Size, day: Size, before: Forecast, after: Forecast) -> Bool {
   }
 
   after.clashes_on(day) < before.clashes_on(day) and after.clashes() <= before.clashes()
-}
-
-fn gains_a_clash(train: Size, before: Forecast, after: Forecast) -> Bool {
-  proved require keeps_setup(before.plan, after.plan) and train < before.plan.trains.size
-  claim result == not has_no_new_clash(train, before, after)
-
-  for day in 0..before.plan.days() {
-    if after.tracks[train].has_clash(day) and not before.tracks[train].has_clash(day) {
-      return true
-    }
-  }
-
-  false
 }
 
 // Whether a suggestion's plan is just what its remedy says, does no harm, and eases the trouble.
@@ -117,40 +91,10 @@ spec fn is_cleared(train: Size, day: Size, before: Forecast, after: Forecast) ->
     and after.clash_count() <= before.clash_count()
 }
 
-spec fn has_no_new_clash(train: Int, before: Forecast, after: Forecast) -> Bool {
-  require keeps_setup(before.plan, after.plan) and 0 <= train < before.plan.trains.size
-
-  every n, day in after.tracks[train].days {
-    day.clash() is none or before.tracks[train].days[n].clash() is not none
-  }
-}
-
 // The night has fewer trains, and neither an earlier night nor the month in all is more overfull.
 spec fn is_relieved(night: Int, before: [Int], after: [Int], roads: Int) -> Bool {
   0 <= night < min(before.size, after.size)
     and after[night] < before[night]
     and (every earlier in 0..night { after[earlier] <= roads or after[earlier] <= before[earlier] })
     and after.sum(load => max(0, load - roads)) <= before.sum(load => max(0, load - roads))
-}
-
-proof fn adds_clashes_only_to_mend(trouble: Trouble, before: Forecast, after: Forecast) {
-  require keeps_setup(before.plan, after.plan) and eases(trouble, before, after)
-  claim after.clash_count() <= before.clash_count() or mends_an_overrun(before, after)
-
-  if trouble is :overfull(_) {
-    prove every train in 0..before.tracks.size {
-      after.tracks[train].clash_count() <= before.tracks[train].clash_count()
-    } by {
-      days_have_no_more(before.tracks[train].days, after.tracks[train].days)
-    }
-  }
-}
-
-proof fn days_have_no_more(was: [Day], now: [Day]) {
-  require was.size == now.size
-    and every n, day in now { day.clash() is none or was[n].clash() is not none }
-  claim now.count(day => day.has_duty and day.stay.holds_train())
-    <= was.count(day => day.has_duty and day.stay.holds_train())
-
-  if now.size > 0 { days_have_no_more(was[1..], now[1..]) }
 }
