@@ -4,7 +4,7 @@ import widgets/shortcuts { Command }
 import widgets/tabs
 import widgets/toasts
 import widgets/tooltips
-import ./board/cursor
+import ./board/clipboard
 import ./help { Help }
 import ./inspections { Inspections }
 import ./masthead { Masthead }
@@ -40,7 +40,9 @@ view Page() {
   <div
     class="app"
     on.keydown={if @listener.press(event, commands) is some(id) { run(id) }}
-    on.paste={if screens.screen is :roster and not event.in_text_field { cursor.paste(event.text) }}
+    on.paste={
+      if screens.screen is :roster and not event.in_text_field { clipboard.paste(event.text) }
+    }
   >
     <Masthead on.help={@shows_help = true}/>
     <main>

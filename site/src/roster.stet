@@ -7,6 +7,7 @@ import ./board/board { Board }
 import ./board/cursor
 import ./board/faces { Lens, tint }
 import ./board/legend { Legend }
+import ./board/repeating
 import ./detail/train_detail { TrainDetail }
 import ./rules/plan { Code }
 import ./rules/wear { Level }
@@ -80,7 +81,7 @@ view DutyPalette() {
     <button
       class="small ghost"
       on.click={
-        cursor.repeat_to_end()
+        repeating.repeat_to_end()
         return_to_board()
       }
     >

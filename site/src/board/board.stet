@@ -5,7 +5,9 @@ import ../rules/plan { Plan }
 import ../advice/advisor
 import ./cursor
 import ./dragging
+import ./keys
 import ./shown
+import ./typing
 import ./duty_tile { DutyTile }
 import ./faces { Face, Lens, faces }
 import ./totals { CoverRow, DepotRow }
@@ -20,7 +22,7 @@ pub view Board(lens: Lens) {
       aria-multiselectable="true"
       on.focus={advisor.end_preview()}
       aria-activedescendant={cursor.cell.map(cursor.id_of)}
-      on.keydown={if dragging.is_active { dragging.press(event) } else { cursor.press(event) }}
+      on.keydown={keys.key_down(event)}
       aria-label="Duties by train and day"
       style.min-width="{150 + cursor.least_day_width * shown.plan.days()}px"
     >
@@ -30,7 +32,7 @@ pub view Board(lens: Lens) {
         on.pointermove={dragging.move(event)}
         on.pointerup={dragging.finish(event)}
         on.pointercancel={dragging.cancel()}
-        on.dblclick={if cursor.entry is none { cursor.begin_entry() }}
+        on.dblclick={if typing.entry is none { typing.begin_entry() }}
       >
         for index, _ in shown.plan.trains key index { <TrainRow index={index} lens={lens}/> }
       </tbody>
@@ -74,7 +76,7 @@ view TrainRow(index: Size, lens: Lens) {
 view DayCell(at: Cell, face: Face) {
   live is_selected = (dragging.target else cursor.block)?.has(at) == true
   live has_handle =
-    cursor.entry is none and cursor.block?.bottom == at.line and cursor.block?.right == at.column
+    typing.entry is none and cursor.block?.bottom == at.line and cursor.block?.right == at.column
 
   <td
     id={cursor.id_of(at)}
@@ -90,7 +92,7 @@ view DayCell(at: Cell, face: Face) {
     if @has_handle {
       <i class="handle" on.pointerdown={dragging.begin_repeating(at, event)}></i>
     }
-    if cursor.entry is some(entry) and entry.cell == at {
+    if typing.entry is some(entry) and entry.cell == at {
       <input
         aria-label="Duty code"
         autofocus
@@ -98,8 +100,8 @@ view DayCell(at: Cell, face: Face) {
         autocomplete="off"
         spellcheck="false"
         value={entry.text}
-        on.input={cursor.set_entry(value)}
-        on.blur={cursor.leave_entry()}
+        on.input={typing.set_entry(value)}
+        on.blur={typing.leave_entry()}
       />
     }
   </td>

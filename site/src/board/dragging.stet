@@ -3,6 +3,8 @@ import page
 import extra/data_table/cells { Block, Cell }
 import ../rules/drag_axis { Axis, Spot }
 import ./cursor
+import ./repeating
+import ./typing
 
 // With an axis's own margin, this keeps a day out from under a scroll bar.
 const right_inset = 4.0
@@ -26,7 +28,7 @@ live towards = if @drag is some(it) and it.purpose is :repeating {
 // The block that the selection would be repeated over, if the handle were let go now.
 pub live target = if @towards is some(towards) { stretched(towards) } else { none }
 
-pub live preview = @target.map(block => cursor.repeated_over(block))
+pub live preview = @target.map(block => repeating.repeated_over(block))
 
 fn stretched(towards: Cell) -> Block? {
   (source, corner) = (try cursor.block, try cursor.last)
@@ -40,12 +42,12 @@ fn stretched(towards: Cell) -> Block? {
 
 pub fn begin_selecting(at: Cell, event: PointerEvent) {
   is_second_finger = @drag is some(it) and it.pointer != event.id
-  if event.button != 0 or is_second_finger or not event.target_is_self or cursor.entry?.cell == at {
+  if event.button != 0 or is_second_finger or not event.target_is_self or typing.entry?.cell == at {
     return
   }
 
   begin(:selecting, at, event)
-  cursor.leave_entry()
+  typing.leave_entry()
   cursor.go_to(at, extend: event.shift)
 }
 
@@ -103,16 +105,10 @@ pub fn finish(event: PointerEvent) {
   if event.id != @drag?.pointer { return }
   block = copy @target
   cancel()
-  if block is some(it) and it != cursor.block { cursor.repeat_over(it) }
+  if block is some(it) and it != cursor.block { repeating.repeat_over(it) }
 }
 
 pub fn cancel() { @drag = none }
-
-// During a drag, Escape calls it off and no other key does anything.
-pub fn press(key: KeyEvent) {
-  key.stop_propagation()
-  if key.key == "Escape" { cancel() }
-}
 
 // Where the pointer is, down the trains and across the days. The cells are all of one size. A
 // pointer that has left the board is over the nearest of them.

@@ -1,12 +1,10 @@
 import random
 import test_tabs { BrowserTab, role }
-import extra/data_table/cells { Block }
 import ../pages {
   cell, choose_in_plan_menu, drag, handle, middle, open_sized, row, saved, select, type_codes,
 }
 import ../rules/fixtures { all_different, example, february, pair, train }
-import ../rules/pattern
-import ../rules/plan { Code, Duties, Duty, Plan, Train }
+import ../rules/plan { Code, Duties, Duty, Train }
 
 with test_tabs
 
@@ -79,9 +77,9 @@ test "repeating in several steps gives what one drag would" {
   plan = all_different(6)
   tab = open_sized(plan)
   (top, left) = (rng.below(4), rng.below(8))
-  source = Block { top, left, bottom: top + rng.below(2), right: left + rng.below(18) }
-  drag(tab, middle(tab, cell(top, left)), middle(tab, cell(source.bottom, source.right)))
-  var covered = copy source
+  selected = Block { top, left, bottom: top + rng.below(2), right: left + rng.below(18) }
+  drag(tab, middle(tab, cell(top, left)), middle(tab, cell(selected.bottom, selected.right)))
+  var covered = copy selected
   for _ in 0..4 {
     if rng.below(4) == 0 {
       tab.click("Repeat to month's end")
@@ -98,7 +96,7 @@ test "repeating in several steps gives what one drag would" {
     }
 
     var expected = copy plan
-    pattern.repeat(edit expected, source, covered)
+    pattern.repeat(edit expected, selected, covered)
     expect saved(tab) == expected
   }
 }
