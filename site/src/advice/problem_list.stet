@@ -2,6 +2,7 @@
 import icons { Icon }
 import extra/data_table/cells { Cell }
 import ../board/cursor
+import ../board/scrolling
 import ../rules/problems { Problem }
 import ../store
 import ../words
@@ -43,5 +44,5 @@ pub fn show(problem: Problem) {
 
   at = Cell { line: line else return, column: problem.day() }
   cursor.go_to(at)
-  cursor.scroll_to(at)
+  scrolling.jump_to(at)
 }

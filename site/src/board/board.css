@@ -8,6 +8,7 @@
   tfoot { bottom: 0 }
 }
 
+/* The sizes that the code needs too, such as --day-height, come from sizes.stet. */
 .board {
   display: table;
   width: 100%;
@@ -29,7 +30,7 @@ thead small { display: block; color: var(--muted-foreground); font-size: 10px; f
   position: sticky;
   z-index: 5;
   left: 0;
-  width: 84px;
+  width: var(--name-width);
   padding-left: 12px;
   overflow: hidden;
   background: var(--panel);
@@ -54,11 +55,11 @@ thead small { display: block; color: var(--muted-foreground); font-size: 10px; f
 /* This keeps the depot's row from covering the last train's handle. */
 tbody::after { content: ""; display: table-row; height: 10px }
 
-.eve { width: 10px }
-.day { position: relative; height: 38px; padding: 2px 1px; cursor: cell }
+.eve { width: var(--eve-width) }
+.day { position: relative; height: var(--day-height); padding: 2px 1px; cursor: cell }
 
 .total {
-  width: 56px;
+  width: var(--total-width);
   padding-right: 12px;
   color: var(--muted-foreground);
   font-size: 11px;

@@ -7,6 +7,7 @@ import ./cursor
 import ./dragging
 import ./keys
 import ./shown
+import ./sizes
 import ./typing
 import ./duty_tile { DutyTile }
 import ./faces { Face, Lens, faces }
@@ -24,7 +25,11 @@ pub view Board(lens: Lens) {
       aria-activedescendant={cursor.cell.map(cursor.id_of)}
       on.keydown={keys.key_down(event)}
       aria-label="Duties by train and day"
-      style.min-width="{150 + cursor.least_day_width * shown.plan.days()}px"
+      style.min-width="{sizes.least_width(shown.plan.days())}px"
+      style.--name-width="{sizes.name_width}px"
+      style.--eve-width="{sizes.eve_width}px"
+      style.--total-width="{sizes.total_width}px"
+      style.--day-height="{sizes.day_height}px"
     >
       <thead><DayHeadings plan={shown.plan}/></thead>
       <tbody

@@ -1,5 +1,5 @@
 import test_tabs { css }
-import ../pages { cell, open_with, row }
+import ../pages { cell, open_sized, open_with, row }
 import ../rules/fixtures { february, pair, pair_with_slow_b, slow_example, train }
 import ../rules/wear { Level }
 
@@ -84,4 +84,11 @@ test "a clash is marked on its day, and the legend and the help explain the mark
   tab.click("How it works")
   expect tab.has_text(css("dialog"), "a band in its level's color")
     and tab.has_text(css("dialog"), "is a clash")
+}
+
+test "a board that scrolls is drawn at the sizes that a jump to a day goes by" {
+  tab = open_sized(february([train("T1", "L"), train("T2", "")]), width: 800)
+  (first, next) = (tab.bounding_box(cell(0, 0)), tab.bounding_box(cell(1, 1)))
+  expect (next.x - first.x, next.y - first.y) == (34.0, 38.0)
+  expect tab.bounding_box(css("#board")).width == 150.0 + 28.0 * 34.0
 }

@@ -6,10 +6,6 @@ import ../store
 
 const page_lines = 10
 
-// These are in pixels. The days have their least width whenever the board scrolls sideways.
-pub const least_day_width = 34
-const line_height = 38
-
 // The selection runs from `anchor`, where typing goes, to `head`, which Shift and a drag move.
 var anchor = Cell { line: 0, column: 0 }
 var head = Cell { line: 0, column: 0 }
@@ -38,11 +34,6 @@ pub fn go_to(target: Cell, extend: Bool = false) {
 pub fn select(selected: Block) {
   @anchor = Cell { line: selected.top, column: selected.left }
   @head = Cell { line: selected.bottom, column: selected.right }
-}
-
-// Scrolls within the board, and leaves the window where it is.
-pub fn scroll_to(at: Cell) {
-  Window.scroll("days", max(0, at.column - 3) * least_day_width, max(0, at.line - 3) * line_height)
 }
 
 pub fn focus() { Window.focus("board") }

@@ -4,10 +4,8 @@ import extra/data_table/cells { Block, Cell }
 import ../rules/drag_axis { Axis, Spot }
 import ./cursor
 import ./repeating
+import ./scrolling
 import ./typing
-
-// With an axis's own margin, this keeps a day out from under a scroll bar.
-const right_inset = 4.0
 
 type Purpose = selecting | repeating
 
@@ -73,32 +71,8 @@ pub fn move(event: PointerEvent) {
   moved.down.move_to(down)
   moved.across.move_to(across)
   if moved.purpose is :selecting { cursor.go_to(moved.reached(), extend: true) }
-  follow(moved)
+  scrolling.follow_drag(moved.reached(), moved.down, moved.across)
   @drag = moved
-}
-
-// Scrolls the day that's been reached clear of the board's edges, and then of the window's.
-fn follow(moved: Drag) {
-  day = page.rect("#{cursor.id_of(moved.reached())}") else return
-  box = page.rect("#days") else return
-  board = page.rect("#board") else return
-  whole = page.rect("html") else return
-  heading = page.rect("#board thead .name") else return
-  depot = page.rect("#board tfoot") else return
-
-  (left, right) = (heading.x + heading.width, box.x + box.width - right_inset)
-  across = moved.across.scroll(day.x, day.width, left, right)
-  down = moved.down.scroll(day.y, day.height, heading.y + heading.height, depot.y)
-  if across != 0.0 or down != 0.0 {
-    scroll("days", box.x - board.x + across, box.y - board.y + down)
-  }
-
-  further = moved.down.scroll(day.y - down, day.height, 0.0, F64(Window.size().1))
-  if further != 0.0 { scroll("html", -whole.x, further - whole.y) }
-}
-
-fn scroll(id: Str, left: F64, top: F64) {
-  Window.scroll(id, left.round().to_int_clamped(), top.round().to_int_clamped())
 }
 
 pub fn finish(event: PointerEvent) {
