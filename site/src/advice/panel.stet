@@ -4,18 +4,12 @@ import ../rules/problems { Problem }
 import ../store
 import ./advisor
 import ./swap_with { ChosenSwap }
-import ./pressing
+import ./pressing { PressArea }
 import ./problem_list { ProblemList }
 import ./suggestion_card { SuggestionCard }
 
 pub view AdvicePanel() {
-  <section
-    id="advice"
-    class="panel advice"
-    aria-label="Problems and suggestions"
-    tabindex="-1"
-    on.keyup={if event.key == " " { pressing.let_go() }}
-  >
+  <PressArea id="advice" class="panel advice" aria-label="Problems and suggestions">
     if advisor.current is not none {
       <div>
         <header><h2>{advisor.problems.size.with_noun("problem", "problems")}</h2></header>
@@ -31,7 +25,7 @@ pub view AdvicePanel() {
       </div>
     }
     if advisor.current is not none or advisor.verdict is not none { <div><Suggestions/></div> }
-  </section>
+  </PressArea>
 }
 
 view Suggestions() {

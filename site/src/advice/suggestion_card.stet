@@ -49,12 +49,11 @@ pub view SuggestionCard(suggestion: Suggestion, trouble: Trouble?) {
       >
         "Preview"
       </AdviceButton>
-      // A double click would otherwise apply whatever is suggested for the next problem too.
       <AdviceButton
         purpose={:apply(remedy)}
         class="small"
         aria-label="Apply: {name}"
-        on.click={if value.click_count < 2 { advisor.apply(remedy) }}
+        on.click={advisor.apply(remedy)}
       >
         "Apply"
       </AdviceButton>
