@@ -58,6 +58,7 @@ pub fn troubles(outlook: Forecast) -> List<Trouble> {
   var found = List<Trouble>()
   for day in 0..plan.days() {
     for train, track in outlook.tracks {
+      // The earlier days' overruns are all listed, and so are today's up to this train.
       invariant every done in 0..day { lists_overruns(found, done, outlook.tracks.size, outlook) }
       invariant lists_overruns(found, day, train, outlook)
 
@@ -67,6 +68,7 @@ pub fn troubles(outlook: Forecast) -> List<Trouble> {
 
   for day in 0..plan.days() {
     for train, track in outlook.tracks {
+      // The earlier days' clashes are all listed, and so are today's up to this train.
       invariant every done in 0..day { lists_clashes(found, done, outlook.tracks.size, outlook) }
       invariant lists_clashes(found, day, train, outlook)
 
